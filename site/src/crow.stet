@@ -1,0 +1,199 @@
+// The crow's mind: what she believes, and how she judges a compliment.
+import ./compliments { Compliment }
+import ./qualities { Quality, opposite_of }
+
+pub const beliefs_before_song = 7
+pub const most_suspicion = 3
+
+pub type Suspicion = Int where 0 <= it <= most_suspicion
+
+pub type Crow {
+  pub readonly beliefs: Set<Quality> = Set(),
+  pub readonly heard: List<Compliment> = [],
+  pub readonly suspicion: Suspicion = 0,
+}
+  // She never believes that she can sing without believing seven smaller things.
+  claim if @beliefs.has(:singer) { count_smaller(@beliefs) >= 7 }
+  // She believes nothing that the fox didn't tell her, and never a thing and its opposite.
+  claim every belief in @beliefs {
+    any said in @heard { said.quality == belief }
+  }
+  claim every a in @beliefs {
+    every b in @beliefs { opposite_of(a) != b }
+  }
+
+pub fn Crow.new() -> Crow { Crow {} }
+
+fn count_smaller(beliefs: Set<Quality>) -> Int {
+  beliefs.size - (if beliefs.has(:singer) { 1 } else { 0 })
+}
+
+pub fn Crow.smaller_beliefs(self) -> Int { count_smaller(@beliefs) }
+
+// Whether she believes it, or has seen it proved.
+pub fn Crow.holds(self, quality: Quality) -> Bool { quality.rung == 0 or @beliefs.has(quality) }
+
+// Of all that she holds, this is what lies closest to the quality.
+pub fn Crow.footing_for(self, quality: Quality) -> Quality {
+  claim @holds(result)
+  claim every other: Quality {
+    if @holds(other) { result.distance_to(quality) <= other.distance_to(quality) }
+  }
+
+  var nearest = Quality.black
+  for other in Quality.all {
+    if @holds(other) and other.distance_to(quality) < nearest.distance_to(quality) {
+      nearest = other
+    }
+  }
+
+  nearest
+}
+
+pub fn Crow.is_supported_by(self, quality: Quality, other: Quality) -> Bool {
+  other.is_next_to(quality) and @holds(other)
+}
+
+// She'll swallow a claim if its credit covers the stretch from her footing.
+pub data Weighing {
+  footing: Quality,
+  stretch: Int,
+  support: Int,
+  comparison: Int,
+  evidence: Int,
+  suspicion: Int,
+}
+
+pub fn Weighing.credit(self) -> Int { @support + @comparison + @evidence - @suspicion }
+
+pub fn Crow.weigh(self, compliment: Compliment) -> Weighing {
+  quality = compliment.quality
+  footing = @footing_for(quality)
+  is_fresh = not @heard.any(earlier => earlier.evidence == compliment.evidence)
+  Weighing {
+    footing,
+    stretch: footing.distance_to(quality),
+    support: Quality.all.count(other => @is_supported_by(quality, other)),
+    comparison: compliment.comparison.effect_on(quality).credit,
+    evidence: compliment.evidence.credit_for(quality, is_fresh),
+    suspicion: @suspicion,
+  }
+}
+
+pub fn Crow.is_too_soon_for(self, quality: Quality) -> Bool {
+  quality == :singer and @smaller_beliefs() < beliefs_before_song
+}
+
+pub type Verdict = persuaded | reassured | too_far | too_soon | contradicts(earlier: Compliment)
+
+pub fn Verdict.is_accepted(self) -> Bool { self is :persuaded | :reassured }
+
+pub fn Crow.judge(self, compliment: Compliment) -> Verdict {
+  if @heard.first_where(earlier => compliment.contradicts(earlier)) is some(earlier) {
+    return :contradicts(earlier)
+  }
+
+  if @is_too_soon_for(compliment.quality) { return :too_soon }
+  weighing = @weigh(compliment)
+  if weighing.credit() < weighing.stretch { return :too_far }
+  if @holds(compliment.quality) { :reassured } else { :persuaded }
+}
+
+pub fn Crow.hear(edit self, compliment: Compliment) -> Verdict {
+  spec quality = compliment.quality
+  spec weighing = (old self).weigh(compliment)
+  spec is_contradiction = any earlier in old @heard { compliment.contradicts(earlier) }
+
+  // She forgets nothing, notices every contradiction, and imagines none.
+  claim @heard == old @heard + [compliment]
+  claim (result is :contradicts(_)) == is_contradiction
+  claim if result is :contradicts(earlier) {
+    (old @heard).has(earlier) and compliment.contradicts(earlier)
+  }
+
+  // She accepts exactly the claims that are consistent, in good time and close enough.
+  claim result.is_accepted()
+    == (not is_contradiction
+      and not (old self).is_too_soon_for(quality)
+      and weighing.stretch <= weighing.credit())
+  claim if result.is_accepted() { @holds(quality) }
+  claim if result == :persuaded {
+    not (old self).holds(quality) and @suspicion == old @suspicion
+  }
+
+  // However the fox dresses it up, she never takes a leap.
+  claim if result.is_accepted() {
+    any near: Quality {
+      (old self).holds(near) and (near == quality or near.is_next_to(quality))
+    }
+  }
+
+  // Only an accepted claim adds a belief, and only a contradiction takes one away.
+  claim every belief in @beliefs {
+    (old @beliefs).has(belief) or (belief == quality and result == :persuaded)
+  }
+
+  claim is_contradiction or every belief in old @beliefs { @beliefs.has(belief) }
+
+  verdict = @judge(compliment)
+  if verdict is :contradicts(_) { @doubt_what_clashes_with(compliment) }
+  @suspicion = (@suspicion + suspicion_from(verdict)).clamp(0, most_suspicion)
+  @heard.push(compliment)
+  if verdict == :persuaded { @beliefs.add(compliment.quality) }
+  verdict
+}
+
+table suspicion_from(verdict: Verdict) -> Int {
+  :persuaded            => 0
+  :reassured            => -1
+  :too_far or :too_soon => 1
+  :contradicts(_)       => 2
+}
+
+// A crow who thinks that she can sing is past doubting herself.
+fn Crow.doubt_what_clashes_with(edit self, compliment: Compliment) {
+  if @beliefs.has(:singer) { return }
+  for earlier in @heard {
+    if compliment.contradicts(earlier) { @beliefs.swap_remove(earlier.quality) }
+  }
+}
+
+pub fn Crow.sleep(edit self) { @suspicion = max(@suspicion - 1, 0) }
+
+pub type Feathers = fluffed | wavering | bristling
+
+// Her feathers show how far a claim would stretch her. They don't warn of a contradiction.
+pub fn Crow.feathers_at(self, compliment: Compliment) -> Feathers {
+  claim if result == :fluffed {
+    @judge(compliment) is :persuaded | :reassured | :contradicts(_)
+  }
+
+  claim if result == :bristling { not @judge(compliment).is_accepted() }
+
+  if @is_too_soon_for(compliment.quality) { return :bristling }
+  weighing = @weigh(compliment)
+  match weighing.credit() - weighing.stretch {
+    1.. => :fluffed
+    -1..=0 => :wavering
+    else => :bristling
+  }
+}
+
+// Each new belief lends support to its neighbors, and puts nothing farther out of reach.
+pub proof fn makes_neighbors_easier(before: Crow, after: Crow, belief: Quality, next: Compliment) {
+  require not before.holds(belief)
+  require every other: Quality {
+    after.holds(other) == (before.holds(other) or other == belief)
+  }
+
+  claim after.weigh(next).stretch <= before.weigh(next).stretch
+  claim after.weigh(next).support
+    == before.weigh(next).support + (if belief.is_next_to(next.quality) { 1 } else { 0 })
+
+  count_differs_at(
+    Quality.all,
+    Int(belief),
+    other => after.is_supported_by(next.quality, other),
+    other => before.is_supported_by(next.quality, other),
+  )
+}

@@ -1,0 +1,85 @@
+import ./flattery { fibbing, plain }
+
+fn believing(qualities: [Quality]) -> Crow {
+  var crow = Crow()
+  for quality in qualities {
+    compliment = if quality == :radiant { fibbing(quality, :adore_cheese) } else { plain(quality) }
+    expect crow.hear(compliment) == :persuaded
+  }
+
+  crow
+}
+
+test "she weighs a claim against the nearest thing that she holds" {
+  weighing =
+    believing([:clear, :merry]).weigh(fibbing(:eloquent, :only_i_notice, comparison: :phoenix))
+  expect weighing == Weighing {
+    footing: :merry,
+    stretch: 3,
+    support: 1,
+    comparison: -3,
+    evidence: 2,
+    suspicion: 0,
+  }
+
+  expect weighing.credit() == 0
+}
+
+test "a claim that's too far becomes believable once a neighbor is" {
+  expect Crow().judge(plain(:merry)) == :too_far
+  expect believing([:clear]).judge(plain(:merry)) == :persuaded
+  expect believing([:clear]).judge(plain(:merry, comparison: :nightingale)) == :too_far
+  expect believing([:clear, :glossy]).judge(plain(:merry, comparison: :nightingale)) == :persuaded
+}
+
+test "song waits for a seventh smaller belief, however close it is" {
+  var crow = believing([:clear, :merry, :eloquent, :musical, :radiant, :glossy])
+  song = fibbing(:singer, :only_i_notice)
+  expect crow.judge(song) == :too_soon and crow.feathers_at(song) == :bristling
+  expect crow.hear(plain(:careful)) == :persuaded
+  expect crow.hear(song) == :persuaded
+
+  // From then on she notices a contradiction, but gives up nothing.
+  expect crow.hear(plain(:daring)) == :contradicts(plain(:careful))
+  expect crow.beliefs.size == 8
+}
+
+test "a contradiction costs her the belief that it contradicts" {
+  var crow = believing([:careful, :glossy])
+  expect crow.hear(plain(:daring)) == :contradicts(plain(:careful))
+  expect crow.beliefs == Set.of([Quality.glossy]) and crow.suspicion == 2
+  expect crow.judge(plain(:careful)) == :contradicts(plain(:daring))
+}
+
+test "she remembers even a compliment that she refused" {
+  var crow = Crow()
+  expect crow.hear(fibbing(:wise, :loathe_cheese)) == :too_far
+  crow.sleep()
+  expect crow.hear(fibbing(:glossy, :adore_cheese)) == :contradicts(fibbing(:wise, :loathe_cheese))
+}
+
+test "a fib that she has heard before is worth nothing" {
+  var crow = Crow()
+  _ = crow.hear(fibbing(:glossy, :only_i_notice))
+  expect crow.weigh(fibbing(:clear, :only_i_notice)).evidence == 0
+  expect crow.weigh(fibbing(:clear, :loathe_cheese)).evidence == 2
+}
+
+test "refusals make her suspicious, and sleep or an old truth calms her" {
+  var crow = Crow()
+  for _ in 0..4 { _ = crow.hear(plain(:wise)) }
+  expect crow.suspicion == 3 and crow.judge(plain(:glossy)) == :too_far
+  crow.sleep()
+  expect crow.hear(plain(:black)) == :reassured
+  expect crow.suspicion == 1 and crow.beliefs.is_empty()
+}
+
+test "her feathers waver on both sides of the line" {
+  crow = Crow()
+  expect crow.feathers_at(plain(:glossy, comparison: :magpie)) == :fluffed
+  just_enough = plain(:glossy, comparison: :peacock)
+  expect crow.feathers_at(just_enough) == :wavering and crow.judge(just_enough) == :persuaded
+  just_short = fibbing(:glossy, :only_i_notice, comparison: :phoenix)
+  expect crow.feathers_at(just_short) == :wavering and crow.judge(just_short) == :too_far
+  expect crow.feathers_at(plain(:glossy, comparison: :phoenix)) == :bristling
+}
