@@ -1,0 +1,41 @@
+fn plan_for(beliefs: [Quality], earlier: [Venture] = []) -> List<Venture> {
+  plan(Set.of(beliefs), earlier)
+}
+
+test "she stays at home with no new beliefs" {
+  expect plan_for([]).is_empty()
+  expect plan_for([:glossy], earlier: [:parade]).is_empty()
+}
+
+test "she takes up each new belief, the smallest first" {
+  expect plan_for([:clever, :glossy, :daring]) == [:parade, :dairy_raid]
+  expect plan_for([:wise, :clever]) == [:pitcher, :trial]
+}
+
+test "a new belief joins forces with an old one" {
+  expect plan_for([:careful, :clever], earlier: [:inspection]) == [:fox_proofing]
+}
+
+test "what she sings depends on what else she believes" {
+  expect plan_for([:singer]) == [:concert]
+  expect plan_for([:regal, :singer], earlier: [:coronation]) == [:royal_concert]
+  expect plan_for([:merry, :inspired, :singer], earlier: [:jokes, :statue]) == [:comic_song]
+}
+
+test "having sung once, she sings every day" {
+  expect plan_for([:singer], earlier: [:concert, :encore]) == [:encore]
+  expect plan_for([:singer], earlier: [:comic_song]) == [:by_request]
+}
+
+test "a fiasco proves nothing, even about a true belief" {
+  expect is_proved_by([:hounds_tail], :daring) and not is_proved_by([:duel], :daring)
+}
+
+test "a venture lists its highest belief last" (venture: Venture) {
+  expect venture.beliefs.all(belief => belief.rung <= venture.summit().rung)
+}
+
+test "any belief is enough for a venture by itself" (belief: Quality) {
+  if belief.rung == 0 { return }
+  expect plan_for([belief]).map(venture => venture.beliefs) == [[belief]]
+}
