@@ -1,6 +1,7 @@
 // What a compliment is made of, what each part is worth, and which compliments can't both be true.
 import json { Json }
 import ./qualities { Quality, Theme, opposite_of }
+import ./ventures { Venture }
 
 pub data Compliment { quality: Quality, comparison: Comparison, evidence: Evidence }
 
@@ -15,8 +16,8 @@ pub table Comparison | famous_for: Theme? {
   phoenix            | none
 }
 
-// A sight is something that the fox really saw or heard her do.
-pub type Evidence = sight(Theme) | fib(Fib)
+// A sight is something that the fox really saw or heard her do, and a feat is one of her triumphs.
+pub type Evidence = sight(Theme) | feat(Venture) | fib(Fib)
 
 pub type Fib =
   | everyone_says_so
@@ -50,6 +51,8 @@ pub fn Comparison.effect_on(self, quality: Quality) -> Effect {
 pub fn Evidence.credit_for(self, quality: Quality, is_fresh: Bool) -> Int {
   match self {
     :sight(theme) => if theme == quality.theme { 1 } else { -1 }
+    :feat(venture) if venture.summit().theme != quality.theme => -1
+    :feat(_) => if is_fresh { 2 } else { 1 }
     :fib(_) => if is_fresh { 2 } else { 0 }
   }
 }

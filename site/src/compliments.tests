@@ -16,6 +16,12 @@ test "a sight never wears out, but counts against you if it's beside the point" 
   expect Evidence.sight(:looks).credit_for(:clever, true) == -1
 }
 
+test "a feat is strongest the first time, and has to be to the point too" {
+  expect Evidence.feat(:pitcher).credit_for(:wise, true) == 2
+  expect Evidence.feat(:pitcher).credit_for(:wise, false) == 1
+  expect Evidence.feat(:pitcher).credit_for(:regal, true) == -1
+}
+
 test "a fib works once" {
   expect Evidence.fib(:loathe_cheese).credit_for(:clever, true) == 2
   expect Evidence.fib(:loathe_cheese).credit_for(:clever, false) == 0

@@ -1,6 +1,7 @@
 // The crow's mind: what she believes, and how she judges a compliment.
-import ./compliments { Compliment }
+import ./compliments { Compliment, Evidence }
 import ./qualities { Quality, opposite_of }
+import ./ventures { Venture }
 
 pub const beliefs_before_song = 7
 pub const most_suspicion = 3
@@ -10,6 +11,7 @@ pub type Suspicion = Int where 0 <= it <= most_suspicion
 pub type Crow {
   pub readonly beliefs: Set<Quality> = Set(),
   pub readonly heard: List<Compliment> = [],
+  pub readonly attempts: List<Venture> = [],
   pub readonly suspicion: Suspicion = 0,
 }
   // She never believes that she can sing without believing seven smaller things.
@@ -21,6 +23,12 @@ pub type Crow {
   claim every a in @beliefs {
     every b in @beliefs { opposite_of(a) != b }
   }
+  // What she has proved in public, she never stops believing.
+  claim every venture in @attempts {
+    not venture.is_triumph() or every belief in venture.beliefs { @beliefs.has(belief) }
+  }
+  // What she knew from the start takes no believing.
+  claim every belief in @beliefs { belief.rung > 0 }
 
 pub fn Crow.new() -> Crow { Crow {} }
 
@@ -30,8 +38,15 @@ fn count_smaller(beliefs: Set<Quality>) -> Int {
 
 pub fn Crow.smaller_beliefs(self) -> Int { count_smaller(@beliefs) }
 
-// Whether she believes it, or has seen it proved.
-pub fn Crow.holds(self, quality: Quality) -> Bool { quality.rung == 0 or @beliefs.has(quality) }
+pub fn Crow.has_seen_proved(self, quality: Quality) -> Bool {
+  quality.rung == 0 or ventures.is_proved_by(@attempts, quality)
+}
+
+pub fn Crow.holds(self, quality: Quality) -> Bool {
+  claim result == (@beliefs.has(quality) or @has_seen_proved(quality))
+
+  quality.rung == 0 or @beliefs.has(quality)
+}
 
 // Of all that she holds, this is what lies closest to the quality.
 pub fn Crow.footing_for(self, quality: Quality) -> Quality {
@@ -66,16 +81,19 @@ pub data Weighing {
 
 pub fn Weighing.credit(self) -> Int { @support + @comparison + @evidence - @suspicion }
 
+pub fn Crow.has_heard(self, evidence: Evidence) -> Bool {
+  @heard.any(earlier => earlier.evidence == evidence)
+}
+
 pub fn Crow.weigh(self, compliment: Compliment) -> Weighing {
   quality = compliment.quality
   footing = @footing_for(quality)
-  is_fresh = not @heard.any(earlier => earlier.evidence == compliment.evidence)
   Weighing {
     footing,
     stretch: footing.distance_to(quality),
     support: Quality.all.count(other => @is_supported_by(quality, other)),
     comparison: compliment.comparison.effect_on(quality).credit,
-    evidence: compliment.evidence.credit_for(quality, is_fresh),
+    evidence: compliment.evidence.credit_for(quality, not @has_heard(compliment.evidence)),
     suspicion: @suspicion,
   }
 }
@@ -154,8 +172,23 @@ table suspicion_from(verdict: Verdict) -> Int {
 fn Crow.doubt_what_clashes_with(edit self, compliment: Compliment) {
   if @beliefs.has(:singer) { return }
   for earlier in @heard {
+    if @has_seen_proved(earlier.quality) { continue }
     if compliment.contradicts(earlier) { @beliefs.swap_remove(earlier.quality) }
   }
+}
+
+// She spends an afternoon acting on what she believes.
+pub fn Crow.go_out(edit self) -> List<Venture> {
+  claim @attempts == old @attempts + result and @beliefs == old @beliefs
+
+  planned = ventures.plan(@beliefs, @attempts)
+  @attempts.extend(planned)
+  planned
+}
+
+// The triumphs that the fox can offer as evidence.
+pub fn Crow.feats(self) -> List<Venture> {
+  @attempts.filter(venture => venture.is_triumph() and not venture.is_encore())
 }
 
 pub fn Crow.sleep(edit self) { @suspicion = max(@suspicion - 1, 0) }

@@ -83,3 +83,13 @@ test "her feathers waver on both sides of the line" {
   expect crow.feathers_at(just_short) == :wavering and crow.judge(just_short) == :too_far
   expect crow.feathers_at(plain(:glossy, comparison: :phoenix)) == :bristling
 }
+
+test "no contradiction shakes a belief that a triumph has proved" {
+  var crow = believing([:careful, :glossy, :dainty])
+  expect crow.go_out() == [:borrowed_plumes, :inspection]
+  expect crow.feats() == [:inspection]
+  expect crow.has_seen_proved(:careful) and not crow.has_seen_proved(:dainty)
+  expect crow.hear(plain(:daring)) == :contradicts(plain(:careful))
+  expect crow.hear(plain(:mighty)) == :contradicts(plain(:dainty))
+  expect crow.holds(:careful) and not crow.holds(:dainty)
+}
