@@ -1,0 +1,157 @@
+// A week of cheeses. Each morning the fox flatters, and each afternoon the crow acts on it.
+import json { Json }
+import ./compliments { Compliment }
+import ./crow { Crow, Verdict, Weighing }
+import ./qualities { Quality }
+import ./ventures { Venture }
+
+pub const compliments_a_day = 3
+
+// `grip` is how much pleasure it takes to make her open her beak.
+pub table Day | title: Str  | cheese: Str     | grip: Int {
+  monday      | "Monday"    | "Cheddar"       | 5
+  tuesday     | "Tuesday"   | "Edam"          | 6
+  wednesday   | "Wednesday" | "Brie"          | 7
+  thursday    | "Thursday"  | "Red Leicester" | 7
+  friday      | "Friday"    | "Gruyère"       | 8
+  saturday    | "Saturday"  | "Stilton"       | 8
+  sunday      | "Sunday"    | "Roquefort"     | 9
+}
+
+// A compliment and what came of it. `shaken` has the beliefs that it cost her.
+pub data Remark {
+  compliment: Compliment,
+  weighing: Weighing,
+  verdict: Verdict,
+  shaken: List<Quality>,
+}
+
+pub fn Remark.pleasure(self) -> Int {
+  match @verdict {
+    :persuaded => @compliment.comparison.effect_on(@compliment.quality).thrill
+    :reassured => 1
+    else => 0
+  }
+}
+
+pub data Chapter { day: Day, remarks: List<Remark> = [], ventures: List<Venture> = [] }
+
+pub fn Chapter.pleasure(self) -> Int { @remarks.sum(remark => remark.pleasure()) }
+
+pub fn Chapter.is_cheese_dropped(self) -> Bool { @pleasure() >= @day.grip }
+
+// If flattery didn't loosen the cheese, this is the venture that did.
+pub fn Chapter.cheese_venture(self) -> Venture? {
+  if @is_cheese_dropped() { return none }
+  @ventures.first_where(venture => venture.yields_cheese)
+}
+
+pub fn Chapter.is_cheese_won(self) -> Bool { @is_cheese_dropped() or @cheese_venture() is not none }
+
+// What a run of chapters adds up to.
+pub data Tally { cheeses: Int, heart: Int, peace: Int }
+
+pub fn tally(chapters: [Chapter]) -> Tally {
+  attempts = chapters.flat_map(chapter => chapter.ventures)
+  Tally {
+    cheeses: chapters.count(chapter => chapter.is_cheese_won()),
+    heart: attempts.sum(venture => venture.heart),
+    peace: attempts.sum(venture => venture.peace),
+  }
+}
+
+pub type Phase = morning | afternoon | over
+pub type Move = flatter(Compliment) | let_her_go | sleep
+
+pub Move is Json
+
+pub type Week {
+  pub readonly crow: Crow = Crow(),
+  pub readonly past: List<Chapter> = [],
+  pub readonly today: Chapter = Chapter { day: :monday },
+  pub readonly phase: Phase = :morning,
+}
+  claim @past.size == Int(@today.day) and @today.remarks.size <= compliments_a_day
+  // Each of the day's ventures names at least one belief, and only beliefs that she has.
+  claim if @phase == :morning { @today.ventures.is_empty() }
+  claim every venture in @today.ventures {
+    not venture.beliefs.is_empty() and every belief in venture.beliefs { @crow.beliefs.has(belief) }
+  }
+  // By the end of any afternoon, she has acted on everything that she believes.
+  claim @phase == :morning
+    or every belief in @crow.beliefs { ventures.has_acted_on(@crow.attempts, belief) }
+
+pub fn Week.new() -> Week { Week {} }
+
+pub fn replay(moves: [Move]) -> Week {
+  var week = Week()
+  for move in moves { _ = week.play(move) }
+  week
+}
+
+// The fox can't talk with his mouth full, and a crow who has just learned to sing won't wait.
+pub fn Week.is_listening(self) -> Bool {
+  @phase == :morning
+    and @today.remarks.size < compliments_a_day
+    and not @today.is_cheese_dropped()
+    and not @is_bursting_to_sing()
+}
+
+pub fn Week.is_bursting_to_sing(self) -> Bool {
+  @crow.beliefs.has(:singer) and not ventures.has_acted_on(@crow.attempts, :singer)
+}
+
+pub fn Week.allows(self, move: Move) -> Bool {
+  match move {
+    :flatter(compliment) => match compliment.evidence {
+      :feat(venture) => @is_listening() and @crow.feats().has(venture)
+      else => @is_listening()
+    }
+    :let_her_go => @phase == :morning
+    :sleep => @phase == :afternoon
+  }
+}
+
+// Returns false, and changes nothing, for a move that can't be made now.
+pub fn Week.play(edit self, move: Move) -> Bool {
+  claim result == (old self).allows(move)
+  claim result or identical(self, old self)
+
+  if not @allows(move) { return false }
+  match move {
+    :flatter(compliment) => @flatter(compliment)
+    :let_her_go => {
+      @today.ventures = @crow.go_out()
+      @phase = :afternoon
+    }
+    :sleep => @sleep()
+  }
+
+  true
+}
+
+fn Week.flatter(edit self, compliment: Compliment) {
+  proved require @is_listening()
+
+  weighing = @crow.weigh(compliment)
+  held = Quality.all.filter(quality => @crow.holds(quality))
+  verdict = @crow.hear(compliment)
+  shaken = held.filter(quality => not @crow.holds(quality))
+  @today.remarks.push(Remark { compliment, weighing, verdict, shaken })
+}
+
+fn Week.sleep(edit self) {
+  proved require @phase == :afternoon
+
+  if @today.day == :sunday {
+    @phase = :over
+    return
+  }
+
+  tomorrow = Day.all[@past.size + 1]
+  @past.push(replace(edit @today, Chapter { day: tomorrow }))
+  @phase = :morning
+  @crow.sleep()
+}
+
+pub fn Week.chapters(self) -> List<Chapter> { @past + [@today] }

@@ -1,0 +1,76 @@
+import ./flattery { fibbing, plain }
+
+const monday: List<Move> = [
+  :flatter(plain(:glossy, comparison: :peacock)),
+  :flatter(plain(:clear, comparison: :magpie)),
+]
+
+test "the cheese falls once she's pleased enough, which ends the talk" {
+  var week = replay(monday[..1])
+  expect week.today.pleasure() == 3 and not week.today.is_cheese_won()
+  expect week.play(monday[1])
+  expect week.today.pleasure() == 5 and week.today.is_cheese_won()
+  expect not week.play(:flatter(plain(:careful)))
+}
+
+test "she listens to three compliments a morning" {
+  var week = Week()
+  for _ in 0..3 {
+    expect week.play(:flatter(plain(:black, comparison: :peacock)))
+  }
+
+  expect week.today.pleasure() == 3
+  expect not week.play(:flatter(plain(:glossy)))
+}
+
+test "a venture can win the cheese that flattery didn't, but not a second one" {
+  raid: List<Move> = [
+    :flatter(plain(:daring)),
+    :flatter(fibbing(:clever, :only_i_notice)),
+    :let_her_go,
+  ]
+  week = replay(raid)
+  expect week.today.cheese_venture() == :dairy_raid
+  expect tally(week.chapters()) == Tally { cheeses: 1, heart: 2, peace: 2 }
+
+  both = replay([:flatter(plain(:clear, comparison: :nightingale))] + raid)
+  expect both.today.cheese_venture() is none
+  expect tally(both.chapters()) == Tally { cheeses: 1, heart: 3, peace: 1 }
+}
+
+test "the fox can cite only a triumph that has happened" {
+  boast = Compliment { quality: :dainty, comparison: :hen, evidence: :feat(:parade) }
+  expect not Week().allows(:flatter(boast))
+  expect replay(monday + [:let_her_go, :sleep]).allows(:flatter(boast))
+}
+
+test "a remark records the beliefs that it cost her" {
+  week =
+    replay([:flatter(fibbing(:glossy, :loathe_cheese)), :flatter(fibbing(:clear, :adore_cheese))])
+  expect week.today.remarks.map(remark => remark.shaken) == [[], [:glossy]]
+}
+
+test "the week ends on Sunday night" {
+  var week = Week()
+  for day in Day.all {
+    expect week.today.day == day and not week.play(:sleep)
+    expect week.play(:let_her_go) and not week.play(:let_her_go)
+    expect week.play(:sleep)
+  }
+
+  expect week.phase == :over and week.chapters().size == 7
+  expect not week.play(:sleep) and not week.play(:flatter(plain(:glossy)))
+}
+
+test "the chapters record all that she heard and did" (mornings: List<List<Compliment>>) {
+  var week = Week()
+  for morning in mornings {
+    for compliment in morning { _ = week.play(:flatter(compliment)) }
+    _ = week.play(:let_her_go)
+    _ = week.play(:sleep)
+  }
+
+  remarks = week.chapters().flat_map(chapter => chapter.remarks)
+  expect remarks.map(remark => remark.compliment) == week.crow.heard
+  expect week.chapters().flat_map(chapter => chapter.ventures) == week.crow.attempts
+}
