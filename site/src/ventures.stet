@@ -5,8 +5,9 @@ import ./qualities { Quality }
 // `heart` is what a venture does to her, and `peace` is what it does to the fox. She prefers the
 // earlier rows, so those that take several beliefs come first.
 pub table Venture | beliefs: List<Quality>       | heart: Int | peace: Int | yields_cheese: Bool {
-  comic_song      | [:merry, :inspired, :singer] | 3          | 1          | true
   royal_concert   | [:regal, :singer]            | -3         | -3         | true
+  opera           | [:musical, :singer]          | -3         | -2         | true
+  comic_song      | [:merry, :inspired, :singer] | 3          | 1          | true
   dairy_raid      | [:daring, :clever]           | 2          | 2          | true
   fox_proofing    | [:careful, :clever]          | 2          | -3         | false
   borrowed_plumes | [:glossy, :dainty]           | -2         | 1          | false

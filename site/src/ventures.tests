@@ -20,6 +20,8 @@ test "what she sings depends on what else she believes" {
   expect plan_for([:singer]) == [:concert]
   expect plan_for([:regal, :singer], earlier: [:coronation]) == [:royal_concert]
   expect plan_for([:merry, :inspired, :singer], earlier: [:jokes, :statue]) == [:comic_song]
+  expect plan_for([:merry, :musical, :inspired, :singer], earlier: [:jokes, :dawn_chorus, :statue])
+    == [:opera]
 }
 
 test "having sung once, she sings every day" {
