@@ -12,7 +12,7 @@ pub table Comparison | famous_for: Theme? {
   peacock            | :looks
   nightingale        | :voice
   owl                | :wits
-  eagle              | :heart
+  eagle              | :spirit
   phoenix            | none
 }
 

@@ -11,8 +11,8 @@ fn believing(qualities: [Quality]) -> Crow {
 }
 
 test "she weighs a claim against the nearest thing that she holds" {
-  weighing =
-    believing([:clear, :merry]).weigh(fibbing(:eloquent, :only_i_notice, comparison: :phoenix))
+  weighing = believing([:well_spoken, :merry])
+    .weigh(fibbing(:eloquent, :only_i_notice, comparison: :phoenix))
   expect weighing == Weighing {
     footing: :merry,
     stretch: 3,
@@ -27,13 +27,14 @@ test "she weighs a claim against the nearest thing that she holds" {
 
 test "a claim that's too far becomes believable once a neighbor is" {
   expect Crow().judge(plain(:merry)) == :too_far
-  expect believing([:clear]).judge(plain(:merry)) == :persuaded
-  expect believing([:clear]).judge(plain(:merry, comparison: :nightingale)) == :too_far
-  expect believing([:clear, :glossy]).judge(plain(:merry, comparison: :nightingale)) == :persuaded
+  expect believing([:well_spoken]).judge(plain(:merry)) == :persuaded
+  expect believing([:well_spoken]).judge(plain(:merry, comparison: :nightingale)) == :too_far
+  expect believing([:well_spoken, :glossy]).judge(plain(:merry, comparison: :nightingale))
+    == :persuaded
 }
 
 test "song waits for a seventh smaller belief, however close it is" {
-  var crow = believing([:clear, :merry, :eloquent, :musical, :radiant, :glossy])
+  var crow = believing([:well_spoken, :merry, :eloquent, :musical, :radiant, :glossy])
   song = fibbing(:singer, :only_i_notice)
   expect crow.judge(song) == :too_soon and crow.feathers_at(song) == :bristling
   expect crow.hear(plain(:careful)) == :persuaded
@@ -61,8 +62,8 @@ test "she remembers even a compliment that she refused" {
 test "a fib that she has heard before is worth nothing" {
   var crow = Crow()
   _ = crow.hear(fibbing(:glossy, :only_i_notice))
-  expect crow.weigh(fibbing(:clear, :only_i_notice)).evidence == 0
-  expect crow.weigh(fibbing(:clear, :loathe_cheese)).evidence == 2
+  expect crow.weigh(fibbing(:well_spoken, :only_i_notice)).evidence == 0
+  expect crow.weigh(fibbing(:well_spoken, :loathe_cheese)).evidence == 2
 }
 
 test "refusals make her suspicious, and sleep or an old truth calms her" {

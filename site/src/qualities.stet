@@ -1,7 +1,7 @@
 // The things that a crow can be told she is, and where each one sits on the ladder.
 import json { Json }
 
-pub type Theme = looks | voice | wits | heart
+pub type Theme = looks | voice | wits | spirit
 
 // `across` is a quality's place along its rung. `is_true` is whether she really is so, which the
 // fox knows and she doesn't. The qualities on rung 0 are those that she has already seen proved.
@@ -9,23 +9,23 @@ pub table Quality | rung: Int | across: Int | theme: Theme | is_true: Bool {
   black           | 0         | 0           | :looks       | true
   loud            | 0         | 2           | :voice       | true
   sharp_eyed      | 0         | 4           | :wits        | true
-  hardy           | 0         | 6           | :heart       | true
+  hardy           | 0         | 6           | :spirit      | true
   glossy          | 1         | 0           | :looks       | true
-  clear           | 1         | 2           | :voice       | true
+  well_spoken     | 1         | 2           | :voice       | true
   careful         | 1         | 4           | :wits        | true
-  daring          | 1         | 6           | :heart       | true
+  daring          | 1         | 6           | :spirit      | true
   dainty          | 2         | 0           | :looks       | false
   merry           | 2         | 2           | :voice       | true
   clever          | 2         | 4           | :wits        | true
-  mighty          | 2         | 6           | :heart       | false
+  mighty          | 2         | 6           | :spirit      | false
   graceful        | 3         | 0           | :looks       | false
   eloquent        | 3         | 2           | :voice       | true
   solemn          | 3         | 4           | :wits        | false
-  generous        | 3         | 6           | :heart       | true
+  generous        | 3         | 6           | :spirit      | true
   regal           | 4         | 0           | :looks       | false
   musical         | 4         | 2           | :voice       | false
   wise            | 4         | 4           | :wits        | true
-  humble          | 4         | 6           | :heart       | false
+  humble          | 4         | 6           | :spirit      | false
   radiant         | 5         | 2           | :looks       | false
   inspired        | 5         | 4           | :wits        | true
   singer          | 6         | 3           | :voice       | false
@@ -34,7 +34,7 @@ pub table Quality | rung: Int | across: Int | theme: Theme | is_true: Bool {
 pub Quality is Json
 
 // The higher rungs are farther apart.
-table height_of(rung: Int) -> Int {
+pub table height_of(rung: Int) -> Int {
   ..=0 => 0
   1    => 2
   2    => 4

@@ -12,7 +12,7 @@ test "distances grow toward the top of the ladder" {
 }
 
 test "a quality's neighbors are the ones that touch it" {
-  expect neighbors(:black) == [:loud, :glossy, :clear]
+  expect neighbors(:black) == [:loud, :glossy, :well_spoken]
   expect neighbors(:merry).size == 8
   expect neighbors(:inspired) == [:musical, :wise, :humble, :radiant, :singer]
   expect neighbors(:singer) == [:radiant, :inspired]

@@ -11,13 +11,13 @@ pub table Venture | beliefs: List<Quality>       | heart: Int | peace: Int | yie
   dairy_raid      | [:daring, :clever]           | 2          | 2          | true
   fox_proofing    | [:careful, :clever]          | 2          | -3         | false
   borrowed_plumes | [:glossy, :dainty]           | -2         | 1          | false
-  impressions     | [:clear, :merry]             | 2          | -2         | false
+  impressions     | [:well_spoken, :merry]       | 2          | -2         | false
   war             | [:mighty, :regal]            | -2         | -2         | false
   duel            | [:daring, :mighty]           | -3         | 1          | true
   prophecy        | [:solemn, :wise]             | -2         | 2          | false
   good_word       | [:eloquent, :generous]       | 1          | 3          | false
   parade          | [:glossy]                    | 1          | 1          | false
-  crying_the_news | [:clear]                     | 1          | -1         | false
+  crying_the_news | [:well_spoken]               | 1          | -1         | false
   inspection      | [:careful]                   | 1          | -1         | false
   hounds_tail     | [:daring]                    | 1          | -1         | false
   tea_party       | [:dainty]                    | -1         | 0          | true

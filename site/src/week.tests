@@ -2,7 +2,7 @@ import ./flattery { fibbing, plain }
 
 const monday: List<Move> = [
   :flatter(plain(:glossy, comparison: :peacock)),
-  :flatter(plain(:clear, comparison: :magpie)),
+  :flatter(plain(:well_spoken, comparison: :magpie)),
 ]
 
 test "the cheese falls once she's pleased enough, which ends the talk" {
@@ -33,7 +33,7 @@ test "a venture can win the cheese that flattery didn't, but not a second one" {
   expect week.today.cheese_venture() == :dairy_raid
   expect tally(week.chapters()) == Tally { cheeses: 1, heart: 2, peace: 2 }
 
-  both = replay([:flatter(plain(:clear, comparison: :nightingale))] + raid)
+  both = replay([:flatter(plain(:well_spoken, comparison: :nightingale))] + raid)
   expect both.today.cheese_venture() is none
   expect tally(both.chapters()) == Tally { cheeses: 1, heart: 3, peace: 1 }
 }
@@ -45,8 +45,10 @@ test "the fox can cite only a triumph that has happened" {
 }
 
 test "a remark records the beliefs that it cost her" {
-  week =
-    replay([:flatter(fibbing(:glossy, :loathe_cheese)), :flatter(fibbing(:clear, :adore_cheese))])
+  week = replay([
+    :flatter(fibbing(:glossy, :loathe_cheese)),
+    :flatter(fibbing(:well_spoken, :adore_cheese)),
+  ])
   expect week.today.remarks.map(remark => remark.shaken) == [[], [:glossy]]
 }
 

@@ -1,0 +1,77 @@
+.ladder { grid-area: ladder }
+.rungs { position: relative; max-width: 27rem; margin-inline: auto; container-type: inline-size }
+.rungs > svg { display: block; width: 100% }
+
+.rail, .rung { fill: none; stroke-linecap: round }
+.rail { stroke: #a67c4e; stroke-width: 11 }
+.rung { stroke: #c09a68; stroke-width: 8 }
+
+.support {
+  stroke: var(--rust);
+  stroke-width: 4;
+  stroke-linecap: round;
+  stroke-dasharray: 0.1 7;
+  animation: climb 0.7s linear infinite;
+}
+
+@keyframes climb { to { stroke-dashoffset: -7.1 } }
+
+.plaque {
+  position: absolute;
+  translate: -50% -50%;
+  display: grid;
+  justify-items: center;
+  gap: 0;
+  width: 20.5cqw;
+  padding: 1cqw 0 0.7cqw;
+  border: 1.5px solid;
+  border-radius: 2.4cqw;
+  font-size: 3.7cqw;
+  font-weight: 400;
+  line-height: 1.2;
+  white-space: nowrap;
+  cursor: pointer;
+  transition: background-color 0.6s, border-color 0.6s, scale 0.15s;
+}
+
+.plaque:hover { scale: 1.05 }
+.plaque:has(:disabled) { cursor: default; scale: 1; opacity: 1 }
+.plaque:has(:checked) { box-shadow: 0 0 0 3px var(--rust); border-color: var(--rust); color: var(--ink) }
+.plaque small { font-size: 3.1cqw; color: inherit }
+.summit { width: 37cqw; font-size: 5cqw; font-style: italic }
+
+.is-proved { --fill: #cfe0b4; --edge: #5f7f3c }
+.is-believed { --fill: #fad873; --edge: #b0831b }
+.is-near { --fill: #fffdf6; --edge: #6d5a44 }
+.is-far { --fill: #efe5cf; --edge: #cdbd9d }
+.plaque { background: var(--fill); border-color: var(--edge); color: var(--ink) }
+.plaque.is-far { color: var(--faded); border-style: dashed }
+.plaque.is-believed { animation: take-hold 0.7s }
+.plaque.is-proved span::after { content: " ✓" / ""; font-size: 0.7em }
+
+@keyframes take-hold { 30% { scale: 1.25; box-shadow: 0 0 1.5rem #fad873 } }
+
+.key {
+  display: flex;
+  flex-wrap: wrap;
+  justify-content: center;
+  gap: 0.1rem 0.8rem;
+  margin: 0.4rem 0 0;
+  padding: 0;
+  list-style: none;
+  font-size: 0.82rem;
+  color: var(--faded);
+}
+
+.key li { margin: 0 }
+
+.key li::before {
+  content: "";
+  display: inline-block;
+  width: 0.8em;
+  height: 0.8em;
+  margin-right: 0.3em;
+  border: 1px solid var(--edge);
+  border-radius: 3px;
+  background: var(--fill);
+}

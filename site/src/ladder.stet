@@ -1,0 +1,93 @@
+// The ladder shows what she believes, and is where the fox picks a quality to praise.
+import icons { Icon }
+import ./crow { Crow }
+import ./game
+import ./qualities { Quality }
+import ./words
+
+const width = 400
+const height = 640
+
+table Standing | label: Str {
+  proved       | "seen proved"
+  believed     | "believed"
+  near         | "within reach"
+  far          | "out of reach"
+}
+
+fn standing_of(mind: Crow, quality: Quality) -> Standing {
+  if mind.has_seen_proved(quality) { return :proved }
+  if mind.holds(quality) { return :believed }
+  is_near = Quality.all.any(other => mind.is_supported_by(quality, other))
+  if is_near and not mind.is_too_soon_for(quality) { :near } else { :far }
+}
+
+fn x_of(quality: Quality) -> Int { width / 2 + (quality.across - 3) * 49 }
+fn y_of(rung: Int) -> Int { 596 - qualities.height_of(rung) * 32 }
+
+pub view Ladder() {
+  <section class="ladder">
+    <fieldset disabled={not game.story.is_listening()}>
+      <legend><b>"1"</b>"A quality"</legend>
+      <div class="rungs">
+        <svg viewBox="0 0 {width} {height}" aria-hidden="true">
+          <Woodwork/>
+          if game.quality is some(quality) { <Supports quality={quality}/> }
+        </svg>
+        for quality in Quality.all { <Plaque quality={quality}/> }
+      </div>
+    </fieldset>
+    <ul class="key">
+      for standing in Standing.all { <li class="is-{standing.name}">{standing.label}</li> }
+    </ul>
+  </section>
+}
+
+view Woodwork() {
+  <path class="rail" d="M 98 634 Q 112 300 166 10 M 302 634 Q 288 300 234 10"/>
+  for rung in 0..=6 {
+    half = if rung < 5 { 186 } else if rung == 5 { 104 } else { 66 }
+    <path class="rung" d="M {width / 2 - half} {y_of(rung) + 2} q {half} -5 {half * 2} -1"/>
+  }
+}
+
+// A thread runs to the chosen quality from each neighbor that would help her to believe it.
+view Supports(quality: Quality) {
+  for other in Quality.all {
+    if game.story.crow.is_supported_by(quality, other) {
+      <line
+        class="support"
+        x1={x_of(other)}
+        y1={y_of(other.rung)}
+        x2={x_of(quality)}
+        y2={y_of(quality.rung)}
+      />
+    }
+  }
+}
+
+view Plaque(quality: Quality) {
+  live standing = standing_of(game.story.crow, quality)
+  live smaller = game.story.crow.smaller_beliefs()
+
+  <label
+    class="plaque is-{@standing.name} theme-{quality.theme.name}"
+    class.summit={quality == :singer}
+    style.left="{F64(x_of(quality)) * 100.0 / F64(width)}%"
+    style.top="{F64(y_of(quality.rung)) * 100.0 / F64(height)}%"
+  >
+    <input
+      type="radio"
+      name="quality"
+      aria-label={words.name_of(quality)}
+      aria-description="{quality.theme.name}, {@standing.label}"
+      checked={game.quality == quality}
+      on.change={game.choose_quality(quality)}
+    />
+    <Icon name={words.icon_for(quality.theme)}/>
+    <span>{words.name_of(quality)}</span>
+    if game.story.crow.is_too_soon_for(quality) {
+      <small>"{@smaller} of {crow.beliefs_before_song} smaller beliefs"</small>
+    }
+  </label>
+}
