@@ -1,0 +1,24 @@
+// What the fox can read in her feathers before he speaks, and in her face afterward.
+import ./game
+import ./thoughts
+import ./week { Remark }
+
+pub view Bubble() {
+  <div class="bubble" role="status">
+    if game.feathers is some(feathers) {
+      <p class="tell">{thoughts.described(feathers)}</p>
+    } else if game.story.today.remarks.last() is some(remark) {
+      <Reaction remark={remark}/>
+    } else {
+      <p class="thought">"That fox is looking at my {game.story.today.day.cheese}."</p>
+    }
+  </div>
+}
+
+view Reaction(remark: Remark) {
+  <p class="verdict" class.accepted={remark.verdict.is_accepted()}>
+    {thoughts.heading_for(remark.verdict)}
+  </p>
+  <p class="thought">{thoughts.thought_on(remark)}</p>
+  <p class="reckoning">{thoughts.reckoning(remark)}</p>
+}

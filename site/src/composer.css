@@ -1,0 +1,44 @@
+form { display: grid; gap: 0.55rem; max-width: none; margin: 0 }
+legend small { margin-left: 0.6rem; font-size: 0.85rem; font-weight: 400; color: var(--faded) }
+
+.chips { display: flex; flex-wrap: wrap; gap: 0.3rem; margin-top: 0.3rem }
+
+.chip {
+  position: relative;
+  display: flex;
+  align-items: center;
+  gap: 0.3rem;
+  padding: 0.2rem 0.6rem;
+  border: 1px solid #a8946f;
+  border-radius: 1rem;
+  background: var(--page);
+  font-size: 0.92rem;
+  font-weight: 400;
+  cursor: pointer;
+}
+
+.fibs .chip { border-style: dashed; background: #fdeee2; font-style: italic }
+.chip:hover { border-color: var(--rust) }
+.chip:has(:checked) { border: 1px solid var(--rust); box-shadow: 0 0 0 2px var(--rust) }
+.thrill { color: #b5333f; font-size: 0.8rem }
+.used, .fresh { font-size: 0.72rem; font-style: normal; font-variant: small-caps }
+.fresh { color: var(--moss); font-weight: 700 }
+
+.mouth {
+  display: grid;
+  grid-template-columns: 1fr auto;
+  align-items: center;
+  gap: 1rem;
+  padding: 0.55rem 0.9rem;
+  border: 1px solid var(--rule);
+  border-left: 4px solid var(--rust);
+  border-radius: 0.5rem;
+  background: var(--page);
+}
+
+.mouth p { margin: 0 }
+.mouth button { font-size: 1.1rem; padding-inline: 1.4rem }
+.sentence { font-size: 1.12rem; line-height: 1.35 }
+.sentence em { color: var(--rust) }
+.blank { padding-inline: 0.9rem; border-bottom: 1px dashed; color: var(--faded); font-size: 0.85em }
+.aside { font-size: 0.88rem; color: var(--faded) }

@@ -1,0 +1,126 @@
+// Where the fox finishes a compliment and says it.
+import icons { Icon }
+import ./compliments { Comparison, Evidence, Fib }
+import ./game
+import ./qualities { Theme }
+import ./words
+
+pub view Composer() {
+  <form on.submit={game.say_it()}>
+    <Comparisons/>
+    <Evidences/>
+    <div class="mouth">
+      <div>
+        <Sentence/>
+        <p class="aside">
+          if game.quality is some(quality) {
+            "Between ourselves: {words.aside_on(quality)}"
+          } else {
+            "Start with a quality on the ladder, close to something that she already believes."
+          }
+        </p>
+      </div>
+      <button class="primary" disabled={game.draft is none}>"Say it"</button>
+    </div>
+  </form>
+}
+
+view Sentence() {
+  <p class="sentence">
+    "“Madam, you are "
+    <Slot words={game.quality.map(quality => words.comparative_of(quality))} blank="quality"/>
+    " than "
+    <Slot words={game.comparison.map(comparison => words.rival_in(comparison))} blank="comparison"/>
+    ". "
+    <Slot words={game.evidence.map(evidence => words.testimony_of(evidence))} blank="evidence"/>
+    "”"
+  </p>
+}
+
+view Slot(words: Text?, blank: Str) {
+  if words is some(filled) { <em>{filled}</em> } else { <span class="blank">{blank}</span> }
+}
+
+view Comparisons() {
+  <fieldset>
+    <legend>
+      <b>"2"</b>
+      "A comparison"
+      <small>"Grander birds please her more, and are harder to believe."</small>
+    </legend>
+    <div class="chips">
+      for comparison in Comparison.all {
+        <Chip
+          group="comparison"
+          label={comparison.name}
+          theme={comparison.famous_for}
+          is_chosen={game.comparison == comparison}
+          on.choose={game.choose_comparison(comparison)}
+        >
+          if game.quality is some(quality) {
+            thrill = comparison.effect_on(quality).thrill
+            <span class="thrill" role="img" aria-label="pleasure {thrill}">"♥{thrill}"</span>
+          }
+        </Chip>
+      }
+    </div>
+  </fieldset>
+}
+
+view Evidences() {
+  <fieldset>
+    <legend>
+      <b>"3"</b>
+      "Your evidence"
+      <small>"A truth has to suit the quality. A fib suits any, once."</small>
+    </legend>
+    <div class="chips">
+      for theme in Theme.all { <EvidenceChip evidence={:sight(theme)} theme={theme}/> }
+      for venture in game.story.crow.feats() {
+        <EvidenceChip evidence={:feat(venture)} theme={venture.summit().theme}/>
+      }
+    </div>
+    <div class="chips fibs">
+      for fib in Fib.all { <EvidenceChip evidence={:fib(fib)} theme={none}/> }
+    </div>
+  </fieldset>
+}
+
+view EvidenceChip(evidence: Evidence, theme: Theme?) {
+  <Chip
+    group="evidence"
+    label={words.label_of(evidence)}
+    theme={theme}
+    is_chosen={game.evidence == evidence}
+    on.choose={game.choose_evidence(evidence)}
+  >
+    if evidence is not :sight(_) and game.story.crow.has_heard(evidence) {
+      <small class="used">"used"</small>
+    } else if evidence is :feat(_) {
+      <small class="fresh">"new"</small>
+    }
+  </Chip>
+}
+
+view Chip(
+  group: HtmlName,
+  label: Str,
+  theme: Theme?,
+  is_chosen: Bool,
+  on.choose,
+  children: view(),
+) {
+  <label class="chip theme-{theme?.name else "any"}">
+    <input
+      type="radio"
+      name={group}
+      aria-label={label}
+      aria-description={theme?.name}
+      checked={is_chosen}
+      on.change={on.choose()}
+    />
+    if theme is some(known) { <Icon name={words.icon_for(known)}/> }
+    {label}
+    children()
+  </label>
+}

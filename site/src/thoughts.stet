@@ -1,0 +1,86 @@
+// What goes through the crow's head. She can't say it, because of the cheese.
+import ./compliments { Compliment }
+import ./crow { Feathers, Verdict, Weighing }
+import ./qualities { Quality }
+import ./week { Remark }
+import ./words
+
+pub table described(feathers: Feathers) -> Str {
+  :fluffed   => "Her feathers fluff up. She would love that to be true."
+  :wavering  => "She tilts her head. It could go either way."
+  :bristling => "Her hackles rise. She won't swallow that."
+}
+
+pub fn thought_on(remark: Remark) -> Text {
+  name = words.name_of(remark.compliment.quality)
+  footing = words.name_of(remark.weighing.footing)
+  match remark.verdict {
+    :persuaded => "Well, I am {footing}. {on_believing(remark.compliment.quality)}"
+    :reassured => "I know that I am {name}. At least he is honest."
+    :too_far if remark.weighing.stretch == 0 => "I am {name}, but that is no way to prove it."
+    :too_far => "I am {footing}, I grant him. But {name}? What is he after?"
+    :too_soon => "A singer? Me? I should have to be a good many other things first."
+    :contradicts(earlier) => objection(remark.compliment, earlier)
+  }
+}
+
+fn objection(latest: Compliment, earlier: Compliment) -> Text {
+  if latest.praises_opposite_of(earlier) {
+    "First I was {words.name_of(earlier.quality)}, and now I am {words.name_of(latest.quality)}. Which is it, fox?"
+  } else {
+    "But he told me, “{words.testimony_of(earlier.evidence)}” Which is it, fox?"
+  }
+}
+
+table on_believing(quality: Quality) -> Str {
+  :black or :loud or :sharp_eyed or :hardy => ""
+  :glossy                                  => "And glossy is only a matter of standing in the light."
+  :well_spoken                             => "And a well-spoken bird is one whom nobody asks to repeat it."
+  :careful                                 => "And careful, too. I have never once been eaten."
+  :daring                                  => "And daring! I had been calling it hungry."
+  :dainty                                  => "And dainty. It must be the twigs that are badly made."
+  :merry                                   => "And merry. So that is what that noise is."
+  :clever                                  => "And clever. How clever of him to notice."
+  :mighty                                  => "And mighty. This is a very large cheese, after all."
+  :graceful                                => "And graceful. I had wondered why they stare when I land."
+  :eloquent                                => "And eloquent. I could say a great deal about that."
+  :solemn                                  => "And solemn. Why else would I always wear black?"
+  :generous                                => "And generous. I have been letting him look at the cheese."
+  :regal                                   => "And regal. We had suspected as much."
+  :musical                                 => "And musical. The other birds must be out of tune."
+  :wise                                    => "And wise. Far too wise to be flattered."
+  :humble                                  => "And humble. Magnificently humble."
+  :radiant                                 => "And radiant. That is why they all look away."
+  :inspired                                => "And inspired. I feel something coming on."
+  :singer                                  => "And I can sing. I can SING! They must all be told."
+}
+
+pub table heading_for(verdict: Verdict) -> Str {
+  :persuaded      => "She believes it"
+  :reassured      => "She is reassured"
+  :too_far        => "Too far"
+  :too_soon       => "Too soon"
+  :contradicts(_) => "A contradiction"
+}
+
+// Shows how she reached her verdict, so that the fox can do better next time.
+pub fn reckoning(remark: Remark) -> Text {
+  match remark.verdict {
+    :too_soon => "She has to believe {crow.beliefs_before_song} smaller things first."
+    :contradicts(_) if remark.shaken.is_empty() =>
+      "It shakes none of her beliefs, but she won't forget it."
+    :contradicts(_) => "She no longer believes that she is {words.listed(remark.shaken)}."
+    else => arithmetic(remark.weighing)
+  }
+}
+
+fn arithmetic(weighing: Weighing) -> Text {
+  var parts: List<Text> = [
+    "neighbors {words.signed(weighing.support)}",
+    "comparison {words.signed(weighing.comparison)}",
+    "evidence {words.signed(weighing.evidence)}",
+  ]
+  if weighing.suspicion > 0 { parts.push("suspicion {words.signed(-weighing.suspicion)}") }
+  credit = "{weighing.credit()}".replace("-", "−")
+  "The stretch was {weighing.stretch} and your credit was {credit}: {parts.join(", ")}."
+}
