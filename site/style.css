@@ -15,7 +15,7 @@
   --moss: #456b28;
 }
 
-body { background: var(--paper); color: var(--ink) }
+body, .book { background: var(--paper); color: var(--ink) }
 
 .book { max-width: 84rem; margin-inline: auto; padding: 0.6rem 1.5rem 3rem }
 

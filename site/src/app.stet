@@ -1,4 +1,4 @@
-import ./bubble { Bubble }
+import ./scene { Scene }
 import ./composer { Composer }
 import ./game
 import ./ladder { Ladder }
@@ -7,7 +7,7 @@ view Page() {
   <div class="book light">
     <h1>"A Ladder of Compliments"</h1>
     <main class="spread">
-      <Bubble/>
+      <Scene/>
       <Ladder/>
       <section class="desk">
         if game.story.is_listening() { <Composer/> }

@@ -55,7 +55,7 @@ pub fn Crow.footing_for(self, quality: Quality) -> Quality {
     if @holds(other) { result.distance_to(quality) <= other.distance_to(quality) }
   }
 
-  var nearest = Quality.black
+  var nearest = Quality.inky
   for other in Quality.all {
     if @holds(other) and other.distance_to(quality) < nearest.distance_to(quality) {
       nearest = other

@@ -71,7 +71,7 @@ test "refusals make her suspicious, and sleep or an old truth calms her" {
   for _ in 0..4 { _ = crow.hear(plain(:wise)) }
   expect crow.suspicion == 3 and crow.judge(plain(:glossy)) == :too_far
   crow.sleep()
-  expect crow.hear(plain(:black)) == :reassured
+  expect crow.hear(plain(:inky)) == :reassured
   expect crow.suspicion == 1 and crow.beliefs.is_empty()
 }
 

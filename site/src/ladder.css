@@ -19,14 +19,15 @@
 .plaque {
   position: absolute;
   translate: -50% -50%;
-  display: grid;
-  justify-items: center;
+  display: flex;
+  flex-direction: column;
+  align-items: center;
   gap: 0;
   width: 20.5cqw;
   padding: 1cqw 0 0.7cqw;
   border: 1.5px solid;
   border-radius: 2.4cqw;
-  font-size: 3.7cqw;
+  font-size: 3.6cqw;
   font-weight: 400;
   line-height: 1.2;
   white-space: nowrap;
@@ -37,7 +38,7 @@
 .plaque:hover { scale: 1.05 }
 .plaque:has(:disabled) { cursor: default; scale: 1; opacity: 1 }
 .plaque:has(:checked) { box-shadow: 0 0 0 3px var(--rust); border-color: var(--rust); color: var(--ink) }
-.plaque small { font-size: 3.1cqw; color: inherit }
+.plaque small { margin: 0; font-size: 3.1cqw; color: inherit }
 .summit { width: 37cqw; font-size: 5cqw; font-style: italic }
 
 .is-proved { --fill: #cfe0b4; --edge: #5f7f3c }
@@ -47,7 +48,8 @@
 .plaque { background: var(--fill); border-color: var(--edge); color: var(--ink) }
 .plaque.is-far { color: var(--faded); border-style: dashed }
 .plaque.is-believed { animation: take-hold 0.7s }
-.plaque.is-proved span::after { content: " ✓" / ""; font-size: 0.7em }
+.plaque.is-proved::after { content: "✓" / ""; position: absolute; top: 0; right: 1.2cqw; color: var(--moss) }
+.plaque.is-believed span { font-weight: 700; letter-spacing: -0.02em }
 
 @keyframes take-hold { 30% { scale: 1.25; box-shadow: 0 0 1.5rem #fad873 } }
 

@@ -11,7 +11,7 @@ const height = 640
 table Standing | label: Str {
   proved       | "seen proved"
   believed     | "believed"
-  near         | "within reach"
+  near         | "one step away"
   far          | "out of reach"
 }
 

@@ -4,7 +4,7 @@ with test_tabs
 
 test "at first she knows four things, and only the rung above them is within reach" {
   tab = open_tab("/")
-  expect tab.texts(css(".plaque.is-proved")) == ["black", "loud", "sharp-eyed", "hardy"]
+  expect tab.texts(css(".plaque.is-proved")) == ["inky", "loud", "sharp-eyed", "hardy"]
   expect tab.texts(css(".plaque.is-near")) == ["glossy", "well-spoken", "careful", "daring"]
   expect tab.is_visible("0 of 7 smaller beliefs")
 }

@@ -6,7 +6,7 @@ pub type Theme = looks | voice | wits | spirit
 // `across` is a quality's place along its rung. `is_true` is whether she really is so, which the
 // fox knows and she doesn't. The qualities on rung 0 are those that she has already seen proved.
 pub table Quality | rung: Int | across: Int | theme: Theme | is_true: Bool {
-  black           | 0         | 0           | :looks       | true
+  inky            | 0         | 0           | :looks       | true
   loud            | 0         | 2           | :voice       | true
   sharp_eyed      | 0         | 4           | :wits        | true
   hardy           | 0         | 6           | :spirit      | true

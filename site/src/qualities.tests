@@ -3,7 +3,7 @@ fn neighbors(quality: Quality) -> List<Quality> {
 }
 
 test "distances grow toward the top of the ladder" {
-  expect Quality.black.distance_to(:glossy) == 2
+  expect Quality.inky.distance_to(:glossy) == 2
   expect Quality.merry.distance_to(:eloquent) == 3
   expect Quality.eloquent.distance_to(:wise) == 5
   expect Quality.wise.distance_to(:inspired) == 4
@@ -12,7 +12,7 @@ test "distances grow toward the top of the ladder" {
 }
 
 test "a quality's neighbors are the ones that touch it" {
-  expect neighbors(:black) == [:loud, :glossy, :well_spoken]
+  expect neighbors(:inky) == [:loud, :glossy, :well_spoken]
   expect neighbors(:merry).size == 8
   expect neighbors(:inspired) == [:musical, :wise, :humble, :radiant, :singer]
   expect neighbors(:singer) == [:radiant, :inspired]

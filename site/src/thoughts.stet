@@ -33,26 +33,26 @@ fn objection(latest: Compliment, earlier: Compliment) -> Text {
 }
 
 table on_believing(quality: Quality) -> Str {
-  :black or :loud or :sharp_eyed or :hardy => ""
-  :glossy                                  => "And glossy is only a matter of standing in the light."
-  :well_spoken                             => "And a well-spoken bird is one whom nobody asks to repeat it."
-  :careful                                 => "And careful, too. I have never once been eaten."
-  :daring                                  => "And daring! I had been calling it hungry."
-  :dainty                                  => "And dainty. It must be the twigs that are badly made."
-  :merry                                   => "And merry. So that is what that noise is."
-  :clever                                  => "And clever. How clever of him to notice."
-  :mighty                                  => "And mighty. This is a very large cheese, after all."
-  :graceful                                => "And graceful. I had wondered why they stare when I land."
-  :eloquent                                => "And eloquent. I could say a great deal about that."
-  :solemn                                  => "And solemn. Why else would I always wear black?"
-  :generous                                => "And generous. I have been letting him look at the cheese."
-  :regal                                   => "And regal. We had suspected as much."
-  :musical                                 => "And musical. The other birds must be out of tune."
-  :wise                                    => "And wise. Far too wise to be flattered."
-  :humble                                  => "And humble. Magnificently humble."
-  :radiant                                 => "And radiant. That is why they all look away."
-  :inspired                                => "And inspired. I feel something coming on."
-  :singer                                  => "And I can sing. I can SING! They must all be told."
+  :inky or :loud or :sharp_eyed or :hardy => ""
+  :glossy                                 => "And glossy is only a matter of standing in the light."
+  :well_spoken                            => "And a well-spoken bird is one whom nobody asks to repeat it."
+  :careful                                => "And careful, too. I have never once been eaten."
+  :daring                                 => "And daring! I had been calling it hungry."
+  :dainty                                 => "And dainty. It must be the twigs that are badly made."
+  :merry                                  => "And merry. So that is what that noise is."
+  :clever                                 => "And clever. How clever of him to notice."
+  :mighty                                 => "And mighty. This is a very large cheese, after all."
+  :graceful                               => "And graceful. I had wondered why they stare when I land."
+  :eloquent                               => "And eloquent. I could say a great deal about that."
+  :solemn                                 => "And solemn. Why else would I always wear black?"
+  :generous                               => "And generous. I have been letting him look at the cheese."
+  :regal                                  => "And regal. We had suspected as much."
+  :musical                                => "And musical. The other birds must be out of tune."
+  :wise                                   => "And wise. Far too wise to be flattered."
+  :humble                                 => "And humble. Magnificently humble."
+  :radiant                                => "And radiant. That is why they all look away."
+  :inspired                               => "And inspired. I feel something coming on."
+  :singer                                 => "And I can sing. I can SING! They must all be told."
 }
 
 pub table heading_for(verdict: Verdict) -> Str {

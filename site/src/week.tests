@@ -16,7 +16,7 @@ test "the cheese falls once she's pleased enough, which ends the talk" {
 test "she listens to three compliments a morning" {
   var week = Week()
   for _ in 0..3 {
-    expect week.play(:flatter(plain(:black, comparison: :peacock)))
+    expect week.play(:flatter(plain(:inky, comparison: :peacock)))
   }
 
   expect week.today.pleasure() == 3

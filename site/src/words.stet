@@ -21,7 +21,7 @@ pub table icon_for(theme: Theme) -> icons.Drawing {
 
 pub fn comparative_of(quality: Quality) -> Text {
   match quality {
-    :black => "blacker"
+    :inky => "inkier"
     :loud => "louder"
     :sharp_eyed => "sharper-eyed"
     :hardy => "hardier"
@@ -40,26 +40,26 @@ pub fn comparative_of(quality: Quality) -> Text {
 
 // The fox's private opinion, which hints at how her venture will go.
 pub table aside_on(quality: Quality) -> Str {
-  :black or :loud or :sharp_eyed or :hardy => "She knows that already, but an old truth calms her."
-  :glossy                                  => "She does shine, after rain."
-  :well_spoken                             => "You can hear every consonant, at half a mile."
-  :careful                                 => "She looks twice at a worm."
-  :daring                                  => "You once saw her rob a cat."
-  :dainty                                  => "She has feet like a garden rake."
-  :merry                                   => "She really is funny, mostly at your expense."
-  :clever                                  => "She gets a cheese every day. You don't."
-  :mighty                                  => "She weighs about as much as a turnip."
-  :graceful                                => "She lands like a dropped umbrella."
-  :eloquent                                => "She once talked a toad out of his hole."
-  :solemn                                  => "She only dresses for it."
-  :generous                                => "She leaves the rinds out for the mice."
-  :regal                                   => "She was hatched behind the midden."
-  :musical                                 => "She couldn't carry a tune in a bucket."
-  :wise                                    => "About everyone but herself, she is."
-  :humble                                  => "Not after this week."
-  :radiant                                 => "She is the darkest thing in the wood."
-  :inspired                                => "There is something in the way she arranges spoons."
-  :singer                                  => "Like a gate. Though a funny song, with real feeling, needs no music."
+  :inky or :loud or :sharp_eyed or :hardy => "She knows that already, but an old truth calms her."
+  :glossy                                 => "She does shine, after rain."
+  :well_spoken                            => "You can hear every consonant, at half a mile."
+  :careful                                => "She looks twice at a worm."
+  :daring                                 => "You once saw her rob a cat."
+  :dainty                                 => "She has feet like a garden rake."
+  :merry                                  => "She really is funny, mostly at your expense."
+  :clever                                 => "She gets a cheese every day. You don't."
+  :mighty                                 => "She weighs about as much as a turnip."
+  :graceful                               => "She lands like a dropped umbrella."
+  :eloquent                               => "She once talked a toad out of his hole."
+  :solemn                                 => "She only dresses for it."
+  :generous                               => "She leaves the rinds out for the mice."
+  :regal                                  => "She was hatched behind the midden."
+  :musical                                => "She couldn't carry a tune in a bucket."
+  :wise                                   => "About everyone but herself, she is."
+  :humble                                 => "Not after this week."
+  :radiant                                => "She is the darkest thing in the wood."
+  :inspired                               => "There is something in the way she arranges spoons."
+  :singer                                 => "Like a gate. Though a funny song, with real feeling, needs no music."
 }
 
 pub fn rival_in(comparison: Comparison) -> Text {

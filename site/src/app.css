@@ -1,0 +1,1 @@
+.desk { grid-area: desk }

@@ -1,0 +1,25 @@
+import test_tabs { css, open_tab }
+import ./playing { compose, say }
+
+with test_tabs
+
+test "her picture shows what her feathers say" {
+  tab = open_tab("/")
+  expect tab.count(css(".crow.calm")) == 1
+  compose(tab, "glossy", "hen", "Sun on her wing")
+  expect tab.count(css(".crow.pleased")) == 1
+  tab.click("peacock")
+  expect tab.count(css(".crow.wavering")) == 1
+  tab.click("phoenix")
+  expect tab.count(css(".crow.bristling")) == 1 and tab.count(css(".fox.abashed")) == 0
+  tab.click("Say it")
+  expect tab.count(css(".crow.bristling")) == 1 and tab.count(css(".fox.abashed")) == 1
+}
+
+test "the cheese goes from her beak to the ground" {
+  tab = open_tab("/")
+  say(tab, "glossy", "peacock", "Sun on her wing")
+  expect tab.count(css(".crow .cheese")) == 1 and tab.count(css(".fallen")) == 0
+  say(tab, "careful", "magpie", "The dairy latch")
+  expect tab.count(css(".crow .cheese")) == 0 and tab.count(css(".fallen")) == 1
+}
