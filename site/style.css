@@ -25,6 +25,15 @@ body, .book { background: var(--paper); color: var(--ink) }
   gap: 0.7rem 1.75rem;
 }
 
+/* A passage of the fable, under the picture. */
+.passage { padding: 1rem 1.4rem; border: 1px solid var(--rule); border-radius: 0.8rem; background: var(--page) }
+.passage h2 { margin: 0; font-size: 1.7rem; letter-spacing: 0 }
+.passage p { margin: 0.3rem 0; font-size: 1.05rem; line-height: 1.4 }
+.passage .kicker { margin: 0; color: var(--faded); font-size: 0.78rem; font-weight: 700; letter-spacing: 0.08em; text-transform: uppercase }
+.passage button { margin-top: 0.5rem; font-size: 1.05rem }
+.gain { color: var(--moss) }
+.loss { color: var(--rust) }
+
 /* Each part of a compliment is a group of radio buttons, which are drawn as plaques or chips. */
 fieldset { display: block; min-width: 0; margin: 0; padding: 0; border: 0 }
 legend { margin: 0; padding: 0; font-size: 0.95rem; font-weight: 700 }

@@ -1,7 +1,9 @@
-import ./scene { Scene }
-import ./composer { Composer }
+import widgets/dialog
+import ./afternoon { Afternoon }
 import ./game
 import ./ladder { Ladder }
+import ./morning { Morning }
+import ./scene { Scene }
 
 view Page() {
   <div class="book light">
@@ -10,8 +12,9 @@ view Page() {
       <Scene/>
       <Ladder/>
       <section class="desk">
-        if game.story.is_listening() { <Composer/> }
+        if game.story.phase == :morning { <Morning/> } else { <Afternoon/> }
       </section>
     </main>
+    <dialog.ConfirmDialog/>
   </div>
 }

@@ -3,6 +3,7 @@ import icons { Icon }
 import ./compliments { Comparison, Evidence, Fib }
 import ./game
 import ./qualities { Theme }
+import ./week
 import ./words
 
 pub view Composer() {
@@ -58,7 +59,7 @@ view Comparisons() {
           on.choose={game.choose_comparison(comparison)}
         >
           if game.quality is some(quality) {
-            thrill = comparison.effect_on(quality).thrill
+            thrill = week.pleasure_from(quality, comparison, not game.story.crow.holds(quality))
             <span class="thrill" role="img" aria-label="pleasure {thrill}">"♥{thrill}"</span>
           }
         </Chip>

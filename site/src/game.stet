@@ -5,6 +5,17 @@ import ./week { Move, Week }
 
 pub var story = Week()
 
+// This is which of the afternoon's ventures is on show.
+var act: Size = 0
+
+pub live venture = if @story.phase == :afternoon { @story.today.ventures.get(@act) } else { none }
+pub live has_more_ventures = @story.phase == :afternoon and @act + 1 < @story.today.ventures.size
+
+// The page shows only as much of the story as the reader has been told.
+pub live today = if @has_more_ventures { @story.today_as_far_as(@act + 1) } else { @story.today }
+pub live chapters = @story.past + [@today]
+pub live tally = week.tally(@chapters)
+
 pub var quality: Quality? = none
 pub var comparison: Comparison? = none
 pub var evidence: Evidence? = none
@@ -24,8 +35,15 @@ pub fn say_it() {
   if @draft is some(compliment) { play(:flatter(compliment)) }
 }
 
+pub fn let_her_go() { play(:let_her_go) }
+
+pub fn go_on() {
+  if @has_more_ventures { @act += 1 } else { play(:sleep) }
+}
+
 fn play(move: Move) {
   _ = @story.play(move)
+  @act = 0
   clear_draft()
 }
 

@@ -23,7 +23,7 @@ fn morning_mood(story: Week, feathers: Feathers?) -> Mood {
 
 pub view Scene() {
   live mood = morning_mood(game.story, game.feathers)
-  live today = game.story.today
+  live today = game.today
   live is_rebuffed =
     @today.remarks.last().map(remark => not remark.verdict.is_accepted()) else false
 
@@ -40,6 +40,6 @@ pub view Scene() {
         <g transform="translate(474 400)"><g class="fallen"><Cheese day={@today.day}/></g></g>
       }
     </svg>
-    <Bubble/>
+    if game.story.phase == :morning { <Bubble/> }
   </section>
 }

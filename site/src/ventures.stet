@@ -2,46 +2,46 @@
 import json { Json }
 import ./qualities { Quality }
 
-// `heart` is what a venture does to her, and `peace` is what it does to the fox. She prefers the
-// earlier rows, so those that take several beliefs come first.
-pub table Venture | beliefs: List<Quality>       | heart: Int | peace: Int | yields_cheese: Bool {
-  royal_concert   | [:regal, :singer]            | -3         | -3         | true
-  opera           | [:musical, :singer]          | -3         | -2         | true
-  comic_song      | [:merry, :inspired, :singer] | 3          | 1          | true
-  dairy_raid      | [:daring, :clever]           | 2          | 2          | true
-  fox_proofing    | [:careful, :clever]          | 2          | -3         | false
-  borrowed_plumes | [:glossy, :dainty]           | -2         | 1          | false
-  impressions     | [:well_spoken, :merry]       | 2          | -2         | false
-  war             | [:mighty, :regal]            | -2         | -2         | false
-  duel            | [:daring, :mighty]           | -3         | 1          | true
-  prophecy        | [:solemn, :wise]             | -2         | 2          | false
-  good_word       | [:eloquent, :generous]       | 1          | 3          | false
-  parade          | [:glossy]                    | 1          | 1          | false
-  crying_the_news | [:well_spoken]               | 1          | -1         | false
-  inspection      | [:careful]                   | 1          | -1         | false
-  hounds_tail     | [:daring]                    | 1          | -1         | false
-  tea_party       | [:dainty]                    | -1         | 0          | true
-  jokes           | [:merry]                     | 1          | 1          | false
-  pitcher         | [:clever]                    | 2          | 1          | false
-  ram             | [:mighty]                    | -2         | 0          | true
-  ballet          | [:graceful]                  | -2         | 1          | false
-  speech          | [:eloquent]                  | 1          | -1         | true
-  funeral         | [:solemn]                    | -1         | -1         | false
-  supper          | [:generous]                  | 2          | 1          | true
-  coronation      | [:regal]                     | -2         | -2         | false
-  dawn_chorus     | [:musical]                   | -2         | -1         | false
-  trial           | [:wise]                      | 2          | -2         | false
-  lecture         | [:humble]                    | -1         | -1         | true
-  moonrise        | [:radiant]                   | -2         | 2          | false
-  statue          | [:inspired]                  | 2          | 1          | false
-  concert         | [:singer]                    | -3         | -1         | true
-  encore          | [:singer]                    | -1         | -2         | true
-  by_request      | [:singer]                    | 1          | 0          | true
+// `happiness` is what a venture does to her, and `peace` is what it does to the fox. She prefers
+// the earlier rows, so those that take several beliefs come first.
+pub table Venture | beliefs: List<Quality>       | happiness: Int | peace: Int | yields_cheese: Bool {
+  royal_concert   | [:regal, :singer]            | -3             | -3         | true
+  opera           | [:musical, :singer]          | -3             | -2         | true
+  comic_song      | [:merry, :inspired, :singer] | 3              | 1          | true
+  dairy_raid      | [:daring, :clever]           | 2              | 2          | true
+  fox_proofing    | [:careful, :clever]          | 2              | -3         | false
+  borrowed_plumes | [:glossy, :dainty]           | -2             | 1          | false
+  impressions     | [:well_spoken, :merry]       | 2              | -2         | false
+  war             | [:mighty, :regal]            | -2             | -2         | false
+  duel            | [:daring, :mighty]           | -3             | 1          | true
+  prophecy        | [:solemn, :wise]             | -2             | 2          | false
+  good_word       | [:eloquent, :generous]       | 1              | 3          | false
+  parade          | [:glossy]                    | 1              | 1          | false
+  crying_the_news | [:well_spoken]               | 1              | -1         | false
+  inspection      | [:careful]                   | 1              | -1         | false
+  hounds_tail     | [:daring]                    | 1              | -1         | false
+  tea_party       | [:dainty]                    | -1             | 0          | true
+  jokes           | [:merry]                     | 1              | 1          | false
+  pitcher         | [:clever]                    | 2              | 1          | false
+  ram             | [:mighty]                    | -2             | 0          | true
+  ballet          | [:graceful]                  | -2             | 1          | false
+  speech          | [:eloquent]                  | 1              | -1         | true
+  funeral         | [:solemn]                    | -1             | -1         | false
+  supper          | [:generous]                  | 2              | 1          | true
+  coronation      | [:regal]                     | -2             | -2         | false
+  dawn_chorus     | [:musical]                   | -2             | -1         | false
+  trial           | [:wise]                      | 2              | -2         | false
+  lecture         | [:humble]                    | -1             | -1         | true
+  moonrise        | [:radiant]                   | -2             | 2          | false
+  statue          | [:inspired]                  | 2              | 1          | false
+  concert         | [:singer]                    | -3             | -1         | true
+  encore          | [:singer]                    | -1             | -2         | true
+  by_request      | [:singer]                    | 1              | 0          | true
 }
 
 pub Venture is Json
 
-pub fn Venture.is_triumph(self) -> Bool { @heart > 0 }
+pub fn Venture.is_triumph(self) -> Bool { @happiness > 0 }
 
 pub fn Venture.is_encore(self) -> Bool { self is :encore | :by_request }
 

@@ -1,6 +1,6 @@
 // A week of cheeses. Each morning the fox flatters, and each afternoon the crow acts on it.
 import json { Json }
-import ./compliments { Compliment }
+import ./compliments { Comparison, Compliment }
 import ./crow { Crow, Verdict, Weighing }
 import ./qualities { Quality }
 import ./ventures { Venture }
@@ -26,12 +26,14 @@ pub data Remark {
   shaken: List<Quality>,
 }
 
+// What a compliment is worth if she accepts it. There's little thrill in what she already knew.
+pub fn pleasure_from(quality: Quality, comparison: Comparison, is_news: Bool) -> Int {
+  if is_news { comparison.effect_on(quality).thrill } else { 1 }
+}
+
 pub fn Remark.pleasure(self) -> Int {
-  match @verdict {
-    :persuaded => @compliment.comparison.effect_on(@compliment.quality).thrill
-    :reassured => 1
-    else => 0
-  }
+  if not @verdict.is_accepted() { return 0 }
+  pleasure_from(@compliment.quality, @compliment.comparison, @verdict == :persuaded)
 }
 
 pub data Chapter { day: Day, remarks: List<Remark> = [], ventures: List<Venture> = [] }
@@ -49,13 +51,13 @@ pub fn Chapter.cheese_venture(self) -> Venture? {
 pub fn Chapter.is_cheese_won(self) -> Bool { @is_cheese_dropped() or @cheese_venture() is not none }
 
 // What a run of chapters adds up to.
-pub data Tally { cheeses: Int, heart: Int, peace: Int }
+pub data Tally { cheeses: Int, happiness: Int, peace: Int }
 
 pub fn tally(chapters: [Chapter]) -> Tally {
   attempts = chapters.flat_map(chapter => chapter.ventures)
   Tally {
     cheeses: chapters.count(chapter => chapter.is_cheese_won()),
-    heart: attempts.sum(venture => venture.heart),
+    happiness: attempts.sum(venture => venture.happiness),
     peace: attempts.sum(venture => venture.peace),
   }
 }
@@ -155,3 +157,8 @@ fn Week.sleep(edit self) {
 }
 
 pub fn Week.chapters(self) -> List<Chapter> { @past + [@today] }
+
+// An afternoon is told one venture at a time. This leaves out those that are still to come.
+pub fn Week.today_as_far_as(self, ventures_told: Size) -> Chapter {
+  Chapter { ..@today, ventures: @today.ventures[..min(ventures_told, @today.ventures.size)] }
+}

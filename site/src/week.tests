@@ -31,11 +31,11 @@ test "a venture can win the cheese that flattery didn't, but not a second one" {
   ]
   week = replay(raid)
   expect week.today.cheese_venture() == :dairy_raid
-  expect tally(week.chapters()) == Tally { cheeses: 1, heart: 2, peace: 2 }
+  expect tally(week.chapters()) == Tally { cheeses: 1, happiness: 2, peace: 2 }
 
   both = replay([:flatter(plain(:well_spoken, comparison: :nightingale))] + raid)
   expect both.today.cheese_venture() is none
-  expect tally(both.chapters()) == Tally { cheeses: 1, heart: 3, peace: 1 }
+  expect tally(both.chapters()) == Tally { cheeses: 1, happiness: 3, peace: 1 }
 }
 
 test "the fox can cite only a triumph that has happened" {

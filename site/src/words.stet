@@ -2,6 +2,7 @@
 import icons
 import ./compliments { Comparison, Compliment, Evidence }
 import ./qualities { Quality, Theme }
+import ./tales { tale_of }
 
 pub fn name_of(quality: Quality) -> Text {
   match quality {
@@ -77,7 +78,7 @@ pub fn label_of(evidence: Evidence) -> Text {
     :sight(:voice) => "Her morning call"
     :sight(:wits) => "The dairy latch"
     :sight(:spirit) => "Last winter"
-    :feat(venture) => venture.name
+    :feat(venture) => tale_of(venture).title
     :fib(:everyone_says_so) => "They all admire you"
     :fib(:only_i_notice) => "Only I admire you"
     :fib(:knew_your_mother) => "I knew your mother"
@@ -93,7 +94,7 @@ pub fn testimony_of(evidence: Evidence) -> Text {
     :sight(:voice) => "I have heard you from three fields away."
     :sight(:wits) => "I watched you lift the dairy latch."
     :sight(:spirit) => "I saw you sit out the great frost."
-    :feat(venture) => "Who could forget {venture.name}?"
+    :feat(venture) => "I need only mention {tale_of(venture).title.replace("The ", "the ")}."
     :fib(:everyone_says_so) => "The whole wood admires you."
     :fib(:only_i_notice) => "Nobody in this wood admires you but me."
     :fib(:knew_your_mother) => "I knew your mother, and she was just the same."

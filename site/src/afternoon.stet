@@ -1,0 +1,70 @@
+// The fable's report of an afternoon, one venture at a time.
+import ./game
+import ./tales { tale_of }
+import ./ventures { Venture }
+import ./week { Chapter }
+import ./words
+
+pub view Afternoon() {
+  live day = game.today.day
+
+  <article class="passage">
+    <div aria-live="polite">
+      if game.venture is some(venture) {
+        <p class="kicker">
+          "{@day.title} afternoon · {if venture.is_triumph() { "a triumph" } else { "a fiasco" }}"
+        </p>
+        <h2>{tale_of(venture).title}</h2>
+        <Report venture={venture}/>
+      } else {
+        <p class="kicker">"{@day.title} afternoon"</p>
+        <h2>"Nothing happens"</h2>
+        <p>"She has no new opinion of herself to try out, and the wood has a nap."</p>
+      }
+    </div>
+    <footer>
+      <button class="primary" autofocus on.click={game.go_on()}>
+        if game.has_more_ventures {
+          "And then…"
+        } else if @day == :sunday {
+          "Read the moral"
+        } else {
+          "Sleep on it"
+        }
+      </button>
+      if not game.has_more_ventures or game.today.is_cheese_won() {
+        <p class="cheese-news">{fate_of_cheese(game.today)}</p>
+      }
+    </footer>
+  </article>
+}
+
+pub fn fate_of_cheese(chapter: Chapter) -> Text {
+  cheese = chapter.day.cheese
+  if chapter.is_cheese_dropped() { return "You flattered the {cheese} out of her beak." }
+  venture = chapter.cheese_venture() else return "She eats the {cheese} herself."
+  if venture is :supper | :dairy_raid {
+    "She insists that you have the {cheese}."
+  } else {
+    "She opens her beak, and the {cheese} is yours."
+  }
+}
+
+pub view Report(venture: Venture) {
+  <p class="because">
+    "Because she believes that she is " <mark>{words.listed(venture.beliefs)}</mark> "."
+  </p>
+  <div class="effects">
+    <Effect label="Her happiness" change={venture.happiness} story={tale_of(venture).for_her}/>
+    <Effect label="Your peace" change={venture.peace} story={tale_of(venture).for_you}/>
+  </div>
+}
+
+view Effect(label: Str, change: Int, story: Str) {
+  <p>
+    <b class.gain={change > 0} class.loss={change < 0}>
+      if change == 0 { "{label} is unchanged" } else { "{label} {words.signed(change)}" }
+    </b>
+    {story}
+  </p>
+}
