@@ -1,10 +1,17 @@
 .scene { grid-area: scene; position: relative; container-type: inline-size; --sky: #d9ebe6 }
 .scene > svg { display: block; width: 100%; border-radius: 0.8rem; box-shadow: 0 0 0 1px var(--rule) }
+.afternoon { --sky: #fbe3b6 }
+.moonless { --sky: #39406b; --daylight: 0 }
+
+.camera, .performer { transition: translate 1s ease-in-out, scale 1s ease-in-out }
+.splash { fill: #93c6cf; stroke: #dff1ef; stroke-width: 4; animation: appear 0.3s 0.9s both }
+
+@keyframes appear { from { opacity: 0 } }
 
 .fallen { animation: fall 1.1s both }
 
 @keyframes fall {
-  0% { translate: -92px -288px; rotate: -200deg; animation-timing-function: ease-in }
+  0% { translate: -120px -304px; rotate: -200deg; animation-timing-function: ease-in }
   65% { translate: -12px 0; rotate: -20deg; animation-timing-function: ease-out }
   82% { translate: -5px -22px; animation-timing-function: ease-in }
 }

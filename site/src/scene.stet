@@ -1,45 +1,80 @@
 // The wood as it is at this moment in the story.
+import ./audience { Audience, Notes }
 import ./bubble { Bubble }
 import ./cheese_picture { Cheese }
-import ./crow { Feathers }
 import ./crow_picture { CrowPicture, Mood }
 import ./fox_picture { FoxPicture }
 import ./game
-import ./week { Week }
+import ./staging { Place }
 import ./wood_picture { Clearing, Distance, Oak }
 
-fn morning_mood(story: Week, feathers: Feathers?) -> Mood {
-  if story.today.is_cheese_dropped() { return :crying_out }
-  match feathers {
-    :fluffed => :pleased
-    :wavering => :wavering
-    :bristling => :bristling
-    none => match story.today.remarks.last() {
-      some(remark) => if remark.verdict.is_accepted() { :pleased } else { :bristling }
-      none => :calm
-    }
-  }
+live is_morning = game.story.phase == :morning
+live place: Place = game.venture.map(venture => staging.place_of(venture)) else :oak
+
+live mood: Mood = match game.venture {
+  some(venture) => staging.mood_during(venture)
+  none => if @is_morning { staging.morning_mood(game.today, game.feathers) } else { :calm }
+}
+
+live is_fox_abashed = match game.venture {
+  some(venture) => venture.peace < 0
+  none => @is_morning and staging.was_rebuffed(game.today)
 }
 
 pub view Scene() {
-  live mood = morning_mood(game.story, game.feathers)
-  live today = game.today
-  live is_rebuffed =
-    @today.remarks.last().map(remark => not remark.verdict.is_accepted()) else false
+  live camera = @place.camera()
 
-  <section class="scene">
-    <svg viewBox="0 0 960 440" role="img" aria-label="The crow is in the oak, {@mood.described}.">
-      <Distance/>
-      <Oak/>
-      <Clearing/>
-      <g transform="translate(550 414)"><FoxPicture is_abashed={@is_rebuffed}/></g>
-      <g transform="translate(280 213) scale(1.1)">
-        <CrowPicture mood={@mood} cheese={if @today.is_cheese_won() { none } else { @today.day }}/>
+  <section class="scene {game.story.phase.name}" class.moonless={game.venture == :moonrise}>
+    <svg
+      viewBox="0 0 960 440"
+      role="img"
+      aria-label="The crow is {@place.described}, {@mood.described}."
+    >
+      <g class="camera" style.translate="{@camera.0}px {@camera.1}px" style.scale="{@place.zoom}">
+        <Distance/>
+        <Oak/>
+        <Clearing/>
+        <Onlookers/>
+        <Performer/>
+        <g transform="translate(570 420)"><FoxPicture is_abashed={@is_fox_abashed}/></g>
+        if game.today.is_cheese_won() {
+          <g transform="translate(500 410)"><g class="fallen"><Cheese day={game.today.day}/></g></g>
+        }
       </g>
-      if @today.is_cheese_won() {
-        <g transform="translate(474 400)"><g class="fallen"><Cheese day={@today.day}/></g></g>
-      }
     </svg>
-    if game.story.phase == :morning { <Bubble/> }
+    if @is_morning { <Bubble/> }
   </section>
+}
+
+view Performer() {
+  live has_cheese = not game.today.is_cheese_won() and game.story.phase != :over
+
+  <g class="performer" style.translate="{@place.x}px {@place.y}px" style.scale="{@place.size}">
+    <CrowPicture
+      mood={@mood}
+      cheese={if @has_cheese and @mood != :crying_out { game.today.day } else { none }}
+    />
+    if game.venture is some(venture) and venture.beliefs.has(:singer) {
+      <Notes is_sour={not venture.is_triumph()}/>
+    }
+    if @place == :pond {
+      <path
+        class="splash"
+        d="M -120 -30 q 30 -16 56 -4 t 56 -4 t 56 4 t 50 0 q -10 44 -110 44 t -108 -40"
+      />
+    }
+  </g>
+}
+
+view Onlookers() {
+  venture = game.venture else return
+  (x, y) = match @place {
+    :stump | :oak | :sky => (392, 386)
+    :bank | :pond => (846, 346)
+    :field | :farm => (820, 330)
+  }
+
+  <g key={venture.name} transform="translate({x} {y}) scale(0.85)">
+    <Audience is_delighted={venture.is_triumph()}/>
+  </g>
 }

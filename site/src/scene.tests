@@ -23,3 +23,20 @@ test "the cheese goes from her beak to the ground" {
   say(tab, "careful", "magpie", "The dairy latch")
   expect tab.count(css(".crow .cheese")) == 0 and tab.count(css(".fallen")) == 1
 }
+
+test "she goes to where each venture is, and comes home in the morning" {
+  tab = open_tab("/")
+  picture = css(".scene > svg")
+  say(tab, "glossy", "hen", "Sun on her wing")
+  say(tab, "dainty", "hen", "Sun on her wing")
+  say(tab, "daring", "hen", "Last winter")
+  tab.click("See what she does")
+  expect tab.attribute(picture, "aria-label") == "The crow is beside the pond, crestfallen."
+  expect tab.count(css(".audience")) == 1 and tab.count(css(".audience.delighted")) == 0
+  tab.click("And then…")
+  expect tab.attribute(picture, "aria-label")
+    == "The crow is at the farm, fluffed up with pleasure."
+  expect tab.count(css(".audience.delighted")) == 1
+  tab.click("Sleep on it")
+  expect tab.attribute(picture, "aria-label") == "The crow is in the oak, sleek and watchful."
+}
