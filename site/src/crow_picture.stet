@@ -1,5 +1,7 @@
 // The crow, who is drawn with her feet at the origin, facing right.
 import ./cheese_picture { Cheese }
+import ./qualities { Quality }
+import ./regalia { Finery, Headgear }
 import ./week { Day }
 
 pub table Mood | described: Str {
@@ -11,7 +13,7 @@ pub table Mood | described: Str {
   crestfallen  | "crestfallen"
 }
 
-pub view CrowPicture(mood: Mood, cheese: Day?) {
+pub view CrowPicture(mood: Mood, cheese: Day?, beliefs: List<Quality>) {
   <g class="crow {mood.name}">
     <path
       class="legs"
@@ -28,7 +30,8 @@ pub view CrowPicture(mood: Mood, cheese: Day?) {
           d="M -2 -52 q -22 12 -50 13 M -4 -63 q -18 12 -42 16 M -6 -73 q -10 8 -26 14"
         />
       </g>
-      <Head cheese={cheese}/>
+      <Head cheese={cheese} beliefs={beliefs}/>
+      for belief in beliefs { <Finery belief={belief}/> }
     </g>
   </g>
 }
@@ -55,7 +58,7 @@ view Ruff() {
   </g>
 }
 
-view Head(cheese: Day?) {
+view Head(cheese: Day?, beliefs: List<Quality>) {
   <g class="head">
     <path class="crest" d="M 6 -126 l -14 -14 l 19 5 l -5 -19 l 15 16 l 5 -17 l 7 22 Z"/>
     <path class="beak jaw" d="M 40 -110 L 82 -107 Q 64 -96 40 -98 Z"/>
@@ -69,5 +72,6 @@ view Head(cheese: Day?) {
     <circle class="pupil" cx="32.5" cy="-117.5" r="4.2"/>
     <path class="lid" d="M 20 -130 h 21 v 11 h -21 Z"/>
     <path class="tear" d="M 27 -109 q -6 9 0 10 q 6 -1 0 -10"/>
+    for belief in beliefs { <Headgear belief={belief}/> }
   </g>
 }

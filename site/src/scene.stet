@@ -5,6 +5,8 @@ import ./cheese_picture { Cheese }
 import ./crow_picture { CrowPicture, Mood }
 import ./fox_picture { FoxPicture }
 import ./game
+import ./keepsakes { Keepsakes }
+import ./qualities { Quality }
 import ./staging { Place }
 import ./wood_picture { Clearing, Distance, Oak }
 
@@ -34,6 +36,7 @@ pub view Scene() {
         <Distance/>
         <Oak/>
         <Clearing/>
+        <Keepsakes attempts={game.chapters.flat_map(chapter => chapter.ventures)}/>
         <Onlookers/>
         <Performer/>
         <g transform="translate(570 420)"><FoxPicture is_abashed={@is_fox_abashed}/></g>
@@ -52,6 +55,7 @@ view Performer() {
   <g class="performer" style.translate="{@place.x}px {@place.y}px" style.scale="{@place.size}">
     <CrowPicture
       mood={@mood}
+      beliefs={Quality.all.filter(quality => game.story.crow.beliefs.has(quality))}
       cheese={if @has_cheese and @mood != :crying_out { game.today.day } else { none }}
     />
     if game.venture is some(venture) and venture.beliefs.has(:singer) {

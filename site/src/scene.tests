@@ -40,3 +40,22 @@ test "she goes to where each venture is, and comes home in the morning" {
   tab.click("Sleep on it")
   expect tab.attribute(picture, "aria-label") == "The crow is in the oak, sleek and watchful."
 }
+
+test "she dresses for a belief, for as long as she has it" {
+  tab = open_tab("/")
+  say(tab, "daring", "hen", "Last winter")
+  expect tab.count(css(".worn")) == 1
+  say(tab, "careful", "hen", "The dairy latch")
+  expect tab.count(css(".worn")) == 0
+}
+
+test "a keepsake appears when its venture is told, and stays" {
+  tab = open_tab("/")
+  say(tab, "glossy", "peacock", "Sun on her wing")
+  say(tab, "daring", "eagle", "Last winter")
+  tab.click("See what she does")
+  expect tab.attribute(css("[data-keepsake]"), "data-keepsake") == "ducks"
+  tab.click("And then…")
+  tab.click("Sleep on it")
+  expect tab.count(css("[data-keepsake]")) == 2 and tab.count(css("[data-keepsake=hound]")) == 1
+}
