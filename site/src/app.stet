@@ -1,13 +1,16 @@
 import widgets/dialog
+import widgets/tooltips
 import ./afternoon { Afternoon }
+import ./fable { Fable }
 import ./game
 import ./ladder { Ladder }
+import ./masthead { Masthead }
 import ./morning { Morning }
 import ./scene { Scene }
 
 view Page() {
   <div class="book light">
-    <h1>"A Ladder of Compliments"</h1>
+    <Masthead/>
     <main class="spread">
       <Scene/>
       <Ladder/>
@@ -15,6 +18,8 @@ view Page() {
         if game.story.phase == :morning { <Morning/> } else { <Afternoon/> }
       </section>
     </main>
+    <Fable/>
+    <tooltips.Tooltips/>
     <dialog.ConfirmDialog/>
   </div>
 }

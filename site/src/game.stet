@@ -1,7 +1,7 @@
 // The page's state: the week so far, and the compliment that the fox is putting together.
 import ./compliments { Comparison, Compliment, Evidence }
 import ./qualities { Quality }
-import ./week { Move, Week }
+import ./week { Day, Move, Week }
 
 pub var story = Week()
 
@@ -15,6 +15,12 @@ pub live has_more_ventures = @story.phase == :afternoon and @act + 1 < @story.to
 pub live today = if @has_more_ventures { @story.today_as_far_as(@act + 1) } else { @story.today }
 pub live chapters = @story.past + [@today]
 pub live tally = week.tally(@chapters)
+
+// Whether a day has been told to its end.
+pub fn is_finished(day: Day) -> Bool {
+  Int(day) < @story.past.size
+    or (day == @today.day and @story.phase != :morning and not @has_more_ventures)
+}
 
 pub var quality: Quality? = none
 pub var comparison: Comparison? = none

@@ -1,0 +1,54 @@
+// The whole fable so far, which is also the fox's record of what he has told her.
+import ./afternoon { Report, fate_of_cheese }
+import ./game
+import ./tales { tale_of }
+import ./thoughts
+import ./week { Chapter, Remark }
+import ./words
+
+pub view Fable() {
+  <section class="fable">
+    <h2>"The fable so far"</h2>
+    <p class="opening">
+      "A crow sat in an oak with a cheese in her beak, as she did every day. A fox, who had read "
+      "about this, told her that she could sing, and she looked at him as if he were a fool. He saw "
+      "that he would have to begin lower down."
+    </p>
+    for chapter in game.chapters key chapter.day { <Day chapter={chapter}/> }
+  </section>
+}
+
+view Day(chapter: Chapter) {
+  live is_finished = game.is_finished(chapter.day)
+
+  <article>
+    <h3>{chapter.day.title} <small>{chapter.day.cheese}</small></h3>
+    <div>
+      for i, remark in chapter.remarks key i { <Exchange remark={remark}/> }
+      if chapter.remarks.is_empty() {
+        <p class="quiet">
+          if @is_finished { "You said nothing." } else { "You have yet to speak." }
+        </p>
+      }
+      for venture in chapter.ventures {
+        <div class="venture">
+          <h4>{tale_of(venture).title}</h4>
+          <Report venture={venture}/>
+        </div>
+      }
+      if @is_finished { <p class="quiet fate">{fate_of_cheese(chapter)}</p> }
+    </div>
+  </article>
+}
+
+view Exchange(remark: Remark) {
+  <div class="exchange">
+    <p class="said">{words.spoken(remark.compliment)}</p>
+    <p class="outcome">
+      <b class={if remark.verdict.is_accepted() { "gain" } else { "loss" }}>
+        "{thoughts.heading_for(remark.verdict)}."
+      </b>
+      " {thoughts.reckoning(remark)}"
+    </p>
+  </div>
+}

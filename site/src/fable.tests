@@ -1,0 +1,36 @@
+import test_tabs { css, open_tab }
+import ./playing { say, text_of }
+
+with test_tabs
+
+test "the fable and the score keep pace with the telling" {
+  tab = open_tab("/")
+  expect text_of(tab, ".fable .quiet") == "You have yet to speak."
+  say(tab, "well-spoken", "hen", "I knew your mother")
+  say(tab, "merry", "phoenix", "Her morning call")
+  say(tab, "careful", "magpie", "The dairy latch")
+  expect tab.texts(css(".said")) == [
+    "“Madam, you are better spoken than the farmer's hen. I knew your mother, and she was just the same.”",
+    "“Madam, you are merrier than the phoenix herself. I have heard you from three fields away.”",
+    "“Madam, you are more careful than your cousin the magpie. I watched you lift the dairy latch.”",
+  ]
+  expect text_of(tab, ".outcome b") == "She believes it. | Too far. | She believes it."
+
+  tab.click("See what she does")
+  expect text_of(tab, ".fable h4") == "The Daily News" and text_of(tab, ".fate") == ""
+  expect text_of(tab, ".tally dd") == "0 | +1 | −1" and tab.count(css(".at_stake")) == 1
+  tab.click("And then…")
+  expect text_of(tab, ".fable h4") == "The Daily News | The Inspection"
+  expect text_of(tab, ".tally dd") == "0 | +2 | −2"
+
+  tab.click("Sleep on it")
+  say(tab, "clever", "owl", "The Inspection")
+  say(tab, "merry", "nightingale", "The Daily News")
+  tab.click("See what she does")
+  tab.click("And then…")
+  expect text_of(tab, ".tally dd") == "1 | +6 | −7"
+  expect text_of(tab, ".fate")
+    == "She eats the Cheddar herself. | You flattered the Edam out of her beak."
+  expect text_of(tab, ".hers span") == "Mon" and text_of(tab, ".yours span") == "Tue"
+  expect tab.count(css(".to_come")) == 5
+}
