@@ -17,7 +17,7 @@
 
 body, .book { background: var(--paper); color: var(--ink) }
 
-.book { max-width: 84rem; margin-inline: auto; padding: 0.6rem 1.5rem 3rem }
+.book { min-height: 100dvh; max-width: 84rem; margin-inline: auto; padding: 0.6rem 1.5rem 3rem }
 
 .spread {
   display: grid;

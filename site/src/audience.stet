@@ -36,7 +36,7 @@ view Hedgehog() {
 pub view Notes(is_sour: Bool) {
   <g class="notes" class.sour={is_sour}>
     for i in 0..5 {
-      <g transform="translate({96 + i * 24} {-140 - i % 2 * 30})">
+      <g transform="translate({92 + i * 26} {-112 - i % 2 * 28})">
         <g class="note" style.animation-delay="{i * -450}ms">
           <ellipse rx="9" ry="6.5"/>
           <path

@@ -3,15 +3,15 @@ import ./ventures { Venture }
 
 // `x` and `y` are where a keepsake stands.
 pub table Keepsake | x: Int | y: Int {
-  scarecrow        | 712    | 306
-  ram              | 655    | 330
-  hound            | 722    | 318
+  scarecrow        | 728    | 300
+  ram              | 684    | 338
+  hound            | 764    | 330
   bell             | 817    | 243
   planks           | 772    | 292
   churn            | 940    | 304
   statue           | 178    | 352
   throne           | 290    | 362
-  gravestone       | 462    | 342
+  gravestone       | 420    | 338
   music_stand      | 232    | 376
   notice           | 58     | 300
   bunting          | 106    | 258
@@ -22,7 +22,7 @@ pub table Keepsake | x: Int | y: Int {
   pitcher          | 712    | 392
   plumes           | 760    | 434
   teacup           | 806    | 434
-  eagle            | 770    | 100
+  eagle            | 752    | 132
 }
 
 table left_by(venture: Venture) -> Keepsake? {
@@ -218,7 +218,7 @@ view Drawing(keepsake: Keepsake) {
       stroke="#5f86a0"
       stroke-width="2"
     />
-    :eagle => {
+    :eagle => <g transform="scale(0.65)">
       <path
         d="M 0 0 Q -30 -40 -80 -30 l 14 8 l -8 6 l 16 4 l -4 7 Q -30 0 -10 16 l 4 20 h 22 l -4 -20 Q 34 0 62 -8 l -5 -7 l 15 -5 l -8 -5 l 14 -9 Q 30 -40 0 0 Z"
         fill="#6b4a32"
@@ -226,6 +226,6 @@ view Drawing(keepsake: Keepsake) {
       <circle cx="-2" cy="-8" r="10" fill={linen}/>
       <path d="M -10 -12 q -12 1 -10 11 l 10 -3 Z" fill={gold}/>
       <circle cx="-5" cy="-10" r="1.6" fill={iron}/>
-    }
+    </g>
   }
 }

@@ -4,6 +4,8 @@
 .moonless { --sky: #39406b; --daylight: 0 }
 
 .camera, .performer { transition: translate 1s ease-in-out, scale 1s ease-in-out }
+.flatterer { transition: scale 0.4s }
+.flatterer.turned { scale: -0.72 0.72 }
 .splash { fill: #93c6cf; stroke: #dff1ef; stroke-width: 4; animation: appear 0.3s 0.9s both }
 
 @keyframes appear { from { opacity: 0 } }

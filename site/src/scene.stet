@@ -10,6 +10,8 @@ import ./qualities { Quality }
 import ./staging { Place }
 import ./wood_picture { Clearing, Distance, Oak }
 
+const fox_x = 570.0
+
 live is_morning = game.story.phase == :morning
 live place: Place = game.venture.map(venture => staging.place_of(venture)) else :oak
 
@@ -39,7 +41,9 @@ pub view Scene() {
         <Keepsakes attempts={game.chapters.flat_map(chapter => chapter.ventures)}/>
         <Onlookers/>
         <Performer/>
-        <g transform="translate(570 420)"><FoxPicture is_abashed={@is_fox_abashed}/></g>
+        <g class="flatterer" class.turned={@place.x > fox_x} style.translate="{fox_x}px 420px">
+          <FoxPicture is_abashed={@is_fox_abashed}/>
+        </g>
         if game.today.is_cheese_won() {
           <g transform="translate(500 410)"><g class="fallen"><Cheese day={game.today.day}/></g></g>
         }

@@ -8,7 +8,7 @@ import ./week { Chapter }
 pub table Place | x: F64 | y: F64 | size: F64 | zoom: F64 | described: Str {
   oak           | 280.0  | 213.0  | 1.1       | 1.0       | "in the oak"
   stump         | 310.0  | 361.0  | 0.62      | 1.6       | "on the stump"
-  field         | 640.0  | 312.0  | 0.4       | 1.9       | "in the field"
+  field         | 680.0  | 312.0  | 0.4       | 1.9       | "in the field"
   farm          | 770.0  | 290.0  | 0.4       | 1.9       | "at the farm"
   bank          | 742.0  | 372.0  | 0.52      | 1.9       | "beside the pond"
   pond          | 800.0  | 402.0  | 0.52      | 1.9       | "in the pond"
