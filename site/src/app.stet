@@ -1,6 +1,7 @@
 import widgets/dialog
 import widgets/tooltips
 import ./afternoon { Afternoon }
+import ./epilogue { Epilogue }
 import ./fable { Fable }
 import ./game
 import ./ladder { Ladder }
@@ -15,7 +16,11 @@ view Page() {
       <Scene/>
       <Ladder/>
       <section class="desk">
-        if game.story.phase == :morning { <Morning/> } else { <Afternoon/> }
+        match game.story.phase {
+          :morning => <Morning/>
+          :afternoon => <Afternoon/>
+          :over => <Epilogue/>
+        }
       </section>
     </main>
     <Fable/>

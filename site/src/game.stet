@@ -47,13 +47,18 @@ pub fn go_on() {
   if @has_more_ventures { @act += 1 } else { play(:sleep) }
 }
 
-fn play(move: Move) {
-  _ = @story.play(move)
-  @act = 0
-  clear_draft()
+pub fn start_over() {
+  @story = Week()
+  forget_the_moment()
 }
 
-fn clear_draft() {
+fn play(move: Move) {
+  _ = @story.play(move)
+  forget_the_moment()
+}
+
+fn forget_the_moment() {
+  @act = 0
   @quality = none
   @comparison = none
   @evidence = none

@@ -13,3 +13,13 @@ pub fn say(tab: BrowserTab, quality: Str, comparison: Str, evidence: Str) {
 }
 
 pub fn text_of(tab: BrowserTab, selector: Str) -> Text { tab.texts(css(selector)).join(" | ") }
+
+// Sits through the afternoon, and goes on to the next morning or to the moral.
+pub fn finish_the_day(tab: BrowserTab) {
+  tab.click(
+    if tab.is_visible("Say no more today") { "Say no more today" } else { "See what she does" }
+  )
+  if tab.is_visible("Say nothing") { tab.click("Say nothing") }
+  while tab.is_visible("And then…") { tab.click("And then…") }
+  tab.click(if tab.is_visible("Sleep on it") { "Sleep on it" } else { "Read the moral" })
+}

@@ -1,6 +1,7 @@
 .scene { grid-area: scene; position: relative; container-type: inline-size; --sky: #d9ebe6 }
 .scene > svg { display: block; width: 100%; border-radius: 0.8rem; box-shadow: 0 0 0 1px var(--rule) }
 .afternoon { --sky: #fbe3b6 }
+.over { --sky: #d9a3a0 }
 .moonless { --sky: #39406b; --daylight: 0 }
 
 .camera, .performer { transition: translate 1s ease-in-out, scale 1s ease-in-out }

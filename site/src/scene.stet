@@ -13,16 +13,24 @@ import ./wood_picture { Clearing, Distance, Oak }
 const fox_x = 570.0
 
 live is_morning = game.story.phase == :morning
+live is_over = game.story.phase == :over
 live place: Place = game.venture.map(venture => staging.place_of(venture)) else :oak
 
 live mood: Mood = match game.venture {
   some(venture) => staging.mood_during(venture)
-  none => if @is_morning { staging.morning_mood(game.today, game.feathers) } else { :calm }
+  none if @is_morning => staging.morning_mood(game.today, game.feathers)
+  none if @is_over and game.tally.happiness > 0 => :pleased
+  none if @is_over and game.tally.happiness < 0 => :crestfallen
+  none => :calm
 }
 
 live is_fox_abashed = match game.venture {
   some(venture) => venture.peace < 0
-  none => @is_morning and staging.was_rebuffed(game.today)
+  none => if @is_over {
+    game.tally.peace < 0
+  } else {
+    @is_morning and staging.was_rebuffed(game.today)
+  }
 }
 
 pub view Scene() {
@@ -54,7 +62,7 @@ pub view Scene() {
 }
 
 view Performer() {
-  live has_cheese = not game.today.is_cheese_won() and game.story.phase != :over
+  live has_cheese = not game.today.is_cheese_won() and not @is_over
 
   <g class="performer" style.translate="{@place.x}px {@place.y}px" style.scale="{@place.size}">
     <CrowPicture

@@ -1,0 +1,43 @@
+// How a week is summed up.
+import json { Json }
+import ./ventures { Venture }
+import ./week { Week }
+
+pub table Ending    | title: Str              | moral: Str                                         | hint: Str {
+  duet              | "The Double Act"        | "Tell a friend enough of the truth, and she will make a song of it." | "Let her sing, with jokes in place of music."
+  unsinkable        | "The Unsinkable Crow"   | "One bad song need not spoil a good week."         | "Let her sing badly, and be happy anyway."
+  aesop             | "Aesop's Version"       | "Do not trust flatterers."                         | "Make her sing, break her heart, and sleep soundly."
+  captive_audience  | "The Captive Audience"  | "Mind what you tell a crow. You have to live under the tree." | "Make her sing, and both regret it."
+  fair_trade        | "Fair Trade"            | "Honest praise is the cheapest way to buy cheese." | "Eat five cheeses and leave her happy, with no song."
+  accidental_friend | "The Accidental Friend" | "A flatterer who does you good is only a friend, and is paid like one." | "Leave her happy, with no song, and go a little hungry."
+  cheesemonger      | "The Cheesemonger"      | "You need not climb the whole ladder to rob the tree." | "Eat five cheeses, with no song, and never mind her."
+  sour_grapes       | "Sour Grapes"           | "It was probably bad cheese anyway."               | "Do nobody any good."
+}
+
+pub Ending is Json
+
+pub type Song = unsung | fiasco | triumph
+
+pub fn song_in(attempts: [Venture]) -> Song {
+  if ventures.is_proved_by(attempts, :singer) { return :triumph }
+  if ventures.has_acted_on(attempts, :singer) { :fiasco } else { :unsung }
+}
+
+const cheeses_to_be_fed = 5
+
+pub fn ending_of(story: Week) -> Ending {
+  tally = week.tally(story.chapters())
+  is_fed = tally.cheeses >= cheeses_to_be_fed
+  ending_for(song_in(story.crow.attempts), tally.happiness > 0, tally.peace >= 0, is_fed)
+}
+
+table ending_for(song: Song, is_she_happy: Bool, is_he_at_peace: Bool, is_he_fed: Bool) -> Ending {
+  :unsung  | true  | _     | true  => :fair_trade
+  :unsung  | true  | _     | false => :accidental_friend
+  :unsung  | false | _     | true  => :cheesemonger
+  :unsung  | false | _     | false => :sour_grapes
+  :triumph | true  | _     | _     => :duet
+  :fiasco  | true  | _     | _     => :unsinkable
+  _        | false | true  | _     => :aesop
+  _        | false | false | _     => :captive_audience
+}

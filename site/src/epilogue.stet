@@ -1,0 +1,47 @@
+// The end of the fable: what became of her, what became of you, and the moral.
+import ./endings { Song, ending_of, song_in }
+import ./game
+
+pub view Epilogue() {
+  live ending = ending_of(game.story)
+
+  <article class="passage epilogue">
+    <p class="kicker">"The end"</p>
+    <h2 tabindex="-1" autofocus>{@ending.title}</h2>
+    <p class="summary">
+      "{of_the_song(song_in(game.story.crow.attempts))} {of_her(game.tally.happiness)} "
+      "{of_the_cheese(game.tally.cheeses)}, {of_you(game.tally.peace)}"
+    </p>
+    <p class="moral">{@ending.moral}</p>
+    <button class="primary" on.click={game.start_over()}>"Begin another week"</button>
+  </article>
+}
+
+table of_the_song(song: Song) -> Str {
+  :unsung  => "The crow never did sing."
+  :fiasco  => "The crow sang, and the wood has not got over it."
+  :triumph => "The crow sang, and they are humming it still."
+}
+
+table of_her(happiness: Int) -> Str {
+  8..     => "She has become nearly everything that you said, and has never been so happy."
+  1..=7   => "On the whole she is the better for knowing you."
+  0       => "She is neither better nor worse for knowing you."
+  -7..=-1 => "She has noticed that the talk stops when she lands, and she doesn't know why."
+  else    => "She keeps to the inside of the oak now. She still believes every word."
+}
+
+fn of_the_cheese(cheeses: Int) -> Text {
+  match cheeses {
+    0 => "You had no cheese at all"
+    7 => "You had all seven cheeses"
+    else => "You had {cheeses} of the seven cheeses"
+  }
+}
+
+table of_you(peace: Int) -> Str {
+  3..     => "and the wood has never suited you better."
+  0..=2   => "and you sleep about as well as you did."
+  -5..=-1 => "and the wood is a harder place to be a fox."
+  else    => "and you are looking at dens in another county."
+}
