@@ -1,9 +1,16 @@
 // The page's state: the week so far, and the compliment that the fox is putting together.
+import storage
 import ./compliments { Comparison, Compliment, Evidence }
+import ./notebook { Notebook }
 import ./qualities { Quality }
-import ./week { Day, Move, Week }
+import ./week { Day, Move }
 
-pub var story = Week()
+// If another tab moves the story on, what was half done here no longer applies.
+live saved =
+  storage.slot("ladder-of-compliments", Notebook {}, on.outside_change: forget_the_moment())
+
+pub live story = week.replay(@saved.value.moves)
+pub live morals = @saved.value.morals
 
 // This is which of the afternoon's ventures is on show.
 var act: Size = 0
@@ -26,10 +33,10 @@ pub var quality: Quality? = none
 pub var comparison: Comparison? = none
 pub var evidence: Evidence? = none
 
-pub live draft = compose(@quality, @comparison, @evidence)
+pub live draft = assemble(@quality, @comparison, @evidence)
 pub live feathers = @draft.map(compliment => @story.crow.feathers_at(compliment))
 
-fn compose(what: Quality?, than: Comparison?, because: Evidence?) -> Compliment? {
+fn assemble(what: Quality?, than: Comparison?, because: Evidence?) -> Compliment? {
   Compliment { quality: try what, comparison: try than, evidence: try because }
 }
 
@@ -48,12 +55,12 @@ pub fn go_on() {
 }
 
 pub fn start_over() {
-  @story = Week()
+  @saved.change(notebook => notebook.moves.clear())
   forget_the_moment()
 }
 
 fn play(move: Move) {
-  _ = @story.play(move)
+  @saved.change(notebook => notebook.record(move))
   forget_the_moment()
 }
 

@@ -38,6 +38,7 @@ view Pips(sign: Str, filled: Int, total: Int) {
 }
 
 fn stop_early() {
+  day = game.today.day
   if game.story.today.remarks.is_empty() {
     is_sure = await dialog.confirm(
       "Let the morning go by?",
@@ -45,7 +46,9 @@ fn stop_early() {
       accept: "Say nothing",
       decline: "Keep talking",
     )
-    if not is_sure { return }
+
+    // Another tab may have moved on to the next day while the question was open.
+    if not is_sure or game.today.day != day { return }
   }
 
   game.let_her_go()
