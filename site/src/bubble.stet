@@ -9,6 +9,12 @@ pub view Bubble() {
       <p class="tell">{thoughts.described(feathers)}</p>
     } else if game.story.today.remarks.last() is some(remark) {
       <Reaction remark={remark}/>
+    } else if game.today.day == :monday {
+      <p class="tell">
+        <b>"You are the fox."</b>
+        " Please her enough and the cheese will fall. By Sunday she may even believe that she can "
+        "sing, but only by small steps. And she acts on everything that she believes."
+      </p>
     } else {
       <p class="thought">"That fox is looking at my {game.story.today.day.cheese}."</p>
     }

@@ -1,6 +1,7 @@
 // The end of the fable: what became of her, what became of you, and the moral.
-import ./endings { Song, ending_of, song_in }
+import ./endings { Ending, Song, ending_of, song_in }
 import ./game
+import ./guide
 
 pub view Epilogue() {
   live ending = ending_of(game.story)
@@ -14,6 +15,9 @@ pub view Epilogue() {
     </p>
     <p class="moral">{@ending.moral}</p>
     <button class="primary" on.click={game.start_over()}>"Begin another week"</button>
+    <button on.click={guide.show_morals()}>
+      "Morals found: {game.morals.size} of {Ending.all.size}"
+    </button>
   </article>
 }
 

@@ -1,6 +1,7 @@
 // The title, and the score so far.
 import ./cheese_picture { Cheese }
 import ./game
+import ./guide { Guide }
 import ./week { Day }
 import ./words
 
@@ -28,6 +29,7 @@ pub view Masthead() {
       <Fortune label="Her happiness" total={game.tally.happiness}/>
       <Fortune label="Your peace" total={game.tally.peace}/>
     </dl>
+    <Guide/>
   </header>
 }
 

@@ -1,0 +1,102 @@
+// The buttons at the top of the page, and the dialogs that they open.
+import icons { Icon }
+import widgets/dialog
+import ./crow
+import ./endings { Ending }
+import ./game
+
+type Topic = rules | morals
+
+var topic: Topic? = none
+
+pub fn show_morals() { @topic = :morals }
+
+pub view Guide() {
+  <div class="buttons">
+    <Tool label="How to flatter" icon={icons.circle_question_mark} on.press={@topic = :rules}/>
+    <Tool label="Morals" icon={icons.book_open} on.press={show_morals()}/>
+    <Tool label="Start over" icon={icons.rotate_ccw} on.press={ask_to_start_over()}/>
+  </div>
+  if @topic is some(open) {
+    title = if open == :rules { "How to flatter a crow" } else { "The book of morals" }
+    <dialog.Dialog class="guide" aria-label={title} on.close={@topic = none}>
+      <h2 tabindex="-1" autofocus>{title}</h2>
+      if open == :rules { <Rules/> } else { <Morals/> }
+      <button class="primary" on.click={@topic = none}>"Close"</button>
+    </dialog.Dialog>
+  }
+}
+
+view Tool(label: Str, icon: icons.Drawing, on.press) {
+  <button class="ghost icon" aria-label={label} data-tip={label} on.click={on.press()}>
+    <Icon name={icon}/>
+  </button>
+}
+
+action ask_to_start_over() {
+  skip if running
+
+  is_sure = await dialog.confirm(
+    "Go back to Monday?",
+    detail: "She will forget this week. You keep your morals.",
+    accept: "Go back",
+    decline: "Stay here",
+  )
+  if is_sure { game.start_over() }
+}
+
+view Rules() {
+  <dl>
+    <dt>"Climb by small steps"</dt>
+    <dd>
+      "The stretch of a claim is its distance on the ladder from the nearest thing that she believes "
+      "or has seen proved. She accepts it if your credit is at least that much. Song also needs "
+      "{crow.beliefs_before_song} smaller beliefs."
+    </dd>
+    <dt>"Earn credit"</dt>
+    <dd>
+      <ul>
+        <li>"Each neighbor on the ladder that she already accepts is +1."</li>
+        <li>
+          "The hen is +1, a bird famous for that kind of quality is −1, and the phoenix is −3."
+        </li>
+        <li>
+          "True evidence is +1 if its sign matches the quality's, and −1 if not. One of her triumphs is +2 the first time that you cite it, if it matches."
+        </li>
+        <li>"A fib is +2 the first time, and 0 after that."</li>
+        <li>
+          "Each point of suspicion is −1. A refusal adds one, and a night's sleep or an accepted old truth takes one away."
+        </li>
+      </ul>
+    </dd>
+    <dt>"Keep your story straight"</dt>
+    <dd>
+      "Her feathers show whether a claim is within reach, but won't warn you of a contradiction. She "
+      "remembers every word. Opposite qualities or opposite fibs add two to her suspicion, and can "
+      "cost her the earlier belief."
+    </dd>
+    <dt>"Get the cheese"</dt>
+    <dd>
+      "Fill her hearts in one morning and she opens her beak. Some of her ventures get you the cheese too."
+    </dd>
+    <dt>"Live with it"</dt>
+    <dd>
+      "Every afternoon she acts on her new beliefs. The true ones tend to go well for her, though not always for you."
+    </dd>
+  </dl>
+}
+
+view Morals() {
+  <p class="found">"You have found {game.morals.size} of {Ending.all.size}."</p>
+  <dl>
+    for ending in Ending.all {
+      if game.morals.has(ending) {
+        <dt>{ending.title}</dt>
+        <dd class="learned">{ending.moral}</dd>
+      } else {
+        <dt class="unlearned">"Not found yet"</dt>
+        <dd class="unlearned">{ending.hint}</dd>
+      }
+    }
+  </dl>
+}

@@ -1,0 +1,38 @@
+import test_tabs { css, open_tab }
+import ./playing { compose, finish_the_day, say, text_of }
+
+with test_tabs
+
+test "reading the rules doesn't disturb a half-made compliment" {
+  tab = open_tab("/")
+  compose(tab, "glossy", "hen", "Sun on her wing")
+  tab.click("How to flatter")
+  expect tab.is_visible("Keep your story straight")
+  tab.press("escape")
+  expect not tab.is_visible("Keep your story straight") and not tab.is_disabled("Say it")
+}
+
+test "starting over asks first" {
+  tab = open_tab("/")
+  say(tab, "glossy", "hen", "Sun on her wing")
+  tab.click("Start over")
+  tab.click("Stay here")
+  expect text_of(tab, ".plaque.is-believed") == "glossy"
+  tab.click("Start over")
+  tab.click("Go back")
+  expect text_of(tab, ".plaque.is-believed") == "" and tab.is_visible("3 compliments left")
+}
+
+test "a moral is kept from week to week, and is counted once" {
+  tab = open_tab("/")
+  for _ in 0..2 {
+    for _ in 0..7 { finish_the_day(tab) }
+    expect tab.is_visible("Morals found: 1 of 8")
+    tab.click("Begin another week")
+  }
+
+  tab.reload()
+  tab.click("Morals")
+  expect text_of(tab, ".learned") == "It was probably bad cheese anyway."
+  expect tab.count(css("dd.unlearned")) == 7
+}
