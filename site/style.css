@@ -25,6 +25,14 @@ body, .book { background: var(--paper); color: var(--ink) }
   gap: 0.7rem 1.75rem;
 }
 
+/* On a narrow screen her picture stays in view, since the fox has to watch her while he chooses. */
+@media (max-width: 54rem) {
+  html { scroll-padding-block: 18rem 7rem }
+  .book { padding-inline: 0.7rem }
+  .spread { grid-template: "scene" "desk" "ladder" / minmax(0, 1fr) }
+  .spread.listening { grid-template-areas: "scene" "ladder" "desk" }
+}
+
 /* A passage of the fable, under the picture. */
 .passage { padding: 1rem 1.4rem; border: 1px solid var(--rule); border-radius: 0.8rem; background: var(--page) }
 .passage h2 { margin: 0; font-size: 1.7rem; letter-spacing: 0 }

@@ -12,7 +12,7 @@ import ./scene { Scene }
 view Page() {
   <div class="book light">
     <Masthead/>
-    <main class="spread">
+    <main class="spread" class.listening={game.story.is_listening()}>
       <Scene/>
       <Ladder/>
       <section class="desk">

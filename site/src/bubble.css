@@ -20,3 +20,11 @@
 .verdict { color: var(--rust); font-size: 0.78rem; font-weight: 700; letter-spacing: 0.08em; text-transform: uppercase }
 .verdict.accepted { color: var(--moss) }
 .bubble .reckoning { margin-top: 0.3rem; color: var(--faded); font-size: 0.84rem }
+
+/* The height is held steady, so that the controls below don't move under a finger. */
+@container (max-width: 40rem) {
+  .bubble { position: relative; inset: 0; display: grid; align-content: center; min-height: 6.6rem; max-width: none; margin-top: 0.2rem; padding: 0.3rem 0.8rem; border-radius: 0.8rem; font-size: 0.92rem }
+  .bubble::before, .bubble::after { content: none }
+  .thought { font-size: 0.95rem }
+  .bubble .reckoning { margin-top: 0; font-size: 0.78rem }
+}

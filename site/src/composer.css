@@ -24,6 +24,9 @@ legend small { margin-left: 0.6rem; font-size: 0.85rem; font-weight: 400; color:
 .used, .fresh { font-size: 0.72rem; font-style: normal; font-variant: small-caps }
 .fresh { color: var(--moss); font-weight: 700 }
 
+/* In a short window, a finished compliment comes into view by itself. */
+.mouth.ready { position: sticky; bottom: 0 }
+
 .mouth {
   display: grid;
   grid-template-columns: 1fr auto;
@@ -42,3 +45,12 @@ legend small { margin-left: 0.6rem; font-size: 0.85rem; font-weight: 400; color:
 .sentence em { color: var(--rust) }
 .blank { padding-inline: 0.9rem; border-bottom: 1px dashed; color: var(--faded); font-size: 0.85em }
 .aside { font-size: 0.88rem; color: var(--faded) }
+
+@media (max-width: 54rem) {
+  legend small { display: block; margin: 0 }
+  .chip { padding-block: 0.4rem }
+  .mouth { gap: 0.5rem; padding-inline: 0.6rem }
+  .mouth button { padding-inline: 0.8rem }
+  .sentence { font-size: 1rem }
+  .blank { padding-inline: 0.3rem }
+}

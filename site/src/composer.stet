@@ -10,7 +10,7 @@ pub view Composer() {
   <form on.submit={game.say_it()}>
     <Comparisons/>
     <Evidences/>
-    <div class="mouth">
+    <div class="mouth" class.ready={game.draft is not none}>
       <div>
         <Sentence/>
         <p class="aside">

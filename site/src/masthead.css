@@ -12,3 +12,16 @@ h1 { margin: 0 auto 0 0; font-size: 1.75rem; font-style: italic; letter-spacing:
 .tally { display: flex; gap: 1.1rem; margin: 0; text-align: center }
 .tally dt { color: var(--faded); font-size: 0.78rem; font-weight: 400 }
 .tally dd { margin: 0; font-size: 1.35rem; font-weight: 700; line-height: 1.1 }
+
+@media (max-width: 68rem) {
+  header { justify-content: space-between; column-gap: 0.5rem }
+  h1 { width: calc(100% - 8rem); font-size: clamp(1.2rem, 5.4vw, 1.75rem) }
+  .cheeseboard, .tally { order: 1 }
+}
+
+@media (max-width: 36rem) {
+  .cheeseboard, .tally { width: 100%; justify-content: space-between }
+  .tally div { display: flex; align-items: baseline; gap: 0.3rem }
+  .tally { gap: 0 }
+  .tally dd { font-size: 1.1rem }
+}

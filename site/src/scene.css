@@ -18,3 +18,11 @@
   65% { translate: -12px 0; rotate: -20deg; animation-timing-function: ease-out }
   82% { translate: -5px -22px; animation-timing-function: ease-in }
 }
+
+@media (max-width: 54rem) {
+  .scene { background: var(--paper) }
+}
+
+@media (max-width: 54rem) and (min-height: 36rem) {
+  .scene.listening { position: sticky; top: 0; z-index: 2 }
+}

@@ -36,7 +36,22 @@ live is_fox_abashed = match game.venture {
 pub view Scene() {
   live camera = @place.camera()
 
-  <section class="scene {game.story.phase.name}" class.moonless={game.venture == :moonrise}>
+  // When the talking stops there's something to watch, and a small screen may have scrolled past
+  // it.
+  task come_into_view {
+    run while not game.story.is_listening()
+    restart on game.venture
+
+    await next_draw()
+    Window.scroll_into_view("scene")
+  }
+
+  <section
+    id="scene"
+    class="scene {game.story.phase.name}"
+    class.listening={game.story.is_listening()}
+    class.moonless={game.venture == :moonrise}
+  >
     <svg
       viewBox="0 0 960 440"
       role="img"

@@ -1,0 +1,22 @@
+import test_tabs { css, open_tab }
+import ./playing { compose, say }
+
+with test_tabs
+
+test "on a phone everything fits, and she stays in view while the fox chooses" {
+  tab = open_tab("/")
+  tab.resize(360, 740)
+  compose(tab, "glossy", "peacock", "I adore cheese")
+  expect tab.bounding_box(css(".crow")).y >= 0.0
+  expect not tab.overflows_horizontally(css("html"))
+  tab.click("Say it")
+  say(tab, "daring", "eagle", "Last winter")
+  tab.click("See what she does")
+  expect tab.bounding_box(css(".scene")).y >= 0.0
+  expect not tab.overflows_horizontally(css("html"))
+}
+
+test "nothing that's clicked at random breaks the page" {
+  set_time_limit(120s)
+  open_tab("/").run_random_steps(60)
+}
