@@ -16,6 +16,7 @@
 }
 
 body, .book { background: var(--paper); color: var(--ink) }
+button:not(.primary, .ghost) { background: #eadcbb }
 
 .book { min-height: 100dvh; max-width: 84rem; margin-inline: auto; padding: 0.6rem 1.5rem 3rem }
 
@@ -45,6 +46,7 @@ body, .book { background: var(--paper); color: var(--ink) }
 /* Each part of a compliment is a group of radio buttons, which are drawn as plaques or chips. */
 fieldset { display: block; min-width: 0; margin: 0; padding: 0; border: 0 }
 legend { margin: 0; padding: 0; font-size: 0.95rem; font-weight: 700 }
+legend small { margin-left: 0.6rem; font-size: 0.85rem; font-weight: 400; color: var(--faded) }
 
 legend b {
   display: inline-grid;

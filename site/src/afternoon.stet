@@ -23,7 +23,7 @@ pub view Afternoon() {
       }
     </div>
     <footer>
-      <button class="primary" autofocus on.click={game.go_on()}>
+      <button class="primary" autofocus on.click={go_on()}>
         if game.has_more_ventures {
           "And then…"
         } else if @day == :sunday {
@@ -37,6 +37,11 @@ pub view Afternoon() {
       }
     </footer>
   </article>
+}
+
+fn go_on() {
+  game.go_on()
+  if game.story.is_listening() { Window.focus("ladder") }
 }
 
 pub fn fate_of_cheese(chapter: Chapter) -> Text {

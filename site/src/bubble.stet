@@ -16,7 +16,7 @@ pub view Bubble() {
         "sing, but only by small steps. And she acts on everything that she believes."
       </p>
     } else {
-      <p class="thought">"That fox is looking at my {game.story.today.day.cheese}."</p>
+      <p class="thought">{thoughts.on_waking(game.story)}</p>
     }
   </div>
 }

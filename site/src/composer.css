@@ -1,18 +1,18 @@
 form { display: grid; gap: 0.55rem; max-width: none; margin: 0 }
-legend small { margin-left: 0.6rem; font-size: 0.85rem; font-weight: 400; color: var(--faded) }
 
 .chips { display: flex; flex-wrap: wrap; gap: 0.3rem; margin-top: 0.3rem }
+.kind { align-self: center; width: 1.9rem; color: var(--faded); font-size: 0.8rem; font-variant: small-caps }
 
 .chip {
   position: relative;
   display: flex;
   align-items: center;
   gap: 0.3rem;
-  padding: 0.2rem 0.6rem;
+  padding: 0.2rem 0.5rem;
   border: 1px solid #a8946f;
   border-radius: 1rem;
   background: var(--page);
-  font-size: 0.92rem;
+  font-size: 0.9rem;
   font-weight: 400;
   cursor: pointer;
 }

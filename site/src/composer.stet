@@ -6,8 +6,14 @@ import ./qualities { Theme }
 import ./week
 import ./words
 
+// The next compliment starts at the ladder, so the keyboard goes back there.
+fn speak() {
+  game.say_it()
+  if game.story.is_listening() { Window.focus("ladder") }
+}
+
 pub view Composer() {
-  <form on.submit={game.say_it()}>
+  <form on.submit={speak()}>
     <Comparisons/>
     <Evidences/>
     <div class="mouth" class.ready={game.draft is not none}>
@@ -76,12 +82,14 @@ view Evidences() {
       <small>"A truth has to suit the quality. A fib suits any, once."</small>
     </legend>
     <div class="chips">
+      <span class="kind">"True"</span>
       for theme in Theme.all { <EvidenceChip evidence={:sight(theme)} theme={theme}/> }
       for venture in game.story.crow.feats() {
         <EvidenceChip evidence={:feat(venture)} theme={venture.summit().theme}/>
       }
     </div>
     <div class="chips fibs">
+      <span class="kind">"Fibs"</span>
       for fib in Fib.all { <EvidenceChip evidence={:fib(fib)} theme={none}/> }
     </div>
   </fieldset>

@@ -39,7 +39,7 @@ fn of_the_cheese(cheeses: Int) -> Text {
   match cheeses {
     0 => "You had no cheese at all"
     7 => "You had all seven cheeses"
-    else => "You had {cheeses} of the seven cheeses"
+    else => "You had {cheeses} of the 7 cheeses"
   }
 }
 

@@ -32,7 +32,7 @@ test "a fox who keeps to the truth gets her all the way to a song" {
   expect text_of(tab, ".summary")
     == "The crow sang, and they are humming it still. "
       + "She has become nearly everything that you said, and has never been so happy. "
-      + "You had 5 of the seven cheeses, and the wood is a harder place to be a fox."
+      + "You had 5 of the 7 cheeses, and the wood is a harder place to be a fox."
 
   tab.click("Begin another week")
   expect text_of(tab, ".tally dd") == "0 | 0 | 0" and tab.count(css("[data-keepsake]")) == 0

@@ -21,6 +21,7 @@ pub live has_more_ventures = @story.phase == :afternoon and @act + 1 < @story.to
 // The page shows only as much of the story as the reader has been told.
 pub live today = if @has_more_ventures { @story.today_as_far_as(@act + 1) } else { @story.today }
 pub live chapters = @story.past + [@today]
+pub live attempts = @chapters.flat_map(chapter => chapter.ventures)
 pub live tally = week.tally(@chapters)
 
 // Whether a day has been told to its end.

@@ -1,4 +1,4 @@
-.ladder { grid-area: ladder }
+.ladder { grid-area: ladder; outline: none }
 .rungs { position: relative; max-width: 27rem; margin-inline: auto; container-type: inline-size }
 .rungs > svg { display: block; width: 100% }
 

@@ -3,6 +3,7 @@ import icons { Icon }
 import ./crow { Crow }
 import ./game
 import ./qualities { Quality }
+import ./ventures { Venture }
 import ./words
 
 const width = 400
@@ -15,20 +16,32 @@ table Standing | label: Str {
   far          | "out of reach"
 }
 
-fn standing_of(mind: Crow, quality: Quality) -> Standing {
-  if mind.has_seen_proved(quality) { return :proved }
+// A belief is marked as proved only once its triumph has been told.
+fn standing_of(mind: Crow, told: [Venture], quality: Quality) -> Standing {
+  if quality.rung == 0 or ventures.is_proved_by(told, quality) { return :proved }
   if mind.holds(quality) { return :believed }
   is_near = Quality.all.any(other => mind.is_supported_by(quality, other))
   if is_near and not mind.is_too_soon_for(quality) { :near } else { :far }
+}
+
+fn stretch_to(mind: Crow, quality: Quality) -> Text {
+  footing = mind.footing_for(quality)
+  if footing == quality { return "She accepts this already." }
+  "It's a stretch of {footing.distance_to(quality)} from {words.name_of(footing)}."
 }
 
 fn x_of(quality: Quality) -> Int { width / 2 + (quality.across - 3) * 49 }
 fn y_of(rung: Int) -> Int { 596 - qualities.height_of(rung) * 32 }
 
 pub view Ladder() {
-  <section class="ladder">
+  <section id="ladder" class="ladder" tabindex="-1" aria-label="The ladder">
     <fieldset disabled={not game.story.is_listening()}>
-      <legend><b>"1"</b>"A quality"</legend>
+      <legend>
+        if game.story.is_listening() { <b>"1"</b> "A quality" } else { "What she believes" }
+        if game.quality is some(quality) {
+          <small class="stretch">{stretch_to(game.story.crow, quality)}</small>
+        }
+      </legend>
       <div class="rungs">
         <svg viewBox="0 0 {width} {height}" aria-hidden="true">
           <Woodwork/>
@@ -67,7 +80,7 @@ view Supports(quality: Quality) {
 }
 
 view Plaque(quality: Quality) {
-  live standing = standing_of(game.story.crow, quality)
+  live standing = standing_of(game.story.crow, game.attempts, quality)
   live smaller = game.story.crow.smaller_beliefs()
 
   <label

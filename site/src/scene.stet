@@ -61,7 +61,7 @@ pub view Scene() {
         <Distance/>
         <Oak/>
         <Clearing/>
-        <Keepsakes attempts={game.chapters.flat_map(chapter => chapter.ventures)}/>
+        <Keepsakes attempts={game.attempts}/>
         <Onlookers/>
         <Performer/>
         <g class="flatterer" class.turned={@place.x > fox_x} style.translate="{fox_x}px 420px">

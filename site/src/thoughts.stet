@@ -2,13 +2,33 @@
 import ./compliments { Compliment }
 import ./crow { Feathers, Verdict, Weighing }
 import ./qualities { Quality }
-import ./week { Remark }
+import ./week { Remark, Week }
 import ./words
 
 pub table described(feathers: Feathers) -> Str {
   :fluffed   => "Her feathers fluff up. She would love that to be true."
   :wavering  => "She tilts her head. It could go either way."
   :bristling => "Her hackles rise. She won't swallow that."
+}
+
+pub fn on_waking(story: Week) -> Text {
+  cheese = story.today.day.cheese
+  if story.crow.suspicion > 0 {
+    return "I have been going over what that fox said. He shan't have this {cheese}."
+  }
+
+  if story.crow.beliefs.has(:singer) {
+    return "I must rest my voice. Holding {cheese} is very good for it."
+  }
+
+  yesterday = story.past.last()?.ventures else []
+  latest = yesterday.last() else return "That fox is looking at my {cheese}."
+  name = words.name_of(latest.summit())
+  if latest.is_triumph() {
+    "He was right, I am {name}. I wonder what else he has noticed."
+  } else {
+    "They don't understand what it is to be {name}. Only the fox does."
+  }
 }
 
 pub fn thought_on(remark: Remark) -> Text {
