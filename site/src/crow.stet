@@ -86,6 +86,12 @@ pub fn Crow.has_heard(self, evidence: Evidence) -> Bool {
 }
 
 pub fn Crow.weigh(self, compliment: Compliment) -> Weighing {
+  // The stretch is the distance from the nearest thing that she holds.
+  claim @holds(result.footing) and result.stretch == result.footing.distance_to(compliment.quality)
+  claim every other: Quality {
+    if @holds(other) { result.stretch <= other.distance_to(compliment.quality) }
+  }
+
   quality = compliment.quality
   footing = @footing_for(quality)
   Weighing {
@@ -144,6 +150,10 @@ pub fn Crow.hear(edit self, compliment: Compliment) -> Verdict {
     any near: Quality {
       (old self).holds(near) and (near == quality or near.is_next_to(quality))
     }
+  }
+
+  claim if result.is_accepted() {
+    quality.rung <= 1 or any belief in old @beliefs { belief.rung >= quality.rung - 1 }
   }
 
   // Only an accepted claim adds a belief, and only a contradiction takes one away.

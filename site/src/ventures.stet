@@ -57,6 +57,10 @@ claim every venture: Venture {
 }
 
 pub fn has_acted_on(ventures: [Venture], belief: Quality) -> Bool {
+  claim result == any venture in ventures {
+    any named in venture.beliefs { named == belief }
+  }
+
   ventures.any(venture => venture.beliefs.has(belief))
 }
 
