@@ -1,4 +1,4 @@
-import test_tabs { open_tab }
+import test_tabs { css, open_tab }
 import ./playing { say, text_of }
 
 with test_tabs
@@ -19,6 +19,10 @@ test "each venture names its beliefs, and reports what it does to her and to you
   expect text_of(tab, ".passage .kicker, .passage h2")
     == "Monday afternoon · a triumph | The Hound's Tail"
   expect text_of(tab, ".passage .because") == "Because she believes that she is daring."
+  expect tab.texts(css(".passage .effects p")) == [
+    "Her happiness +1 She strolls up behind the farmer's hound and pulls his tail. It is talked of in every hedge.",
+    "Your peace −1 The hound cannot chase a bird, so he chases you.",
+  ]
   expect text_of(tab, ".cheese-news") == "She eats the Cheddar herself."
 }
 

@@ -20,7 +20,11 @@ test "a fox who keeps to the truth gets her all the way to a song" {
   say(tab, "inspired", "hen", "The Court of the Stump")
   say(tab, "a singer", "hen", "The Impressions")
   expect tab.is_visible("She clears her throat")
-  for _ in 0..3 { finish_the_day(tab) }
+  tab.click("See what she does")
+  expect tab.count(css(".notes")) == 1 and tab.count(css(".notes.sour")) == 0
+  expect text_of(tab, ".cheese-news") == "She opens her beak, and the Gruyère is yours."
+  tab.click("Sleep on it")
+  for _ in 0..2 { finish_the_day(tab) }
 
   expect tab.texts(css(".fable .because"))[7..] == [
     "Because she believes that she is merry, inspired and a singer.",

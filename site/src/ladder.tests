@@ -14,6 +14,10 @@ test "a chosen quality is tied to the neighbors that support it" {
   tab = open_tab("/")
   tab.click("careful")
   expect tab.is_checked("careful") and tab.count(css(".support")) == 3
+  for x in [151, 249, 347] {
+    expect tab.count(css(".support[x1='{x}'][y1='596'][x2='249'][y2='532']")) == 1
+  }
+
   tab.click("wise")
   expect not tab.is_checked("careful") and tab.count(css(".support")) == 0
   expect text_of(tab, ".stretch") == "It's a stretch of 10 from sharp-eyed."

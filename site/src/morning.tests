@@ -1,5 +1,5 @@
 import test_tabs { css, open_tab }
-import ./playing { compose, say, text_of }
+import ./playing { compose, finish_the_day, say, text_of }
 
 with test_tabs
 
@@ -34,4 +34,13 @@ test "a morning isn't thrown away by one stray click, and a half-made compliment
   expect tab.is_visible("Nothing happens")
   tab.click("Sleep on it")
   expect tab.is_visible("Pleasure 0 of 6") and not tab.is_checked("glossy")
+}
+
+test "a night takes one point off her suspicion" {
+  tab = open_tab("/")
+  say(tab, "careful", "hen", "The dairy latch")
+  say(tab, "daring", "hen", "Last winter")
+  expect tab.is_visible("Suspicion 2")
+  finish_the_day(tab)
+  expect tab.is_visible("Suspicion 1")
 }
