@@ -29,6 +29,9 @@ pub type Crow {
   }
   // What she knew from the start takes no believing.
   claim every belief in @beliefs { belief.rung > 0 }
+  // Nothing but a compliment changes what she remembers or believes, so a night takes neither.
+  claim every pub method except [hear] { @heard == old @heard and @beliefs == old @beliefs }
+  claim every pub method except [go_out] { @attempts == old @attempts }
 
 pub fn Crow.new() -> Crow { Crow {} }
 

@@ -82,6 +82,32 @@ pub type Week {
   // By the end of any afternoon, she has acted on everything that she believes.
   claim @phase == :morning
     or every belief in @crow.beliefs { ventures.has_acted_on(@crow.attempts, belief) }
+  // She remembers all that the fable says was said and done since Monday, and nothing else.
+  claim @crow.heard == remarks_in(@past, @today).map(remark => remark.compliment)
+  claim @crow.attempts == ventures_in(@past, @today)
+  claim notices_every_contradiction(remarks_in(@past, @today))
+  // The fable is only ever added to.
+  claim every method {
+    remarks_in(old @past, old @today).is_prefix_of(remarks_in(@past, @today))
+      and ventures_in(old @past, old @today).is_prefix_of(ventures_in(@past, @today))
+  }
+
+spec fn remarks_in(past: [Chapter], today: Chapter) -> [Remark] {
+  past.flat_map(chapter => chapter.remarks) + today.remarks
+}
+
+spec fn ventures_in(past: [Chapter], today: Chapter) -> [Venture] {
+  past.flat_map(chapter => chapter.ventures) + today.ventures
+}
+
+// She objects to exactly the compliments that contradict an earlier one, whatever she made of that.
+spec fn notices_every_contradiction(remarks: [Remark]) -> Bool {
+  every later in 0..remarks.size {
+    (remarks[later].verdict is :contradicts(_)) == any earlier in 0..later {
+      remarks[later].compliment.contradicts(remarks[earlier].compliment)
+    }
+  }
+}
 
 pub fn Week.new() -> Week { Week {} }
 
@@ -118,6 +144,12 @@ pub fn Week.allows(self, move: Move) -> Bool {
 pub fn Week.play(edit self, move: Move) -> Bool {
   claim result == (old self).allows(move)
   claim result or identical(self, old self)
+
+  // She hears each compliment just as it was paid, and hears nothing else.
+  claim match move {
+    :flatter(compliment) if result => @crow.heard == old @crow.heard + [compliment]
+    else => @crow.heard == old @crow.heard and @crow.beliefs == old @crow.beliefs
+  }
 
   if not @allows(move) { return false }
   match move {

@@ -52,6 +52,16 @@ test "a remark records the beliefs that it cost her" {
   expect week.today.remarks.map(remark => remark.shaken) == [[], [:glossy]]
 }
 
+test "on Sunday she remembers what she refused on Monday" {
+  refused = fibbing(:humble, :loathe_cheese)
+  var week = replay([:flatter(refused)])
+  for _ in 0..6 { expect week.play(:let_her_go) and week.play(:sleep) }
+
+  expect week.today.day == :sunday and week.crow.beliefs.is_empty()
+  expect week.play(:flatter(each(plain(:regal), fibbing(:glossy, :adore_cheese))))
+  expect week.today.remarks.map(remark => remark.verdict) == [:contradicts(refused)]
+}
+
 test "the week ends on Sunday night" {
   var week = Week()
   for day in Day.all {
