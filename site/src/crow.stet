@@ -42,6 +42,10 @@ fn count_smaller(beliefs: Set<Quality>) -> Int {
 pub fn Crow.smaller_beliefs(self) -> Int { count_smaller(@beliefs) }
 
 pub fn Crow.has_seen_proved(self, quality: Quality) -> Bool {
+  claim result
+    == (quality is :inky | :loud | :sharp_eyed | :hardy
+      or any venture in @attempts { venture.happiness > 0 and venture.beliefs.has(quality) })
+
   quality.rung == 0 or ventures.is_proved_by(@attempts, quality)
 }
 
@@ -131,6 +135,8 @@ pub fn Crow.hear(edit self, compliment: Compliment) -> Verdict {
   spec weighing = (old self).weigh(compliment)
   spec is_contradiction = any earlier in old @heard { compliment.contradicts(earlier) }
 
+  claim result == (old self).judge(compliment)
+
   // She forgets nothing, notices every contradiction, and imagines none.
   claim @heard == old @heard + [compliment]
   claim (result is :contradicts(_)) == is_contradiction
@@ -165,6 +171,22 @@ pub fn Crow.hear(edit self, compliment: Compliment) -> Verdict {
   }
 
   claim is_contradiction or every belief in old @beliefs { @beliefs.has(belief) }
+
+  // It takes exactly the beliefs that were praised in a compliment that it contradicts, unless a
+  // triumph has proved them or she thinks that she can sing.
+  claim every belief in old @beliefs {
+    is_disputed = any earlier in old @heard {
+      earlier.quality == belief and compliment.contradicts(earlier)
+    }
+
+    is_secure = (old self).has_seen_proved(belief) or (old @beliefs).has(:singer)
+    @beliefs.has(belief) == (is_secure or not is_disputed)
+  }
+
+  // So a fox who tells no fib can cost her nothing but the opposite of what he praises.
+  claim if compliment.evidence is not :fib(_) {
+    every belief in old @beliefs { @beliefs.has(belief) or opposite_of(quality) == belief }
+  }
 
   verdict = @judge(compliment)
   if verdict is :contradicts(_) { @doubt_what_clashes_with(compliment) }

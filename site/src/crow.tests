@@ -94,3 +94,17 @@ test "no contradiction shakes a belief that a triumph has proved" {
   expect crow.hear(plain(:mighty)) == :contradicts(plain(:dainty))
   expect crow.holds(:careful) and not crow.holds(:dainty)
 }
+
+test "a denied fib takes every belief that it was told for, and no other" {
+  var crow = believing([:well_spoken])
+  expect crow.hear(fibbing(:glossy, :loathe_cheese)) == :persuaded
+  expect crow.hear(fibbing(:careful, :only_i_notice)) == :persuaded
+
+  // The fib didn't persuade her of this one, but it has tainted it.
+  expect crow.hear(fibbing(:clever, :loathe_cheese, comparison: :phoenix)) == :too_far
+  expect crow.hear(plain(:clever)) == :persuaded
+
+  expect crow.hear(fibbing(:well_spoken, :adore_cheese))
+    == :contradicts(fibbing(:glossy, :loathe_cheese))
+  expect crow.beliefs == Set.of([Quality.well_spoken, :careful])
+}

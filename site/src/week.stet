@@ -167,10 +167,25 @@ pub fn Week.play(edit self, move: Move) -> Bool {
 fn Week.flatter(edit self, compliment: Compliment) {
   proved require @is_listening()
 
+  // The fable records her own weighing and verdict, and just the beliefs that she lost.
+  claim @today.remarks.last() is some(remark)
+    and remark.compliment == compliment
+    and remark.weighing == (old @crow).weigh(compliment)
+    and remark.verdict == (old @crow).judge(compliment)
+    and every belief: Quality {
+      remark.shaken.has(belief)
+        == ((old @crow).beliefs.has(belief) and not @crow.beliefs.has(belief))
+    }
+
   weighing = @crow.weigh(compliment)
   held = Quality.all.filter(quality => @crow.holds(quality))
+  prove every quality: Quality { held.has(quality) == @crow.holds(quality) }
   verdict = @crow.hear(compliment)
   shaken = held.filter(quality => not @crow.holds(quality))
+  prove every quality: Quality {
+    shaken.has(quality) == (held.has(quality) and not @crow.holds(quality))
+  }
+
   @today.remarks.push(Remark { compliment, weighing, verdict, shaken })
 }
 
