@@ -32,6 +32,7 @@ pub type Crow {
   // Nothing but a compliment changes what she remembers or believes, so a night takes neither.
   claim every pub method except [hear] { @heard == old @heard and @beliefs == old @beliefs }
   claim every pub method except [go_out] { @attempts == old @attempts }
+  claim every pub method except [hear, sleep] { @suspicion == old @suspicion }
 
 pub fn Crow.new() -> Crow { Crow {} }
 
@@ -63,7 +64,12 @@ pub fn Crow.footing_for(self, quality: Quality) -> Quality {
   }
 
   var nearest = Quality.inky
-  for other in Quality.all {
+  for at, other in Quality.all {
+    // Without this, the proof takes a long search.
+    invariant every seen in Quality.all[..at] {
+      if @holds(seen) { nearest.distance_to(quality) <= seen.distance_to(quality) }
+    }
+
     if @holds(other) and other.distance_to(quality) < nearest.distance_to(quality) {
       nearest = other
     }
@@ -99,6 +105,13 @@ pub fn Crow.weigh(self, compliment: Compliment) -> Weighing {
     if @holds(other) { result.stretch <= other.distance_to(compliment.quality) }
   }
 
+  // Each part of the credit is what the guide says, for this compliment and this crow.
+  claim result.support
+    == Quality.all.count(other => other.is_next_to(compliment.quality) and @holds(other))
+  claim result.comparison == worth_of_comparison(compliment)
+  claim result.evidence == worth_of_evidence(compliment, @heard)
+  claim result.suspicion == @suspicion
+
   quality = compliment.quality
   footing = @footing_for(quality)
   Weighing {
@@ -111,7 +124,30 @@ pub fn Crow.weigh(self, compliment: Compliment) -> Weighing {
   }
 }
 
+// These two follow the guide's words, and are written apart from the tables that the code uses.
+spec fn worth_of_comparison(compliment: Compliment) -> Int {
+  match (compliment.comparison, compliment.quality.theme) {
+    (:hen, _) => 1
+    (:peacock, :looks) | (:nightingale, :voice) | (:owl, :wits) | (:eagle, :spirit) => -1
+    (:phoenix, _) => -3
+    else => 0
+  }
+}
+
+spec fn worth_of_evidence(compliment: Compliment, heard: [Compliment]) -> Int {
+  theme = compliment.quality.theme
+  is_first_time = every earlier in heard { earlier.evidence != compliment.evidence }
+  match compliment.evidence {
+    :sight(seen) if seen == theme => 1
+    :feat(venture) if venture.beliefs.last()?.theme == theme => if is_first_time { 2 } else { 1 }
+    :fib(_) => if is_first_time { 2 } else { 0 }
+    else => -1
+  }
+}
+
 pub fn Crow.is_too_soon_for(self, quality: Quality) -> Bool {
+  claim result == (quality == :singer and not @beliefs.has(:singer) and @beliefs.size < 7)
+
   quality == :singer and @smaller_beliefs() < beliefs_before_song
 }
 
@@ -133,6 +169,7 @@ pub fn Crow.judge(self, compliment: Compliment) -> Verdict {
 pub fn Crow.hear(edit self, compliment: Compliment) -> Verdict {
   spec quality = compliment.quality
   spec weighing = (old self).weigh(compliment)
+  spec credit = weighing.support + weighing.comparison + weighing.evidence - old @suspicion
   spec is_contradiction = any earlier in old @heard { compliment.contradicts(earlier) }
 
   claim result == (old self).judge(compliment)
@@ -148,10 +185,17 @@ pub fn Crow.hear(edit self, compliment: Compliment) -> Verdict {
   claim result.is_accepted()
     == (not is_contradiction
       and not (old self).is_too_soon_for(quality)
-      and weighing.stretch <= weighing.credit())
+      and weighing.stretch <= credit)
   claim if result.is_accepted() { @holds(quality) }
-  claim if result == :persuaded {
-    not (old self).holds(quality) and @suspicion == old @suspicion
+  claim (result == :persuaded) == (result.is_accepted() and not (old self).holds(quality))
+  claim (result == :reassured) == (result.is_accepted() and (old self).holds(quality))
+  claim (result == :too_soon) == (not is_contradiction and (old self).is_too_soon_for(quality))
+
+  claim @suspicion == match result {
+    :persuaded => old @suspicion
+    :reassured => max(old @suspicion - 1, 0)
+    :too_far | :too_soon => min(old @suspicion + 1, 3)
+    :contradicts(_) => min(old @suspicion + 2, 3)
   }
 
   // However the fox dresses it up, she never takes a leap.
@@ -196,6 +240,12 @@ pub fn Crow.hear(edit self, compliment: Compliment) -> Verdict {
   verdict
 }
 
+// This is for claims, which can't call a method that edits her.
+pub fn after_hearing(take listener: Crow, compliment: Compliment) -> Crow {
+  _ = listener.hear(compliment)
+  listener
+}
+
 table suspicion_from(verdict: Verdict) -> Int {
   :persuaded            => 0
   :reassured            => -1
@@ -226,7 +276,11 @@ pub fn Crow.feats(self) -> List<Venture> {
   @attempts.filter(venture => venture.is_triumph() and not venture.is_encore())
 }
 
-pub fn Crow.sleep(edit self) { @suspicion = max(@suspicion - 1, 0) }
+pub fn Crow.sleep(edit self) {
+  claim @suspicion == if old @suspicion == 0 { 0 } else { old @suspicion - 1 }
+
+  @suspicion = max(@suspicion - 1, 0)
+}
 
 pub type Feathers = fluffed | wavering | bristling
 

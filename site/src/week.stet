@@ -109,7 +109,12 @@ spec fn notices_every_contradiction(remarks: [Remark]) -> Bool {
   }
 }
 
-pub fn Week.new() -> Week { Week {} }
+pub fn Week.new() -> Week {
+  claim result.today.day == :monday and result.phase == :morning
+  claim result.crow.heard.is_empty() and result.crow.suspicion == 0
+
+  Week {}
+}
 
 pub fn replay(moves: [Move]) -> Week {
   var week = Week()
@@ -151,6 +156,15 @@ pub fn Week.play(edit self, move: Move) -> Bool {
     else => @crow.heard == old @crow.heard and @crow.beliefs == old @crow.beliefs
   }
 
+  // Nothing else happens to her, so all that's claimed of a hearing and a night holds in a week.
+  claim if result {
+    match move {
+      :flatter(compliment) => @crow == crow.after_hearing(old @crow, compliment)
+      :sleep if @phase == :morning => @crow.suspicion == max(old @crow.suspicion - 1, 0)
+      else => @crow.suspicion == old @crow.suspicion
+    }
+  }
+
   if not @allows(move) { return false }
   match move {
     :flatter(compliment) => @flatter(compliment)
@@ -166,6 +180,7 @@ pub fn Week.play(edit self, move: Move) -> Bool {
 
 fn Week.flatter(edit self, compliment: Compliment) {
   proved require @is_listening()
+  claim @crow.heard == old @crow.heard + [compliment]
 
   // The fable records her own weighing and verdict, and just the beliefs that she lost.
   claim @today.remarks.last() is some(remark)
