@@ -15,7 +15,7 @@ pub type Crow {
   pub readonly suspicion: Suspicion = 0,
 }
   // She never believes that she can sing without believing seven smaller things.
-  claim if @beliefs.has(:singer) { count_smaller(@beliefs) >= 7 }
+  claim if @beliefs.has(:singer) { @beliefs.size >= 1 + 7 }
   // She believes nothing that the fox didn't tell her, and never a thing and its opposite.
   claim every belief in @beliefs {
     any said in @heard { said.quality == belief }
@@ -219,12 +219,8 @@ pub fn Crow.hear(edit self, compliment: Compliment) -> Verdict {
   // It takes exactly the beliefs that were praised in a compliment that it contradicts, unless a
   // triumph has proved them or she thinks that she can sing.
   claim every belief in old @beliefs {
-    is_disputed = any earlier in old @heard {
-      earlier.quality == belief and compliment.contradicts(earlier)
-    }
-
     is_secure = (old self).has_seen_proved(belief) or (old @beliefs).has(:singer)
-    @beliefs.has(belief) == (is_secure or not is_disputed)
+    @beliefs.has(belief) == (is_secure or not is_disputed(belief, old @heard, compliment))
   }
 
   // So a fox who tells no fib can cost her nothing but the opposite of what he praises.
@@ -238,6 +234,10 @@ pub fn Crow.hear(edit self, compliment: Compliment) -> Verdict {
   @heard.push(compliment)
   if verdict == :persuaded { @beliefs.add(compliment.quality) }
   verdict
+}
+
+spec fn is_disputed(belief: Quality, heard: [Compliment], latest: Compliment) -> Bool {
+  any earlier in heard { earlier.quality == belief and latest.contradicts(earlier) }
 }
 
 // This is for claims, which can't call a method that edits her.
@@ -256,7 +256,13 @@ table suspicion_from(verdict: Verdict) -> Int {
 // A crow who thinks that she can sing is past doubting herself.
 fn Crow.doubt_what_clashes_with(edit self, compliment: Compliment) {
   if @beliefs.has(:singer) { return }
-  for earlier in @heard {
+  for at, earlier in @heard {
+    // This spares the claims of `hear` a long search.
+    invariant every belief in old @beliefs {
+      @beliefs.has(belief)
+        == (@has_seen_proved(belief) or not is_disputed(belief, @heard[..at], compliment))
+    }
+
     if @has_seen_proved(earlier.quality) { continue }
     if compliment.contradicts(earlier) { @beliefs.swap_remove(earlier.quality) }
   }
@@ -292,6 +298,11 @@ pub fn Crow.feathers_at(self, compliment: Compliment) -> Feathers {
 
   claim if result == :bristling { not @judge(compliment).is_accepted() }
 
+  // They waver only when one point would change her mind.
+  claim (result == :wavering)
+    == (not @is_too_soon_for(compliment.quality)
+      and 0 <= @weigh(compliment).stretch - @weigh(compliment).credit() <= 1)
+
   if @is_too_soon_for(compliment.quality) { return :bristling }
   weighing = @weigh(compliment)
   match weighing.credit() - weighing.stretch {
@@ -318,4 +329,35 @@ pub proof fn makes_neighbors_easier(before: Crow, after: Crow, belief: Quality, 
     other => after.is_supported_by(next.quality, other),
     other => before.is_supported_by(next.quality, other),
   )
+}
+
+// The same goes for a real hearing. A claim that she accepts brings each neighbor at least a point
+// nearer, and sets no other claim back, unless the fox means to use the same evidence again.
+pub proof fn acceptance_paves_the_way(before: Crow, accepted: Compliment, next: Compliment) {
+  require before.judge(accepted).is_accepted() and next.evidence != accepted.evidence
+  require after_hearing(before, accepted) returns _
+
+  claim shortfall(after_hearing(before, accepted), next) <= shortfall(before, next)
+  claim if not before.holds(accepted.quality) and accepted.quality.is_next_to(next.quality) {
+    shortfall(after_hearing(before, accepted), next) < shortfall(before, next)
+  }
+
+  after = after_hearing(before, accepted)
+  prove after.weigh(next).evidence == before.weigh(next).evidence
+  if before.holds(accepted.quality) {
+    prove after.beliefs == before.beliefs
+    prove every other: Quality { after.holds(other) == before.holds(other) }
+    prove after.weigh(next).stretch == before.weigh(next).stretch
+    count_same(
+      Quality.all,
+      other => after.is_supported_by(next.quality, other),
+      other => before.is_supported_by(next.quality, other),
+    )
+  } else {
+    makes_neighbors_easier(before, after, accepted.quality, next)
+  }
+}
+
+spec fn shortfall(listener: Crow, compliment: Compliment) -> Int {
+  listener.weigh(compliment).stretch - listener.weigh(compliment).credit()
 }

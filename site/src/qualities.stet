@@ -74,3 +74,14 @@ pub proof fn goes_both_ways(a: Quality, b: Quality) {
   claim a.is_next_to(b) == b.is_next_to(a)
   claim (opposite_of(a) == b) == (opposite_of(b) == a)
 }
+
+// No two neighbors are more than 6 apart, and whatever is within 3 is a neighbor.
+pub proof fn neighbors_are_close(a: Quality, b: Quality) {
+  claim if a.is_next_to(b) { 2 <= a.distance_to(b) <= 6 } else { a == b or a.distance_to(b) > 3 }
+}
+
+// Every quality can be climbed to from the rung below it.
+claim every quality: Quality {
+  quality.rung == 0
+    or any lower: Quality { lower.rung == quality.rung - 1 and lower.is_next_to(quality) }
+}
