@@ -27,6 +27,8 @@ pub type Crow {
   claim every venture in @attempts {
     not venture.is_triumph() or every belief in venture.beliefs { @beliefs.has(belief) }
   }
+  // Nor does she get over having sung, however it went.
+  claim every venture in @attempts { not venture.beliefs.has(:singer) or @beliefs.has(:singer) }
   // What she knew from the start takes no believing.
   claim every belief in @beliefs { belief.rung > 0 }
   // Nothing but a compliment changes what she remembers or believes, so a night takes neither.
@@ -271,6 +273,9 @@ fn Crow.doubt_what_clashes_with(edit self, compliment: Compliment) {
 // She spends an afternoon acting on what she believes.
 pub fn Crow.go_out(edit self) -> List<Venture> {
   claim @attempts == old @attempts + result and @beliefs == old @beliefs
+  claim every venture in result {
+    not venture.beliefs.is_empty() and every belief in venture.beliefs { @beliefs.has(belief) }
+  }
 
   planned = ventures.plan(@beliefs, @attempts)
   @attempts.extend(planned)

@@ -81,6 +81,14 @@ pub fn plan(beliefs: Set<Quality>, earlier: [Venture]) -> List<Venture> {
     has_acted_on(earlier, belief) or has_acted_on(result, belief)
   }
 
+  // Only an encore is ever repeated, and a singer sings every day.
+  claim every venture in result { venture is :encore | :by_request or not earlier.has(venture) }
+  claim every later in 0..result.size {
+    every sooner in 0..later { result[sooner] != result[later] }
+  }
+
+  claim has_acted_on(result, :singer) == beliefs.has(:singer)
+
   var chosen = List<Venture>()
   for at, belief in Quality.all {
     invariant every done in Quality.all[..at] {

@@ -80,12 +80,17 @@ pub type Week {
     not venture.beliefs.is_empty() and every belief in venture.beliefs { @crow.beliefs.has(belief) }
   }
   // By the end of any afternoon, she has acted on everything that she believes.
-  claim @phase == :morning
+  claim (@phase == :morning and not @today.remarks.is_empty())
     or every belief in @crow.beliefs { ventures.has_acted_on(@crow.attempts, belief) }
   // She remembers all that the fable says was said and done since Monday, and nothing else.
   claim @crow.heard == remarks_in(@past, @today).map(remark => remark.compliment)
   claim @crow.attempts == ventures_in(@past, @today)
   claim notices_every_contradiction(remarks_in(@past, @today))
+  // The fox never gets credit for a triumph that she hasn't had.
+  claim every said in @crow.heard {
+    if said.evidence is :feat(venture) { @crow.attempts.has(venture) and venture.happiness > 0 }
+  }
+  claim if @phase == :over { @today.day == :sunday }
   // The fable is only ever added to.
   claim every method {
     remarks_in(old @past, old @today).is_prefix_of(remarks_in(@past, @today))
@@ -135,6 +140,16 @@ pub fn Week.is_bursting_to_sing(self) -> Bool {
 }
 
 pub fn Week.allows(self, move: Move) -> Bool {
+  // She always hears the morning's first compliment, and up to three unless something happens.
+  claim if move is :flatter(compliment) and compliment.evidence is not :feat(_) {
+    result
+      == (@phase == :morning
+        and (@today.remarks.is_empty()
+          or (@today.remarks.size < 3
+            and not @today.is_cheese_dropped()
+            and not @is_bursting_to_sing())))
+  }
+
   match move {
     :flatter(compliment) => match compliment.evidence {
       :feat(venture) => @is_listening() and @crow.feats().has(venture)
@@ -149,6 +164,14 @@ pub fn Week.allows(self, move: Move) -> Bool {
 pub fn Week.play(edit self, move: Move) -> Bool {
   claim result == (old self).allows(move)
   claim result or identical(self, old self)
+
+  // The week can always go on, a day at a time, until Sunday night.
+  claim match (old @phase, move) {
+    (:morning, :let_her_go) => @phase == :afternoon and @today.day == old @today.day
+    (:afternoon, :sleep) if old @today.day == :sunday => @phase == :over
+    (:afternoon, :sleep) => @phase == :morning and Int(@today.day) == Int(old @today.day) + 1
+    else => @phase == old @phase and @today.day == old @today.day
+  }
 
   // She hears each compliment just as it was paid, and hears nothing else.
   claim match move {
@@ -179,7 +202,7 @@ pub fn Week.play(edit self, move: Move) -> Bool {
 }
 
 fn Week.flatter(edit self, compliment: Compliment) {
-  proved require @is_listening()
+  proved require @allows(:flatter(compliment))
   claim @crow.heard == old @crow.heard + [compliment]
 
   // The fable records her own weighing and verdict, and just the beliefs that she lost.
