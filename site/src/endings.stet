@@ -26,6 +26,8 @@ pub fn song_in(attempts: [Venture]) -> Song {
 const cheeses_to_be_fed = 5
 
 pub fn ending_of(story: Week) -> Ending {
+  claim never panics
+
   // The four morals about song go to just those weeks in which she came to believe in it.
   claim if story.phase == :over {
     (result is :duet | :unsinkable | :aesop | :captive_audience) == story.crow.beliefs.has(:singer)

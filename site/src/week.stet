@@ -122,8 +122,28 @@ pub fn Week.new() -> Week {
 }
 
 pub fn replay(moves: [Move]) -> Week {
+  claim never panics
+  claim identical(some(result), week_after(moves))
+
   var week = Week()
-  for move in moves { _ = week.play(move) }
+  for at, move in moves {
+    invariant identical(some(week), week_after(moves[..at]))
+
+    _ = week.play(move)
+  }
+
+  week
+}
+
+// Each move is played on the week that the ones before it left.
+spec fn week_after(moves: [Move]) -> Week? {
+  latest = moves.last() else return Week()
+  after_move(try week_after(moves[..moves.size - 1]), latest)
+}
+
+// This is for claims. It's optional since, to a proof, a call that doesn't return gives none.
+fn after_move(take week: Week, move: Move) -> Week? {
+  _ = week.play(move)
   week
 }
 
