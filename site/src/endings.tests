@@ -1,6 +1,7 @@
 import ./compliments { Comparison, Compliment, Evidence, Fib }
+import ./model { Model }
 import ./qualities { Quality }
-import ./week { Tally }
+import ./week { Move, Tally }
 
 // Reads a compliment such as "wise owl pitcher". With no third word, the evidence is a sight.
 fn parse(text: Str) -> Compliment? {
@@ -15,24 +16,32 @@ fn parse(text: Str) -> Compliment? {
   Compliment { quality, comparison: try Comparison.from_name(parts[1]), evidence }
 }
 
-// Plays a whole week, in which the fox says nothing on the mornings that aren't given.
+// Plays a whole week, in which the fox says nothing on the mornings that aren't given. The model
+// plays it too, so it works out again every total and ending that's written below.
 fn week_of(mornings: [Str]) -> Week {
-  var story = Week()
+  var moves = List<Move>()
   for day in 0..7 {
     for text in (mornings.get(day) else "").split(',') {
       if text.is_blank() { continue }
-      expect story.play(:flatter(parse(text) else panic("not a compliment")))
+      moves.push(:flatter(parse(text) else panic("not a compliment")))
     }
 
-    expect story.play(:let_her_go) and story.play(:sleep)
+    moves.extend([:let_her_go, :sleep])
   }
 
+  var story = Week(), expected = Model {}
+  for move in moves {
+    expect story.play(move)
+    expected.play(move)
+  }
+
+  expect week.tally(story.chapters()) == expected.tally()
+  expect ending_of(story) == expected.ending()
   story
 }
 
 test "a silent week ends in sour grapes" { expect ending_of(week_of([])) == :sour_grapes }
 
-// Each week below was found, and added up, by a separate model of the rules.
 test "a week can end as duet" {
   story = week_of([
     "well_spoken nightingale, merry magpie everyone_says_so",

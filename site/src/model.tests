@@ -1,0 +1,280 @@
+// A slow, plain model of the whole game, for tests to compare the real one with. It borrows only
+// names from the rules, and none of their functions or columns, so that no slip can be in both.
+import ./compliments { Comparison, Compliment, Evidence, Fib }
+import ./crow { Feathers, Verdict }
+import ./endings { Ending }
+import ./qualities { Quality, Theme }
+import ./ventures { Venture }
+import ./week { Move, Phase, Tally }
+
+const ladder: List<List<Quality>> = [
+  [:inky, :loud, :sharp_eyed, :hardy],
+  [:glossy, :well_spoken, :careful, :daring],
+  [:dainty, :merry, :clever, :mighty],
+  [:graceful, :eloquent, :solemn, :generous],
+  [:regal, :musical, :wise, :humble],
+  [:radiant, :inspired],
+  [:singer],
+]
+
+const heights = [0, 2, 4, 7, 10, 14, 17]
+const grips = [5, 6, 7, 7, 8, 8, 9]
+
+const opposite_qualities: List<(Quality, Quality)> = [
+  (:careful, :daring), (:dainty, :mighty), (:merry, :solemn), (:regal, :humble),
+]
+
+const opposite_fibs: List<(Evidence, Evidence)> = [
+  (:fib(:everyone_says_so), :fib(:only_i_notice)),
+  (:fib(:knew_your_mother), :fib(:never_met_a_crow)),
+  (:fib(:loathe_cheese), :fib(:adore_cheese)),
+]
+
+table theme_of(quality: Quality) -> Theme {
+  :inky or :glossy or :dainty or :graceful or :regal or :radiant      => :looks
+  :loud or :well_spoken or :merry or :eloquent or :musical or :singer => :voice
+  :sharp_eyed or :careful or :clever or :solemn or :wise or :inspired => :wits
+  :hardy or :daring or :mighty or :generous or :humble                => :spirit
+}
+
+table credit_and_hearts(bird: Comparison, theme: Theme) -> (Int, Int) {
+  :hen         | _       => (1, 1)
+  :magpie      | _       => (0, 2)
+  :peacock     | :looks  => (-1, 3)
+  :nightingale | :voice  => (-1, 3)
+  :owl         | :wits   => (-1, 3)
+  :eagle       | :spirit => (-1, 3)
+  :phoenix     | _       => (-3, 5)
+  _            | _       => (0, 1)
+}
+
+pub data Deed { venture: Venture, needs: List<Quality>, for_her: Int, for_him: Int }
+
+fn deed(venture: Venture, needs: [Quality], for_her: Int, for_him: Int) -> Deed {
+  Deed { venture, needs, for_her, for_him }
+}
+
+// These are in the order that she prefers.
+pub const deeds: List<Deed> = [
+  deed(:royal_concert, [:regal, :singer], -3, -3),
+  deed(:opera, [:musical, :singer], -3, -2),
+  deed(:comic_song, [:merry, :inspired, :singer], 3, 1),
+  deed(:dairy_raid, [:daring, :clever], 2, 2),
+  deed(:fox_proofing, [:careful, :clever], 2, -3),
+  deed(:borrowed_plumes, [:glossy, :dainty], -2, 1),
+  deed(:impressions, [:well_spoken, :merry], 2, -2),
+  deed(:war, [:mighty, :regal], -2, -2),
+  deed(:duel, [:daring, :mighty], -3, 1),
+  deed(:prophecy, [:solemn, :wise], -2, 2),
+  deed(:good_word, [:eloquent, :generous], 1, 3),
+  deed(:parade, [:glossy], 1, 1),
+  deed(:crying_the_news, [:well_spoken], 1, -1),
+  deed(:inspection, [:careful], 1, -1),
+  deed(:hounds_tail, [:daring], 1, -1),
+  deed(:tea_party, [:dainty], -1, 0),
+  deed(:jokes, [:merry], 1, 1),
+  deed(:pitcher, [:clever], 2, 1),
+  deed(:ram, [:mighty], -2, 0),
+  deed(:ballet, [:graceful], -2, 1),
+  deed(:speech, [:eloquent], 1, -1),
+  deed(:funeral, [:solemn], -1, -1),
+  deed(:supper, [:generous], 2, 1),
+  deed(:coronation, [:regal], -2, -2),
+  deed(:dawn_chorus, [:musical], -2, -1),
+  deed(:trial, [:wise], 2, -2),
+  deed(:lecture, [:humble], -1, -1),
+  deed(:moonrise, [:radiant], -2, 2),
+  deed(:statue, [:inspired], 2, 1),
+  deed(:concert, [:singer], -3, -1),
+  deed(:encore, [:singer], -1, -2),
+  deed(:by_request, [:singer], 1, 0),
+]
+
+// Any song costs her the cheese too.
+const cheese_losers: List<Venture> = [
+  :dairy_raid, :duel, :tea_party, :ram, :speech, :supper, :lecture,
+]
+
+fn deed_named(venture: Venture) -> Deed {
+  deeds.first_where(known => known.venture == venture) else panic("the model lacks a venture")
+}
+
+// Gives a rung and a place along it. A rung's qualities are two apart, around its middle.
+fn place_of(quality: Quality) -> (Int, Int) {
+  for rung, row in ladder {
+    if row.find(quality) is some(at) { return (rung, 2 * at + 1 - row.size) }
+  }
+
+  panic("the model lacks a quality")
+}
+
+fn clash(a: Compliment, b: Compliment) -> Bool {
+  opposite_qualities.has((a.quality, b.quality)) or opposite_fibs.has((a.evidence, b.evidence))
+}
+
+pub data Model {
+  day: Int = 0,
+  phase: Phase = :morning,
+  said: List<Compliment> = [],
+  said_today: Int = 0,
+  hearts: Int = 0,
+  believed: List<Quality> = [],
+  suspicion: Int = 0,
+  done: List<Deed> = [],
+  days_with_cheese: Set<Int> = Set(),
+}
+
+fn Model.has_tried(self, quality: Quality) -> Bool { @done.any(past => past.needs.has(quality)) }
+
+fn Model.has_proved(self, quality: Quality) -> Bool {
+  @done.any(past => past.for_her > 0 and past.needs.has(quality))
+}
+
+pub fn Model.allows(self, move: Move) -> Bool {
+  :flatter(compliment) = move
+    else return @phase == if move == :sleep { :afternoon } else { :morning }
+  if @phase != :morning or @said_today == 3 or @days_with_cheese.has(@day) { return false }
+  if @believed.has(:singer) and not @has_tried(:singer) { return false }
+  :feat(cited) = compliment.evidence else return true
+  cited != :by_request and @done.any(past => past.venture == cited and past.for_her > 0)
+}
+
+// This is the credit, less the stretch.
+pub fn Model.margin(self, compliment: Compliment) -> Int {
+  (rung, along) = place_of(compliment.quality)
+  var distances = List<Int>(), neighbors = 0
+  for known in ladder[0] + @believed {
+    (known_rung, known_along) = place_of(known)
+    sideways = (along - known_along).abs()
+    distances.push((heights[rung] - heights[known_rung]).abs() + sideways)
+    is_touching = (rung - known_rung).abs() < 2 and sideways < 3
+    if is_touching and known != compliment.quality { neighbors += 1 }
+  }
+
+  theme = theme_of(compliment.quality)
+  is_stale = @said.any(earlier => earlier.evidence == compliment.evidence)
+  evidence = match compliment.evidence {
+    :fib(_) => if is_stale { 0 } else { 2 }
+    :sight(seen) if seen == theme => 1
+    :feat(cited)
+      if deed_named(cited).needs.last().map(top => theme_of(top)) == theme => if is_stale {
+        1
+      } else {
+        2
+      }
+    else => -1
+  }
+
+  stretch = distances.min() else panic("she always knows something")
+  neighbors + credit_and_hearts(compliment.comparison, theme).0 + evidence - @suspicion - stretch
+}
+
+fn Model.is_early_song(self, compliment: Compliment) -> Bool {
+  compliment.quality == :singer and @believed.count(belief => belief != :singer) < 7
+}
+
+pub fn Model.feathers(self, compliment: Compliment) -> Feathers {
+  if @is_early_song(compliment) or @margin(compliment) < -1 { return :bristling }
+  if @margin(compliment) > 0 { :fluffed } else { :wavering }
+}
+
+pub fn Model.verdict(self, compliment: Compliment) -> Verdict {
+  for earlier in @said {
+    if clash(earlier, compliment) or clash(compliment, earlier) { return :contradicts(earlier) }
+  }
+
+  if @is_early_song(compliment) { return :too_soon }
+  if @margin(compliment) < 0 { return :too_far }
+  if (ladder[0] + @believed).has(compliment.quality) { :reassured } else { :persuaded }
+}
+
+pub fn Model.play(edit self, move: Move) {
+  if not @allows(move) { return }
+  match move {
+    :flatter(compliment) => @listen(compliment)
+    :let_her_go => @spend_afternoon()
+    :sleep if @day == 6 => @phase = :over
+    :sleep => {
+      @day += 1
+      @phase = :morning
+      @said_today = 0
+      @hearts = 0
+      @suspicion -= 1
+    }
+  }
+
+  @suspicion = @suspicion.clamp(0, 3)
+}
+
+fn Model.listen(edit self, compliment: Compliment) {
+  match @verdict(compliment) {
+    :persuaded => {
+      @believed.push(compliment.quality)
+      @hearts += credit_and_hearts(compliment.comparison, theme_of(compliment.quality)).1
+    }
+    :reassured => {
+      @hearts += 1
+      @suspicion -= 1
+    }
+    :too_far | :too_soon => @suspicion += 1
+    :contradicts(_) => {
+      @suspicion += 2
+      denied = @said.filter(earlier => clash(earlier, compliment) or clash(compliment, earlier))
+      lost = denied.map(earlier => earlier.quality).filter(quality => not @has_proved(quality))
+      if not @believed.has(:singer) { @believed.retain(belief => not lost.has(belief)) }
+    }
+  }
+
+  @said.push(compliment)
+  @said_today += 1
+  if @hearts >= grips[@day] { @days_with_cheese.add(@day) }
+}
+
+fn Model.spend_afternoon(edit self) {
+  @phase = :afternoon
+  done_by_noon = @done.size
+  for row in ladder {
+    for belief in row {
+      if not @believed.has(belief) or @has_tried(belief) { continue }
+      open =
+        deeds.filter(idea => idea.needs.has(belief) and idea.needs.all(need => @believed.has(need)))
+      @attempt(open[0])
+    }
+  }
+
+  has_sung_today = @done[done_by_noon..].any(past => past.needs.has(:singer))
+  if @believed.has(:singer) and not has_sung_today {
+    @attempt(deed_named(if @has_proved(:singer) { :by_request } else { :encore }))
+  }
+}
+
+fn Model.attempt(edit self, chosen: Deed) {
+  if chosen.needs.has(:singer) or cheese_losers.has(chosen.venture) { @days_with_cheese.add(@day) }
+  @done.push(chosen)
+}
+
+pub fn Model.tally(self) -> Tally {
+  Tally {
+    cheeses: @days_with_cheese.size,
+    happiness: @done.sum(past => past.for_her),
+    peace: @done.sum(past => past.for_him),
+  }
+}
+
+// This follows the hints in the book of morals.
+pub fn Model.ending(self) -> Ending {
+  total = @tally()
+  if @has_tried(:singer) {
+    if total.happiness > 0 {
+      return if @has_proved(:singer) { :duet } else { :unsinkable }
+    }
+
+    return if total.peace < 0 { :captive_audience } else { :aesop }
+  }
+
+  if total.happiness > 0 {
+    return if total.cheeses < 5 { :accidental_friend } else { :fair_trade }
+  }
+
+  if total.cheeses < 5 { :sour_grapes } else { :cheesemonger }
+}
