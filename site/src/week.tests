@@ -1,4 +1,7 @@
+import ./endings { Ending, ending_of }
 import ./flattery { fibbing, plain }
+import ./foxes
+import ./model { Model }
 
 const monday: List<Move> = [
   :flatter(plain(:glossy, comparison: :peacock)),
@@ -85,4 +88,48 @@ test "the chapters record all that she heard and did" (mornings: List<List<Compl
   remarks = week.chapters().flat_map(chapter => chapter.remarks)
   expect remarks.map(remark => remark.compliment) == week.crow.heard
   expect week.chapters().flat_map(chapter => chapter.ventures) == week.crow.attempts
+}
+
+fn play_beside_the_model(moves: [Move]) -> Week {
+  var week = Week(), expected = Model {}
+  for move in moves {
+    if move is :flatter(compliment) {
+      weighing = week.crow.weigh(compliment)
+      expect weighing.credit() - weighing.stretch == expected.margin(compliment)
+      expect week.crow.feathers_at(compliment) == expected.feathers(compliment)
+      expect week.crow.judge(compliment) == expected.verdict(compliment)
+    }
+
+    expect week.play(move) == expected.allows(move)
+    expected.play(move)
+    expect (Int(week.today.day), week.phase) == (expected.day, expected.phase)
+    expect week.crow.beliefs == Set.of(expected.believed)
+    expect week.crow.suspicion == expected.suspicion
+    expect week.crow.attempts == expected.done.map(deed => deed.venture)
+    expect week.today.pleasure() == expected.hearts
+    expect tally(week.chapters()) == expected.tally()
+    expect ending_of(week) == expected.ending()
+  }
+
+  week
+}
+
+test "any moves at all go as the model says" (moves: List<Move>) {
+  _ = play_beside_the_model(moves)
+}
+
+test "any fox's week goes as the model says" (seed: u64) {
+  _ = play_beside_the_model(foxes.week_played_by(seed))
+}
+
+test "between them, the foxes bring about every venture and every ending" {
+  var attempted = Set<Venture>(), reached = Set<Ending>()
+  for seed in 0..600 {
+    week = play_beside_the_model(foxes.week_played_by(u64(seed)))
+    for venture in week.crow.attempts { attempted.add(venture) }
+    reached.add(ending_of(week))
+  }
+
+  expect Venture.all.filter(venture => not attempted.has(venture)) == []
+  expect Ending.all.filter(ending => not reached.has(ending)) == []
 }

@@ -1,0 +1,81 @@
+// Simulated foxes. Compliments drawn blindly never get far up the ladder, so these ask the model.
+import random
+import ./compliments { Comparison, Compliment, Evidence, Fib }
+import ./model { Model }
+import ./qualities { Quality, Theme }
+import ./ventures { Venture }
+import ./week { Move }
+
+type Aim = anything | song | cheese
+
+fn Aim.liking_for(self, compliment: Compliment) -> Int {
+  match self {
+    :anything => 0
+    :song => compliment.quality.rung
+    :cheese => compliment.comparison.effect_on(compliment.quality).thrill
+  }
+}
+
+// He keeps off some qualities, and thinks of up to `patience` compliments before he pays one.
+data Fox { rng: random.Rng, subjects: List<Quality>, patience: Int, aim: Aim }
+
+// Gives a whole week's moves, with some among them that aren't allowed.
+pub fn week_played_by(seed: u64) -> List<Move> {
+  var rng = random.new(seed)
+  is_honest = rng.below(4) == 0
+  subjects = Quality.all.filter(quality => {
+    quality == :singer or if is_honest { quality.is_true } else { rng.below(4) > 0 }
+  })
+
+  patience = pick(edit rng, [10, 100, 400])
+  aim = pick(edit rng, Aim.all)
+  var fox = Fox { rng, subjects, patience, aim }, wood = Model {}, moves = List<Move>()
+  while wood.phase != :over {
+    move = fox.next_move(wood)
+    wood.play(move)
+    moves.push(move)
+  }
+
+  moves
+}
+
+fn Fox.next_move(edit self, wood: Model) -> Move {
+  var idea = @think_of_one(wood)
+
+  // Now and then he blunders, and the more often the less patience he has.
+  match @rng.below(20 + @patience / 2) {
+    0 => return :let_her_go
+    1 => return :sleep
+    2 => return :flatter(Compliment { ..idea, evidence: :feat(pick(edit @rng, Venture.all)) })
+    3..=4 => return :flatter(idea)
+    else => {}
+  }
+
+  if not wood.allows(:flatter(idea)) {
+    return if wood.phase == :morning { :let_her_go } else { :sleep }
+  }
+
+  for _ in 0..@patience {
+    other = @think_of_one(wood)
+    if wood.verdict(other) != :persuaded { continue }
+    is_better = @aim.liking_for(other) > @aim.liking_for(idea)
+    if is_better or wood.verdict(idea) != :persuaded { idea = other }
+  }
+
+  :flatter(idea)
+}
+
+fn Fox.think_of_one(edit self, wood: Model) -> Compliment {
+  quality = pick(edit @rng, @subjects)
+  triumphs = wood.done.filter(past => past.for_her > 0)
+  evidence: Evidence = match @rng.below(5) {
+    0 => :fib(pick(edit @rng, Fib.all))
+    1 => :sight(pick(edit @rng, Theme.all))
+    2 if not triumphs.is_empty() => :feat(pick(edit @rng, triumphs).venture)
+    else => :sight(quality.theme)
+  }
+
+  Compliment { quality, comparison: pick(edit @rng, Comparison.all), evidence }
+}
+
+fn pick<T: Copy>(edit rng: random.Rng, choices: [T]) -> T { choices[rng.below(choices.size)] }
