@@ -1,5 +1,8 @@
 import test_tabs { css, open_tab }
-import ./playing { say, text_of }
+import ./foxes
+import ./model { Deed, Model }
+import ./playing { say, skip_to, text_of }
+import ./qualities { Quality }
 
 with test_tabs
 
@@ -37,4 +40,54 @@ test "a venture can bring the cheese, and a triumph is tomorrow's evidence" {
   say(tab, "solemn", "magpie", "The Dairy Raid")
   expect text_of(tab, ".bubble .reckoning")
     == "The stretch was 3 and your credit was 3: neighbors +1, comparison 0, evidence +2."
+}
+
+fn spelled(belief: Quality) -> Text {
+  if belief == :singer { "a singer" } else { belief.name.replace("_", "-") }
+}
+
+fn reason_for(deed: Deed) -> Text {
+  beliefs = match deed.needs.map(belief => spelled(belief)) {
+    [only] => only
+    [first, second] => "{first} and {second}"
+    [first, second, third] => "{first}, {second} and {third}"
+    else => panic("a venture takes one to three beliefs")
+  }
+
+  "Because she believes that she is {beliefs}."
+}
+
+fn effect_of(change: Int) -> Text {
+  if change == 0 { "is unchanged" } else if change > 0 { "+{change}" } else { "−{change.abs()}" }
+}
+
+test "every venture there is names its beliefs, both as it happens and in the fable" {
+  set_time_limit(120s)
+  tab = open_tab("/")
+  var unseen = Set.of(Venture.all), titles = Set<Text>()
+  for seed in 0..600 {
+    if unseen.is_empty() { break }
+    moves = foxes.week_played_by(u64(seed))
+    var expected = Model {}
+    for at, move in moves {
+      done_before = expected.done.size
+      expected.play(move)
+      if not expected.done.any(deed => unseen.has(deed.venture)) { continue }
+
+      skip_to(tab, moves[..=at])
+      for told, deed in expected.done[done_before..] {
+        if told > 0 { tab.click("And then…") }
+        expect text_of(tab, ".passage .because") == reason_for(deed)
+        expect text_of(tab, ".passage .effects b")
+          == "Her happiness {effect_of(deed.for_her)} | Your peace {effect_of(deed.for_him)}"
+        titles.add(text_of(tab, ".passage h2"))
+        unseen.swap_remove(deed.venture)
+      }
+
+      expect not tab.is_visible("And then…")
+      expect tab.texts(css(".fable .because")) == expected.done.map(deed => reason_for(deed))
+    }
+  }
+
+  expect unseen.is_empty() and titles.size == Venture.all.size
 }

@@ -1,5 +1,13 @@
 // Steps that several files of page tests take.
+import json
 import test_tabs { BrowserTab, css }
+import ./notebook { Notebook }
+import ./week { Move }
+
+// Puts the page where these moves lead, as if another tab had made them.
+pub fn skip_to(tab: BrowserTab, moves: [Move]) {
+  tab.store(:local, "ladder-of-compliments", json.encode(Notebook { moves }))
+}
 
 pub fn compose(tab: BrowserTab, quality: Str, comparison: Str, evidence: Str) {
   tab.click(quality)
