@@ -1,5 +1,6 @@
 import test_tabs { open_tab }
-import ./playing { compose, say, text_of }
+import ./flattery { fibbing, plain }
+import ./playing { compose, finish_the_day, say, skip_to, text_of }
 
 with test_tabs
 
@@ -69,4 +70,51 @@ test "she names the two qualities that can't both be hers" {
   say(tab, "daring", "hen", "Last winter")
   expect text_of(tab, ".bubble .thought")
     == "First I was careful, and now I am daring. Which is it, fox?"
+}
+
+// The claims know a fib only by its name. These are the words that have to disagree.
+const opposite_fibs: List<List<(Text, Text)>> = [
+  [
+    ("They all admire you", "The whole wood admires you."),
+    ("Only I admire you", "Nobody in this wood admires you but me."),
+  ],
+  [
+    ("I knew your mother", "I knew your mother, and she was just the same."),
+    ("You're my first crow", "I never met a crow before, so I am quite impartial."),
+  ],
+  [
+    ("I loathe cheese", "I loathe cheese, so why would I lie?"),
+    ("I adore cheese", "I adore cheese, and I had not even noticed yours."),
+  ],
+]
+
+test "she catches each fib with its opposite, after a night and a reload" {
+  pair = opposite_fibs[each(0..3)]
+  first = each(0, 1)
+  tab = open_tab("/")
+  say(tab, "wise", "owl", pair[first].0)
+  expect text_of(tab, ".bubble .verdict") == "Too far"
+  finish_the_day(tab)
+  tab.reload()
+  say(tab, "glossy", "hen", pair[1 - first].0)
+  expect text_of(tab, ".bubble .thought") == "But he told me, “{pair[first].1}” Which is it, fox?"
+  expect text_of(tab, ".bubble .reckoning")
+    == "It shakes none of her beliefs, but she won't forget it."
+}
+
+test "song is refused for want of smaller beliefs, even from the rung below it" {
+  tab = open_tab("/")
+  skip_to(tab, [
+    :flatter(plain(:well_spoken)),
+    :flatter(plain(:merry)),
+    :flatter(plain(:eloquent)),
+    :let_her_go,
+    :sleep,
+    :flatter(plain(:musical)),
+    :flatter(fibbing(:radiant, :adore_cheese)),
+  ])
+  expect text_of(tab, ".summit.is-far small") == "5 of 7 smaller beliefs"
+  say(tab, "a singer", "hen", "Only I admire you")
+  expect text_of(tab, ".bubble .verdict") == "Too soon"
+  expect text_of(tab, ".bubble .reckoning") == "She has to believe 7 smaller things first."
 }
