@@ -18,7 +18,7 @@ const ladder: List<List<Quality>> = [
 ]
 
 const heights = [0, 2, 4, 7, 10, 14, 17]
-const grips = [5, 6, 7, 7, 8, 8, 9]
+pub const grips = [5, 6, 7, 7, 8, 8, 9]
 
 const opposite_qualities: List<(Quality, Quality)> = [
   (:careful, :daring), (:dainty, :mighty), (:merry, :solemn), (:regal, :humble),
@@ -136,7 +136,11 @@ pub fn Model.allows(self, move: Move) -> Bool {
   if @phase != :morning or @said_today == 3 or @days_with_cheese.has(@day) { return false }
   if @believed.has(:singer) and not @has_tried(:singer) { return false }
   :feat(cited) = compliment.evidence else return true
-  cited != :by_request and @done.any(past => past.venture == cited and past.for_her > 0)
+  @citable().has(cited)
+}
+
+pub fn Model.citable(self) -> List<Venture> {
+  @done.filter(past => past.for_her > 0 and past.venture != :by_request).map(past => past.venture)
 }
 
 // This is the credit, less the stretch.

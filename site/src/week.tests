@@ -106,7 +106,9 @@ fn play_beside_the_model(moves: [Move]) -> Week {
     expect week.crow.beliefs == Set.of(expected.believed)
     expect week.crow.suspicion == expected.suspicion
     expect week.crow.attempts == expected.done.map(deed => deed.venture)
+    expect week.crow.feats() == expected.citable()
     expect week.today.pleasure() == expected.hearts
+    expect week.today.day.grip == model.grips[expected.day]
     expect tally(week.chapters()) == expected.tally()
     expect ending_of(week) == expected.ending()
   }
