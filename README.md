@@ -18,34 +18,64 @@ It's written in Stet, whose pages are experimental. It has been tried only in Ch
 
 ## The rules that it keeps
 
-These are proved, for any compliments in any order.
+These are proved, for any moves in any order, from Monday morning to Sunday night.
 
 - **She accepts a claim only when it's close enough** to something that she believes or has seen
   proved. She accepts it exactly when your credit covers the distance from the nearest such thing,
   it contradicts nothing, and it isn't song too soon. However it's dressed up, it has to be one of
   those things or a neighbor of one, so she never skips a rung.
-- **She never believes that she can sing without believing seven smaller things.** The four that she
-  knows from the start don't count.
-- **Each new belief adds one to the support for its neighbors,** and lengthens no claim's distance.
-- **She notices every direct contradiction, and imagines none.** That includes one with a compliment
-  that she refused. A direct contradiction is one of four pairs of opposite qualities, or one of
-  three pairs of opposite fibs.
-- She believes only what you've told her, and never a thing and its opposite. Only a contradiction
-  takes a belief away, and never one that a triumph has proved.
+- **Your credit is what the ? button says:** the neighbors that she accepts, plus that compliment's
+  comparison and evidence, less her suspicion. Suspicion starts at 0, stops at 3, and moves only with
+  a verdict or a night, by the amounts given there. You can't cite a triumph that she hasn't had.
+- **She never believes that she can sing without believing seven smaller things,** and with seven
+  it's no longer too soon. The four that she knows from the start don't count.
+- **Each new belief brings its neighbors at least a point nearer,** and no accepted claim puts
+  another farther out of reach. That leaves out a claim that reuses its evidence, which can wear out.
+- **She notices every direct contradiction, and imagines none.** She remembers every compliment of
+  the week, even one that she refused. A direct contradiction is one of four pairs of opposite
+  qualities, or one of three pairs of opposite fibs.
+- **Only a contradiction takes a belief away.** It takes exactly those that you praised in the
+  compliments that it contradicts, apart from any that a triumph has proved. It takes none once she
+  thinks that she can sing.
+- She believes only what you've told her, and never a thing and its opposite.
 - **Each venture has at least one belief behind it, and she has all of those beliefs when she
-  attempts it.** By the end of an afternoon she has acted on everything that she believes.
+  attempts it.** By the end of an afternoon she has acted on everything that she believes. She
+  repeats nothing but an encore.
 - Fluffed feathers mean that she'll accept, unless it's a contradiction. Bristling ones mean that
-  she won't.
+  she won't. They waver only when your credit is just enough, or one short.
+- The week can always go on to its end, and its moral is one of the four about song exactly when
+  she believes that she can sing.
+- The notebook, which is what's saved, adds each move that's allowed and no other, and loses no
+  moral in doing so. Any list of moves replays in order, without a panic.
 
-The rest is only tested: the ladder's layout, what each comparison and piece of evidence is worth,
-suspicion, pleasure, which venture she picks, the score, saving, and that song and each of the eight
-endings can be reached. So is what the page shows, including that it prints each venture's beliefs.
-Most of the prose and the drawings have only been read and looked at.
+### Where the proofs stop
+
+- They take the ladder's layout and the table of ventures as given. They hold for those distances,
+  neighbors, themes and triumphs, and don't say that they're the right ones.
+- The numbers in the claims were copied from the ? button's text by hand, so change both together.
+- They end at the rules. No claim covers the browser's storage, the buttons, or what the page shows.
+
+### What's only tested
+
+- The ladder's layout, pleasure, when the cheese falls, which venture she picks, that you may cite
+  each triumph but an encore, the score, and which moral you get. These are compared, move by move,
+  with a plain model of the whole game in site/src/model.tests. The simulated foxes who play both
+  bring about all 32 ventures and all eight endings.
+- The totals in endings.tests, which that model works out again on every run. It shares no code with
+  the rules, but its tables were copied from theirs. So it catches a slip, and can't say that a
+  number was well chosen. To retune the game, change both.
+- Saving, reloading, two tabs at once, and that Sunday night's moral goes into the book.
+- What the page shows, including the beliefs that it names for each of the 32 ventures.
+
+Most of the prose and the drawings have only been read and looked at. No rule is left to a check at
+run time.
 
 ## Where the brief was silent
 
 - A contradiction also costs her the earlier belief, unless a triumph has proved it or she already
   thinks that she can sing. Once you've said both things, saying either is a contradiction.
+- Denying a fib shakes every belief that you told it for, even one that she refused that time and
+  came to believe on other evidence.
 - Her feathers don't warn of a contradiction, since keeping the story straight is the fox's job.
 - A fiasco doesn't cure her of a belief. Having sung once, she sings every day.
 - A reload in the afternoon tells that afternoon again from its first venture.
