@@ -1,5 +1,6 @@
 import test_tabs { css, open_tab }
-import ./playing { compose, finish_the_day, say, text_of }
+import ./flattery { plain }
+import ./playing { compose, finish_the_day, play_elsewhere, say, text_of }
 
 with test_tabs
 
@@ -30,6 +31,23 @@ test "a question that was left open doesn't throw away a later morning" {
   finish_the_day(first)
   second.click("Say nothing")
   expect first.is_visible("Pleasure 0 of 6")
+}
+
+test "a question that was left open doesn't cut short a morning that has since begun" {
+  first = open_tab("/")
+  second = open_tab("/")
+  second.click("Say no more today")
+  say(first, "glossy", "hen", "Sun on her wing")
+  second.click("Say nothing")
+  expect first.is_visible("2 compliments left")
+}
+
+test "a tab that was left on last week's moral doesn't erase this week" {
+  tab = open_tab("/")
+  for _ in 0..7 { finish_the_day(tab) }
+  play_elsewhere(tab, [:flatter(plain(:glossy)), :let_her_go, :sleep])
+  tab.click("Begin another week")
+  expect text_of(tab, ".today span") == "Tue"
 }
 
 test "a damaged save starts a new week" {

@@ -9,6 +9,11 @@ pub fn skip_to(tab: BrowserTab, moves: [Move]) {
   tab.store(:local, "ladder-of-compliments", json.encode(Notebook { moves }))
 }
 
+// Saves these moves without the page hearing of it, as when its tab is frozen in the background.
+pub fn play_elsewhere(tab: BrowserTab, moves: [Move]) {
+  tab.store(:local, "ladder-of-compliments", json.encode(Notebook { moves }), is_heard: false)
+}
+
 pub fn compose(tab: BrowserTab, quality: Str, comparison: Str, evidence: Str) {
   tab.click(quality)
   tab.click(comparison)
