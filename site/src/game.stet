@@ -9,7 +9,8 @@ import ./week { Day, Move }
 live saved =
   storage.slot("ladder-of-compliments", Notebook {}, on.outside_change: forget_the_moment())
 
-pub live story = week.replay(@saved.value.moves)
+pub live moves = @saved.value.moves
+pub live story = week.replay(@moves)
 pub live morals = @saved.value.morals
 
 // This is which of the afternoon's ventures is on show.
@@ -56,12 +57,14 @@ pub fn go_on() {
 }
 
 pub fn start_over() {
-  @saved.change(notebook => notebook.moves.clear())
+  seen = @moves
+  @saved.change(notebook => notebook.start_over(seen))
   forget_the_moment()
 }
 
 fn play(move: Move) {
-  @saved.change(notebook => notebook.record(move))
+  seen = @moves
+  @saved.change(notebook => notebook.record(move, seen))
   forget_the_moment()
 }
 

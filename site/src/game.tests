@@ -1,6 +1,8 @@
+import json
 import test_tabs { css, open_tab }
 import ./flattery { plain }
-import ./playing { compose, finish_the_day, play_elsewhere, say, text_of }
+import ./notebook { Notebook }
+import ./playing { compose, finish_the_day, play_elsewhere, say, skip_to, text_of }
 
 with test_tabs
 
@@ -48,6 +50,49 @@ test "a tab that was left on last week's moral doesn't erase this week" {
   play_elsewhere(tab, [:flatter(plain(:glossy)), :let_her_go, :sleep])
   tab.click("Begin another week")
   expect text_of(tab, ".today span") == "Tue"
+}
+
+fn silent_days(count: Int) -> List<Move> {
+  var silence = List<Move>()
+  for _ in 0..count { silence.extend([:let_her_go, :sleep]) }
+  silence
+}
+
+const cheese_won: List<Move> = [
+  :flatter(plain(:glossy, comparison: :peacock)),
+  :flatter(plain(:careful, comparison: :owl)),
+]
+
+// Each way to change the save, as the week that it starts from and the presses that it takes.
+const ways_to_save: List<(List<Move>, List<Text>)> = [
+  ([], ["daring", "hen", "Last winter", "Say it"]),
+  ([], ["Say no more today", "Say nothing"]),
+  (cheese_won[..1], ["Say no more today"]),
+  (cheese_won, ["See what she does"]),
+  ([:let_her_go], ["Sleep on it"]),
+  (silent_days(6) + [:let_her_go], ["Read the moral"]),
+  (silent_days(7), ["Begin another week"]),
+  (cheese_won, ["Start over", "Go back"]),
+]
+
+test "no press changes a week that it wasn't meant for, and the page catches up" {
+  (seen, presses) = ways_to_save[each(0..ways_to_save.size)]
+  morning: List<Move> = silent_days(each(0, 2)) + [:flatter(plain(:well_spoken))]
+  newer = if each(false, true) { morning + [:let_her_go] } else { morning }
+  tab = open_tab("/")
+  skip_to(tab, seen)
+  for label in presses[..presses.size - 1] { tab.click(label) }
+
+  // A tab that hears the news redraws its buttons, but an open question stays.
+  if tab.count(css("dialog")) > 0 and each(false, true) {
+    skip_to(tab, newer)
+  } else {
+    play_elsewhere(tab, newer)
+  }
+
+  tab.click(presses[presses.size - 1])
+  expect tab.stored(:local, "ladder-of-compliments") == json.encode(Notebook { moves: newer })
+  expect tab.count(css(".said")) == 1 and tab.has_text(css(".said"), "better spoken")
 }
 
 test "a damaged save starts a new week" {

@@ -7,12 +7,17 @@ pub data Notebook { moves: List<Move> = [], morals: List<Ending> = [] }
 
 pub Notebook is Json
 
-pub fn Notebook.record(edit self, move: Move) {
+// `seen` is the week that the player was looking at, which another tab may have moved on from.
+pub fn Notebook.record(edit self, move: Move, seen: [Move]) {
   claim never panics
 
-  // Each move that's allowed is saved after the earlier ones, and no other is.
+  // A move is saved, after the earlier ones, just when it was meant for this week and is allowed.
   claim @moves
-    == if week.replay(old @moves).allows(move) { old @moves + [move] } else { old @moves }
+    == if old @moves == seen and week.replay(seen).allows(move) {
+      seen + [move]
+    } else {
+      old @moves
+    }
 
   // No moral is lost or counted twice, and only a night's sleep finds one.
   claim @morals == old @morals
@@ -26,4 +31,12 @@ pub fn Notebook.record(edit self, move: Move) {
   if story.phase != :over { return }
   ending = ending_of(story)
   if not @morals.has(ending) { @morals.push(ending) }
+}
+
+pub fn Notebook.start_over(edit self, seen: [Move]) {
+  // It erases no week but the one that the player saw, and no moral.
+  claim if old @moves == seen { @moves.is_empty() } else { @moves == old @moves }
+  claim @morals == old @morals
+
+  @moves.clear()
 }
