@@ -45,8 +45,9 @@ These are proved, for any moves in any order, from Monday morning to Sunday nigh
   she won't. They waver only when your credit is just enough, or one short.
 - The week can always go on to its end, and its moral is one of the four about song exactly when
   she believes that she can sing.
-- The notebook, which is what's saved, adds each move that's allowed and no other, and loses no
-  moral in doing so. Any list of moves replays in order, without a panic.
+- The notebook, which is what's saved, takes a move exactly when it's allowed and was meant for the
+  week that's there. Starting over erases only the week that it was meant for. Neither loses a
+  moral, and any list of moves replays in order, without a panic.
 
 ### Where the proofs stop
 
@@ -78,6 +79,8 @@ run time.
   came to believe on other evidence.
 - Her feathers don't warn of a contradiction, since keeping the story straight is the fox's job.
 - A fiasco doesn't cure her of a belief. Having sung once, she sings every day.
+- If another tab has moved the story on, a press or an answer that was meant for the older story
+  does nothing, and the page catches up.
 - A reload in the afternoon tells that afternoon again from its first venture.
 
 ## The code
@@ -88,8 +91,8 @@ It's all in site/src.
   notebook.
 - **State:** game.
 - **Prose:** words, thoughts and tales.
-- **The page:** app, masthead, guide, ladder, morning, composer, bubble, afternoon, epilogue and
-  fable.
+- **The page:** app, masthead, guide, ladder, morning, composer, bubble, afternoon, epilogue,
+  fable and questions.
 - **The picture:** scene, staging, audience, regalia, keepsakes and the `_picture` files.
 
 It uses Stet's look, icons, dialogs and tooltips. It leaves out combobox, because the choices are

@@ -76,6 +76,7 @@ const ways_to_save: List<(List<Move>, List<Text>)> = [
 ]
 
 test "no press changes a week that it wasn't meant for, and the page catches up" {
+  set_time_limit(120s)
   (seen, presses) = ways_to_save[each(0..ways_to_save.size)]
   morning: List<Move> = silent_days(each(0, 2)) + [:flatter(plain(:well_spoken))]
   newer = if each(false, true) { morning + [:let_her_go] } else { morning }

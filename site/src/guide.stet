@@ -4,6 +4,7 @@ import widgets/dialog
 import ./crow
 import ./endings { Ending }
 import ./game
+import ./questions
 
 type Topic = rules | morals
 
@@ -36,7 +37,7 @@ view Tool(label: Str, icon: icons.Drawing, on.press) {
 action ask_to_start_over() {
   skip if running
 
-  is_sure = await dialog.confirm(
+  is_sure = await questions.is_sure(
     "Go back to Monday?",
     detail: "She will forget this week. You keep your morals.",
     accept: "Go back",

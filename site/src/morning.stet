@@ -1,8 +1,8 @@
 // The morning's business: how near the cheese is to falling, and what the fox can do next.
-import widgets/dialog
 import ./composer { Composer }
 import ./crow
 import ./game
+import ./questions
 import ./week { Week }
 
 pub view Morning() {
@@ -38,17 +38,14 @@ view Pips(sign: Str, filled: Int, total: Int) {
 }
 
 fn stop_early() {
-  day = game.today.day
   if game.story.today.remarks.is_empty() {
-    is_sure = await dialog.confirm(
+    is_sure = await questions.is_sure(
       "Let the morning go by?",
       detail: "You haven't paid her a single compliment today.",
       accept: "Say nothing",
       decline: "Keep talking",
     )
-
-    // Another tab may have moved on to the next day while the question was open.
-    if not is_sure or game.today.day != day { return }
+    if not is_sure { return }
   }
 
   game.let_her_go()

@@ -25,6 +25,7 @@ pub fn Notebook.record(edit self, move: Move, seen: [Move]) {
       not (old @morals).has(found) and @morals == old @morals + [found]
     })
 
+  if @moves != seen { return }
   var story = week.replay(@moves)
   if not story.play(move) { return }
   @moves.push(move)
@@ -38,5 +39,5 @@ pub fn Notebook.start_over(edit self, seen: [Move]) {
   claim if old @moves == seen { @moves.is_empty() } else { @moves == old @moves }
   claim @morals == old @morals
 
-  @moves.clear()
+  if @moves == seen { @moves.clear() }
 }

@@ -1,0 +1,10 @@
+// Asks before a step that can't be undone.
+import widgets/dialog
+import ./game
+
+// An answer doesn't count if another tab has moved the story on since the question was put.
+pub fn is_sure(question: Str, detail: Str, accept: Str, decline: Str) -> Bool {
+  seen = game.moves
+  is_accepted = await dialog.confirm(question, detail: detail, accept: accept, decline: decline)
+  is_accepted and game.moves == seen
+}
