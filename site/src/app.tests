@@ -16,6 +16,13 @@ test "on a phone everything fits, and she stays in view while the fox chooses" {
   expect not tab.overflows_horizontally(css("html"))
 }
 
+test "on a phone that's held sideways, her verdict comes into view" {
+  tab = open_tab("/")
+  tab.resize(844, 390)
+  say(tab, "glossy", "hen", "I loathe cheese")
+  expect 0.0 <= tab.bounding_box(css(".verdict")).y < 390.0
+}
+
 test "nothing that's clicked at random breaks the page" {
   set_time_limit(120s)
   open_tab("/").run_random_steps(60)
