@@ -1,0 +1,58 @@
+// What has to stay in sight, whatever the window's shape.
+import test_tabs { BoundingBox, BrowserTab, css, open_tab }
+import ./flattery { fibbing, plain }
+import ./playing { compose, skip_to }
+import ./week { Move }
+
+with test_tabs
+
+// Phones both ways up, laptops, and the tightest window on each side of the layout's breakpoints.
+const windows: List<(Int, Int)> = [
+  (320, 576), (375, 553), (390, 750), (667, 331), (844, 390), (660, 576), (864, 576), (865, 576),
+  (1280, 560), (1366, 650),
+]
+
+// By Friday there are seven triumphs to cite, which makes the choices take more room.
+const until_friday: List<Move> = [
+  :flatter(plain(:glossy)),
+  :flatter(plain(:well_spoken)),
+  :flatter(plain(:daring)),
+  :let_her_go,
+  :sleep,
+  :flatter(plain(:merry)),
+  :flatter(plain(:clever)),
+  :let_her_go,
+  :sleep,
+  :flatter(plain(:eloquent)),
+  :let_her_go,
+  :sleep,
+  :flatter(fibbing(:generous, :loathe_cheese)),
+  :let_her_go,
+  :sleep,
+]
+
+fn open_on_friday(width: Int, height: Int) -> BrowserTab {
+  tab = open_tab("/")
+  tab.resize(width, height)
+  skip_to(tab, until_friday)
+  expect tab.count(css(".fresh")) == 7
+  tab
+}
+
+fn is_on_screen(box: BoundingBox, height: Int) -> Bool {
+  box.y > -1.0 and box.y + box.height < F64(height + 1)
+}
+
+test "the fox can read her feathers before he speaks, and her verdict afterward" {
+  set_time_limit(120s)
+  (width, height) = windows[each(0..windows.size)]
+  tab = open_on_friday(width, height)
+  for quality in ["dainty", "wise", "mighty"] {
+    compose(tab, quality, "hen", "I adore cheese")
+    expect tab.bounding_boxes(css(".crow, .tell")).any(box => is_on_screen(box, height))
+    tab.click("Say it")
+    expect is_on_screen(tab.bounding_box(css(".bubble")), height)
+  }
+
+  expect tab.is_visible("She has heard enough")
+}
