@@ -23,6 +23,16 @@ test "on a phone that's held sideways, her verdict comes into view" {
   expect 0.0 <= tab.bounding_box(css(".verdict")).y < 390.0
 }
 
+test "on a small laptop, the finished compliment doesn't cover the evidence that's being chosen" {
+  tab = open_tab("/")
+  tab.resize(1366, 650)
+  tab.press_in("glossy", "space")
+  tab.press_in("hen", "space")
+  tab.press_in("Sun on her wing", "space")
+  tab.press("down")
+  expect not tab.bounding_box("Her morning call").overlaps(tab.bounding_box(css(".mouth")))
+}
+
 test "nothing that's clicked at random breaks the page" {
   set_time_limit(120s)
   open_tab("/").run_random_steps(60)
