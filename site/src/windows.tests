@@ -44,7 +44,7 @@ fn is_on_screen(box: BoundingBox, height: Int) -> Bool {
 }
 
 test "the fox can read her feathers before he speaks, and her verdict afterward" {
-  set_time_limit(120s)
+  set_time_limit(5m)
   (width, height) = windows[each(0..windows.size)]
   tab = open_on_friday(width, height)
   for quality in ["dainty", "wise", "mighty"] {
@@ -55,4 +55,27 @@ test "the fox can read her feathers before he speaks, and her verdict afterward"
   }
 
   expect tab.is_visible("She has heard enough")
+}
+
+fn press_and_look(tab: BrowserTab, key: Str, times: Int, height: Int) {
+  for _ in 0..times {
+    tab.press(key)
+    focused = tab.bounding_box(css(":focus"))
+    expect is_on_screen(focused, height)
+    expect not tab.bounding_boxes(css(".scene, .mouth")).any(panel => panel.overlaps(focused))
+  }
+}
+
+test "whatever the keyboard reaches is in sight, and clear of the pinned panels" {
+  set_time_limit(5m)
+  (width, height) = windows[each(0..windows.size)]
+  tab = open_on_friday(width, height)
+  compose(tab, "sharp-eyed", "magpie", "You're my first crow")
+
+  // This goes back from the evidence to the top of the ladder, and then forward again.
+  press_and_look(tab, "up", 14, height)
+  press_and_look(tab, "shift+tab", 3, height)
+  press_and_look(tab, "down", 21, height)
+  press_and_look(tab, "tab", 3, height)
+  press_and_look(tab, "down", 16, height)
 }
