@@ -26,12 +26,15 @@ button:not(.primary, .ghost) { background: #eadcbb }
   gap: 0.7rem 1.75rem;
 }
 
-/* On a narrow screen her picture stays in view, since the fox has to watch her while he chooses. */
 @media (max-width: 54rem) {
-  html { scroll-padding-block: 18rem 7rem }
   .book { padding-inline: 0.7rem }
   .spread { grid-template: "scene" "desk" "ladder" / minmax(0, 1fr) }
   .spread.listening { grid-template-areas: "scene" "ladder" "desk" }
+}
+
+/* The keyboard's place is scrolled clear of her picture and her bubble, where scene.css pins them. */
+@media (max-width: 54rem) and (min-height: 36rem) {
+  .listening :is(.ladder, input, button) { scroll-margin-top: min(46vw + 7rem, 26rem) }
 }
 
 /* A passage of the fable, under the picture. */

@@ -4,7 +4,7 @@ import ./thoughts
 import ./week { Remark }
 
 pub view Bubble() {
-  <div class="bubble" role="status">
+  <div id="bubble" class="bubble" role="status">
     if game.feathers is some(feathers) {
       <p class="tell">{thoughts.described(feathers)}</p>
     } else if game.story.today.remarks.last() is some(remark) {

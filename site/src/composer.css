@@ -1,4 +1,4 @@
-form { display: grid; gap: 0.55rem; max-width: none; margin: 0 }
+form { display: grid; gap: 0.55rem; max-width: none; margin: 0; container-type: inline-size }
 
 .chips { display: flex; flex-wrap: wrap; gap: 0.3rem; margin-top: 0.3rem }
 .kind { align-self: center; width: 1.9rem; color: var(--faded); font-size: 0.8rem; font-variant: small-caps }
@@ -27,6 +27,9 @@ form { display: grid; gap: 0.55rem; max-width: none; margin: 0 }
 /* In a short window, a finished compliment comes into view by itself. */
 .mouth.ready { position: sticky; bottom: 0 }
 
+/* The keyboard's place is scrolled clear of it, and it wraps more as the form narrows. */
+.chip input { scroll-margin-bottom: max(7rem, 18rem - 25cqw) }
+
 .mouth {
   display: grid;
   grid-template-columns: 1fr auto;
@@ -45,6 +48,12 @@ form { display: grid; gap: 0.55rem; max-width: none; margin: 0 }
 .sentence em { color: var(--rust) }
 .blank { padding-inline: 0.9rem; border-bottom: 1px dashed; color: var(--faded); font-size: 0.85em }
 .aside { font-size: 0.88rem; color: var(--faded) }
+.tell { font-size: 0.88rem; font-weight: 700 }
+
+/* Her feathers are described here only if the window is too short to keep her in view. */
+@media (max-width: 54rem) and (min-height: 36rem), (min-height: 44rem) {
+  .tell { display: none }
+}
 
 @media (max-width: 54rem) {
   legend small { display: block; margin: 0 }

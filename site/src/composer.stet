@@ -3,13 +3,16 @@ import icons { Icon }
 import ./compliments { Comparison, Evidence, Fib }
 import ./game
 import ./qualities { Theme }
+import ./thoughts
 import ./week
 import ./words
 
-// The next compliment starts at the ladder, so the keyboard goes back there.
+// The next compliment starts at the ladder, so the keyboard goes back there. But if the window
+// hasn't room for both, her verdict is the one to show.
 fn speak() {
   game.say_it()
   if game.story.is_listening() { Window.focus("ladder") }
+  Window.scroll_into_view("bubble")
 }
 
 pub view Composer() {
@@ -26,6 +29,10 @@ pub view Composer() {
             "Start with a quality on the ladder, close to something that she already believes."
           }
         </p>
+        if game.feathers is some(feathers) {
+          // A screen reader has heard this from the bubble.
+          <p class="tell" aria-hidden="true">{thoughts.described(feathers)}</p>
+        }
       </div>
       <button class="primary" disabled={game.draft is none}>"Say it"</button>
     </div>

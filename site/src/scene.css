@@ -23,6 +23,10 @@
   .scene { background: var(--paper) }
 }
 
+/* On a narrow screen her picture stays in view, since the fox has to watch her while he chooses. */
 @media (max-width: 54rem) and (min-height: 36rem) {
   .scene.listening { position: sticky; top: 0; z-index: 2 }
+
+  /* When it's scrolled into view, so is the score above it. */
+  .scene { scroll-margin-top: 18rem }
 }

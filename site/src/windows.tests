@@ -9,7 +9,7 @@ with test_tabs
 // Phones both ways up, laptops, and the tightest window on each side of the layout's breakpoints.
 const windows: List<(Int, Int)> = [
   (320, 576), (375, 553), (390, 750), (667, 331), (844, 390), (660, 576), (864, 576), (865, 576),
-  (1280, 560), (1366, 650),
+  (865, 704), (1280, 560), (1366, 650),
 ]
 
 // By Friday there are seven triumphs to cite, which makes the choices take more room.
