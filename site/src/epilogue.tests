@@ -49,3 +49,19 @@ test "a fox who never speaks gets nothing" {
   expect text_of(tab, ".moral") == "It was probably bad cheese anyway."
   expect tab.count(css(".cheeseboard .hers")) == 7
 }
+
+test "a crow who has caught the fox out isn't said to believe every word" {
+  tab = open_tab("/")
+  say(tab, "glossy", "hen", "Sun on her wing")
+  say(tab, "dainty", "hen", "Sun on her wing")
+  say(tab, "graceful", "hen", "Sun on her wing")
+  finish_the_day(tab)
+  say(tab, "regal", "hen", "Sun on her wing")
+  say(tab, "musical", "hen", "Her morning call")
+  finish_the_day(tab)
+  say(tab, "humble", "hen", "Last winter")
+  expect text_of(tab, ".bubble .reckoning") == "She no longer believes that she is regal."
+  for _ in 0..5 { finish_the_day(tab) }
+  expect tab.has_text(css(".summary"), "She keeps to the inside of the oak now.")
+  expect not tab.has_text(css(".summary"), "She still believes every word.")
+}
