@@ -1,5 +1,8 @@
 import test_tabs { css, open_tab }
-import ./playing { finish_the_day, say, text_of }
+import ./foxes
+import ./model { Model }
+import ./playing { finish_the_day, say, skip_to, text_of }
+import ./week { Move }
 
 with test_tabs
 
@@ -64,4 +67,48 @@ test "a crow who has caught the fox out isn't said to believe every word" {
   for _ in 0..5 { finish_the_day(tab) }
   expect tab.has_text(css(".summary"), "She keeps to the inside of the oak now.")
   expect not tab.has_text(css(".summary"), "She still believes every word.")
+}
+
+// The things that a summary can state as fact, and whether each is so of the week.
+fn facts_about(moves: [Move]) -> List<(Text, Bool)> {
+  var wood = Model {}, has_doubted = false
+  for move in moves {
+    if move is :flatter(compliment) and wood.allows(move) {
+      if wood.verdict(compliment) is not :persuaded | :reassured { has_doubted = true }
+    }
+
+    wood.play(move)
+  }
+
+  songs = wood.done.filter(deed => deed.needs.has(:singer))
+  total = wood.tally()
+  [
+    ("never did sing", songs.is_empty()),
+    ("humming it still", songs.any(song => song.for_her > 0)),
+    ("neither better nor worse", total.happiness == 0),
+    ("keeps to the inside of the oak", total.happiness < -7),
+    ("still believes every word", total.happiness < -7 and not has_doubted),
+    ("no cheese at all", total.cheeses == 0),
+    ("had {total.cheeses} of the 7 cheeses", 0 < total.cheeses < 7),
+  ]
+}
+
+test "whatever the summary states is so of the week that was played" {
+  set_time_limit(120s)
+  tab = open_tab("/")
+  var tried = Set<List<(Text, Bool)>>()
+  for seed in 0..600 {
+    moves = foxes.week_played_by(u64(seed))
+    facts = facts_about(moves)
+    if tried.has(facts) { continue }
+    tried.add(facts)
+    skip_to(tab, moves)
+    summary = text_of(tab, ".summary")
+    for (phrase, is_so) in facts { expect (phrase, summary.contains(phrase)) == (phrase, is_so) }
+  }
+
+  // Each of them has been seen both ways.
+  for at in 0..facts_about([]).size {
+    expect tried.any(facts => facts[at].1) and tried.any(facts => not facts[at].1)
+  }
 }
