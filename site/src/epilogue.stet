@@ -5,12 +5,14 @@ import ./guide
 
 pub view Epilogue() {
   live ending = ending_of(game.story)
+  live remarks = game.chapters.flat_map(chapter => chapter.remarks)
+  live has_doubted = @remarks.any(remark => not remark.verdict.is_accepted())
 
   <article class="passage epilogue">
     <p class="kicker">"The end"</p>
     <h2 tabindex="-1" autofocus>{@ending.title}</h2>
     <p class="summary">
-      "{of_the_song(song_in(game.story.crow.attempts))} {of_her(game.tally.happiness)} "
+      "{of_the_song(song_in(game.story.crow.attempts))} {of_her(game.tally.happiness, @has_doubted)} "
       "{of_the_cheese(game.tally.cheeses)}, {of_you(game.tally.peace)}"
     </p>
     <p class="moral">{@ending.moral}</p>
@@ -27,12 +29,13 @@ table of_the_song(song: Song) -> Str {
   :triumph => "The crow sang, and they are humming it still."
 }
 
-table of_her(happiness: Int) -> Str {
-  8..     => "She has become nearly everything that you said, and has never been so happy."
-  1..=7   => "On the whole she is the better for knowing you."
-  0       => "She is neither better nor worse for knowing you."
-  -7..=-1 => "She has noticed that the talk stops when she lands, and she doesn't know why."
-  else    => "She keeps to the inside of the oak now. She still believes every word."
+table of_her(happiness: Int, has_doubted: Bool) -> Str {
+  8..     | _     => "She has become nearly everything that you said, and has never been so happy."
+  1..=7   | _     => "On the whole she is the better for knowing you."
+  0       | _     => "She is neither better nor worse for knowing you."
+  -7..=-1 | _     => "She has noticed that the talk stops when she lands, and she doesn't know why."
+  _       | true  => "She keeps to the inside of the oak now. She wishes that she had doubted you more."
+  _       | false => "She keeps to the inside of the oak now. She still believes every word."
 }
 
 fn of_the_cheese(cheeses: Int) -> Text {
