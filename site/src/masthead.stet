@@ -37,7 +37,7 @@ view Platter(day: Day) {
   live fate = fate_on(day)
   live summary = "{day.title}'s {day.cheese}: {@fate.described}"
 
-  <li class={@fate.name} class.today={day == game.today.day} data-tip={@summary}>
+  <li class={@fate.name} class.today={day == game.today.day} data-tip={@summary} tabindex="0">
     <svg viewBox="-30 -22 60 44" role="img" aria-label={@summary}>
       if @fate == :hers {
         <path class="crumbs" d="M -14 12 h 0.1 M -2 15 h 0.1 M 4 8 h 0.1 M 15 13 h 0.1"/>
