@@ -29,6 +29,11 @@ pub type Crow {
   }
   // Nor does she get over having sung, however it went.
   claim every venture in @attempts { not venture.beliefs.has(:singer) or @beliefs.has(:singer) }
+  // She never attempts anything twice, unless it's an encore.
+  claim every later in 0..@attempts.size {
+    @attempts[later] is :encore | :by_request
+      or every sooner in 0..later { @attempts[sooner] != @attempts[later] }
+  }
   // What she knew from the start takes no believing.
   claim every belief in @beliefs { belief.rung > 0 }
   // Nothing but a compliment changes what she remembers or believes, so a night takes neither.
