@@ -342,14 +342,20 @@ pub proof fn makes_neighbors_easier(before: Crow, after: Crow, belief: Quality, 
 }
 
 // The same goes for a real hearing. A claim that she accepts brings each neighbor at least a point
-// nearer, and sets no other claim back, unless the fox means to use the same evidence again.
+// nearer, and sets no other claim back, unless the fox means to use the same fib or triumph again.
 pub proof fn acceptance_paves_the_way(before: Crow, accepted: Compliment, next: Compliment) {
-  require before.judge(accepted).is_accepted() and next.evidence != accepted.evidence
+  require before.judge(accepted).is_accepted()
+  require next.evidence != accepted.evidence or next.evidence is :sight(_)
   require after_hearing(before, accepted) returns _
 
   claim shortfall(after_hearing(before, accepted), next) <= shortfall(before, next)
   claim if not before.holds(accepted.quality) and accepted.quality.is_next_to(next.quality) {
     shortfall(after_hearing(before, accepted), next) < shortfall(before, next)
+  }
+
+  // What she would have accepted, she still would, unless it contradicts what she has just heard.
+  claim if before.judge(next).is_accepted() {
+    after_hearing(before, accepted).judge(next).is_accepted() == not next.contradicts(accepted)
   }
 
   after = after_hearing(before, accepted)
