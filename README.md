@@ -16,6 +16,26 @@ your week.
 
 It's written in Stet, whose pages are experimental. It has been tried only in Chromium.
 
+## Questions for the owner
+
+The brief doesn't settle these. Each says what the game does today.
+
+1. **Should opposites be neighbors?** The brief says that an accepted claim makes its neighbors
+   easier. But "careful" is next to "daring", and "merry" to "solemn", so saying one rules out its
+   neighbor for the week. The ladder still marks that neighbor "one step away".
+2. **Should her feathers warn of a contradiction?** They don't, since keeping the story straight is
+   the fox's job. So she can fluff up with pleasure at "daring", and then refuse it and stop
+   believing "careful". They could bristle instead.
+3. **Should a denied fib take a belief that didn't rest on it?** It shakes every belief that you told
+   it for, even one that she came to believe on true evidence, before or afterward. It could take
+   only those that it persuaded her of.
+4. **Should the morals mind how you got there?** They go by the song and the score alone. So a fox
+   who lies can be told that "honest praise is the cheapest way to buy cheese".
+5. **Should a finished fable be kept?** "Begin another week" erases it without asking.
+6. **Should a damaged save keep its morals?** If any of it can't be read, the page starts with no
+   week and no morals, and doesn't say so. The old text stays in the browser's storage, under
+   "ladder-of-compliments.unread".
+
 ## The rules that it keeps
 
 These are proved, for any moves in any order, from Monday morning to Sunday night.
@@ -29,8 +49,9 @@ These are proved, for any moves in any order, from Monday morning to Sunday nigh
   a verdict or a night, by the amounts given there. You can't cite a triumph that she hasn't had.
 - **She never believes that she can sing without believing seven smaller things,** and with seven
   it's no longer too soon. The four that she knows from the start don't count.
-- **Each new belief brings its neighbors at least a point nearer,** and no accepted claim puts
-  another farther out of reach. That leaves out a claim that reuses its evidence, which can wear out.
+- **Each new belief brings its neighbors at least a point nearer.** After she accepts a compliment,
+  she still accepts any that she would have before, unless the two contradict each other. Neither
+  rule covers using the same fib or triumph again, since those wear out.
 - **She notices every direct contradiction, and imagines none.** She remembers every compliment of
   the week, even one that she refused. A direct contradiction is one of four pairs of opposite
   qualities, or one of three pairs of opposite fibs.
@@ -65,8 +86,11 @@ These are proved, for any moves in any order, from Monday morning to Sunday nigh
 - The totals in endings.tests, which that model works out again on every run. It shares no code with
   the rules, but its tables were copied from theirs. So it catches a slip, and can't say that a
   number was well chosen. To retune the game, change both.
-- Saving, reloading, two tabs at once, and that Sunday night's moral goes into the book.
-- What the page shows, including the beliefs that it names for each of the 32 ventures.
+- Saving, reloading, two tabs at once, a tab that has fallen behind, and that Sunday night's moral
+  goes into the book.
+- What the page shows, including the beliefs that it names for each of the 32 ventures, and the
+  facts in the closing summary.
+- That her feathers, her verdict and the keyboard's place stay in sight, in eleven sizes of window.
 
 Most of the prose and the drawings have only been read and looked at. No rule is left to a check at
 run time.
@@ -75,12 +99,11 @@ run time.
 
 - A contradiction also costs her the earlier belief, unless a triumph has proved it or she already
   thinks that she can sing. Once you've said both things, saying either is a contradiction.
-- Denying a fib shakes every belief that you told it for, even one that she refused that time and
-  came to believe on other evidence.
-- Her feathers don't warn of a contradiction, since keeping the story straight is the fox's job.
+- Praising what she already believes calms her, but brings nothing nearer on the ladder.
 - A fiasco doesn't cure her of a belief. Having sung once, she sings every day.
 - If another tab has moved the story on, a press or an answer that was meant for the older story
   does nothing, and the page catches up.
+- In a window that's too short to keep her in view, the finished compliment describes her feathers.
 - A reload in the afternoon tells that afternoon again from its first venture.
 
 ## The code
