@@ -1,5 +1,5 @@
-import test_tabs { css, open_tab }
-import ./playing { say, text_of }
+import test_tabs { BrowserTab, css, open_tab }
+import ./playing { compose, finish_the_day, say, text_of }
 
 with test_tabs
 
@@ -35,4 +35,74 @@ test "a belief is marked as proved when its triumph is told, and not before" {
   tab.click("Sleep on it")
   expect tab.is_focused(css("#ladder"))
   expect text_of(tab, ".bubble") == "He was right, I am daring. I wonder what else he has noticed."
+}
+
+const bristling = "Her hackles rise. She won't swallow that."
+
+// This is what a screen reader is told of a quality.
+fn description_of(tab: BrowserTab, quality: Str) -> Text? {
+  tab.attribute(quality, "aria-description")
+}
+
+test "praising a quality rules out its opposite, and nothing invites the fox to say it" {
+  tab = open_tab("/")
+  say(tab, "careful", "hen", "The dairy latch")
+  expect text_of(tab, ".plaque.is-near") == "glossy | well-spoken | merry | clever | mighty"
+  expect text_of(tab, ".plaque.is-ruled_out") == "daring"
+  expect description_of(tab, "daring") == "spirit, ruled out"
+  expect text_of(tab, ".key .is-ruled_out") == "ruled out"
+
+  compose(tab, "daring", "hen", "Last winter")
+  expect text_of(tab, ".stretch") == "Ruled out: you called her careful."
+  expect tab.count(css(".thrill")) == 0 and tab.count(css(".support")) == 0
+  expect text_of(tab, ".bubble") == bristling and tab.count(css(".crow.bristling")) == 1
+
+  tab.click("Say it")
+  expect text_of(tab, ".bubble .verdict") == "A contradiction" and tab.is_visible("Suspicion 2")
+  expect text_of(tab, ".bubble .reckoning") == "She no longer believes that she is careful."
+  expect text_of(tab, ".plaque.is-ruled_out") == "careful | daring"
+  tab.reload()
+  expect text_of(tab, ".plaque.is-ruled_out") == "careful | daring"
+  finish_the_day(tab)
+  expect text_of(tab, ".today span") == "Tue"
+  expect text_of(tab, ".plaque.is-ruled_out") == "careful | daring"
+
+  tab.click("Start over")
+  tab.click("Go back")
+  expect text_of(tab, ".plaque.is-ruled_out") == ""
+}
+
+test "even a refused compliment rules out its opposite, however far up that is" {
+  tab = open_tab("/")
+  expect description_of(tab, "humble") == "spirit, out of reach"
+  say(tab, "regal", "hen", "Sun on her wing")
+  expect text_of(tab, ".bubble .verdict") == "Too far"
+  expect description_of(tab, "humble") == "spirit, ruled out"
+  expect description_of(tab, "regal") == "looks, out of reach"
+}
+
+test "a proved quality keeps its mark when it's ruled out, but picking it brings the warning" {
+  tab = open_tab("/")
+  say(tab, "careful", "hen", "The dairy latch")
+  finish_the_day(tab)
+  say(tab, "daring", "hen", "Last winter")
+  expect description_of(tab, "careful") == "wits, seen proved"
+  compose(tab, "careful", "hen", "The dairy latch")
+  expect text_of(tab, ".stretch") == "Ruled out: you called her daring."
+  expect tab.count(css(".thrill")) == 0 and tab.count(css(".support")) == 0
+  expect text_of(tab, ".bubble") == bristling
+}
+
+test "nothing warns of an opposite fib, and the belief that it takes isn't ruled out" {
+  tab = open_tab("/")
+  say(tab, "glossy", "hen", "Sun on her wing")
+  say(tab, "glossy", "hen", "I loathe cheese")
+  compose(tab, "daring", "hen", "I adore cheese")
+  expect description_of(tab, "daring") == "spirit, one step away"
+  expect text_of(tab, ".bubble") == "Her feathers fluff up. She would love that to be true."
+  tab.click("Say it")
+  expect text_of(tab, ".bubble .verdict") == "A contradiction"
+  expect text_of(tab, ".bubble .reckoning") == "She no longer believes that she is glossy."
+  expect description_of(tab, "glossy") == "looks, one step away"
+  expect description_of(tab, "careful") == "wits, ruled out"
 }
