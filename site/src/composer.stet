@@ -2,9 +2,9 @@
 import icons { Icon }
 import ./compliments { Comparison, Evidence, Fib }
 import ./game
+import ./hints
 import ./qualities { Theme }
 import ./thoughts
-import ./week
 import ./words
 
 // The next compliment starts at the ladder, so the keyboard goes back there. But if the window
@@ -71,8 +71,8 @@ view Comparisons() {
           is_chosen={game.comparison == comparison}
           on.choose={game.choose_comparison(comparison)}
         >
-          if game.quality is some(quality) {
-            thrill = week.pleasure_from(quality, comparison, not game.story.crow.holds(quality))
+          if game.quality is some(quality)
+            and hints.hearts_for(game.story.crow, quality, comparison) is some(thrill) {
             <span class="thrill" role="img" aria-label="pleasure {thrill}">"♥{thrill}"</span>
           }
         </Chip>

@@ -303,7 +303,8 @@ pub type Feathers = fluffed | wavering | bristling
 // Her feathers show how far a claim would stretch her. They don't warn of a contradiction.
 pub fn Crow.feathers_at(self, compliment: Compliment) -> Feathers {
   claim if result == :fluffed {
-    @judge(compliment) is :persuaded | :reassured | :contradicts(_)
+    @judge(compliment).is_accepted()
+      or any earlier in @heard { compliment.denies_evidence_of(earlier) }
   }
 
   claim if result == :bristling { not @judge(compliment).is_accepted() }

@@ -2,27 +2,12 @@
 import icons { Icon }
 import ./crow { Crow }
 import ./game
+import ./hints { Standing }
 import ./qualities { Quality }
-import ./ventures { Venture }
 import ./words
 
 const width = 400
 const height = 640
-
-table Standing | label: Str {
-  proved       | "seen proved"
-  believed     | "believed"
-  near         | "one step away"
-  far          | "out of reach"
-}
-
-// A belief is marked as proved only once its triumph has been told.
-fn standing_of(mind: Crow, told: [Venture], quality: Quality) -> Standing {
-  if quality.rung == 0 or ventures.is_proved_by(told, quality) { return :proved }
-  if mind.holds(quality) { return :believed }
-  is_near = Quality.all.any(other => mind.is_supported_by(quality, other))
-  if is_near and not mind.is_too_soon_for(quality) { :near } else { :far }
-}
 
 fn stretch_to(mind: Crow, quality: Quality) -> Text {
   footing = mind.footing_for(quality)
@@ -64,10 +49,9 @@ view Woodwork() {
   }
 }
 
-// A thread runs to the chosen quality from each neighbor that would help her to believe it.
 view Supports(quality: Quality) {
   for other in Quality.all {
-    if game.story.crow.is_supported_by(quality, other) {
+    if hints.has_thread(game.story.crow, quality, other) {
       <line
         class="support"
         x1={x_of(other)}
@@ -80,7 +64,7 @@ view Supports(quality: Quality) {
 }
 
 view Plaque(quality: Quality) {
-  live standing = standing_of(game.story.crow, game.attempts, quality)
+  live standing = hints.standing_of(game.story.crow, game.attempts, quality)
   live smaller = game.story.crow.smaller_beliefs()
 
   <label

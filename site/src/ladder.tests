@@ -1,5 +1,8 @@
 import test_tabs { BrowserTab, css, open_tab }
-import ./playing { compose, finish_the_day, say, text_of }
+import ./flattery { plain }
+import ./foxes
+import ./model { Model }
+import ./playing { compose, finish_the_day, say, skip_to, text_of }
 
 with test_tabs
 
@@ -105,4 +108,42 @@ test "nothing warns of an opposite fib, and the belief that it takes isn't ruled
   expect text_of(tab, ".bubble .reckoning") == "She no longer believes that she is glossy."
   expect description_of(tab, "glossy") == "looks, one step away"
   expect description_of(tab, "careful") == "wits, ruled out"
+}
+
+fn expect_warning(tab: BrowserTab, quality: Quality, praised: Quality) {
+  compose(tab, words.name_of(quality), "hen", "I knew your mother")
+  expect text_of(tab, ".stretch") == "Ruled out: you called her {praised.name}."
+  expect tab.count(css(".thrill, .support")) == 0 and text_of(tab, ".bubble") == bristling
+}
+
+test "in any fox's week the marks are the model's, and whatever is ruled out warns him off" {
+  set_time_limit(120s)
+  tab = open_tab("/")
+  var tried = Set<(Quality, Text)>()
+  for seed in 0..600 {
+    moves = foxes.week_played_by(u64(seed))
+    var wood = Model {}
+    for at, move in moves {
+      wood.play(move)
+      if not wood.allows(:flatter(plain(:inky))) { continue }
+      for quality in Quality.all {
+        praised = wood.praised_against(quality) else continue
+        if tried.has((quality, wood.mark(quality))) { continue }
+        tried.add((quality, wood.mark(quality)))
+        skip_to(tab, moves[..=at])
+        for other in Quality.all {
+          expect description_of(tab, words.name_of(other))
+            == "{other.theme.name}, {wood.mark(other)}"
+        }
+
+        expect_warning(tab, quality, praised)
+      }
+    }
+  }
+
+  // Each of the eight has been ruled out, and some were still believed or proved.
+  expect Quality.all.count(quality => tried.has((quality, "ruled out"))) == 8
+  for mark in ["believed", "seen proved"] {
+    expect Quality.all.any(quality => tried.has((quality, mark)))
+  }
 }

@@ -108,6 +108,10 @@ fn place_of(quality: Quality) -> (Int, Int) {
   panic("the model lacks a quality")
 }
 
+fn are_touching(a: Quality, b: Quality) -> Bool {
+  a != b and (place_of(a).0 - place_of(b).0).abs() < 2 and (place_of(a).1 - place_of(b).1).abs() < 3
+}
+
 fn clash(a: Compliment, b: Compliment) -> Bool {
   opposite_qualities.has((a.quality, b.quality)) or opposite_fibs.has((a.evidence, b.evidence))
 }
@@ -151,8 +155,7 @@ pub fn Model.margin(self, compliment: Compliment) -> Int {
     (known_rung, known_along) = place_of(known)
     sideways = (along - known_along).abs()
     distances.push((heights[rung] - heights[known_rung]).abs() + sideways)
-    is_touching = (rung - known_rung).abs() < 2 and sideways < 3
-    if is_touching and known != compliment.quality { neighbors += 1 }
+    if are_touching(known, compliment.quality) { neighbors += 1 }
   }
 
   theme = theme_of(compliment.quality)
@@ -173,12 +176,29 @@ pub fn Model.margin(self, compliment: Compliment) -> Int {
   neighbors + credit_and_hearts(compliment.comparison, theme).0 + evidence - @suspicion - stretch
 }
 
-fn Model.is_early_song(self, compliment: Compliment) -> Bool {
-  compliment.quality == :singer and @believed.count(belief => belief != :singer) < 7
+fn Model.is_early_song(self, quality: Quality) -> Bool {
+  quality == :singer and @believed.count(belief => belief != :singer) < 7
+}
+
+// Gives the opposite of this quality, if the fox has praised that.
+pub fn Model.praised_against(self, quality: Quality) -> Quality? {
+  @said.map(earlier => earlier.quality).first_where(praised => {
+    opposite_qualities.has((praised, quality)) or opposite_qualities.has((quality, praised))
+  })
+}
+
+pub fn Model.mark(self, quality: Quality) -> Str {
+  if ladder[0].has(quality) or @has_proved(quality) { return "seen proved" }
+  if @believed.has(quality) { return "believed" }
+  if @praised_against(quality) is not none { return "ruled out" }
+  if @is_early_song(quality) { return "out of reach" }
+  is_near = (ladder[0] + @believed).any(known => are_touching(known, quality))
+  if is_near { "one step away" } else { "out of reach" }
 }
 
 pub fn Model.feathers(self, compliment: Compliment) -> Feathers {
-  if @is_early_song(compliment) or @margin(compliment) < -1 { return :bristling }
+  if @praised_against(compliment.quality) is not none { return :bristling }
+  if @is_early_song(compliment.quality) or @margin(compliment) < -1 { return :bristling }
   if @margin(compliment) > 0 { :fluffed } else { :wavering }
 }
 
@@ -187,7 +207,7 @@ pub fn Model.verdict(self, compliment: Compliment) -> Verdict {
     if clash(earlier, compliment) or clash(compliment, earlier) { return :contradicts(earlier) }
   }
 
-  if @is_early_song(compliment) { return :too_soon }
+  if @is_early_song(compliment.quality) { return :too_soon }
   if @margin(compliment) < 0 { return :too_far }
   if (ladder[0] + @believed).has(compliment.quality) { :reassured } else { :persuaded }
 }

@@ -1,0 +1,44 @@
+// What the page tells the fox about a quality before he speaks.
+import ./compliments { Comparison, Compliment }
+import ./crow { Crow }
+import ./qualities { Quality }
+import ./ventures { Venture }
+import ./week
+
+pub table Standing | label: Str {
+  proved           | "seen proved"
+  believed         | "believed"
+  near             | "one step away"
+  far              | "out of reach"
+}
+
+// A belief is marked as proved only once its triumph has been told.
+pub fn standing_of(mind: Crow, told: [Venture], quality: Quality) -> Standing {
+  claim if result == :near { not is_hopeless(mind, quality) }
+
+  if quality.rung == 0 or ventures.is_proved_by(told, quality) { return :proved }
+  if mind.holds(quality) { return :believed }
+  is_near = Quality.all.any(other => mind.is_supported_by(quality, other))
+  if is_near and not mind.is_too_soon_for(quality) { :near } else { :far }
+}
+
+// The pleasure that a comparison promises, if she accepts it.
+pub fn hearts_for(mind: Crow, quality: Quality, comparison: Comparison) -> Int? {
+  claim (result is none) == is_hopeless(mind, quality)
+
+  week.pleasure_from(quality, comparison, not mind.holds(quality))
+}
+
+// A thread runs to the chosen quality from each neighbor that would help her to believe it.
+pub fn has_thread(mind: Crow, quality: Quality, other: Quality) -> Bool {
+  claim result
+    == (other.is_next_to(quality) and mind.holds(other) and not is_hopeless(mind, quality))
+
+  mind.is_supported_by(quality, other)
+}
+
+// She would call it a contradiction even if he put it modestly and told no fib.
+spec fn is_hopeless(mind: Crow, quality: Quality) -> Bool {
+  mind.judge(Compliment { quality, comparison: :hen, evidence: :sight(quality.theme) })
+    is :contradicts(_)
+}
