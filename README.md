@@ -20,12 +20,6 @@ It's written in Stet, whose pages are experimental. It has been tried only in Ch
 
 The brief doesn't settle these. Each says what the game does today.
 
-1. **Should opposites be neighbors?** The brief says that an accepted claim makes its neighbors
-   easier. But "careful" is next to "daring", and "merry" to "solemn", so saying one rules out its
-   neighbor for the week. The ladder still marks that neighbor "one step away".
-2. **Should her feathers warn of a contradiction?** They don't, since keeping the story straight is
-   the fox's job. So she can fluff up with pleasure at "daring", and then refuse it and stop
-   believing "careful". They could bristle instead.
 3. **Should a denied fib take a belief that didn't rest on it?** It shakes every belief that you told
    it for, even one that she came to believe on true evidence, before or afterward. It could take
    only those that it persuaded her of.
@@ -62,8 +56,12 @@ These are proved, for any moves in any order, from Monday morning to Sunday nigh
 - **Each venture has at least one belief behind it, and she has all of those beliefs when she
   attempts it.** By the end of an afternoon she has acted on everything that she believes. She
   repeats nothing but an encore.
-- Fluffed feathers mean that she'll accept, unless it's a contradiction. Bristling ones mean that
-  she won't. They waver only when your credit is just enough, or one short.
+- **Fluffed feathers mean that she'll accept, unless the compliment denies an earlier fib.**
+  Bristling ones mean that she won't. They waver only when your credit is just enough, or one short.
+- **A quality is ruled out for the week once you've praised its opposite,** whether or not she
+  accepted that. One that she neither believes nor has seen proved is marked "ruled out" exactly
+  then, however near or far it is, and the others keep their marks. Whatever its mark, a ruled-out
+  quality gets no hearts and no threads, and her feathers bristle at every comparison and evidence.
 - The week can always go on to its end, and its moral is one of the four about song exactly when
   she believes that she can sing.
 - The notebook, which is what's saved, takes a move exactly when it's allowed and was meant for the
@@ -97,6 +95,11 @@ run time.
 
 ## Where the brief was silent
 
+- Opposites can be neighbors, as careful and daring are, and the contradiction outranks that. When
+  you pick a ruled-out quality, the line that gives its stretch names the opposite instead. You can
+  still say it. Opposite fibs are yours to remember, so nothing warns of those.
+- Her feathers bristle as soon as a ruled-out quality is picked. For any other, they wait for the
+  finished compliment.
 - A contradiction also costs her the earlier belief, unless a triumph has proved it or she already
   thinks that she can sing. Once you've said both things, saying either is a contradiction.
 - Praising what she already believes calms her, but brings nothing nearer on the ladder.
@@ -110,8 +113,8 @@ run time.
 
 It's all in site/src.
 
-- **Rules,** with no vars or views: qualities, compliments, crow, ventures, week, endings and
-  notebook.
+- **Rules,** with no vars or views: qualities, compliments, crow, hints, ventures, week, endings
+  and notebook.
 - **State:** game.
 - **Prose:** words, thoughts and tales.
 - **The page:** app, masthead, guide, ladder, morning, composer, bubble, afternoon, epilogue,

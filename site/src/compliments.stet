@@ -57,7 +57,7 @@ pub fn Evidence.credit_for(self, quality: Quality, is_fresh: Bool) -> Int {
   }
 }
 
-table denial_of(fib: Fib) -> Fib {
+pub table denial_of(fib: Fib) -> Fib {
   :everyone_says_so => :only_i_notice
   :only_i_notice    => :everyone_says_so
   :knew_your_mother => :never_met_a_crow

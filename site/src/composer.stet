@@ -72,7 +72,7 @@ view Comparisons() {
           on.choose={game.choose_comparison(comparison)}
         >
           if game.quality is some(quality)
-            and hints.hearts_for(game.story.crow, quality, comparison) is some(thrill) {
+              and hints.hearts_for(game.story.crow, quality, comparison) is some(thrill) {
             <span class="thrill" role="img" aria-label="pleasure {thrill}">"♥{thrill}"</span>
           }
         </Chip>

@@ -158,6 +158,17 @@ pub fn Crow.is_too_soon_for(self, quality: Quality) -> Bool {
   quality == :singer and @smaller_beliefs() < beliefs_before_song
 }
 
+// Once the fox has praised a quality's opposite, that rules it out, whatever she made of it.
+pub fn Crow.ruled_out_by(self, quality: Quality) -> Quality? {
+  claim (result is none) == every said in @heard { opposite_of(quality) != said.quality }
+  claim result is none or result == opposite_of(quality)
+
+  opposite = try opposite_of(quality)
+  if @heard.any(said => said.quality == opposite) { opposite } else { none }
+}
+
+pub fn Crow.has_ruled_out(self, quality: Quality) -> Bool { @ruled_out_by(quality) is not none }
+
 pub type Verdict = persuaded | reassured | too_far | too_soon | contradicts(earlier: Compliment)
 
 pub fn Verdict.is_accepted(self) -> Bool { self is :persuaded | :reassured }
@@ -300,7 +311,7 @@ pub fn Crow.sleep(edit self) {
 
 pub type Feathers = fluffed | wavering | bristling
 
-// Her feathers show how far a claim would stretch her. They don't warn of a contradiction.
+// Her feathers show whether a claim is within her reach. They don't warn of an opposite fib.
 pub fn Crow.feathers_at(self, compliment: Compliment) -> Feathers {
   claim if result == :fluffed {
     @judge(compliment).is_accepted()
@@ -308,13 +319,18 @@ pub fn Crow.feathers_at(self, compliment: Compliment) -> Feathers {
   }
 
   claim if result == :bristling { not @judge(compliment).is_accepted() }
+  claim if @has_ruled_out(compliment.quality) { result == :bristling }
 
   // They waver only when one point would change her mind.
   claim (result == :wavering)
     == (not @is_too_soon_for(compliment.quality)
+      and not @has_ruled_out(compliment.quality)
       and 0 <= @weigh(compliment).stretch - @weigh(compliment).credit() <= 1)
 
-  if @is_too_soon_for(compliment.quality) { return :bristling }
+  if @is_too_soon_for(compliment.quality) or @has_ruled_out(compliment.quality) {
+    return :bristling
+  }
+
   weighing = @weigh(compliment)
   match weighing.credit() - weighing.stretch {
     1.. => :fluffed

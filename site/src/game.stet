@@ -1,6 +1,7 @@
 // The page's state: the week so far, and the compliment that the fox is putting together.
 import storage
 import ./compliments { Comparison, Compliment, Evidence }
+import ./crow { Feathers }
 import ./notebook { Notebook }
 import ./qualities { Quality }
 import ./week { Day, Move }
@@ -36,7 +37,13 @@ pub var comparison: Comparison? = none
 pub var evidence: Evidence? = none
 
 pub live draft = assemble(@quality, @comparison, @evidence)
-pub live feathers = @draft.map(compliment => @story.crow.feathers_at(compliment))
+
+// No wording can save a quality that's ruled out, so she doesn't wait to hear the rest.
+pub live feathers: Feathers? = match (@draft, @quality) {
+  (some(compliment), _) => @story.crow.feathers_at(compliment)
+  (none, some(picked)) if @story.crow.has_ruled_out(picked) => :bristling
+  else => none
+}
 
 fn assemble(what: Quality?, than: Comparison?, because: Evidence?) -> Compliment? {
   Compliment { quality: try what, comparison: try than, evidence: try because }

@@ -1,10 +1,13 @@
 // The buttons at the top of the page, and the dialogs that they open.
 import icons { Icon }
 import widgets/dialog
+import ./compliments { Fib, denial_of }
 import ./crow
 import ./endings { Ending }
 import ./game
+import ./qualities { Quality, opposite_of }
 import ./questions
+import ./words
 
 type Topic = rules | morals
 
@@ -72,9 +75,23 @@ view Rules() {
     </dd>
     <dt>"Keep your story straight"</dt>
     <dd>
-      "Her feathers show whether a claim is within reach, but won't warn you of a contradiction. She "
-      "remembers every word. Opposite qualities or opposite fibs add two to her suspicion, and can "
-      "cost her the earlier belief."
+      "She remembers every word. Opposite qualities or opposite fibs add two to her suspicion, and "
+      "can cost her the earlier belief."
+    </dd>
+    <dt>"Opposite qualities"</dt>
+    <dd>
+      "Once you have praised a quality, its opposite is ruled out for the week, whether or not she "
+      "accepted what you said. The ladder marks it “ruled out”, however near or far it is, unless "
+      "she still believes it or has seen it proved. Either way, if you pick it, the ladder names the "
+      "opposite, no hearts are offered, no threads run to it, and her feathers bristle. You can still "
+      "say it, but it's a contradiction, even between neighbors."
+      <OppositeQualities/>
+    </dd>
+    <dt>"Opposite fibs"</dt>
+    <dd>
+      "These are yours to remember, and her feathers give no warning of them. Fluffed feathers mean "
+      "that she will accept, unless you are denying an earlier fib."
+      <OppositeFibs/>
     </dd>
     <dt>"Get the cheese"</dt>
     <dd>
@@ -85,6 +102,26 @@ view Rules() {
       "Every afternoon she acts on her new beliefs. The true ones tend to go well for her, though not always for you."
     </dd>
   </dl>
+}
+
+view OppositeQualities() {
+  <ul class="opposites">
+    for quality in Quality.all {
+      if opposite_of(quality) is some(opposite) and Int(quality) < Int(opposite) {
+        <li>{words.listed([quality, opposite])}</li>
+      }
+    }
+  </ul>
+}
+
+view OppositeFibs() {
+  <ul class="opposites">
+    for fib in Fib.all {
+      if Int(fib) < Int(denial_of(fib)) {
+        <li>"“{words.label_of(:fib(fib))}” and “{words.label_of(:fib(denial_of(fib)))}”"</li>
+      }
+    }
+  </ul>
 }
 
 view Morals() {

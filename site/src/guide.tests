@@ -12,6 +12,22 @@ test "reading the rules doesn't disturb a half-made compliment" {
   expect not tab.is_visible("Keep your story straight") and not tab.is_disabled("Say it")
 }
 
+test "the rules explain what's ruled out, and list every pair of opposites" {
+  tab = open_tab("/")
+  tab.click("How to flatter")
+  expect tab.has_text(css("dialog"), "its opposite is ruled out for the week")
+  expect tab.has_text(css("dialog"), "her feathers give no warning of them")
+  expect tab.texts(css(".opposites li")) == [
+    "careful and daring",
+    "dainty and mighty",
+    "merry and solemn",
+    "regal and humble",
+    "“They all admire you” and “Only I admire you”",
+    "“I knew your mother” and “You're my first crow”",
+    "“I loathe cheese” and “I adore cheese”",
+  ]
+}
+
 test "starting over asks first" {
   tab = open_tab("/")
   say(tab, "glossy", "hen", "Sun on her wing")

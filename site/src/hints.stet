@@ -1,7 +1,7 @@
 // What the page tells the fox about a quality before he speaks.
 import ./compliments { Comparison, Compliment }
 import ./crow { Crow }
-import ./qualities { Quality }
+import ./qualities { Quality, opposite_of }
 import ./ventures { Venture }
 import ./week
 
@@ -10,14 +10,21 @@ pub table Standing | label: Str {
   believed         | "believed"
   near             | "one step away"
   far              | "out of reach"
+  ruled_out        | "ruled out"
 }
 
 // A belief is marked as proved only once its triumph has been told.
 pub fn standing_of(mind: Crow, told: [Venture], quality: Quality) -> Standing {
+  spec is_hers = mind.holds(quality) or ventures.is_proved_by(told, quality)
+
+  claim (result is :proved | :believed) == is_hers
+  claim (result == :ruled_out)
+    == (not is_hers and any said in mind.heard { opposite_of(said.quality) == quality })
   claim if result == :near { not is_hopeless(mind, quality) }
 
   if quality.rung == 0 or ventures.is_proved_by(told, quality) { return :proved }
   if mind.holds(quality) { return :believed }
+  if mind.has_ruled_out(quality) { return :ruled_out }
   is_near = Quality.all.any(other => mind.is_supported_by(quality, other))
   if is_near and not mind.is_too_soon_for(quality) { :near } else { :far }
 }
@@ -26,6 +33,7 @@ pub fn standing_of(mind: Crow, told: [Venture], quality: Quality) -> Standing {
 pub fn hearts_for(mind: Crow, quality: Quality, comparison: Comparison) -> Int? {
   claim (result is none) == is_hopeless(mind, quality)
 
+  if mind.has_ruled_out(quality) { return none }
   week.pleasure_from(quality, comparison, not mind.holds(quality))
 }
 
@@ -34,7 +42,7 @@ pub fn has_thread(mind: Crow, quality: Quality, other: Quality) -> Bool {
   claim result
     == (other.is_next_to(quality) and mind.holds(other) and not is_hopeless(mind, quality))
 
-  mind.is_supported_by(quality, other)
+  mind.is_supported_by(quality, other) and not mind.has_ruled_out(quality)
 }
 
 // She would call it a contradiction even if he put it modestly and told no fib.

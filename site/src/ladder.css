@@ -45,10 +45,14 @@
 .is-believed { --fill: #fad873; --edge: #b0831b }
 .is-near { --fill: #fffdf6; --edge: #6d5a44 }
 .is-far { --fill: #efe5cf; --edge: #cdbd9d }
+.is-ruled_out { --fill: #f3dcd2; --edge: #b9806a }
 .plaque { background: var(--fill); border-color: var(--edge); color: var(--ink) }
 .plaque.is-far { color: var(--faded); border-style: dashed }
 .plaque.is-believed { animation: take-hold 0.7s }
-.plaque.is-proved::after { content: "✓" / ""; position: absolute; top: 0; right: 1.2cqw; color: var(--moss) }
+.plaque::after { position: absolute; top: 0; right: 1.2cqw }
+.plaque.is-proved::after { content: "✓" / ""; color: var(--moss) }
+.plaque.is-ruled_out::after { content: "✕" / ""; color: var(--rust) }
+.plaque.is-ruled_out span { text-decoration: line-through }
 .plaque.is-believed span { font-weight: 700; letter-spacing: -0.02em }
 
 @keyframes take-hold { 30% { scale: 1.25; box-shadow: 0 0 1.5rem #fad873 } }
@@ -77,3 +81,5 @@
   border-radius: 3px;
   background: var(--fill);
 }
+
+.key .is-ruled_out::before { content: "✕" / ""; display: inline-grid; place-content: center; vertical-align: middle; color: var(--rust) }

@@ -10,6 +10,10 @@ const width = 400
 const height = 640
 
 fn stretch_to(mind: Crow, quality: Quality) -> Text {
+  if mind.ruled_out_by(quality) is some(opposite) {
+    return "Ruled out: you called her {words.name_of(opposite)}."
+  }
+
   footing = mind.footing_for(quality)
   if footing == quality { return "She accepts this already." }
   "It's a stretch of {footing.distance_to(quality)} from {words.name_of(footing)}."

@@ -111,9 +111,11 @@ test "nothing warns of an opposite fib, and the belief that it takes isn't ruled
 }
 
 fn expect_warning(tab: BrowserTab, quality: Quality, praised: Quality) {
-  compose(tab, words.name_of(quality), "hen", "I knew your mother")
-  expect text_of(tab, ".stretch") == "Ruled out: you called her {praised.name}."
-  expect tab.count(css(".thrill, .support")) == 0 and text_of(tab, ".bubble") == bristling
+  for part in [words.name_of(quality), "hen", "I knew your mother"] {
+    tab.click(part)
+    expect text_of(tab, ".stretch") == "Ruled out: you called her {praised.name}."
+    expect tab.count(css(".thrill, .support")) == 0 and text_of(tab, ".bubble") == bristling
+  }
 }
 
 test "in any fox's week the marks are the model's, and whatever is ruled out warns him off" {
