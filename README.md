@@ -20,9 +20,6 @@ It's written in Stet, whose pages are experimental. It has been tried only in Ch
 
 The brief doesn't settle these. Each says what the game does today.
 
-3. **Should a denied fib take a belief that didn't rest on it?** It shakes every belief that you told
-   it for, even one that she came to believe on true evidence, before or afterward. It could take
-   only those that it persuaded her of.
 4. **Should the morals mind how you got there?** They go by the song and the score alone. So a fox
    who lies can be told that "honest praise is the cheapest way to buy cheese".
 5. **Should a finished fable be kept?** "Begin another week" erases it without asking.
@@ -102,6 +99,8 @@ run time.
   finished compliment.
 - A contradiction also costs her the earlier belief, unless a triumph has proved it or she already
   thinks that she can sing. Once you've said both things, saying either is a contradiction.
+- A liar's word taints all that he used it for. Denying a fib shakes every belief that it was told
+  for, even one that also had true evidence, with the same two exceptions.
 - Praising what she already believes calms her, but brings nothing nearer on the ladder.
 - A fiasco doesn't cure her of a belief. Having sung once, she sings every day.
 - If another tab has moved the story on, a press or an answer that was meant for the older story

@@ -76,7 +76,8 @@ view Rules() {
     <dt>"Keep your story straight"</dt>
     <dd>
       "She remembers every word. Opposite qualities or opposite fibs add two to her suspicion, and "
-      "can cost her the earlier belief."
+      "can cost her the earlier belief. Neither shakes one that a triumph has proved, or any at all "
+      "once she thinks that she can sing."
     </dd>
     <dt>"Opposite qualities"</dt>
     <dd>
@@ -92,6 +93,9 @@ view Rules() {
       "These are yours to remember, and her feathers give no warning of them. Fluffed feathers mean "
       "that she will accept, unless you are denying an earlier fib."
       <OppositeFibs/>
+      "A liar's word taints all that he used it for. Denying a fib shakes every belief that it was "
+      "told for, even one that also had true evidence, unless a triumph has proved it or she thinks "
+      "that she can sing."
     </dd>
     <dt>"Get the cheese"</dt>
     <dd>

@@ -28,6 +28,16 @@ test "the rules explain what's ruled out, and list every pair of opposites" {
   ]
 }
 
+test "the rules say what a denied fib costs, and what it spares" {
+  tab = open_tab("/")
+  tab.click("How to flatter")
+  expect tab.has_text(
+    css("dialog"),
+    "Denying a fib shakes every belief that it was told for, even one that also had true evidence, "
+      + "unless a triumph has proved it or she thinks that she can sing.",
+  )
+}
+
 test "starting over asks first" {
   tab = open_tab("/")
   say(tab, "glossy", "hen", "Sun on her wing")
