@@ -53,6 +53,26 @@ test "a fox who never speaks gets nothing" {
   expect tab.count(css(".cheeseboard .hers")) == 7
 }
 
+test "a week of fibs can end in Fair Trade, which credits kind words and not honest ones" {
+  tab = open_tab("/")
+  say(tab, "well-spoken", "phoenix", "I knew your mother")
+  finish_the_day(tab)
+  say(tab, "careful", "phoenix", "I loathe cheese")
+  say(tab, "glossy", "peacock", "I loathe cheese")
+  finish_the_day(tab)
+  say(tab, "merry", "nightingale", "I loathe cheese")
+  say(tab, "clever", "phoenix", "The Inspection")
+  finish_the_day(tab)
+  say(tab, "mighty", "owl", "I knew your mother")
+  finish_the_day(tab)
+  say(tab, "eloquent", "nightingale", "Only I admire you")
+  for _ in 0..3 { finish_the_day(tab) }
+  expect text_of(tab, ".tally dd") == "5 | +6 | −7" and text_of(tab, ".epilogue h2") == "Fair Trade"
+  expect text_of(tab, ".moral") == "Kind words are the cheapest way to buy cheese."
+  tab.click("Morals")
+  expect text_of(tab, ".learned") == "Kind words are the cheapest way to buy cheese."
+}
+
 test "a crow who has caught the fox out isn't said to believe every word" {
   tab = open_tab("/")
   say(tab, "glossy", "hen", "Sun on her wing")
