@@ -132,3 +132,22 @@ test "whatever the summary states is so of the week that was played" {
     expect tried.any(facts => facts[at].1) and tried.any(facts => not facts[at].1)
   }
 }
+
+test "a liar can earn any of the morals, and none of them calls him honest" {
+  set_time_limit(120s)
+  tab = open_tab("/")
+  var earned = Set<Ending>()
+  for seed in 0..600 {
+    moves = foxes.week_played_by(u64(seed))
+    var wood = Model {}
+    for move in moves { wood.play(move) }
+    has_lied = wood.said.any(compliment => compliment.evidence is :fib(_))
+    if not has_lied or earned.has(wood.ending()) { continue }
+    earned.add(wood.ending())
+    skip_to(tab, moves)
+    expect text_of(tab, ".moral") == wood.ending().moral
+    expect not text_of(tab, ".epilogue").lower_ascii().contains("honest")
+  }
+
+  expect earned.size == Ending.all.size
+}
