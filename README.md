@@ -20,8 +20,6 @@ It's written in Stet, whose pages are experimental. It has been tried only in Ch
 
 The brief doesn't settle these. Each says what the game does today.
 
-4. **Should the morals mind how you got there?** They go by the song and the score alone. So a fox
-   who lies can be told that "honest praise is the cheapest way to buy cheese".
 5. **Should a finished fable be kept?** "Begin another week" erases it without asking.
 6. **Should a damaged save keep its morals?** If any of it can't be read, the page starts with no
    week and no morals, and doesn't say so. The old text stays in the browser's storage, under
@@ -103,6 +101,8 @@ run time.
   for, even one that also had true evidence, with the same two exceptions.
 - Praising what she already believes calms her, but brings nothing nearer on the ladder.
 - A fiasco doesn't cure her of a belief. Having sung once, she sings every day.
+- The morals go by the song and the score alone, so a liar can earn any of them. None calls him
+  honest.
 - If another tab has moved the story on, a press or an answer that was meant for the older story
   does nothing, and the page catches up.
 - In a window that's too short to keep her in view, the finished compliment describes her feathers.
