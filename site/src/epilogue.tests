@@ -53,6 +53,25 @@ test "a fox who never speaks gets nothing" {
   expect tab.count(css(".cheeseboard .hers")) == 7
 }
 
+test "beginning another week asks first, and declining keeps the whole fable" {
+  tab = open_tab("/")
+  for _ in 0..7 { finish_the_day(tab) }
+  finished = tab.screen()
+  saved = tab.stored(:local, "ladder-of-compliments")
+  tab.click("Begin another week")
+  expect tab.is_visible("This fable will be erased. You keep your morals.")
+  if each(false, true) { tab.press("escape") } else { tab.click("Stay here") }
+  expect tab.screen() == finished and tab.stored(:local, "ladder-of-compliments") == saved
+  tab.reload()
+  expect text_of(tab, ".epilogue h2") == "Sour Grapes" and tab.count(css(".fable .fate")) == 7
+
+  tab.click("Begin another week")
+  tab.click("Begin again")
+  expect text_of(tab, ".today span") == "Mon" and tab.count(css(".fable .fate")) == 0
+  tab.click("Morals")
+  expect text_of(tab, ".found") == "You have found 1 of 8."
+}
+
 test "a week of fibs can end in Fair Trade, which credits kind words and not honest ones" {
   tab = open_tab("/")
   say(tab, "well-spoken", "phoenix", "I knew your mother")
