@@ -9,6 +9,9 @@ import ./masthead { Masthead }
 import ./morning { Morning }
 import ./scene { Scene }
 
+// No button, on any screen, erases a week unless the player has just said yes to a question.
+claim before game.start_over() { dialog.confirm returned true }
+
 view Page() {
   <div class="book light">
     <Masthead/>

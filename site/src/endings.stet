@@ -3,15 +3,15 @@ import json { Json }
 import ./ventures { Venture }
 import ./week { Week }
 
-pub table Ending    | title: Str              | moral: Str                                         | hint: Str {
+pub table Ending    | title: Str              | moral: Str                                       | hint: Str {
   duet              | "The Double Act"        | "Tell a friend enough of the truth, and she will make a song of it." | "Let her sing, with jokes in place of music."
-  unsinkable        | "The Unsinkable Crow"   | "One bad song need not spoil a good week."         | "Let her sing badly, and be happy anyway."
-  aesop             | "Aesop's Version"       | "Do not trust flatterers."                         | "Make her sing, break her heart, and sleep soundly."
+  unsinkable        | "The Unsinkable Crow"   | "One bad song need not spoil a good week."       | "Let her sing badly, and be happy anyway."
+  aesop             | "Aesop's Version"       | "Do not trust flatterers."                       | "Make her sing, break her heart, and sleep soundly."
   captive_audience  | "The Captive Audience"  | "Mind what you tell a crow. You have to live under the tree." | "Make her sing, and both regret it."
   fair_trade        | "Fair Trade"            | "Kind words are the cheapest way to buy cheese." | "Eat five cheeses and leave her happy, with no song."
   accidental_friend | "The Accidental Friend" | "A flatterer who does you good is only a friend, and is paid like one." | "Leave her happy, with no song, and go a little hungry."
   cheesemonger      | "The Cheesemonger"      | "You need not climb the whole ladder to rob the tree." | "Eat five cheeses, with no song, and never mind her."
-  sour_grapes       | "Sour Grapes"           | "It was probably bad cheese anyway."               | "Do nobody any good."
+  sour_grapes       | "Sour Grapes"           | "It was probably bad cheese anyway."             | "Do nobody any good."
 }
 
 pub Ending is Json
