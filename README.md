@@ -20,7 +20,6 @@ It's written in Stet, whose pages are experimental. It has been tried only in Ch
 
 The brief doesn't settle these. Each says what the game does today.
 
-5. **Should a finished fable be kept?** "Begin another week" erases it without asking.
 6. **Should a damaged save keep its morals?** If any of it can't be read, the page starts with no
    week and no morals, and doesn't say so. The old text stays in the browser's storage, under
    "ladder-of-compliments.unread".
@@ -62,13 +61,16 @@ These are proved, for any moves in any order, from Monday morning to Sunday nigh
 - The notebook, which is what's saved, takes a move exactly when it's allowed and was meant for the
   week that's there. Starting over erases only the week that it was meant for. Neither loses a
   moral, and any list of moves replays in order, without a panic.
+- **No button erases a week unless you've just said yes to a question.** "Start over" and "Begin
+  another week" both ask. What they ask, and that declining changes nothing, is only tested.
 
 ### Where the proofs stop
 
 - They take the ladder's layout and the table of ventures as given. They hold for those distances,
   neighbors, themes and triumphs, and don't say that they're the right ones.
 - The numbers in the claims were copied from the ? button's text by hand, so change both together.
-- They end at the rules. No claim covers the browser's storage, the buttons, or what the page shows.
+- They end at the rules. No claim covers the browser's storage or what the page draws, and only the
+  one about erasing a week covers the buttons.
 
 ### What's only tested
 

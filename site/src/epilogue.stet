@@ -2,6 +2,7 @@
 import ./endings { Ending, Song, ending_of, song_in }
 import ./game
 import ./guide
+import ./questions
 
 pub view Epilogue() {
   live ending = ending_of(game.story)
@@ -16,11 +17,23 @@ pub view Epilogue() {
       "{of_the_cheese(game.tally.cheeses)}, {of_you(game.tally.peace)}"
     </p>
     <p class="moral">{@ending.moral}</p>
-    <button class="primary" on.click={game.start_over()}>"Begin another week"</button>
+    <button class="primary" on.click={ask_to_begin_again()}>"Begin another week"</button>
     <button on.click={guide.show_morals()}>
       "Morals found: {game.morals.size} of {Ending.all.size}"
     </button>
   </article>
+}
+
+action ask_to_begin_again() {
+  skip if running
+
+  is_sure = await questions.is_sure(
+    "Begin another week?",
+    detail: "This fable will be erased. You keep your morals.",
+    accept: "Begin again",
+    decline: "Stay here",
+  )
+  if is_sure { game.start_over() }
 }
 
 table of_the_song(song: Song) -> Str {

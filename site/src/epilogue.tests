@@ -42,6 +42,7 @@ test "a fox who keeps to the truth gets her all the way to a song" {
       + "You had 5 of the 7 cheeses, and the wood is a harder place to be a fox."
 
   tab.click("Begin another week")
+  tab.click("Begin again")
   expect text_of(tab, ".tally dd") == "0 | 0 | 0" and tab.count(css("[data-keepsake]")) == 0
   expect tab.is_visible("0 of 7 smaller beliefs")
 }

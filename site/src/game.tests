@@ -49,6 +49,7 @@ test "a tab that was left on last week's moral doesn't erase this week" {
   for _ in 0..7 { finish_the_day(tab) }
   play_elsewhere(tab, [:flatter(plain(:glossy)), :let_her_go, :sleep])
   tab.click("Begin another week")
+  tab.click("Begin again")
   expect text_of(tab, ".today span") == "Tue"
 }
 
@@ -71,7 +72,7 @@ const ways_to_save: List<(List<Move>, List<Text>)> = [
   (cheese_won, ["See what she does"]),
   ([:let_her_go], ["Sleep on it"]),
   (silent_days(6) + [:let_her_go], ["Read the moral"]),
-  (silent_days(7), ["Begin another week"]),
+  (silent_days(7), ["Begin another week", "Begin again"]),
   (cheese_won, ["Start over", "Go back"]),
 ]
 

@@ -55,6 +55,7 @@ test "a moral is kept from week to week, and is counted once" {
     for _ in 0..7 { finish_the_day(tab) }
     expect tab.is_visible("Morals found: 1 of 8")
     tab.click("Begin another week")
+    tab.click("Begin again")
   }
 
   tab.reload()
