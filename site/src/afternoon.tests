@@ -42,6 +42,19 @@ test "a venture can bring the cheese, and a triumph is tomorrow's evidence" {
     == "The stretch was 3 and your credit was 3: neighbors +1, comparison 0, evidence +2."
 }
 
+test "a double click goes on by one venture" {
+  tab = open_tab("/")
+  say(tab, "glossy", "hen", "Sun on her wing")
+  say(tab, "careful", "hen", "The dairy latch")
+  say(tab, "well-spoken", "hen", "Her morning call")
+  tab.click("See what she does")
+  expect text_of(tab, ".passage h2") == "The Promenade"
+  tab.double_click("And then…")
+  expect text_of(tab, ".passage h2") == "The Daily News"
+  tab.double_click("And then…")
+  expect text_of(tab, ".passage h2") == "The Inspection" and text_of(tab, ".today span") == "Mon"
+}
+
 fn spelled(belief: Quality) -> Text {
   if belief == :singer { "a singer" } else { belief.name.replace("_", "-") }
 }
