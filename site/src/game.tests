@@ -1,5 +1,5 @@
 import json
-import test_tabs { css, open_tab }
+import test_tabs { BrowserTab, css, open_tab }
 import ./flattery { plain }
 import ./notebook { Notebook }
 import ./playing { compose, finish_the_day, play_elsewhere, say, skip_to, text_of }
@@ -118,4 +118,54 @@ test "a double click says a compliment once" {
   compose(tab, "glossy", "hen", "Sun on her wing")
   tab.double_click("Say it")
   expect tab.count(css(".said")) == 1
+}
+
+const three_ventures: List<Move> = [
+  :flatter(plain(:glossy)),
+  :flatter(plain(:careful)),
+  :flatter(plain(:well_spoken)),
+  :let_her_go,
+]
+
+// These presses save nothing, but they move the story on or put a question.
+const other_ways_on: List<(List<Move>, List<Text>)> = [
+  (three_ventures, ["And then…"]),
+  (three_ventures, ["And then…", "And then…"]),
+  (silent_days(6) + three_ventures, ["And then…", "And then…"]),
+  ([], ["Say no more today"]),
+  (silent_days(7), ["Begin another week"]),
+  (cheese_won, ["Start over"]),
+]
+
+fn open_at(seen: [Move], presses: [Text], browser: Str, window: (Int, Int)) -> BrowserTab {
+  tab = open_tab("/", browser: browser)
+  tab.resize(window.0, window.1)
+  skip_to(tab, seen)
+  for label in presses { tab.click(label) }
+  tab
+}
+
+test "a double click on any button that moves the story on does just what one click does" {
+  set_time_limit(5m)
+  ways = ways_to_save + other_ways_on
+  (seen, presses) = ways[each(0..ways.size)]
+  window = each((1366, 768), (390, 750))
+  last = presses.size - 1
+  once = open_at(seen, presses, "once", window)
+  twice = open_at(seen, presses[..last], "twice", window)
+  twice.double_click(presses[last])
+  expect twice.screen() == once.screen()
+  expect twice.stored(:local, "ladder-of-compliments")
+    == once.stored(:local, "ladder-of-compliments")
+}
+
+test "separate clicks and keys each move the story on, however quickly they come" {
+  tab = open_tab("/")
+  skip_to(tab, three_ventures)
+  key = each("", "enter", "space")
+  for label in ["And then…", "And then…", "Sleep on it"] {
+    if key == "" { tab.click(label) } else { tab.press_in(label, key) }
+  }
+
+  expect text_of(tab, ".today span") == "Tue"
 }
