@@ -85,6 +85,7 @@ These are proved, for any moves in any order, from Monday morning to Sunday nigh
   goes into the book.
 - What the page shows, including the beliefs that it names for each of the 32 ventures, and the
   facts in the closing summary.
+- That a double click does just what one click does, on each button that moves the story on.
 - That her feathers, her verdict and the keyboard's place stay in sight, in eleven sizes of window.
 
 Most of the prose and the drawings have only been read and looked at. No rule is left to a check at
@@ -105,6 +106,8 @@ run time.
 - A fiasco doesn't cure her of a belief. Having sung once, she sings every day.
 - The morals go by the song and the score alone, so a liar can earn any of them. None calls him
   honest.
+- A double click on any button that moves the story on moves it one step. The browser says what's a
+  double click, and a third quick click on the same spot is part of it. Every key press counts.
 - If another tab has moved the story on, a press or an answer that was meant for the older story
   does nothing, and the page catches up.
 - In a window that's too short to keep her in view, the finished compliment describes her feathers.
@@ -119,7 +122,7 @@ It's all in site/src.
 - **State:** game.
 - **Prose:** words, thoughts and tales.
 - **The page:** app, masthead, guide, ladder, morning, composer, bubble, afternoon, epilogue,
-  fable and questions.
+  fable, questions and onward.
 - **The picture:** scene, staging, audience, regalia, keepsakes and the `_picture` files.
 
 It uses Stet's look, icons, dialogs and tooltips. It leaves out combobox, because the choices are

@@ -1,5 +1,6 @@
 // The fable's report of an afternoon, one venture at a time.
 import ./game
+import ./onward { Onward }
 import ./tales { tale_of }
 import ./ventures { Venture }
 import ./week { Chapter }
@@ -23,7 +24,7 @@ pub view Afternoon() {
       }
     </div>
     <footer>
-      <button class="primary" autofocus on.click={go_on()}>
+      <Onward class="primary" autofocus on.press={go_on()}>
         if game.has_more_ventures {
           "And then…"
         } else if @day == :sunday {
@@ -31,7 +32,7 @@ pub view Afternoon() {
         } else {
           "Sleep on it"
         }
-      </button>
+      </Onward>
       if not game.has_more_ventures or game.today.is_cheese_won() {
         <p class="cheese-news">{fate_of_cheese(game.today)}</p>
       }

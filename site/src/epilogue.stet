@@ -2,6 +2,7 @@
 import ./endings { Ending, Song, ending_of, song_in }
 import ./game
 import ./guide
+import ./onward { Onward }
 import ./questions
 
 pub view Epilogue() {
@@ -17,7 +18,7 @@ pub view Epilogue() {
       "{of_the_cheese(game.tally.cheeses)}, {of_you(game.tally.peace)}"
     </p>
     <p class="moral">{@ending.moral}</p>
-    <button class="primary" on.click={ask_to_begin_again()}>"Begin another week"</button>
+    <Onward class="primary" on.press={ask_to_begin_again()}>"Begin another week"</Onward>
     <button on.click={guide.show_morals()}>
       "Morals found: {game.morals.size} of {Ending.all.size}"
     </button>

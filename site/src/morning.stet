@@ -2,6 +2,7 @@
 import ./composer { Composer }
 import ./crow
 import ./game
+import ./onward { Onward }
 import ./questions
 import ./week { Week }
 
@@ -26,7 +27,7 @@ view Gauges() {
     </p>
     if game.story.is_listening() {
       <p class="patience">"{@left.with_noun("compliment", "compliments")} left"</p>
-      <button class="small" on.click={await stop_early()}>"Say no more today"</button>
+      <Onward class="small" on.press={stop_early()}>"Say no more today"</Onward>
     }
   </div>
 }
@@ -37,7 +38,9 @@ view Pips(sign: Str, filled: Int, total: Int) {
   </span>
 }
 
-fn stop_early() {
+action stop_early() {
+  skip if running
+
   if game.story.today.remarks.is_empty() {
     is_sure = await questions.is_sure(
       "Let the morning go by?",
@@ -71,6 +74,6 @@ view EndOfTalk() {
   <article class="passage">
     <h2>{@reason.0}</h2>
     <p>{@reason.1}</p>
-    <button class="primary" autofocus on.click={game.let_her_go()}>"See what she does"</button>
+    <Onward class="primary" autofocus on.press={game.let_her_go()}>"See what she does"</Onward>
   </article>
 }
