@@ -2,7 +2,7 @@ import json
 import test_tabs { BrowserTab, css, open_tab }
 import ./flattery { plain }
 import ./notebook { Notebook }
-import ./playing { compose, finish_the_day, play_elsewhere, say, skip_to, text_of }
+import ./playing { compose, finish_the_day, open_with_save, play_elsewhere, say, skip_to, text_of }
 
 with test_tabs
 
@@ -103,6 +103,23 @@ test "a damaged save starts a new week" {
   tab.store(:local, "ladder-of-compliments", `{"moves": ["bribe"]}`)
   tab.reload()
   expect tab.is_visible("3 compliments left")
+}
+
+const lost_save = "Your saved week and morals couldn't be read, so the fable begins again."
+
+test "a damaged save is reported until the first move, and a first visit isn't" {
+  expect not open_tab("/", browser: "new").is_visible(lost_save)
+  tab = open_with_save(`{"moves": ["bribe"], "morals": ["duet"]}`)
+  expect tab.is_visible(lost_save) and text_of(tab, ".today span") == "Mon"
+  tab.click("Morals")
+  expect text_of(tab, ".found") == "You have found 0 of 8."
+  tab.click("Close")
+  compose(tab, "glossy", "hen", "Sun on her wing")
+  expect tab.is_visible(lost_save)
+  tab.click("Say it")
+  expect not tab.is_visible(lost_save)
+  tab.reload()
+  expect not tab.is_visible(lost_save) and text_of(tab, ".plaque.is-believed") == "glossy"
 }
 
 test "the week can be played when nothing can be saved" {

@@ -1,6 +1,6 @@
 // Steps that several files of page tests take.
 import json
-import test_tabs { BrowserTab, css }
+import test_tabs { BrowserTab, css, open_blank_tab }
 import ./notebook { Notebook }
 import ./week { Move }
 
@@ -12,6 +12,13 @@ pub fn skip_to(tab: BrowserTab, moves: [Move]) {
 // Saves these moves without the page hearing of it, as when its tab is frozen in the background.
 pub fn play_elsewhere(tab: BrowserTab, moves: [Move]) {
   tab.store(:local, "ladder-of-compliments", json.encode(Notebook { moves }), is_heard: false)
+}
+
+pub fn open_with_save(text: Str) -> BrowserTab {
+  tab = open_blank_tab()
+  tab.store(:local, "ladder-of-compliments", text)
+  tab.visit("/")
+  tab
 }
 
 pub fn compose(tab: BrowserTab, quality: Str, comparison: Str, evidence: Str) {
