@@ -122,6 +122,41 @@ test "a damaged save is reported until the first move, and a first visit isn't" 
   expect not tab.is_visible(lost_save) and text_of(tab, ".plaque.is-believed") == "glossy"
 }
 
+// The save cut short at various points, and some that are whole but make no sense.
+fn damaged_saves() -> List<Text> {
+  whole = json.encode(Notebook { moves: cheese_won, morals: [:duet] })
+  var saves: List<Text> = [
+    "null", "[]", whole.replace("duet", "trio"), whole.replace("peacock", "parrot"),
+  ]
+  for length in 0..whole.size by 40 { saves.push(whole.first_bytes(length)) }
+  saves
+}
+
+test "any damaged save is reported and kept, and the notice goes for good at any first move" {
+  set_time_limit(120s)
+  saves = damaged_saves()
+  damaged = saves[each(0..saves.size)]
+  presses = ways_to_save[each(0, 1)].1
+  is_full = each(false, true)
+  tab = open_with_save(damaged)
+  tab.reload()
+  expect tab.is_visible(lost_save) and tab.stored(:local, "ladder-of-compliments") == damaged
+
+  tab.set_storage_full(is_full)
+  for label in presses { tab.click(label) }
+  expect not tab.is_visible(lost_save)
+  tab.click("Start over")
+  tab.click("Go back")
+  expect not tab.is_visible(lost_save) and tab.is_visible("3 compliments left")
+  kept_under = if is_full { "ladder-of-compliments" } else { "ladder-of-compliments.unread" }
+  expect tab.stored(:local, kept_under) == damaged
+}
+
+test "a save that can be read is never reported as damaged" (notebook: Notebook) {
+  set_time_limit(120s)
+  expect not open_with_save(json.encode(notebook)).is_visible(lost_save)
+}
+
 test "the week can be played when nothing can be saved" {
   tab = open_tab("/")
   tab.set_storage_full(true)

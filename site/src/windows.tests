@@ -57,6 +57,16 @@ test "the fox can read her feathers before he speaks, and her verdict afterward"
   expect tab.is_visible("She has heard enough")
 }
 
+test "the notice of a damaged save is in sight, wherever the page had been scrolled to" {
+  set_time_limit(5m)
+  (width, height) = windows[each(0..windows.size)]
+  tab = open_on_friday(width, height)
+  tab.click("I adore cheese")
+  tab.store(:local, "ladder-of-compliments", "damaged", is_heard: false)
+  tab.reload()
+  expect is_on_screen(tab.bounding_box(css(".lost-save")), height)
+}
+
 fn press_and_look(tab: BrowserTab, key: Str, times: Int, height: Int) {
   for _ in 0..times {
     tab.press(key)
