@@ -16,14 +16,6 @@ your week.
 
 It's written in Stet, whose pages are experimental. It has been tried only in Chromium.
 
-## Questions for the owner
-
-The brief doesn't settle these. Each says what the game does today.
-
-6. **Should a damaged save keep its morals?** If any of it can't be read, the page starts with no
-   week and no morals, and doesn't say so. The old text stays in the browser's storage, under
-   "ladder-of-compliments.unread".
-
 ## The rules that it keeps
 
 These are proved, for any moves in any order, from Monday morning to Sunday night.
@@ -81,8 +73,8 @@ These are proved, for any moves in any order, from Monday morning to Sunday nigh
 - The totals in endings.tests, which that model works out again on every run. It shares no code with
   the rules, but its tables were copied from theirs. So it catches a slip, and can't say that a
   number was well chosen. To retune the game, change both.
-- Saving, reloading, two tabs at once, a tab that has fallen behind, and that Sunday night's moral
-  goes into the book.
+- Saving, reloading, two tabs at once, a tab that has fallen behind, a damaged save and its notice,
+  and that Sunday night's moral goes into the book.
 - What the page shows, including the beliefs that it names for each of the 32 ventures, and the
   facts in the closing summary.
 - That a double click does just what one click does, on each button that moves the story on.
@@ -110,6 +102,9 @@ run time.
   double click, and a third quick click on the same spot is part of it. Every key press counts.
 - If another tab has moved the story on, a press or an answer that was meant for the older story
   does nothing, and the page catches up.
+- If any of a save can't be read, the page starts on Monday with no morals, and says so at the top
+  until the first move. That move puts the old text under "ladder-of-compliments.unread" in the
+  browser's storage. A tab that was already open carries on with the week that it has.
 - In a window that's too short to keep her in view, the finished compliment describes her feathers.
 - A reload in the afternoon tells that afternoon again from its first venture.
 

@@ -15,6 +15,7 @@ claim before game.start_over() { dialog.confirm returned true }
 view Page() {
   <div class="book light">
     <Masthead/>
+    if game.is_save_lost { <LostSave/> }
     <main class="spread" class.listening={game.story.is_listening()}>
       <Scene/>
       <Ladder/>
@@ -30,4 +31,16 @@ view Page() {
     <tooltips.Tooltips/>
     <dialog.ConfirmDialog/>
   </div>
+}
+
+view LostSave() {
+  // After a reload the browser scrolls back to where the player was, so this waits until it has.
+  task come_into_view {
+    _ = await Window.next_frame()
+    Window.scroll_into_view("lost-save")
+  }
+
+  <p id="lost-save" class="lost-save" role="alert">
+    "Your saved week and morals couldn't be read, so the fable begins again."
+  </p>
 }

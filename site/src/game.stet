@@ -14,6 +14,9 @@ pub live moves = @saved.value.moves
 pub live story = week.replay(@moves)
 pub live morals = @saved.value.morals
 
+// Nothing is lost if this tab still has the week. From the first move it has one, saved or not.
+pub live is_save_lost = @saved.is_unreadable and @saved.found is none
+
 // This is which of the afternoon's ventures is on show.
 var act: Size = 0
 

@@ -152,6 +152,16 @@ test "any damaged save is reported and kept, and the notice goes for good at any
   expect tab.stored(:local, kept_under) == damaged
 }
 
+test "a tab that still has the week when the save is damaged keeps it, and reports no loss" {
+  tab = open_tab("/")
+  say(tab, "glossy", "hen", "Sun on her wing")
+  tab.store(:local, "ladder-of-compliments", "damaged", is_heard: each(false, true))
+  expect not tab.is_visible(lost_save)
+  say(tab, "daring", "hen", "Last winter")
+  tab.reload()
+  expect not tab.is_visible(lost_save) and text_of(tab, ".plaque.is-believed") == "glossy | daring"
+}
+
 test "a save that can be read is never reported as damaged" (notebook: Notebook) {
   set_time_limit(120s)
   expect not open_with_save(json.encode(notebook)).is_visible(lost_save)
