@@ -46,7 +46,7 @@ These are proved, for any moves in any order, from Monday morning to Sunday nigh
   Bristling ones mean that she won't. They waver only when your credit is just enough, or one short.
 - **A quality is ruled out for the week once you've praised its opposite,** whether or not she
   accepted that. One that she neither believes nor has seen proved is marked "ruled out" exactly
-  then, however near or far it is, and the others keep their marks. Whatever its mark, a ruled-out
+  then, however near or far it is, and no other quality ever is. Whatever its mark, a ruled-out
   quality gets no hearts and no threads, and her feathers bristle at every comparison and evidence.
 - The week can always go on to its end, and its moral is one of the four about song exactly when
   she believes that she can sing.
@@ -62,7 +62,7 @@ These are proved, for any moves in any order, from Monday morning to Sunday nigh
   neighbors, themes and triumphs, and don't say that they're the right ones.
 - The numbers in the claims were copied from the ? button's text by hand, so change both together.
 - They end at the rules. No claim covers the browser's storage or what the page draws, and only the
-  one about erasing a week covers the buttons.
+  one about erasing a week covers the buttons. That one relies on Stet's experimental model of a page.
 
 ### What's only tested
 
@@ -75,8 +75,10 @@ These are proved, for any moves in any order, from Monday morning to Sunday nigh
   number was well chosen. To retune the game, change both.
 - Saving, reloading, two tabs at once, a tab that has fallen behind, a damaged save and its notice,
   and that Sunday night's moral goes into the book.
-- What the page shows, including the beliefs that it names for each of the 32 ventures, and the
-  facts in the closing summary.
+- That a saved week replays to the same verdicts, ventures, score and ending as when it was played.
+  A save holds only the moves, so this lasts for as long as the model's rules aren't changed.
+- What the page shows, including the ladder's marks, the line that names an opposite, the beliefs
+  that it names for each of the 32 ventures, and the facts in the closing summary.
 - That a double click does just what one click does, on each button that moves the story on.
 - That her feathers, her verdict and the keyboard's place stay in sight, in eleven sizes of window.
 
@@ -85,9 +87,10 @@ run time.
 
 ## Where the brief was silent
 
-- Opposites can be neighbors, as careful and daring are, and the contradiction outranks that. When
-  you pick a ruled-out quality, the line that gives its stretch names the opposite instead. You can
-  still say it. Opposite fibs are yours to remember, so nothing warns of those.
+- Opposites can be neighbors, as careful and daring are, and the contradiction outranks that. A
+  ruled-out quality that she still believes, or has seen proved, keeps that mark. When you pick any
+  ruled-out quality, the line that gives its stretch names the opposite instead. You can still say
+  it. Opposite fibs are yours to remember, so nothing warns of those.
 - Her feathers bristle as soon as a ruled-out quality is picked. For any other, they wait for the
   finished compliment.
 - A contradiction also costs her the earlier belief, unless a triumph has proved it or she already
@@ -121,5 +124,5 @@ It's all in site/src.
 - **The picture:** scene, staging, audience, regalia, keepsakes and the `_picture` files.
 
 It uses Stet's look, icons, dialogs and tooltips. It leaves out combobox, because the choices are
-few and have to be seen side by side; toasts, because her reactions have to stay until they've been
-read; and zoomable, because the story moves the camera.
+few and have to be seen side by side; toasts, because her reactions and the notice of a damaged save
+have to stay until the next move; and zoomable, because the story moves the camera.

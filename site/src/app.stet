@@ -7,10 +7,11 @@ import ./game
 import ./ladder { Ladder }
 import ./masthead { Masthead }
 import ./morning { Morning }
+import ./notebook { Notebook }
 import ./scene { Scene }
 
 // No button, on any screen, erases a week unless the player has just said yes to a question.
-claim before game.start_over() { dialog.confirm returned true }
+claim before Notebook.start_over(_, _) { dialog.confirm returned true }
 
 view Page() {
   <div class="book light">
