@@ -7,14 +7,42 @@ one of them in public.
 Each morning you can pay her three compliments. Pick a **quality** on the ladder, a **comparison**
 and a piece of **evidence**, watch her feathers, and say it. Please her enough and the cheese falls.
 Each afternoon she tries out her new talents, and the fable reports what that does to her and to
-you. There are eight morals to find. The **?** button gives the arithmetic, and the browser keeps
-your week.
+you. You can just watch, or meddle and live with that too. There are ten morals to find. The **?**
+button gives the arithmetic, and the browser keeps your week.
 
     stet run --watch    # serves it at http://127.0.0.1:8080
     stet test           # some of the page tests need Chromium
     stet prove
 
 It's written in Stet, whose pages are experimental. It has been tried only in Chromium.
+
+## Meddling
+
+After the morning, if she has any ventures, you see her plans in order. You choose once: just watch,
+or meddle in one. Her ventures and their order stay the same. Each choice shows its price, and warns
+if she'll find you out that afternoon. A reload neither reopens the morning nor undoes your choice.
+
+- **Rig a fiasco,** and it's a triumph, with happiness +2 and peace −1 in place of its own. It wins
+  no cheese. It proves its beliefs, and can be cited unless it's an encore. Your accomplice takes the
+  latest cheese that you already hold, counting one that fell this morning. The score and the morals
+  count only those left.
+- **Spoil a triumph,** and it's a fiasco, with happiness −2 and peace +1 in place of its own. She
+  cries out, so today's cheese is yours if it wasn't already. It proves nothing and can't be cited.
+  Her suspicion rises by 2.
+- **You can't meddle** while her suspicion is 2 or more, or once she has found you out. A choice
+  that's unavailable says why.
+- **Found out.** A song is any venture that names "a singer", encores included, and you rig one by
+  hiding a nightingale nearby. Once you have, she finds you out at the end of the first afternoon,
+  that one included, in which a song is a fiasco. It happens only once. Her suspicion becomes 3, and
+  her happiness falls by 3 for each venture rigged that week. Rigged ventures stop being proof or
+  evidence, but whatever an honest triumph proved stays proved. She keeps every belief, and still
+  sings daily.
+- **Two morals outrank the rest:** The Fox Found Out, if she found you out, and The Hired
+  Nightingale, if she sang and every song was rigged. For the other morals, and for By Request in
+  place of The Encore, only an unspoiled Ballad of the Fox counts as singing well.
+
+The score and the ladder change only as each thing is told. A week of only watching plays as it did
+before there was any meddling, and so does every week that was saved then.
 
 ## The rules that it keeps
 
