@@ -2,6 +2,11 @@
 .rungs { position: relative; max-width: 27rem; margin-inline: auto; container-type: inline-size }
 .rungs > svg { display: block; width: 100% }
 
+/* Where the ladder all but fits the window, it gives up enough height for two lines of its key. */
+@media (width > 54rem) and (min-height: 46rem) {
+  .rungs { max-width: min(27rem, (100dvh - 9.5rem) / 1.6) }
+}
+
 .rail, .rung { fill: none; stroke-linecap: round }
 .rail { stroke: #a67c4e; stroke-width: 11 }
 .rung { stroke: #c09a68; stroke-width: 8 }

@@ -89,3 +89,11 @@ test "whatever the keyboard reaches is in sight, and clear of the pinned panels"
   press_and_look(tab, "tab", 3, height)
   press_and_look(tab, "down", 16, height)
 }
+
+test "at 1366 by 768 the whole of the ladder's key is in sight, whatever the line above it says" {
+  tab = open_on_friday(1366, 768)
+  picked = each("", "a singer", "careful")
+  if picked != "" { tab.click(picked) }
+  expect is_on_screen(tab.bounding_box(css("h1")), 768)
+  expect tab.bounding_boxes(css(".key li")).count(box => is_on_screen(box, 767)) == 5
+}
