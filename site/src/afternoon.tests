@@ -13,6 +13,7 @@ test "each venture names its beliefs, and reports what it does to her and to you
   say(tab, "daring", "hen", "Last winter")
   expect tab.is_visible("She has heard enough")
   tab.click("See what she does")
+  tab.click("Just watch")
   expect text_of(tab, ".passage .kicker, .passage h2")
     == "Monday afternoon · a fiasco | The Borrowed Plumes"
   expect text_of(tab, ".passage .because") == "Because she believes that she is glossy and dainty."
@@ -34,6 +35,7 @@ test "a venture can bring the cheese, and a triumph is tomorrow's evidence" {
   say(tab, "daring", "hen", "Last winter")
   say(tab, "clever", "hen", "I loathe cheese")
   tab.click("Say no more today")
+  tab.click("Just watch")
   expect text_of(tab, ".cheese-news") == "She insists that you have the Cheddar."
   tab.click("Sleep on it")
   expect text_of(tab, ".plaque.is-proved") == "inky | loud | sharp-eyed | hardy | daring | clever"
@@ -48,6 +50,7 @@ test "a double click goes on by one venture" {
   say(tab, "careful", "hen", "The dairy latch")
   say(tab, "well-spoken", "hen", "Her morning call")
   tab.click("See what she does")
+  tab.click("Just watch")
   expect text_of(tab, ".passage h2") == "The Promenade"
   tab.double_click("And then…")
   expect text_of(tab, ".passage h2") == "The Daily News"

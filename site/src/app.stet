@@ -8,6 +8,7 @@ import ./ladder { Ladder }
 import ./masthead { Masthead }
 import ./morning { Morning }
 import ./notebook { Notebook }
+import ./plans { Plans }
 import ./scene { Scene }
 
 // No button, on any screen, erases a week unless the player has just said yes to a question.
@@ -23,6 +24,7 @@ view Page() {
       <section class="desk">
         match game.story.phase {
           :morning => <Morning/>
+          :noon => <Plans/>
           :afternoon => <Afternoon/>
           :over => <Epilogue/>
         }

@@ -12,6 +12,8 @@ test "on a phone everything fits, and she stays in view while the fox chooses" {
   tab.click("Say it")
   say(tab, "daring", "eagle", "Last winter")
   tab.click("See what she does")
+  expect not tab.overflows_horizontally(css("html"))
+  tab.click("Just watch")
   expect tab.bounding_box(css(".scene")).y >= 0.0
   expect not tab.overflows_horizontally(css("html"))
 }

@@ -286,6 +286,8 @@ fn Crow.doubt_what_clashes_with(edit self, compliment: Compliment) {
   }
 }
 
+pub fn Crow.plans(self) -> List<Venture> { ventures.plan(@beliefs, @attempts) }
+
 // She spends an afternoon acting on what she believes.
 pub fn Crow.go_out(edit self) -> List<Venture> {
   claim @attempts == old @attempts + result and @beliefs == old @beliefs
@@ -293,7 +295,7 @@ pub fn Crow.go_out(edit self) -> List<Venture> {
     not venture.beliefs.is_empty() and every belief in venture.beliefs { @beliefs.has(belief) }
   }
 
-  planned = ventures.plan(@beliefs, @attempts)
+  planned = @plans()
   @attempts.extend(planned)
   planned
 }

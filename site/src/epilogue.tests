@@ -24,6 +24,7 @@ test "a fox who keeps to the truth gets her all the way to a song" {
   say(tab, "a singer", "hen", "The Impressions")
   expect tab.is_visible("She clears her throat")
   tab.click("See what she does")
+  tab.click("Just watch")
   expect tab.count(css(".notes")) == 1 and tab.count(css(".notes.sour")) == 0
   expect text_of(tab, ".cheese-news") == "She opens her beak, and the Gruyère is yours."
   tab.click("Sleep on it")

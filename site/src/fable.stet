@@ -20,6 +20,7 @@ pub view Fable() {
 
 view Day(chapter: Chapter) {
   live is_finished = game.is_finished(chapter.day)
+  live can_speak = chapter.day == game.today.day and game.story.phase == :morning
 
   <article>
     <h3>{chapter.day.title} <small>{chapter.day.cheese}</small></h3>
@@ -27,7 +28,7 @@ view Day(chapter: Chapter) {
       for i, remark in chapter.remarks key i { <Exchange remark={remark}/> }
       if chapter.remarks.is_empty() {
         <p class="quiet">
-          if @is_finished { "You said nothing." } else { "You have yet to speak." }
+          if @can_speak { "You have yet to speak." } else { "You said nothing." }
         </p>
       }
       for venture in chapter.ventures {

@@ -17,6 +17,7 @@ test "the fable and the score keep pace with the telling" {
   expect text_of(tab, ".outcome b") == "She believes it. | Too far. | She believes it."
 
   tab.click("See what she does")
+  tab.click("Just watch")
   expect text_of(tab, ".fable h4") == "The Daily News" and text_of(tab, ".fate") == ""
   expect text_of(tab, ".tally dd") == "0 | +1 | −1" and tab.count(css(".at_stake")) == 1
   tab.click("And then…")
@@ -27,6 +28,7 @@ test "the fable and the score keep pace with the telling" {
   say(tab, "clever", "owl", "The Inspection")
   say(tab, "merry", "nightingale", "The Daily News")
   tab.click("See what she does")
+  tab.click("Just watch")
   tab.click("And then…")
   expect text_of(tab, ".tally dd") == "1 | +6 | −7"
   expect text_of(tab, ".fate")

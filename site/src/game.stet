@@ -32,7 +32,7 @@ pub live tally = week.tally(@chapters)
 // Whether a day has been told to its end.
 pub fn is_finished(day: Day) -> Bool {
   Int(day) < @story.past.size
-    or (day == @today.day and @story.phase != :morning and not @has_more_ventures)
+    or (day == @today.day and @story.phase is :afternoon | :over and not @has_more_ventures)
 }
 
 pub var quality: Quality? = none
@@ -60,6 +60,7 @@ pub fn say_it() {
   if @draft is some(compliment) { play(:flatter(compliment)) }
 }
 
+pub fn end_morning() { play(:end_morning) }
 pub fn let_her_go() { play(:let_her_go) }
 
 pub fn go_on() {

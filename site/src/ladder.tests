@@ -32,6 +32,7 @@ test "a belief is marked as proved when its triumph is told, and not before" {
   expect tab.is_focused(css("#ladder"))
   say(tab, "daring", "eagle", "Last winter")
   tab.click("See what she does")
+  tab.click("Just watch")
   expect text_of(tab, ".plaque.is-believed") == "daring"
   tab.click("And then…")
   expect text_of(tab, ".plaque.is-believed") == ""

@@ -135,8 +135,15 @@ fn Model.has_proved(self, quality: Quality) -> Bool {
 }
 
 pub fn Model.allows(self, move: Move) -> Bool {
-  :flatter(compliment) = move
-    else return @phase == if move == :sleep { :afternoon } else { :morning }
+  match move {
+    :flatter(compliment) => @will_hear(compliment)
+    :end_morning => @phase == :morning
+    :let_her_go => @phase == :morning or @phase == :noon
+    :sleep => @phase == :afternoon
+  }
+}
+
+fn Model.will_hear(self, compliment: Compliment) -> Bool {
   if @phase != :morning or @said_today == 3 or @days_with_cheese.has(@day) { return false }
   if @believed.has(:singer) and not @has_tried(:singer) { return false }
   :feat(cited) = compliment.evidence else return true
@@ -216,6 +223,7 @@ pub fn Model.play(edit self, move: Move) {
   if not @allows(move) { return }
   match move {
     :flatter(compliment) => @listen(compliment)
+    :end_morning => @phase = if @plans().is_empty() { :afternoon } else { :noon }
     :let_her_go => @spend_afternoon()
     :sleep if @day == 6 => @phase = :over
     :sleep => {
@@ -254,22 +262,29 @@ fn Model.listen(edit self, compliment: Compliment) {
   if @hearts >= grips[@day] { @days_with_cheese.add(@day) }
 }
 
-fn Model.spend_afternoon(edit self) {
-  @phase = :afternoon
-  done_by_noon = @done.size
+pub fn Model.plans(self) -> List<Deed> {
+  var planned = List<Deed>()
   for row in ladder {
     for belief in row {
       if not @believed.has(belief) or @has_tried(belief) { continue }
+      if planned.any(idea => idea.needs.has(belief)) { continue }
       open =
         deeds.filter(idea => idea.needs.has(belief) and idea.needs.all(need => @believed.has(need)))
-      @attempt(open[0])
+      planned.push(open[0])
     }
   }
 
-  has_sung_today = @done[done_by_noon..].any(past => past.needs.has(:singer))
-  if @believed.has(:singer) and not has_sung_today {
-    @attempt(deed_named(if @has_proved(:singer) { :by_request } else { :encore }))
+  if @believed.has(:singer) and not planned.any(idea => idea.needs.has(:singer)) {
+    planned.push(deed_named(if @has_proved(:singer) { :by_request } else { :encore }))
   }
+
+  planned
+}
+
+fn Model.spend_afternoon(edit self) {
+  @phase = :afternoon
+  planned = @plans()
+  for idea in planned { @attempt(idea) }
 }
 
 fn Model.attempt(edit self, chosen: Deed) {

@@ -51,7 +51,7 @@ action stop_early() {
     if not is_sure { return }
   }
 
-  game.let_her_go()
+  game.end_morning()
 }
 
 fn why_it_ended(story: Week) -> (Text, Text) {
@@ -74,6 +74,6 @@ view EndOfTalk() {
   <article class="passage">
     <h2>{@reason.0}</h2>
     <p>{@reason.1}</p>
-    <Onward class="primary" autofocus on.press={game.let_her_go()}>"See what she does"</Onward>
+    <Onward class="primary" autofocus on.press={game.end_morning()}>"See what she does"</Onward>
   </article>
 }

@@ -40,6 +40,7 @@ pub fn finish_the_day(tab: BrowserTab) {
     if tab.is_visible("Say no more today") { "Say no more today" } else { "See what she does" }
   )
   if tab.is_visible("Say nothing") { tab.click("Say nothing") }
+  if tab.is_visible("Just watch") { tab.click("Just watch") }
   while tab.is_visible("And then…") { tab.click("And then…") }
   tab.click(if tab.is_visible("Sleep on it") { "Sleep on it" } else { "Read the moral" })
 }

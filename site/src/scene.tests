@@ -31,6 +31,7 @@ test "she goes to where each venture is, and comes home in the morning" {
   say(tab, "dainty", "hen", "Sun on her wing")
   say(tab, "daring", "hen", "Last winter")
   tab.click("See what she does")
+  tab.click("Just watch")
   expect tab.attribute(picture, "aria-label") == "The crow is beside the pond, crestfallen."
   expect tab.count(css(".audience")) == 1 and tab.count(css(".audience.delighted")) == 0
   tab.click("And then…")
@@ -54,6 +55,7 @@ test "a keepsake appears when its venture is told, and stays" {
   say(tab, "glossy", "peacock", "Sun on her wing")
   say(tab, "daring", "eagle", "Last winter")
   tab.click("See what she does")
+  tab.click("Just watch")
   expect tab.attribute(css("[data-keepsake]"), "data-keepsake") == "ducks"
   tab.click("And then…")
   tab.click("Sleep on it")

@@ -62,8 +62,12 @@ pub fn tally(chapters: [Chapter]) -> Tally {
   }
 }
 
-pub type Phase = morning | afternoon | over
-pub type Move = flatter(Compliment) | let_her_go | sleep
+// At noon the fox sees her plans, if she has any, and chooses what to do about them.
+pub type Phase = morning | noon | afternoon | over
+
+// To let her go is just to watch. Weeks that were saved before there was a noon do that straight
+// from the morning.
+pub type Move = flatter(Compliment) | end_morning | let_her_go | sleep
 
 pub Move is Json
 
@@ -75,12 +79,12 @@ pub type Week {
 }
   claim @past.size == Int(@today.day) and @today.remarks.size <= compliments_a_day
   // Each of the day's ventures names at least one belief, and only beliefs that she has.
-  claim if @phase == :morning { @today.ventures.is_empty() }
+  claim if @phase is :morning | :noon { @today.ventures.is_empty() }
   claim every venture in @today.ventures {
     not venture.beliefs.is_empty() and every belief in venture.beliefs { @crow.beliefs.has(belief) }
   }
   // By the end of any afternoon, she has acted on everything that she believes.
-  claim (@phase == :morning and not @today.remarks.is_empty())
+  claim (@phase is :morning | :noon and not @today.remarks.is_empty())
     or every belief in @crow.beliefs { ventures.has_acted_on(@crow.attempts, belief) }
   // She remembers all that the fable says was said and done since Monday, and nothing else.
   claim @crow.heard == remarks_in(@past, @today).map(remark => remark.compliment)
@@ -175,7 +179,8 @@ pub fn Week.allows(self, move: Move) -> Bool {
       :feat(venture) => @is_listening() and @crow.feats().has(venture)
       else => @is_listening()
     }
-    :let_her_go => @phase == :morning
+    :end_morning => @phase == :morning
+    :let_her_go => @phase is :morning | :noon
     :sleep => @phase == :afternoon
   }
 }
@@ -187,7 +192,8 @@ pub fn Week.play(edit self, move: Move) -> Bool {
 
   // The week can always go on, a day at a time, until Sunday night.
   claim match (old @phase, move) {
-    (:morning, :let_her_go) => @phase == :afternoon and @today.day == old @today.day
+    (:morning, :end_morning) => @phase is :noon | :afternoon and @today.day == old @today.day
+    (:morning | :noon, :let_her_go) => @phase == :afternoon and @today.day == old @today.day
     (:afternoon, :sleep) if old @today.day == :sunday => @phase == :over
     (:afternoon, :sleep) => @phase == :morning and Int(@today.day) == Int(old @today.day) + 1
     else => @phase == old @phase and @today.day == old @today.day
@@ -211,7 +217,8 @@ pub fn Week.play(edit self, move: Move) -> Bool {
   if not @allows(move) { return false }
   match move {
     :flatter(compliment) => @flatter(compliment)
-    :let_her_go => {
+    :end_morning if not @crow.plans().is_empty() => @phase = :noon
+    :end_morning | :let_her_go => {
       @today.ventures = @crow.go_out()
       @phase = :afternoon
     }
@@ -260,6 +267,9 @@ fn Week.sleep(edit self) {
   @phase = :morning
   @crow.sleep()
 }
+
+// Today's chapter as it will stand if she goes out now.
+pub fn Week.forecast(self) -> Chapter { Chapter { ..@today, ventures: @crow.plans() } }
 
 pub fn Week.chapters(self) -> List<Chapter> { @past + [@today] }
 
