@@ -1,8 +1,8 @@
 // The fable's report of an afternoon, one venture at a time.
+import ./attempts { Attempt }
 import ./game
 import ./onward { Onward }
 import ./tales { tale_of }
-import ./ventures { Venture }
 import ./week { Chapter }
 import ./words
 
@@ -11,12 +11,12 @@ pub view Afternoon() {
 
   <article class="passage">
     <div aria-live="polite">
-      if game.venture is some(venture) {
+      if game.attempt is some(attempt) {
         <p class="kicker">
-          "{@day.title} afternoon · {if venture.is_triumph() { "a triumph" } else { "a fiasco" }}"
+          "{@day.title} afternoon · {if attempt.is_triumph() { "a triumph" } else { "a fiasco" }}"
         </p>
-        <h2>{tale_of(venture).title}</h2>
-        <Report venture={venture}/>
+        <h2>{tale_of(attempt.venture).title}</h2>
+        <Report attempt={attempt}/>
       } else {
         <p class="kicker">"{@day.title} afternoon"</p>
         <h2>"Nothing happens"</h2>
@@ -48,21 +48,25 @@ fn go_on() {
 pub fn fate_of_cheese(chapter: Chapter) -> Text {
   cheese = chapter.day.cheese
   if chapter.is_cheese_dropped() { return "You flattered the {cheese} out of her beak." }
-  venture = chapter.cheese_venture() else return "She eats the {cheese} herself."
-  if venture is :supper | :dairy_raid {
+  attempt = chapter.cheese_attempt() else return "She eats the {cheese} herself."
+  if attempt.venture is :supper | :dairy_raid {
     "She insists that you have the {cheese}."
   } else {
     "She opens her beak, and the {cheese} is yours."
   }
 }
 
-pub view Report(venture: Venture) {
+pub view Report(attempt: Attempt) {
   <p class="because">
-    "Because she believes that she is " <mark>{words.listed(venture.beliefs)}</mark> "."
+    "Because she believes that she is " <mark>{words.listed(attempt.venture.beliefs)}</mark> "."
   </p>
   <div class="effects">
-    <Effect label="Her happiness" change={venture.happiness} story={tale_of(venture).for_her}/>
-    <Effect label="Your peace" change={venture.peace} story={tale_of(venture).for_you}/>
+    <Effect
+      label="Her happiness"
+      change={attempt.happiness()}
+      story={tale_of(attempt.venture).for_her}
+    />
+    <Effect label="Your peace" change={attempt.peace()} story={tale_of(attempt.venture).for_you}/>
   </div>
 }
 

@@ -3,6 +3,7 @@ import ./foxes
 import ./model { Deed, Model }
 import ./playing { say, skip_to, text_of }
 import ./qualities { Quality }
+import ./ventures { Venture }
 
 with test_tabs
 

@@ -1,17 +1,19 @@
 // The crow's mind: what she believes, and how she judges a compliment.
+import ./attempts { Attempt, ventures_of }
 import ./compliments { Compliment, Evidence }
 import ./qualities { Quality, opposite_of }
 import ./ventures { Venture }
 
 pub const beliefs_before_song = 7
 pub const most_suspicion = 3
+pub const suspicion_from_spoiling = 2
 
 pub type Suspicion = Int where 0 <= it <= most_suspicion
 
 pub type Crow {
   pub readonly beliefs: Set<Quality> = Set(),
   pub readonly heard: List<Compliment> = [],
-  pub readonly attempts: List<Venture> = [],
+  pub readonly attempts: List<Attempt> = [],
   pub readonly suspicion: Suspicion = 0,
 }
   // She never believes that she can sing without believing seven smaller things.
@@ -24,22 +26,24 @@ pub type Crow {
     every b in @beliefs { opposite_of(a) != b }
   }
   // What she has proved in public, she never stops believing.
-  claim every venture in @attempts {
-    not venture.is_triumph() or every belief in venture.beliefs { @beliefs.has(belief) }
+  claim every attempt in @attempts {
+    not attempt.is_triumph() or every belief in attempt.venture.beliefs { @beliefs.has(belief) }
   }
   // Nor does she get over having sung, however it went.
-  claim every venture in @attempts { not venture.beliefs.has(:singer) or @beliefs.has(:singer) }
+  claim every attempt in @attempts { not attempt.venture.is_song() or @beliefs.has(:singer) }
   // She never attempts anything twice, unless it's an encore.
   claim every later in 0..@attempts.size {
-    @attempts[later] is :encore | :by_request
-      or every sooner in 0..later { @attempts[sooner] != @attempts[later] }
+    @attempts[later].venture is :encore | :by_request
+      or every sooner in 0..later { @attempts[sooner].venture != @attempts[later].venture }
   }
   // What she knew from the start takes no believing.
   claim every belief in @beliefs { belief.rung > 0 }
   // Nothing but a compliment changes what she remembers or believes, so a night takes neither.
   claim every pub method except [hear] { @heard == old @heard and @beliefs == old @beliefs }
   claim every pub method except [go_out] { @attempts == old @attempts }
-  claim every pub method except [hear, sleep] { @suspicion == old @suspicion }
+  claim every pub method except [hear, sleep] {
+    @suspicion == old @suspicion or any attempt in @attempts { attempt.is_meddled }
+  }
 
 pub fn Crow.new() -> Crow { Crow {} }
 
@@ -51,10 +55,11 @@ pub fn Crow.smaller_beliefs(self) -> Int { count_smaller(@beliefs) }
 
 pub fn Crow.has_seen_proved(self, quality: Quality) -> Bool {
   claim result
-    == (quality is :inky | :loud | :sharp_eyed | :hardy
-      or any venture in @attempts { venture.happiness > 0 and venture.beliefs.has(quality) })
+    == (quality is :inky | :loud | :sharp_eyed | :hardy or any attempt in @attempts {
+      attempt.happiness() > 0 and attempt.venture.beliefs.has(quality)
+    })
 
-  quality.rung == 0 or ventures.is_proved_by(@attempts, quality)
+  quality.rung == 0 or attempts.is_proved_by(@attempts, quality)
 }
 
 pub fn Crow.holds(self, quality: Quality) -> Bool {
@@ -286,23 +291,35 @@ fn Crow.doubt_what_clashes_with(edit self, compliment: Compliment) {
   }
 }
 
-pub fn Crow.plans(self) -> List<Venture> { ventures.plan(@beliefs, @attempts) }
+pub fn Crow.plans(self) -> List<Venture> {
+  ventures.plan(@beliefs, ventures_of(@attempts), attempts.has_sung_well(@attempts))
+}
+
+// How her plans will turn out if the fox meddles in `target`, or with none, just watches.
+pub fn Crow.prospects(self, target: Venture?) -> List<Attempt> {
+  @plans().map(venture => Attempt { venture, is_meddled: venture == target })
+}
 
 // She spends an afternoon acting on what she believes.
-pub fn Crow.go_out(edit self) -> List<Venture> {
+pub fn Crow.go_out(edit self, target: Venture?) -> List<Attempt> {
   claim @attempts == old @attempts + result and @beliefs == old @beliefs
-  claim every venture in result {
-    not venture.beliefs.is_empty() and every belief in venture.beliefs { @beliefs.has(belief) }
+  claim every attempt in result {
+    not attempt.venture.beliefs.is_empty()
+      and every belief in attempt.venture.beliefs { @beliefs.has(belief) }
   }
 
-  planned = @plans()
-  @attempts.extend(planned)
-  planned
+  outing = @prospects(target)
+  @attempts.extend(outing)
+  if outing.any(attempt => attempt.is_spoiled()) {
+    @suspicion = min(@suspicion + suspicion_from_spoiling, most_suspicion)
+  }
+
+  outing
 }
 
 // The triumphs that the fox can offer as evidence.
 pub fn Crow.feats(self) -> List<Venture> {
-  @attempts.filter(venture => venture.is_triumph() and not venture.is_encore())
+  ventures_of(@attempts.filter(attempt => attempt.is_triumph() and not attempt.venture.is_encore()))
 }
 
 pub fn Crow.sleep(edit self) {

@@ -87,7 +87,7 @@ test "her feathers waver on both sides of the line" {
 
 test "no contradiction shakes a belief that a triumph has proved" {
   var crow = believing([:careful, :glossy, :dainty])
-  expect crow.go_out() == [:borrowed_plumes, :inspection]
+  expect ventures_of(crow.go_out(none)) == [:borrowed_plumes, :inspection]
   expect crow.feats() == [:inspection]
   expect crow.has_seen_proved(:careful) and not crow.has_seen_proved(:dainty)
   expect crow.hear(plain(:daring)) == :contradicts(plain(:careful))

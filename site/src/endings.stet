@@ -1,6 +1,6 @@
 // How a week is summed up.
 import json { Json }
-import ./ventures { Venture }
+import ./attempts { Attempt }
 import ./week { Week }
 
 pub table Ending    | title: Str              | moral: Str                                       | hint: Str {
@@ -18,9 +18,9 @@ pub Ending is Json
 
 pub type Song = unsung | fiasco | triumph
 
-pub fn song_in(attempts: [Venture]) -> Song {
-  if ventures.is_proved_by(attempts, :singer) { return :triumph }
-  if ventures.has_acted_on(attempts, :singer) { :fiasco } else { :unsung }
+pub fn song_in(all: [Attempt]) -> Song {
+  if attempts.has_sung_well(all) { return :triumph }
+  if all.any(attempt => attempt.venture.is_song()) { :fiasco } else { :unsung }
 }
 
 const cheeses_to_be_fed = 5

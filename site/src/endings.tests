@@ -2,6 +2,7 @@ import ./compliments { Comparison, Compliment, Evidence, Fib }
 import ./model { Model }
 import ./qualities { Quality }
 import ./week { Move, Tally }
+import ./ventures { Venture }
 
 // Reads a compliment such as "wise owl pitcher". With no third word, the evidence is a sight.
 fn parse(text: Str) -> Compliment? {

@@ -31,10 +31,10 @@ view Day(chapter: Chapter) {
           if @can_speak { "You have yet to speak." } else { "You said nothing." }
         </p>
       }
-      for venture in chapter.ventures {
+      for attempt in chapter.attempts key attempt.venture {
         <div class="venture">
-          <h4>{tale_of(venture).title}</h4>
-          <Report venture={venture}/>
+          <h4>{tale_of(attempt.venture).title}</h4>
+          <Report attempt={attempt}/>
         </div>
       }
       if @is_finished { <p class="quiet fate">{fate_of_cheese(chapter)}</p> }

@@ -17,10 +17,15 @@ fn Aim.liking_for(self, compliment: Compliment) -> Int {
 }
 
 // He keeps off some qualities, and thinks of up to `patience` compliments before he pays one.
-data Fox { rng: random.Rng, subjects: List<Quality>, patience: Int, aim: Aim }
+data Fox { rng: random.Rng, subjects: List<Quality>, patience: Int, aim: Aim, meddles: Bool }
 
-// Gives a whole week's moves, with some among them that aren't allowed.
-pub fn week_played_by(seed: u64) -> List<Move> {
+// Gives a whole week's moves, with some among them that aren't allowed. This fox never stops at
+// noon, so his weeks are like those that were saved before there was any meddling.
+pub fn week_played_by(seed: u64) -> List<Move> { play_a_week(seed, meddles: false) }
+
+pub fn week_meddled_by(seed: u64) -> List<Move> { play_a_week(seed, meddles: true) }
+
+fn play_a_week(seed: u64, meddles: Bool = false) -> List<Move> {
   var rng = random.new(seed)
   is_honest = rng.below(4) == 0
   subjects = Quality.all.filter(quality => {
@@ -29,7 +34,7 @@ pub fn week_played_by(seed: u64) -> List<Move> {
 
   patience = pick(edit rng, [10, 100, 400])
   aim = pick(edit rng, Aim.all)
-  var fox = Fox { rng, subjects, patience, aim }, wood = Model {}, moves = List<Move>()
+  var fox = Fox { rng, subjects, patience, aim, meddles }, wood = Model {}, moves = List<Move>()
   while wood.phase != :over {
     move = fox.next_move(wood)
     wood.play(move)
@@ -40,11 +45,13 @@ pub fn week_played_by(seed: u64) -> List<Move> {
 }
 
 fn Fox.next_move(edit self, wood: Model) -> Move {
+  if wood.phase == :noon { return @choose_at_noon(wood) }
+  stop: Move = if @meddles { :end_morning } else { :let_her_go }
   var idea = @think_of_one(wood)
 
   // Now and then he blunders, and the more often the less patience he has.
   match @rng.below(20 + @patience / 2) {
-    0 => return :let_her_go
+    0 => return stop
     1 => return :sleep
     2 => return :flatter(Compliment { ..idea, evidence: :feat(pick(edit @rng, Venture.all)) })
     3..=4 => return :flatter(idea)
@@ -52,7 +59,7 @@ fn Fox.next_move(edit self, wood: Model) -> Move {
   }
 
   if not wood.allows(:flatter(idea)) {
-    return if wood.phase == :morning { :let_her_go } else { :sleep }
+    return if wood.phase == :morning { stop } else { :sleep }
   }
 
   for _ in 0..@patience {
@@ -63,6 +70,18 @@ fn Fox.next_move(edit self, wood: Model) -> Move {
   }
 
   :flatter(idea)
+}
+
+// He can seldom resist a song, and doesn't always look to see whether he's allowed.
+fn Fox.choose_at_noon(edit self, wood: Model) -> Move {
+  planned = wood.plans()
+  song = planned.last_where(idea => idea.needs.has(:singer))
+  match @rng.below(10) {
+    0 => :meddle(pick(edit @rng, Venture.all))
+    1..=2 => :meddle(pick(edit @rng, planned).venture)
+    3..=6 if song is some(idea) => :meddle(idea.venture)
+    else => :let_her_go
+  }
 }
 
 fn Fox.think_of_one(edit self, wood: Model) -> Compliment {

@@ -20,13 +20,13 @@ pub live is_save_lost = @saved.is_unreadable and @saved.found is none
 // This is which of the afternoon's ventures is on show.
 var act: Size = 0
 
-pub live venture = if @story.phase == :afternoon { @story.today.ventures.get(@act) } else { none }
-pub live has_more_ventures = @story.phase == :afternoon and @act + 1 < @story.today.ventures.size
+pub live attempt = if @story.phase == :afternoon { @story.today.attempts.get(@act) } else { none }
+pub live has_more_ventures = @story.phase == :afternoon and @act + 1 < @story.today.attempts.size
 
 // The page shows only as much of the story as the reader has been told.
 pub live today = if @has_more_ventures { @story.today_as_far_as(@act + 1) } else { @story.today }
 pub live chapters = @story.past + [@today]
-pub live attempts = @chapters.flat_map(chapter => chapter.ventures)
+pub live attempts = @chapters.flat_map(chapter => chapter.attempts)
 pub live tally = week.tally(@chapters)
 
 // Whether a day has been told to its end.

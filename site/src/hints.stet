@@ -1,8 +1,8 @@
 // What the page tells the fox about a quality before he speaks.
+import ./attempts { Attempt }
 import ./compliments { Comparison, Compliment }
 import ./crow { Crow }
 import ./qualities { Quality, opposite_of }
-import ./ventures { Venture }
 import ./week
 
 pub table Standing | label: Str {
@@ -14,15 +14,15 @@ pub table Standing | label: Str {
 }
 
 // A belief is marked as proved only once its triumph has been told.
-pub fn standing_of(mind: Crow, told: [Venture], quality: Quality) -> Standing {
-  spec is_hers = mind.holds(quality) or ventures.is_proved_by(told, quality)
+pub fn standing_of(mind: Crow, told: [Attempt], quality: Quality) -> Standing {
+  spec is_hers = mind.holds(quality) or attempts.is_proved_by(told, quality)
 
   claim (result is :proved | :believed) == is_hers
   claim (result == :ruled_out)
     == (not is_hers and any said in mind.heard { opposite_of(said.quality) == quality })
   claim if result == :near { not is_hopeless(mind, quality) }
 
-  if quality.rung == 0 or ventures.is_proved_by(told, quality) { return :proved }
+  if quality.rung == 0 or attempts.is_proved_by(told, quality) { return :proved }
   if mind.holds(quality) { return :believed }
   if mind.has_ruled_out(quality) { return :ruled_out }
   is_near = Quality.all.any(other => mind.is_supported_by(quality, other))

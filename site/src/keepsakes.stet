@@ -1,4 +1,5 @@
 // What her ventures leave behind, so that the wood fills up as the week goes on.
+import ./attempts { Attempt }
 import ./ventures { Venture }
 
 // `x` and `y` are where a keepsake stands.
@@ -49,9 +50,9 @@ table left_by(venture: Venture) -> Keepsake? {
   else                                  => none
 }
 
-pub view Keepsakes(attempts: List<Venture>) {
+pub view Keepsakes(attempts: List<Attempt>) {
   for keepsake in Keepsake.all {
-    if attempts.any(venture => left_by(venture) == keepsake) {
+    if attempts.any(attempt => left_by(attempt.venture) == keepsake) {
       <g
         data-keepsake={keepsake.name}
         transform="translate({keepsake.x} {keepsake.y})"

@@ -48,7 +48,9 @@ table credit_and_hearts(bird: Comparison, theme: Theme) -> (Int, Int) {
   _            | _       => (0, 1)
 }
 
-pub data Deed { venture: Venture, needs: List<Quality>, for_her: Int, for_him: Int }
+pub type Trick = honest | rigged | spoiled
+
+pub data Deed { venture: Venture, needs: List<Quality>, for_her: Int, for_him: Int, trick: Trick = :honest }
 
 fn deed(venture: Venture, needs: [Quality], for_her: Int, for_him: Int) -> Deed {
   Deed { venture, needs, for_her, for_him }
@@ -126,6 +128,7 @@ pub data Model {
   suspicion: Int = 0,
   done: List<Deed> = [],
   days_with_cheese: Set<Int> = Set(),
+  held: List<Int> = [],
 }
 
 fn Model.has_tried(self, quality: Quality) -> Bool { @done.any(past => past.needs.has(quality)) }
@@ -134,11 +137,18 @@ fn Model.has_proved(self, quality: Quality) -> Bool {
   @done.any(past => past.for_her > 0 and past.needs.has(quality))
 }
 
+pub fn Model.has_sung_well(self) -> Bool {
+  @done.any(past => past.venture == :comic_song and past.trick != :spoiled)
+}
+
 pub fn Model.allows(self, move: Move) -> Bool {
   match move {
     :flatter(compliment) => @will_hear(compliment)
     :end_morning => @phase == :morning
     :let_her_go => @phase == :morning or @phase == :noon
+    :meddle(target) => @phase == :noon
+      and @suspicion < 2
+      and @plans().any(idea => idea.venture == target and (idea.for_her > 0 or @held.size > 0))
     :sleep => @phase == :afternoon
   }
 }
@@ -151,7 +161,7 @@ fn Model.will_hear(self, compliment: Compliment) -> Bool {
 }
 
 pub fn Model.citable(self) -> List<Venture> {
-  @done.filter(past => past.for_her > 0 and past.venture != :by_request).map(past => past.venture)
+  @done.filter(past => past.for_her > 0 and past.venture != :by_request and past.venture != :encore).map(past => past.venture)
 }
 
 // This is the credit, less the stretch.
@@ -224,7 +234,8 @@ pub fn Model.play(edit self, move: Move) {
   match move {
     :flatter(compliment) => @listen(compliment)
     :end_morning => @phase = if @plans().is_empty() { :afternoon } else { :noon }
-    :let_her_go => @spend_afternoon()
+    :let_her_go => @spend_afternoon(none)
+    :meddle(target) => @spend_afternoon(target)
     :sleep if @day == 6 => @phase = :over
     :sleep => {
       @day += 1
@@ -259,7 +270,12 @@ fn Model.listen(edit self, compliment: Compliment) {
 
   @said.push(compliment)
   @said_today += 1
-  if @hearts >= grips[@day] { @days_with_cheese.add(@day) }
+  if @hearts >= grips[@day] { @win_the_cheese() }
+}
+
+fn Model.win_the_cheese(edit self) {
+  if not @days_with_cheese.has(@day) { @held.push(@day) }
+  @days_with_cheese.add(@day)
 }
 
 pub fn Model.plans(self) -> List<Deed> {
@@ -275,26 +291,35 @@ pub fn Model.plans(self) -> List<Deed> {
   }
 
   if @believed.has(:singer) and not planned.any(idea => idea.needs.has(:singer)) {
-    planned.push(deed_named(if @has_proved(:singer) { :by_request } else { :encore }))
+    planned.push(deed_named(if @has_sung_well() { :by_request } else { :encore }))
   }
 
   planned
 }
 
-fn Model.spend_afternoon(edit self) {
+fn Model.spend_afternoon(edit self, target: Venture?) {
   @phase = :afternoon
   planned = @plans()
-  for idea in planned { @attempt(idea) }
-}
 
-fn Model.attempt(edit self, chosen: Deed) {
-  if chosen.needs.has(:singer) or cheese_losers.has(chosen.venture) { @days_with_cheese.add(@day) }
-  @done.push(chosen)
+  // The accomplice is paid before anything is won.
+  if planned.any(idea => idea.venture == target and idea.for_her < 0) { _ = @held.pop() }
+  for idea in planned {
+    if idea.venture != target {
+      if idea.needs.has(:singer) or cheese_losers.has(idea.venture) { @win_the_cheese() }
+      @done.push(idea)
+    } else if idea.for_her < 0 {
+      @done.push(Deed { ..idea, for_her: 2, for_him: -1, trick: :rigged })
+    } else {
+      @win_the_cheese()
+      @suspicion += 2
+      @done.push(Deed { ..idea, for_her: -2, for_him: 1, trick: :spoiled })
+    }
+  }
 }
 
 pub fn Model.tally(self) -> Tally {
   Tally {
-    cheeses: @days_with_cheese.size,
+    cheeses: @held.size,
     happiness: @done.sum(past => past.for_her),
     peace: @done.sum(past => past.for_him),
   }
@@ -305,7 +330,7 @@ pub fn Model.ending(self) -> Ending {
   total = @tally()
   if @has_tried(:singer) {
     if total.happiness > 0 {
-      return if @has_proved(:singer) { :duet } else { :unsinkable }
+      return if @has_sung_well() { :duet } else { :unsinkable }
     }
 
     return if total.peace < 0 { :captive_audience } else { :aesop }

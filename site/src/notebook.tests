@@ -1,3 +1,4 @@
+import ./attempts
 import ./flattery { plain }
 
 test "a move that comes too late isn't saved" {
@@ -37,5 +38,6 @@ test "a real save gives back its week and its morals" {
   notebook = json.decode<Notebook>(sample)
   story = week.replay(notebook.moves)
   expect story.today.day == :tuesday and notebook.morals == [:duet]
-  expect story.crow.beliefs.size == 3 and story.crow.attempts == [:parade, :hounds_tail]
+  expect story.crow.beliefs.size == 3
+    and attempts.ventures_of(story.crow.attempts) == [:parade, :hounds_tail]
 }

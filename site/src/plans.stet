@@ -22,7 +22,7 @@ pub view Plans() {
 }
 
 view Plan(venture: Venture) {
-  live wins_cheese = game.story.forecast().cheese_venture() == venture
+  live wins_cheese = game.story.forecast(none).cheese_attempt()?.venture == venture
 
   <li>
     <div>

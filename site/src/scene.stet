@@ -14,18 +14,18 @@ const fox_x = 570.0
 
 live is_morning = game.story.phase == :morning
 live is_over = game.story.phase == :over
-live place: Place = game.venture.map(venture => staging.place_of(venture)) else :oak
+live place: Place = game.attempt.map(attempt => staging.place_of(attempt.venture)) else :oak
 
-live mood: Mood = match game.venture {
-  some(venture) => staging.mood_during(venture)
+live mood: Mood = match game.attempt {
+  some(attempt) => staging.mood_during(attempt.venture)
   none if @is_morning => staging.morning_mood(game.today, game.feathers)
   none if @is_over and game.tally.happiness > 0 => :pleased
   none if @is_over and game.tally.happiness < 0 => :crestfallen
   none => :calm
 }
 
-live is_fox_abashed = match game.venture {
-  some(venture) => venture.peace < 0
+live is_fox_abashed = match game.attempt {
+  some(attempt) => attempt.peace() < 0
   none => if @is_over {
     game.tally.peace < 0
   } else {
@@ -40,7 +40,7 @@ pub view Scene() {
   // it.
   task come_into_view {
     run while not game.story.is_listening()
-    restart on game.venture
+    restart on game.attempt
 
     await next_draw()
     Window.scroll_into_view("scene")
@@ -50,7 +50,7 @@ pub view Scene() {
     id="scene"
     class="scene {game.story.phase.name}"
     class.listening={game.story.is_listening()}
-    class.moonless={game.venture == :moonrise}
+    class.moonless={game.attempt?.venture == :moonrise}
   >
     <svg
       viewBox="0 0 960 440"
@@ -85,8 +85,8 @@ view Performer() {
       beliefs={Quality.all.filter(quality => game.story.crow.beliefs.has(quality))}
       cheese={if @has_cheese and @mood != :crying_out { game.today.day } else { none }}
     />
-    if game.venture is some(venture) and venture.beliefs.has(:singer) {
-      <Notes is_sour={not venture.is_triumph()}/>
+    if game.attempt is some(attempt) and attempt.venture.is_song() {
+      <Notes is_sour={not attempt.is_triumph()}/>
     }
     if @place == :pond {
       <path
@@ -98,14 +98,14 @@ view Performer() {
 }
 
 view Onlookers() {
-  venture = game.venture else return
+  attempt = game.attempt else return
   (x, y) = match @place {
     :stump | :oak | :sky => (392, 386)
     :bank | :pond => (846, 346)
     :field | :farm => (820, 330)
   }
 
-  <g key={venture.name} transform="translate({x} {y}) scale(0.85)">
-    <Audience is_delighted={venture.is_triumph()}/>
+  <g key={attempt.venture.name} transform="translate({x} {y}) scale(0.85)">
+    <Audience is_delighted={attempt.is_triumph()}/>
   </g>
 }

@@ -21,9 +21,9 @@ pub fn on_waking(story: Week) -> Text {
     return "I must rest my voice. Holding {cheese} is very good for it."
   }
 
-  yesterday = story.past.last()?.ventures else []
+  yesterday = story.past.last()?.attempts else []
   latest = yesterday.last() else return "That fox is looking at my {cheese}."
-  name = words.name_of(latest.summit())
+  name = words.name_of(latest.venture.summit())
   if latest.is_triumph() {
     "He was right, I am {name}. I wonder what else he has noticed."
   } else {

@@ -43,6 +43,8 @@ pub Venture is Json
 
 pub fn Venture.is_triumph(self) -> Bool { @happiness > 0 }
 
+pub fn Venture.is_song(self) -> Bool { @beliefs.has(:singer) }
+
 pub fn Venture.is_encore(self) -> Bool { self is :encore | :by_request }
 
 pub fn Venture.summit(self) -> Quality {
@@ -64,12 +66,8 @@ pub fn has_acted_on(ventures: [Venture], belief: Quality) -> Bool {
   ventures.any(venture => venture.beliefs.has(belief))
 }
 
-pub fn is_proved_by(ventures: [Venture], belief: Quality) -> Bool {
-  ventures.any(venture => venture.is_triumph() and venture.beliefs.has(belief))
-}
-
 // Chooses an afternoon's ventures, given those that she has already attempted.
-pub fn plan(beliefs: Set<Quality>, earlier: [Venture]) -> List<Venture> {
+pub fn plan(beliefs: Set<Quality>, earlier: [Venture], has_sung_well: Bool) -> List<Venture> {
   require every belief in beliefs { belief.rung > 0 }
 
   // She believes all that each venture names, and leaves no belief unused.
@@ -101,7 +99,7 @@ pub fn plan(beliefs: Set<Quality>, earlier: [Venture]) -> List<Venture> {
 
   // Having sung once, she sings every day.
   if beliefs.has(:singer) and not has_acted_on(chosen, :singer) {
-    chosen.push(if is_proved_by(earlier, :singer) { :by_request } else { :encore })
+    chosen.push(if has_sung_well { :by_request } else { :encore })
   }
 
   chosen

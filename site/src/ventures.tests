@@ -1,5 +1,9 @@
-fn plan_for(beliefs: [Quality], earlier: [Venture] = []) -> List<Venture> {
-  plan(Set.of(beliefs), earlier)
+fn plan_for(
+  beliefs: [Quality],
+  earlier: [Venture] = [],
+  has_sung_well: Bool = false,
+) -> List<Venture> {
+  plan(Set.of(beliefs), earlier, has_sung_well)
 }
 
 test "she stays at home with no new beliefs" {
@@ -26,11 +30,7 @@ test "what she sings depends on what else she believes" {
 
 test "having sung once, she sings every day" {
   expect plan_for([:singer], earlier: [:concert, :encore]) == [:encore]
-  expect plan_for([:singer], earlier: [:comic_song]) == [:by_request]
-}
-
-test "a fiasco proves nothing, even about a true belief" {
-  expect is_proved_by([:hounds_tail], :daring) and not is_proved_by([:duel], :daring)
+  expect plan_for([:singer], earlier: [:comic_song], has_sung_well: true) == [:by_request]
 }
 
 test "a venture lists its highest belief last" (venture: Venture) {

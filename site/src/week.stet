@@ -1,11 +1,13 @@
 // A week of cheeses. Each morning the fox flatters, and each afternoon the crow acts on it.
 import json { Json }
+import ./attempts { Attempt, ventures_of }
 import ./compliments { Comparison, Compliment }
 import ./crow { Crow, Verdict, Weighing }
 import ./qualities { Quality }
 import ./ventures { Venture }
 
 pub const compliments_a_day = 3
+pub const suspicion_that_stops_meddling = 2
 
 // `grip` is how much pleasure it takes to make her open her beak.
 pub table Day | title: Str  | cheese: Str     | grip: Int {
@@ -36,29 +38,46 @@ pub fn Remark.pleasure(self) -> Int {
   pleasure_from(@compliment.quality, @compliment.comparison, @verdict == :persuaded)
 }
 
-pub data Chapter { day: Day, remarks: List<Remark> = [], ventures: List<Venture> = [] }
+// `spent` is the day whose cheese paid for rigging one of the attempts.
+pub data Chapter {
+  day: Day,
+  remarks: List<Remark> = [],
+  attempts: List<Attempt> = [],
+  spent: Day? = none,
+}
 
 pub fn Chapter.pleasure(self) -> Int { @remarks.sum(remark => remark.pleasure()) }
 
 pub fn Chapter.is_cheese_dropped(self) -> Bool { @pleasure() >= @day.grip }
 
 // If flattery didn't loosen the cheese, this is the venture that did.
-pub fn Chapter.cheese_venture(self) -> Venture? {
+pub fn Chapter.cheese_attempt(self) -> Attempt? {
   if @is_cheese_dropped() { return none }
-  @ventures.first_where(venture => venture.yields_cheese)
+  @attempts.first_where(attempt => attempt.yields_cheese())
 }
 
-pub fn Chapter.is_cheese_won(self) -> Bool { @is_cheese_dropped() or @cheese_venture() is not none }
+pub fn Chapter.is_cheese_won(self) -> Bool { @is_cheese_dropped() or @cheese_attempt() is not none }
+
+pub fn is_spent(chapters: [Chapter], day: Day) -> Bool {
+  chapters.any(chapter => chapter.spent == day)
+}
+
+// The days whose cheeses the fox has won and still holds, the earliest first.
+pub fn larder(chapters: [Chapter]) -> List<Day> {
+  chapters
+    .filter(chapter => chapter.is_cheese_won() and not is_spent(chapters, chapter.day))
+    .map(chapter => chapter.day)
+}
 
 // What a run of chapters adds up to.
 pub data Tally { cheeses: Int, happiness: Int, peace: Int }
 
 pub fn tally(chapters: [Chapter]) -> Tally {
-  attempts = chapters.flat_map(chapter => chapter.ventures)
+  all = chapters.flat_map(chapter => chapter.attempts)
   Tally {
-    cheeses: chapters.count(chapter => chapter.is_cheese_won()),
-    happiness: attempts.sum(venture => venture.happiness),
-    peace: attempts.sum(venture => venture.peace),
+    cheeses: larder(chapters).size,
+    happiness: all.sum(attempt => attempt.happiness()),
+    peace: all.sum(attempt => attempt.peace()),
   }
 }
 
@@ -67,7 +86,7 @@ pub type Phase = morning | noon | afternoon | over
 
 // To let her go is just to watch. Weeks that were saved before there was a noon do that straight
 // from the morning.
-pub type Move = flatter(Compliment) | end_morning | let_her_go | sleep
+pub type Move = flatter(Compliment) | end_morning | let_her_go | meddle(Venture) | sleep
 
 pub Move is Json
 
@@ -79,34 +98,37 @@ pub type Week {
 }
   claim @past.size == Int(@today.day) and @today.remarks.size <= compliments_a_day
   // Each of the day's ventures names at least one belief, and only beliefs that she has.
-  claim if @phase is :morning | :noon { @today.ventures.is_empty() }
-  claim every venture in @today.ventures {
-    not venture.beliefs.is_empty() and every belief in venture.beliefs { @crow.beliefs.has(belief) }
+  claim if @phase is :morning | :noon { @today.attempts.is_empty() }
+  claim every attempt in @today.attempts {
+    not attempt.venture.beliefs.is_empty()
+      and every belief in attempt.venture.beliefs { @crow.beliefs.has(belief) }
   }
   // By the end of any afternoon, she has acted on everything that she believes.
   claim (@phase is :morning | :noon and not @today.remarks.is_empty())
-    or every belief in @crow.beliefs { ventures.has_acted_on(@crow.attempts, belief) }
+    or every belief in @crow.beliefs { ventures.has_acted_on(ventures_of(@crow.attempts), belief) }
   // She remembers all that the fable says was said and done since Monday, and nothing else.
   claim @crow.heard == remarks_in(@past, @today).map(remark => remark.compliment)
-  claim @crow.attempts == ventures_in(@past, @today)
+  claim @crow.attempts == attempts_in(@past, @today)
   claim notices_every_contradiction(remarks_in(@past, @today))
   // The fox never gets credit for a triumph that she hasn't had.
   claim every said in @crow.heard {
-    if said.evidence is :feat(venture) { @crow.attempts.has(venture) and venture.happiness > 0 }
+    if said.evidence is :feat(venture) {
+      any attempt in @crow.attempts { attempt.venture == venture and attempt.happiness() > 0 }
+    }
   }
   claim if @phase == :over { @today.day == :sunday }
   // The fable is only ever added to.
   claim every method {
     remarks_in(old @past, old @today).is_prefix_of(remarks_in(@past, @today))
-      and ventures_in(old @past, old @today).is_prefix_of(ventures_in(@past, @today))
+      and attempts_in(old @past, old @today).is_prefix_of(attempts_in(@past, @today))
   }
 
 spec fn remarks_in(past: [Chapter], today: Chapter) -> [Remark] {
   past.flat_map(chapter => chapter.remarks) + today.remarks
 }
 
-spec fn ventures_in(past: [Chapter], today: Chapter) -> [Venture] {
-  past.flat_map(chapter => chapter.ventures) + today.ventures
+spec fn attempts_in(past: [Chapter], today: Chapter) -> [Attempt] {
+  past.flat_map(chapter => chapter.attempts) + today.attempts
 }
 
 // She objects to exactly the compliments that contradict an earlier one, whatever she made of that.
@@ -160,7 +182,16 @@ pub fn Week.is_listening(self) -> Bool {
 }
 
 pub fn Week.is_bursting_to_sing(self) -> Bool {
-  @crow.beliefs.has(:singer) and not ventures.has_acted_on(@crow.attempts, :singer)
+  @crow.beliefs.has(:singer) and not ventures.has_acted_on(ventures_of(@crow.attempts), :singer)
+}
+
+pub type Obstacle = suspicion | no_cheese
+
+// What stops the fox from meddling in one of her plans, if anything does.
+pub fn Week.obstacle_to(self, target: Venture) -> Obstacle? {
+  if @crow.suspicion >= suspicion_that_stops_meddling { return :suspicion }
+  if not target.is_triumph() and larder(@chapters()).is_empty() { return :no_cheese }
+  none
 }
 
 pub fn Week.allows(self, move: Move) -> Bool {
@@ -181,6 +212,8 @@ pub fn Week.allows(self, move: Move) -> Bool {
     }
     :end_morning => @phase == :morning
     :let_her_go => @phase is :morning | :noon
+    :meddle(target) =>
+      @phase == :noon and @crow.plans().has(target) and @obstacle_to(target) is none
     :sleep => @phase == :afternoon
   }
 }
@@ -194,6 +227,7 @@ pub fn Week.play(edit self, move: Move) -> Bool {
   claim match (old @phase, move) {
     (:morning, :end_morning) => @phase is :noon | :afternoon and @today.day == old @today.day
     (:morning | :noon, :let_her_go) => @phase == :afternoon and @today.day == old @today.day
+    (:noon, :meddle(_)) if result => @phase == :afternoon and @today.day == old @today.day
     (:afternoon, :sleep) if old @today.day == :sunday => @phase == :over
     (:afternoon, :sleep) => @phase == :morning and Int(@today.day) == Int(old @today.day) + 1
     else => @phase == old @phase and @today.day == old @today.day
@@ -210,6 +244,7 @@ pub fn Week.play(edit self, move: Move) -> Bool {
     match move {
       :flatter(compliment) => @crow == crow.after_hearing(old @crow, compliment)
       :sleep if @phase == :morning => @crow.suspicion == max(old @crow.suspicion - 1, 0)
+      :meddle(target) if target.is_triumph() => @crow.suspicion == old @crow.suspicion + 2
       else => @crow.suspicion == old @crow.suspicion
     }
   }
@@ -218,10 +253,8 @@ pub fn Week.play(edit self, move: Move) -> Bool {
   match move {
     :flatter(compliment) => @flatter(compliment)
     :end_morning if not @crow.plans().is_empty() => @phase = :noon
-    :end_morning | :let_her_go => {
-      @today.ventures = @crow.go_out()
-      @phase = :afternoon
-    }
+    :end_morning | :let_her_go => @spend_afternoon(none)
+    :meddle(target) => @spend_afternoon(target)
     :sleep => @sleep()
   }
 
@@ -254,6 +287,23 @@ fn Week.flatter(edit self, compliment: Compliment) {
   @today.remarks.push(Remark { compliment, weighing, verdict, shaken })
 }
 
+// Today's chapter as it will stand if the fox meddles in `target`, or with none, just watches.
+pub fn Week.forecast(self, target: Venture?) -> Chapter {
+  outing = @crow.prospects(target)
+  is_rigging = outing.any(attempt => attempt.is_rigged())
+  Chapter {
+    ..@today,
+    attempts: outing,
+    spent: if is_rigging { larder(@chapters()).last() } else { none },
+  }
+}
+
+fn Week.spend_afternoon(edit self, target: Venture?) {
+  @today = @forecast(target)
+  _ = @crow.go_out(target)
+  @phase = :afternoon
+}
+
 fn Week.sleep(edit self) {
   proved require @phase == :afternoon
 
@@ -268,12 +318,11 @@ fn Week.sleep(edit self) {
   @crow.sleep()
 }
 
-// Today's chapter as it will stand if she goes out now.
-pub fn Week.forecast(self) -> Chapter { Chapter { ..@today, ventures: @crow.plans() } }
-
 pub fn Week.chapters(self) -> List<Chapter> { @past + [@today] }
 
 // An afternoon is told one venture at a time. This leaves out those that are still to come.
 pub fn Week.today_as_far_as(self, ventures_told: Size) -> Chapter {
-  Chapter { ..@today, ventures: @today.ventures[..min(ventures_told, @today.ventures.size)] }
+  told = @today.attempts[..min(ventures_told, @today.attempts.size)]
+  is_paid = told.any(attempt => attempt.is_rigged())
+  Chapter { ..@today, attempts: told, spent: if is_paid { @today.spent } else { none } }
 }

@@ -33,12 +33,31 @@ test "a venture can win the cheese that flattery didn't, but not a second one" {
     :let_her_go,
   ]
   week = replay(raid)
-  expect week.today.cheese_venture() == :dairy_raid
+  expect week.today.cheese_attempt()?.venture == :dairy_raid
   expect tally(week.chapters()) == Tally { cheeses: 1, happiness: 2, peace: 2 }
 
   both = replay([:flatter(plain(:well_spoken, comparison: :nightingale))] + raid)
-  expect both.today.cheese_venture() is none
+  expect both.today.cheese_attempt() is none
   expect tally(both.chapters()) == Tally { cheeses: 1, happiness: 3, peace: 1 }
+}
+
+test "the accomplice can't be paid with a cheese that the same afternoon would win" {
+  week = replay([
+    :flatter(plain(:daring)),
+    :flatter(fibbing(:clever, :only_i_notice)),
+    :flatter(fibbing(:mighty, :loathe_cheese)),
+    :end_morning,
+  ])
+  expect week.crow.plans() == [:dairy_raid, :duel] and week.forecast(none).is_cheese_won()
+  expect week.obstacle_to(:duel) == :no_cheese and not week.allows(:meddle(:duel))
+}
+
+test "the fox chooses once, at noon, and only among her plans" {
+  var week = replay(monday)
+  expect not week.play(:meddle(:parade))
+  expect week.play(:end_morning) and not week.play(:meddle(:inspection))
+  expect week.play(each(:meddle(:parade), :let_her_go))
+  expect not week.play(:meddle(:crying_the_news)) and not week.play(:let_her_go)
 }
 
 test "the fox can cite only a triumph that has happened" {
@@ -87,7 +106,7 @@ test "the chapters record all that she heard and did" (mornings: List<List<Compl
 
   remarks = week.chapters().flat_map(chapter => chapter.remarks)
   expect remarks.map(remark => remark.compliment) == week.crow.heard
-  expect week.chapters().flat_map(chapter => chapter.ventures) == week.crow.attempts
+  expect week.chapters().flat_map(chapter => chapter.attempts) == week.crow.attempts
 }
 
 fn play_beside_the_model(moves: [Move]) -> Week {
@@ -100,12 +119,25 @@ fn play_beside_the_model(moves: [Move]) -> Week {
       expect week.crow.judge(compliment) == expected.verdict(compliment)
     }
 
+    if week.phase == :noon {
+      expect week.crow.plans() == expected.plans().map(deed => deed.venture)
+      expect Venture.all.filter(target => week.allows(:meddle(target)))
+        == Venture.all.filter(target => expected.allows(:meddle(target)))
+    }
+
     expect week.play(move) == expected.allows(move)
     expected.play(move)
     expect (Int(week.today.day), week.phase) == (expected.day, expected.phase)
     expect week.crow.beliefs == Set.of(expected.believed)
     expect week.crow.suspicion == expected.suspicion
-    expect week.crow.attempts == expected.done.map(deed => deed.venture)
+    expect week.crow.attempts == expected.done.map(deed => Attempt {
+      venture: deed.venture,
+      is_meddled: deed.trick != :honest,
+    })
+
+    expect Quality.all.filter(quality => week.crow.has_seen_proved(quality))
+      == Quality.all.filter(quality => expected.mark(quality) == "seen proved")
+    expect larder(week.chapters()).map(day => Int(day)) == expected.held
     expect week.crow.feats() == expected.citable()
     expect week.today.pleasure() == expected.hearts
     expect week.today.day.grip == model.grips[expected.day]
@@ -124,11 +156,28 @@ test "any fox's week goes as the model says" (seed: u64) {
   _ = play_beside_the_model(foxes.week_played_by(seed))
 }
 
+test "any meddler's week goes as the model says" (seed: u64) {
+  _ = play_beside_the_model(foxes.week_meddled_by(seed))
+}
+
+test "between them, the meddlers meddle in every venture" {
+  set_time_limit(120s)
+  var meddled = Set<Venture>()
+  for seed in 0..600 {
+    week = play_beside_the_model(foxes.week_meddled_by(u64(seed)))
+    for attempt in week.crow.attempts {
+      if attempt.is_meddled { meddled.add(attempt.venture) }
+    }
+  }
+
+  expect Venture.all.filter(venture => not meddled.has(venture)) == []
+}
+
 test "between them, the foxes bring about every venture and every ending" {
   var attempted = Set<Venture>(), reached = Set<Ending>()
   for seed in 0..600 {
     week = play_beside_the_model(foxes.week_played_by(u64(seed)))
-    for venture in week.crow.attempts { attempted.add(venture) }
+    for attempt in week.crow.attempts { attempted.add(attempt.venture) }
     reached.add(ending_of(week))
   }
 

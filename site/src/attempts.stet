@@ -1,0 +1,34 @@
+// A venture as it turned out. The fox can rig a fiasco into a triumph, or spoil a triumph.
+import ./qualities { Quality }
+import ./ventures { Venture }
+
+pub data Attempt { venture: Venture, is_meddled: Bool = false }
+
+pub fn Attempt.is_rigged(self) -> Bool { @is_meddled and not @venture.is_triumph() }
+pub fn Attempt.is_spoiled(self) -> Bool { @is_meddled and @venture.is_triumph() }
+
+pub fn Attempt.happiness(self) -> Int {
+  if @is_rigged() { 2 } else if @is_spoiled() { -2 } else { @venture.happiness }
+}
+
+pub fn Attempt.peace(self) -> Int {
+  if @is_rigged() { -1 } else if @is_spoiled() { 1 } else { @venture.peace }
+}
+
+// She cries out at a spoiled venture, and never has to at a rigged one.
+pub fn Attempt.yields_cheese(self) -> Bool {
+  if @is_meddled { @is_spoiled() } else { @venture.yields_cheese }
+}
+
+pub fn Attempt.is_triumph(self) -> Bool { @happiness() > 0 }
+
+pub fn ventures_of(attempts: [Attempt]) -> List<Venture> {
+  attempts.map(attempt => attempt.venture)
+}
+
+pub fn is_proved_by(attempts: [Attempt], belief: Quality) -> Bool {
+  attempts.any(attempt => attempt.is_triumph() and attempt.venture.beliefs.has(belief))
+}
+
+// A rigged song may be a triumph, but it isn't her singing.
+pub fn has_sung_well(attempts: [Attempt]) -> Bool { attempts.has(Attempt { venture: :comic_song }) }
