@@ -22,13 +22,27 @@ pub fn Attempt.yields_cheese(self) -> Bool {
 
 pub fn Attempt.is_triumph(self) -> Bool { @happiness() > 0 }
 
+// Once she has found the fox out, only an honest triumph counts for anything.
+pub fn Attempt.is_proof(self, is_found_out: Bool) -> Bool {
+  @is_triumph() and not (is_found_out and @is_meddled)
+}
+
 pub fn ventures_of(attempts: [Attempt]) -> List<Venture> {
   attempts.map(attempt => attempt.venture)
 }
 
-pub fn is_proved_by(attempts: [Attempt], belief: Quality) -> Bool {
-  attempts.any(attempt => attempt.is_triumph() and attempt.venture.beliefs.has(belief))
+pub fn is_proved_by(attempts: [Attempt], belief: Quality, is_found_out: Bool) -> Bool {
+  attempts.any(attempt => attempt.is_proof(is_found_out) and attempt.venture.beliefs.has(belief))
 }
 
 // A rigged song may be a triumph, but it isn't her singing.
 pub fn has_sung_well(attempts: [Attempt]) -> Bool { attempts.has(Attempt { venture: :comic_song }) }
+
+pub fn has_nightingale(attempts: [Attempt]) -> Bool {
+  attempts.any(attempt => attempt.venture.is_song() and attempt.is_rigged())
+}
+
+// What it does to her happiness to find the fox out.
+pub fn heartbreak_over(attempts: [Attempt]) -> Int {
+  -3 * attempts.count(attempt => attempt.is_rigged())
+}

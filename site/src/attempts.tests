@@ -6,13 +6,18 @@ test "meddling turns any venture around, at the same rates" {
 }
 
 test "a fiasco proves nothing, even about a true belief" {
-  expect is_proved_by([Attempt { venture: :hounds_tail }], :daring)
-  expect not is_proved_by([Attempt { venture: :duel }], :daring)
+  expect is_proved_by([Attempt { venture: :hounds_tail }], :daring, false)
+  expect not is_proved_by([Attempt { venture: :duel }], :daring, false)
 }
 
 test "a rigged venture proves its beliefs, and a spoiled one doesn't" {
-  expect is_proved_by([Attempt { venture: :duel, is_meddled: true }], :daring)
-  expect not is_proved_by([Attempt { venture: :hounds_tail, is_meddled: true }], :daring)
+  expect is_proved_by([Attempt { venture: :duel, is_meddled: true }], :daring, false)
+  expect not is_proved_by([Attempt { venture: :hounds_tail, is_meddled: true }], :daring, false)
+}
+
+test "once she has found him out, only an honest triumph is proof" {
+  week = [Attempt { venture: :hounds_tail }, Attempt { venture: :duel, is_meddled: true }]
+  expect is_proved_by(week, :daring, true) and not is_proved_by(week, :mighty, true)
 }
 
 test "only an unspoiled ballad is singing well" {

@@ -15,6 +15,7 @@ pub type Crow {
   pub readonly heard: List<Compliment> = [],
   pub readonly attempts: List<Attempt> = [],
   pub readonly suspicion: Suspicion = 0,
+  pub readonly has_found_out: Bool = false,
 }
   // She never believes that she can sing without believing seven smaller things.
   claim if @beliefs.has(:singer) { @beliefs.size >= 1 + 7 }
@@ -56,10 +57,12 @@ pub fn Crow.smaller_beliefs(self) -> Int { count_smaller(@beliefs) }
 pub fn Crow.has_seen_proved(self, quality: Quality) -> Bool {
   claim result
     == (quality is :inky | :loud | :sharp_eyed | :hardy or any attempt in @attempts {
-      attempt.happiness() > 0 and attempt.venture.beliefs.has(quality)
+      attempt.happiness() > 0
+        and attempt.venture.beliefs.has(quality)
+        and not (@has_found_out and attempt.is_rigged())
     })
 
-  quality.rung == 0 or attempts.is_proved_by(@attempts, quality)
+  quality.rung == 0 or attempts.is_proved_by(@attempts, quality, @has_found_out)
 }
 
 pub fn Crow.holds(self, quality: Quality) -> Bool {
@@ -300,6 +303,13 @@ pub fn Crow.prospects(self, target: Venture?) -> List<Attempt> {
   @plans().map(venture => Attempt { venture, is_meddled: venture == target })
 }
 
+// With a nightingale to compare herself to, one bad song is enough.
+pub fn Crow.would_find_out(self, outing: [Attempt]) -> Bool {
+  not @has_found_out
+    and (attempts.has_nightingale(@attempts) or attempts.has_nightingale(outing))
+    and outing.any(attempt => attempt.venture.is_song() and not attempt.is_triumph())
+}
+
 // She spends an afternoon acting on what she believes.
 pub fn Crow.go_out(edit self, target: Venture?) -> List<Attempt> {
   claim @attempts == old @attempts + result and @beliefs == old @beliefs
@@ -309,17 +319,24 @@ pub fn Crow.go_out(edit self, target: Venture?) -> List<Attempt> {
   }
 
   outing = @prospects(target)
-  @attempts.extend(outing)
-  if outing.any(attempt => attempt.is_spoiled()) {
+  if @would_find_out(outing) {
+    @has_found_out = true
+    @suspicion = most_suspicion
+  } else if outing.any(attempt => attempt.is_spoiled()) {
     @suspicion = min(@suspicion + suspicion_from_spoiling, most_suspicion)
   }
 
+  @attempts.extend(outing)
   outing
 }
 
 // The triumphs that the fox can offer as evidence.
 pub fn Crow.feats(self) -> List<Venture> {
-  ventures_of(@attempts.filter(attempt => attempt.is_triumph() and not attempt.venture.is_encore()))
+  ventures_of(
+    @attempts.filter(
+      attempt => attempt.is_proof(@has_found_out) and not attempt.venture.is_encore()
+    )
+  )
 }
 
 pub fn Crow.sleep(edit self) {

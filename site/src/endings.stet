@@ -1,6 +1,7 @@
 // How a week is summed up.
 import json { Json }
-import ./attempts { Attempt }
+import ./attempts
+import ./crow { Crow }
 import ./week { Week }
 
 pub table Ending    | title: Str              | moral: Str                                       | hint: Str {
@@ -12,15 +13,22 @@ pub table Ending    | title: Str              | moral: Str                      
   accidental_friend | "The Accidental Friend" | "A flatterer who does you good is only a friend, and is paid like one." | "Leave her happy, with no song, and go a little hungry."
   cheesemonger      | "The Cheesemonger"      | "You need not climb the whole ladder to rob the tree." | "Eat five cheeses, with no song, and never mind her."
   sour_grapes       | "Sour Grapes"           | "It was probably bad cheese anyway."             | "Do nobody any good."
+  hired_nightingale | "The Hired Nightingale" | "Behind many a great voice is a small bird, paid in cheese." | "Make her sing, and never let the wood hear her."
+  found_out         | "The Fox Found Out"     | "A lie must be fed every day."                   | "Rig one song, and let another fail."
 }
 
 pub Ending is Json
 
-pub type Song = unsung | fiasco | triumph
+// How her singing went. It's `hired` if every song was the nightingale's, and `exposed` if she has
+// found the fox out.
+pub type Song = unsung | fiasco | triumph | hired | exposed
 
-pub fn song_in(all: [Attempt]) -> Song {
-  if attempts.has_sung_well(all) { return :triumph }
-  if all.any(attempt => attempt.venture.is_song()) { :fiasco } else { :unsung }
+pub fn song_of(singer: Crow) -> Song {
+  if singer.has_found_out { return :exposed }
+  songs = singer.attempts.filter(attempt => attempt.venture.is_song())
+  if songs.is_empty() { return :unsung }
+  if songs.all(song => song.is_rigged()) { return :hired }
+  if attempts.has_sung_well(songs) { :triumph } else { :fiasco }
 }
 
 const cheeses_to_be_fed = 5
@@ -28,17 +36,20 @@ const cheeses_to_be_fed = 5
 pub fn ending_of(story: Week) -> Ending {
   claim never panics
 
-  // The four morals about song go to just those weeks in which she came to believe in it.
+  // The six morals about song go to just those weeks in which she came to believe in it.
   claim if story.phase == :over {
-    (result is :duet | :unsinkable | :aesop | :captive_audience) == story.crow.beliefs.has(:singer)
+    (result is :duet | :unsinkable | :aesop | :captive_audience | :hired_nightingale | :found_out)
+      == story.crow.beliefs.has(:singer)
   }
 
   tally = week.tally(story.chapters())
   is_fed = tally.cheeses >= cheeses_to_be_fed
-  ending_for(song_in(story.crow.attempts), tally.happiness > 0, tally.peace >= 0, is_fed)
+  ending_for(song_of(story.crow), tally.happiness > 0, tally.peace >= 0, is_fed)
 }
 
 table ending_for(song: Song, is_she_happy: Bool, is_he_at_peace: Bool, is_he_fed: Bool) -> Ending {
+  :exposed | _     | _     | _     => :found_out
+  :hired   | _     | _     | _     => :hired_nightingale
   :unsung  | true  | _     | true  => :fair_trade
   :unsung  | true  | _     | false => :accidental_friend
   :unsung  | false | _     | true  => :cheesemonger

@@ -1,5 +1,5 @@
 // The end of the fable: what became of her, what became of you, and the moral.
-import ./endings { Ending, Song, ending_of, song_in }
+import ./endings { Ending, Song, ending_of, song_of }
 import ./game
 import ./guide
 import ./onward { Onward }
@@ -14,7 +14,7 @@ pub view Epilogue() {
     <p class="kicker">"The end"</p>
     <h2 tabindex="-1" autofocus>{@ending.title}</h2>
     <p class="summary">
-      "{of_the_song(song_in(game.story.crow.attempts))} {of_her(game.tally.happiness, @has_doubted)} "
+      "{of_the_song(song_of(game.story.crow))} {of_her(game.tally.happiness, @has_doubted)} "
       "{of_the_cheese(game.tally.cheeses)}, {of_you(game.tally.peace)}"
     </p>
     <p class="moral">{@ending.moral}</p>
@@ -41,6 +41,8 @@ table of_the_song(song: Song) -> Str {
   :unsung  => "The crow never did sing."
   :fiasco  => "The crow sang, and the wood has not got over it."
   :triumph => "The crow sang, and they are humming it still."
+  :hired   => "The crow sang, or so everyone thinks but you and a rather stout nightingale."
+  :exposed => "The crow sang, and found out who had been helping."
 }
 
 table of_her(happiness: Int, has_doubted: Bool) -> Str {

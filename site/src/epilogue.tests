@@ -71,7 +71,7 @@ test "beginning another week asks first, and declining keeps the whole fable" {
   tab.click("Begin again")
   expect text_of(tab, ".today span") == "Mon" and tab.count(css(".fable .fate")) == 0
   tab.click("Morals")
-  expect text_of(tab, ".found") == "You have found 1 of 8."
+  expect text_of(tab, ".found") == "You have found 1 of 10."
 }
 
 test "a week of fibs can end in Fair Trade, which credits kind words and not honest ones" {
@@ -158,8 +158,7 @@ test "a liar can earn any of the morals, and none of them calls him honest" {
   set_time_limit(120s)
   tab = open_tab("/")
   var earned = Set<Ending>()
-  for seed in 0..600 {
-    moves = foxes.week_played_by(u64(seed))
+  for moves in foxes.weeks_of_both_breeds() {
     var wood = Model {}
     for move in moves { wood.play(move) }
     has_lied = wood.said.any(compliment => compliment.evidence is :fib(_))

@@ -25,6 +25,11 @@ pub fn week_played_by(seed: u64) -> List<Move> { play_a_week(seed, meddles: fals
 
 pub fn week_meddled_by(seed: u64) -> List<Move> { play_a_week(seed, meddles: true) }
 
+pub fn weeks_of_both_breeds() -> List<List<Move>> {
+  List.filled_by(600, seed => week_played_by(u64(seed)))
+    + List.filled_by(600, seed => week_meddled_by(u64(seed)))
+}
+
 fn play_a_week(seed: u64, meddles: Bool = false) -> List<Move> {
   var rng = random.new(seed)
   is_honest = rng.below(4) == 0

@@ -27,6 +27,7 @@ pub live has_more_ventures = @story.phase == :afternoon and @act + 1 < @story.to
 pub live today = if @has_more_ventures { @story.today_as_far_as(@act + 1) } else { @story.today }
 pub live chapters = @story.past + [@today]
 pub live attempts = @chapters.flat_map(chapter => chapter.attempts)
+pub live is_found_out = week.is_found_out(@chapters)
 pub live tally = week.tally(@chapters)
 
 // Whether a day has been told to its end.

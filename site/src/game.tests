@@ -113,7 +113,7 @@ test "a damaged save is reported until the first move, and a first visit isn't" 
   tab = open_with_save(`{"moves": ["bribe"], "morals": ["duet"]}`)
   expect tab.is_visible(lost_save) and text_of(tab, ".today span") == "Mon"
   tab.click("Morals")
-  expect text_of(tab, ".found") == "You have found 0 of 8."
+  expect text_of(tab, ".found") == "You have found 0 of 10."
   tab.click("Close")
   compose(tab, "glossy", "hen", "Sun on her wing")
   expect tab.is_visible(lost_save)

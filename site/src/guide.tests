@@ -53,7 +53,7 @@ test "a moral is kept from week to week, and is counted once" {
   tab = open_tab("/")
   for _ in 0..2 {
     for _ in 0..7 { finish_the_day(tab) }
-    expect tab.is_visible("Morals found: 1 of 8")
+    expect tab.is_visible("Morals found: 1 of 10")
     tab.click("Begin another week")
     tab.click("Begin again")
   }
@@ -61,5 +61,5 @@ test "a moral is kept from week to week, and is counted once" {
   tab.reload()
   tab.click("Morals")
   expect text_of(tab, ".learned") == "It was probably bad cheese anyway."
-  expect tab.count(css("dd.unlearned")) == 7
+  expect tab.count(css("dd.unlearned")) == 9
 }

@@ -68,7 +68,7 @@ view Supports(quality: Quality) {
 }
 
 view Plaque(quality: Quality) {
-  live standing = hints.standing_of(game.story.crow, game.attempts, quality)
+  live standing = hints.standing_of(game.story.crow, game.attempts, game.is_found_out, quality)
   live smaller = game.story.crow.smaller_beliefs()
 
   <label

@@ -50,7 +50,13 @@ table credit_and_hearts(bird: Comparison, theme: Theme) -> (Int, Int) {
 
 pub type Trick = honest | rigged | spoiled
 
-pub data Deed { venture: Venture, needs: List<Quality>, for_her: Int, for_him: Int, trick: Trick = :honest }
+pub data Deed {
+  venture: Venture,
+  needs: List<Quality>,
+  for_her: Int,
+  for_him: Int,
+  trick: Trick = :honest,
+}
 
 fn deed(venture: Venture, needs: [Quality], for_her: Int, for_him: Int) -> Deed {
   Deed { venture, needs, for_her, for_him }
@@ -129,12 +135,18 @@ pub data Model {
   done: List<Deed> = [],
   days_with_cheese: Set<Int> = Set(),
   held: List<Int> = [],
+  is_found_out: Bool = false,
+  heartbreak: Int = 0,
 }
 
 fn Model.has_tried(self, quality: Quality) -> Bool { @done.any(past => past.needs.has(quality)) }
 
+fn Model.triumphs(self) -> List<Deed> {
+  @done.filter(past => past.for_her > 0 and (past.trick == :honest or not @is_found_out))
+}
+
 fn Model.has_proved(self, quality: Quality) -> Bool {
-  @done.any(past => past.for_her > 0 and past.needs.has(quality))
+  @triumphs().any(past => past.needs.has(quality))
 }
 
 pub fn Model.has_sung_well(self) -> Bool {
@@ -148,6 +160,7 @@ pub fn Model.allows(self, move: Move) -> Bool {
     :let_her_go => @phase == :morning or @phase == :noon
     :meddle(target) => @phase == :noon
       and @suspicion < 2
+      and not @is_found_out
       and @plans().any(idea => idea.venture == target and (idea.for_her > 0 or @held.size > 0))
     :sleep => @phase == :afternoon
   }
@@ -161,7 +174,9 @@ fn Model.will_hear(self, compliment: Compliment) -> Bool {
 }
 
 pub fn Model.citable(self) -> List<Venture> {
-  @done.filter(past => past.for_her > 0 and past.venture != :by_request and past.venture != :encore).map(past => past.venture)
+  @triumphs()
+    .filter(past => past.venture != :by_request and past.venture != :encore)
+    .map(past => past.venture)
 }
 
 // This is the credit, less the stretch.
@@ -315,12 +330,21 @@ fn Model.spend_afternoon(edit self, target: Venture?) {
       @done.push(Deed { ..idea, for_her: -2, for_him: 1, trick: :spoiled })
     }
   }
+
+  rigged = @done.filter(past => past.trick == :rigged)
+  today = @done[@done.size - planned.size..]
+  has_song_failed = today.any(past => past.needs.has(:singer) and past.for_her < 0)
+  if has_song_failed and rigged.any(past => past.needs.has(:singer)) and not @is_found_out {
+    @is_found_out = true
+    @suspicion = 3
+    @heartbreak = 3 * rigged.size
+  }
 }
 
 pub fn Model.tally(self) -> Tally {
   Tally {
     cheeses: @held.size,
-    happiness: @done.sum(past => past.for_her),
+    happiness: @done.sum(past => past.for_her) - @heartbreak,
     peace: @done.sum(past => past.for_him),
   }
 }
@@ -328,7 +352,12 @@ pub fn Model.tally(self) -> Tally {
 // This follows the hints in the book of morals.
 pub fn Model.ending(self) -> Ending {
   total = @tally()
+  if @is_found_out { return :found_out }
   if @has_tried(:singer) {
+    if not @done.any(past => past.needs.has(:singer) and past.trick != :rigged) {
+      return :hired_nightingale
+    }
+
     if total.happiness > 0 {
       return if @has_sung_well() { :duet } else { :unsinkable }
     }

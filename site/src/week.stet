@@ -38,12 +38,14 @@ pub fn Remark.pleasure(self) -> Int {
   pleasure_from(@compliment.quality, @compliment.comparison, @verdict == :persuaded)
 }
 
-// `spent` is the day whose cheese paid for rigging one of the attempts.
+// `spent` is the day whose cheese paid for rigging one of the attempts. `is_found_out` is true
+// of just the day on which she finds the fox out.
 pub data Chapter {
   day: Day,
   remarks: List<Remark> = [],
   attempts: List<Attempt> = [],
   spent: Day? = none,
+  is_found_out: Bool = false,
 }
 
 pub fn Chapter.pleasure(self) -> Int { @remarks.sum(remark => remark.pleasure()) }
@@ -69,14 +71,17 @@ pub fn larder(chapters: [Chapter]) -> List<Day> {
     .map(chapter => chapter.day)
 }
 
+pub fn is_found_out(chapters: [Chapter]) -> Bool { chapters.any(chapter => chapter.is_found_out) }
+
 // What a run of chapters adds up to.
 pub data Tally { cheeses: Int, happiness: Int, peace: Int }
 
 pub fn tally(chapters: [Chapter]) -> Tally {
   all = chapters.flat_map(chapter => chapter.attempts)
+  heartbreak = if is_found_out(chapters) { attempts.heartbreak_over(all) } else { 0 }
   Tally {
     cheeses: larder(chapters).size,
-    happiness: all.sum(attempt => attempt.happiness()),
+    happiness: all.sum(attempt => attempt.happiness()) + heartbreak,
     peace: all.sum(attempt => attempt.peace()),
   }
 }
@@ -185,10 +190,11 @@ pub fn Week.is_bursting_to_sing(self) -> Bool {
   @crow.beliefs.has(:singer) and not ventures.has_acted_on(ventures_of(@crow.attempts), :singer)
 }
 
-pub type Obstacle = suspicion | no_cheese
+pub type Obstacle = found_out | suspicion | no_cheese
 
 // What stops the fox from meddling in one of her plans, if anything does.
 pub fn Week.obstacle_to(self, target: Venture) -> Obstacle? {
+  if @crow.has_found_out { return :found_out }
   if @crow.suspicion >= suspicion_that_stops_meddling { return :suspicion }
   if not target.is_triumph() and larder(@chapters()).is_empty() { return :no_cheese }
   none
@@ -244,6 +250,7 @@ pub fn Week.play(edit self, move: Move) -> Bool {
     match move {
       :flatter(compliment) => @crow == crow.after_hearing(old @crow, compliment)
       :sleep if @phase == :morning => @crow.suspicion == max(old @crow.suspicion - 1, 0)
+      _ if @crow.has_found_out != old @crow.has_found_out => @crow.suspicion == 3
       :meddle(target) if target.is_triumph() => @crow.suspicion == old @crow.suspicion + 2
       else => @crow.suspicion == old @crow.suspicion
     }
@@ -295,6 +302,7 @@ pub fn Week.forecast(self, target: Venture?) -> Chapter {
     ..@today,
     attempts: outing,
     spent: if is_rigging { larder(@chapters()).last() } else { none },
+    is_found_out: @crow.would_find_out(outing),
   }
 }
 
@@ -320,9 +328,15 @@ fn Week.sleep(edit self) {
 
 pub fn Week.chapters(self) -> List<Chapter> { @past + [@today] }
 
-// An afternoon is told one venture at a time. This leaves out those that are still to come.
+// An afternoon is told one venture at a time. This leaves out those that are still to come, and
+// her finding the fox out, which comes after them all.
 pub fn Week.today_as_far_as(self, ventures_told: Size) -> Chapter {
   told = @today.attempts[..min(ventures_told, @today.attempts.size)]
   is_paid = told.any(attempt => attempt.is_rigged())
-  Chapter { ..@today, attempts: told, spent: if is_paid { @today.spent } else { none } }
+  Chapter {
+    ..@today,
+    attempts: told,
+    spent: if is_paid { @today.spent } else { none },
+    is_found_out: false,
+  }
 }

@@ -1,5 +1,5 @@
 import ./endings { Ending, ending_of }
-import ./flattery { fibbing, plain }
+import ./flattery { citing, fibbing, meddle_in, plain, up_to_the_opera, watch }
 import ./foxes
 import ./model { Model }
 
@@ -130,6 +130,7 @@ fn play_beside_the_model(moves: [Move]) -> Week {
     expect (Int(week.today.day), week.phase) == (expected.day, expected.phase)
     expect week.crow.beliefs == Set.of(expected.believed)
     expect week.crow.suspicion == expected.suspicion
+    expect week.crow.has_found_out == expected.is_found_out
     expect week.crow.attempts == expected.done.map(deed => Attempt {
       venture: deed.venture,
       is_meddled: deed.trick != :honest,
@@ -160,20 +161,23 @@ test "any meddler's week goes as the model says" (seed: u64) {
   _ = play_beside_the_model(foxes.week_meddled_by(seed))
 }
 
-test "between them, the meddlers meddle in every venture" {
+test "between them, the meddlers meddle in every venture and earn every moral" {
   set_time_limit(120s)
-  var meddled = Set<Venture>()
+  var meddled = Set<Venture>(), reached = Set<Ending>()
   for seed in 0..600 {
     week = play_beside_the_model(foxes.week_meddled_by(u64(seed)))
     for attempt in week.crow.attempts {
       if attempt.is_meddled { meddled.add(attempt.venture) }
     }
+
+    reached.add(ending_of(week))
   }
 
   expect Venture.all.filter(venture => not meddled.has(venture)) == []
+  expect Ending.all.filter(ending => not reached.has(ending)) == []
 }
 
-test "between them, the foxes bring about every venture and every ending" {
+test "between them, foxes who only watch bring about every venture and the other eight morals" {
   var attempted = Set<Venture>(), reached = Set<Ending>()
   for seed in 0..600 {
     week = play_beside_the_model(foxes.week_played_by(u64(seed)))
@@ -182,5 +186,52 @@ test "between them, the foxes bring about every venture and every ending" {
   }
 
   expect Venture.all.filter(venture => not attempted.has(venture)) == []
-  expect Ending.all.filter(ending => not reached.has(ending)) == []
+  expect Ending.all.filter(ending => not reached.has(ending)) == [:hired_nightingale, :found_out]
+}
+
+test "a bad song before the nightingale was hired gives nothing away" {
+  week = play_beside_the_model(up_to_the_opera + watch + meddle_in(:encore))
+  expect not week.crow.has_found_out and week.crow.has_seen_proved(:singer)
+  expect not week.crow.feats().has(:encore)
+  expect week.forecast(none).is_found_out and not week.forecast(:encore).is_found_out
+}
+
+// She can sing by Thursday, and on Friday two new beliefs each call for a song.
+const two_songs: List<Move> = [
+  :flatter(plain(:glossy)),
+  :flatter(plain(:well_spoken)),
+  :flatter(plain(:careful)),
+  :let_her_go,
+  :sleep,
+  :flatter(plain(:merry)),
+  :flatter(plain(:eloquent)),
+  :flatter(plain(:clever)),
+  :let_her_go,
+  :sleep,
+  :flatter(fibbing(:generous, :only_i_notice)),
+  :flatter(citing(:wise, :inspection)),
+  :flatter(citing(:inspired, :fox_proofing)),
+  :let_her_go,
+  :sleep,
+  :flatter(plain(:graceful)),
+  :flatter(fibbing(:singer, :loathe_cheese)),
+  :let_her_go,
+  :sleep,
+  :flatter(plain(:regal)),
+  :flatter(plain(:musical)),
+]
+
+test "rigging one of two bad songs is found out that afternoon, whichever comes first" {
+  expect replay(two_songs).crow.plans() == [:royal_concert, :opera]
+  expect not play_beside_the_model(two_songs + watch).crow.has_found_out
+  expect play_beside_the_model(
+    two_songs + meddle_in(each(:royal_concert, :opera))
+  ).crow.has_found_out
+}
+
+test "a spoiled ballad isn't asked for again, but a spoiled By Request is" {
+  ballad = up_to_the_opera + watch + [:flatter(citing(:inspired, :trial))]
+  expect play_beside_the_model(ballad + meddle_in(:comic_song)).crow.plans() == [:encore]
+  expect play_beside_the_model(ballad + watch + meddle_in(:by_request)).crow.plans()
+    == [:by_request]
 }
