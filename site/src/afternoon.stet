@@ -2,7 +2,7 @@
 import ./attempts { Attempt }
 import ./game
 import ./onward { Onward }
-import ./tales { tale_of }
+import ./tales { tale_of, telling_of }
 import ./week { Chapter }
 import ./words
 
@@ -12,9 +12,7 @@ pub view Afternoon() {
   <article class="passage">
     <div aria-live="polite">
       if game.attempt is some(attempt) {
-        <p class="kicker">
-          "{@day.title} afternoon · {if attempt.is_triumph() { "a triumph" } else { "a fiasco" }}"
-        </p>
+        <p class="kicker">"{@day.title} afternoon · {outcome_of(attempt)}"</p>
         <h2>{tale_of(attempt.venture).title}</h2>
         <Report attempt={attempt}/>
       } else {
@@ -45,11 +43,19 @@ fn go_on() {
   if game.story.is_listening() { Window.focus("ladder") }
 }
 
+pub fn outcome_of(attempt: Attempt) -> Str {
+  if attempt.is_rigged() { return "rigged into a triumph" }
+  if attempt.is_spoiled() { return "spoiled into a fiasco" }
+  if attempt.is_triumph() { "a triumph" } else { "a fiasco" }
+}
+
 pub fn fate_of_cheese(chapter: Chapter) -> Text {
   cheese = chapter.day.cheese
   if chapter.is_cheese_dropped() { return "You flattered the {cheese} out of her beak." }
   attempt = chapter.cheese_attempt() else return "She eats the {cheese} herself."
-  if attempt.venture is :supper | :dairy_raid {
+  if attempt.is_spoiled() {
+    "She cries out, and the {cheese} is yours."
+  } else if attempt.venture is :supper | :dairy_raid {
     "She insists that you have the {cheese}."
   } else {
     "She opens her beak, and the {cheese} is yours."
@@ -61,12 +67,8 @@ pub view Report(attempt: Attempt) {
     "Because she believes that she is " <mark>{words.listed(attempt.venture.beliefs)}</mark> "."
   </p>
   <div class="effects">
-    <Effect
-      label="Her happiness"
-      change={attempt.happiness()}
-      story={tale_of(attempt.venture).for_her}
-    />
-    <Effect label="Your peace" change={attempt.peace()} story={tale_of(attempt.venture).for_you}/>
+    <Effect label="Her happiness" change={attempt.happiness()} story={telling_of(attempt).for_her}/>
+    <Effect label="Your peace" change={attempt.peace()} story={telling_of(attempt).for_you}/>
   </div>
 }
 

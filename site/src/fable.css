@@ -13,6 +13,7 @@ h4 { margin: 0; font-size: 1.1rem }
 .exchange { margin-bottom: 0.6rem }
 .outcome { color: var(--faded); font-size: 0.88rem }
 .venture { margin: 0.6rem 0; padding: 0.6rem 1rem; border-radius: 0.6rem; background: var(--page) }
+.meddled { color: var(--rust); font-size: 0.78rem; font-weight: 700; letter-spacing: 0.08em; text-transform: uppercase }
 .quiet { color: var(--faded); font-style: italic }
 
 @media (max-width: 40rem) {

@@ -1,5 +1,5 @@
 // The whole fable so far, which is also the fox's record of what he has told her.
-import ./afternoon { Report, fate_of_cheese }
+import ./afternoon { Report, fate_of_cheese, outcome_of }
 import ./game
 import ./tales { tale_of }
 import ./thoughts
@@ -34,6 +34,7 @@ view Day(chapter: Chapter) {
       for attempt in chapter.attempts key attempt.venture {
         <div class="venture">
           <h4>{tale_of(attempt.venture).title}</h4>
+          if attempt.is_meddled { <p class="meddled">{outcome_of(attempt)}</p> }
           <Report attempt={attempt}/>
         </div>
       }

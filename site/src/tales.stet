@@ -1,7 +1,16 @@
 // What the fable reports of each venture: its title, what it does to her, and what it does to you.
+import ./attempts { Attempt }
+import ./meddled_tales { meddled_tale_of }
 import ./ventures { Venture }
 
 pub data Tale { title: Str, for_her: Str, for_you: Str }
+
+pub fn telling_of(attempt: Attempt) -> Tale {
+  tale = tale_of(attempt.venture)
+  if not attempt.is_meddled { return tale }
+  (for_her, for_you) = meddled_tale_of(attempt.venture)
+  Tale { ..tale, for_her, for_you }
+}
 
 pub fn tale_of(venture: Venture) -> Tale {
   match venture {
