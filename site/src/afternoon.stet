@@ -31,8 +31,8 @@ pub view Afternoon() {
           "Sleep on it"
         }
       </Onward>
-      if not game.has_more_ventures or game.today.is_cheese_won() {
-        <p class="cheese-news">{fate_of_cheese(game.today)}</p>
+      if game.is_finished(@day) or game.today.is_cheese_won() or game.today.spent is not none {
+        <p class="cheese-news">{cheese_news(game.today, game.is_finished(@day))}</p>
       }
     </footer>
   </article>
@@ -49,7 +49,19 @@ pub fn outcome_of(attempt: Attempt) -> Str {
   if attempt.is_triumph() { "a triumph" } else { "a fiasco" }
 }
 
-pub fn fate_of_cheese(chapter: Chapter) -> Text {
+// Until the day is finished, there's no telling that she keeps her cheese.
+pub fn cheese_news(chapter: Chapter, is_finished: Bool) -> Text {
+  var news = List<Text>()
+  if is_finished or chapter.is_cheese_won() { news.push(fate_of_cheese(chapter)) }
+  if chapter.spent is some(day) {
+    accomplice = if attempts.has_nightingale(chapter.attempts) { "nightingale" } else { "stoat" }
+    news.push("You pay the {accomplice} with the {day.cheese}.")
+  }
+
+  news.join(" ")
+}
+
+fn fate_of_cheese(chapter: Chapter) -> Text {
   cheese = chapter.day.cheese
   if chapter.is_cheese_dropped() { return "You flattered the {cheese} out of her beak." }
   attempt = chapter.cheese_attempt() else return "She eats the {cheese} herself."

@@ -1,5 +1,5 @@
 // The whole fable so far, which is also the fox's record of what he has told her.
-import ./afternoon { Report, fate_of_cheese, outcome_of }
+import ./afternoon { Report, cheese_news, outcome_of }
 import ./game
 import ./tales { tale_of }
 import ./thoughts
@@ -38,7 +38,7 @@ view Day(chapter: Chapter) {
           <Report attempt={attempt}/>
         </div>
       }
-      if @is_finished { <p class="quiet fate">{fate_of_cheese(chapter)}</p> }
+      if @is_finished { <p class="quiet fate">{cheese_news(chapter, true)}</p> }
     </div>
   </article>
 }

@@ -4,6 +4,7 @@ import ./compliments { Comparison, Compliment, Evidence }
 import ./crow { Feathers }
 import ./notebook { Notebook }
 import ./qualities { Quality }
+import ./ventures { Venture }
 import ./week { Day, Move }
 
 // If another tab moves the story on, what was half done here no longer applies.
@@ -63,6 +64,7 @@ pub fn say_it() {
 
 pub fn end_morning() { play(:end_morning) }
 pub fn let_her_go() { play(:let_her_go) }
+pub fn meddle(target: Venture) { play(:meddle(target)) }
 
 pub fn go_on() {
   if @has_more_ventures { @act += 1 } else { play(:sleep) }

@@ -71,6 +71,7 @@ const ways_to_save: List<(List<Move>, List<Text>)> = [
   (cheese_won[..1], ["Say no more today"]),
   (cheese_won, ["See what she does"]),
   (cheese_won + [:end_morning], ["Just watch"]),
+  (cheese_won + [:end_morning], ["Spoil The Promenade"]),
   ([:let_her_go], ["Sleep on it"]),
   (silent_days(6) + [:let_her_go], ["Read the moral"]),
   (silent_days(7), ["Begin another week", "Begin again"]),

@@ -7,6 +7,8 @@ h1 { margin: 0 auto 0 0; font-size: 1.75rem; font-style: italic; letter-spacing:
 .today { background: var(--page); box-shadow: 0 0 0 1px var(--rust); font-weight: 700 }
 .to_come svg { opacity: 0.4; filter: grayscale(0.7) }
 .yours::after { content: "✓" / ""; position: absolute; top: -0.2rem; left: 0.2rem; color: var(--moss); font-size: 0.95rem; font-weight: 700 }
+.spent svg { opacity: 0.45 }
+.spent small { position: absolute; top: 0.45rem; padding-inline: 0.15rem; border: 1px solid; border-radius: 0.2rem; background: var(--page); color: var(--rust); font-size: 0.7rem; font-weight: 700; line-height: 1.1; rotate: -14deg }
 .crumbs { stroke: #c9a04a; stroke-width: 6; stroke-linecap: round }
 
 .tally { display: flex; gap: 1.1rem; margin: 0; text-align: center }

@@ -7,6 +7,7 @@ import ./words
 
 table Fate | described: Str {
   yours    | "yours"
+  spent    | "spent on an accomplice"
   hers     | "eaten by the crow"
   at_stake | "at stake"
   to_come  | "still to come"
@@ -14,6 +15,7 @@ table Fate | described: Str {
 
 fn fate_on(day: Day) -> Fate {
   chapter = game.chapters.get(Int(day)) else return :to_come
+  if week.is_spent(game.chapters, day) { return :spent }
   if chapter.is_cheese_won() { return :yours }
   if game.is_finished(day) { :hers } else { :at_stake }
 }
@@ -46,6 +48,7 @@ view Platter(day: Day) {
       }
     </svg>
     <span aria-hidden="true">{day.title.first_bytes(3)}</span>
+    if @fate == :spent { <small aria-hidden="true">"spent"</small> }
   </li>
 }
 

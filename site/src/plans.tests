@@ -1,5 +1,6 @@
 import test_tabs { BrowserTab, css, open_tab }
-import ./playing { open_with_save, say, text_of }
+import ./flattery { meddle_in, up_to_the_opera }
+import ./playing { open_with_save, say, skip_to, text_of }
 
 with test_tabs
 
@@ -69,4 +70,97 @@ test "one Enter too many chooses nothing" {
   tab.press("tab")
   tab.press("enter")
   expect text_of(tab, ".passage h2") == "The Promenade" and tab.is_focused("And then…")
+}
+
+test "spoiling wins the cheese, proves nothing, and leaves her too suspicious for more" {
+  tab = open_after_three_truths()
+  tab.click("See what she does")
+  expect tab.texts(css("li .price"))
+    == List.filled(3, "Suspicion +2. Her happiness −2, your peace +1.")
+  expect tab.texts(css(".stake")) == List.filled(3, "She would cry out, and drop the Cheddar.")
+  tab.click("Spoil The Inspection")
+  for round in 0..2 {
+    if round > 0 { tab.reload() }
+    expect text_of(tab, ".passage h2") == "The Promenade"
+    tab.click("And then…")
+    expect text_of(tab, ".tally dd") == "0 | +2 | 0" and text_of(tab, ".cheese-news") == ""
+    tab.click("And then…")
+    expect text_of(tab, ".tally dd") == "1 | 0 | +1"
+    expect text_of(tab, ".cheese-news") == "She cries out, and the Cheddar is yours."
+    expect text_of(tab, ".plaque.is-believed") == "careful"
+  }
+
+  tab.click("Sleep on it")
+  expect tab.is_visible("Suspicion 1")
+  expect tab.is_visible("The Daily News")
+    and text_of(tab, ".chip:has(.fresh)") == "The Promenade new | The Daily News new"
+  say(tab, "daring", "hen", "Last winter")
+  expect text_of(tab, ".bubble .reckoning") == "She no longer believes that she is careful."
+  say(tab, "merry", "hen", "The Daily News")
+  expect text_of(tab, ".bubble .verdict") == "She believes it"
+  tab.click("Say no more today")
+  expect tab.is_disabled("Spoil The Impressions")
+  expect text_of(tab, ".obstacle") == "You can't, since her suspicion is 3."
+}
+
+test "there's no rigging without a cheese" {
+  tab = open_tab("/")
+  say(tab, "glossy", "hen", "Sun on her wing")
+  say(tab, "dainty", "hen", "Sun on her wing")
+  tab.click("Say no more today")
+  expect tab.is_disabled("Rig The Borrowed Plumes")
+  expect text_of(tab, "li .price") == "Costs a cheese. Her happiness +2, your peace −1."
+  expect text_of(tab, ".obstacle") == "You can't, since you have no cheese to pay with."
+  tab.click("Just watch")
+  expect text_of(tab, ".tally dd") == "0 | −2 | +1"
+}
+
+test "this morning's cheese pays for a rigged triumph, which is proof and evidence" {
+  tab = open_tab("/")
+  say(tab, "glossy", "peacock", "They all admire you")
+  say(tab, "dainty", "peacock", "I knew your mother")
+  tab.click("See what she does")
+  expect text_of(tab, "li .price") == "Costs the Cheddar. Her happiness +2, your peace −1."
+  expect text_of(tab, ".stake, .obstacle, .warning") == ""
+  tab.click("Rig The Borrowed Plumes")
+  expect text_of(tab, ".tally dd") == "0 | +2 | −1"
+  expect tab.attribute(css(".spent"), "data-tip") == "Monday's Cheddar: spent on an accomplice"
+  expect text_of(tab, ".cheese-news")
+    == "You flattered the Cheddar out of her beak. You pay the stoat with the Cheddar."
+  expect text_of(tab, ".plaque.is-proved") == "inky | loud | sharp-eyed | hardy | glossy | dainty"
+
+  tab.click("Sleep on it")
+  expect text_of(tab, ".chip:has(.fresh)") == "The Borrowed Plumes new"
+  say(tab, "mighty", "hen", "Last winter")
+  expect text_of(tab, ".bubble .verdict") == "A contradiction"
+  expect text_of(tab, ".bubble .reckoning")
+    == "It shakes none of her beliefs, but she won't forget it."
+  tab.click("Say no more today")
+  expect tab.is_visible("Nothing happens") and tab.count(css(".plans")) == 0
+}
+
+test "the accomplice takes the latest cheese held at noon, and not until that's told" {
+  tab = open_tab("/")
+  skip_to(tab, up_to_the_opera[..8])
+  tab.click("See what she does")
+  expect text_of(tab, ".plans h3") == "The Comic Turn | The Address to the Rooks | The Rehearsal"
+  expect text_of(tab, ".stake")
+    == "She would cry out, and drop the Edam. | She would cry out, and drop the Edam."
+  tab.click("Rig The Rehearsal")
+  tab.click("And then…")
+  expect text_of(tab, ".yours span") == "Mon | Tue" and text_of(tab, ".tally dd") == "2 | +4 | 0"
+  tab.click("And then…")
+  expect text_of(tab, ".yours span") == "Tue" and text_of(tab, ".spent span") == "Mon"
+  expect text_of(tab, ".tally dd") == "1 | +6 | −1"
+}
+
+test "a rigged song wins no cheese, and the plans say so" {
+  tab = open_tab("/")
+  skip_to(tab, up_to_the_opera + meddle_in(:opera) + [:end_morning])
+  expect text_of(tab, "li .price") == "Costs the Edam. Her happiness +2, your peace −1."
+  expect text_of(tab, ".stake") == "She would keep the Red Leicester."
+  tab.click("Rig The Encore")
+  expect text_of(tab, ".cheese-news")
+    == "She eats the Red Leicester herself. You pay the nightingale with the Edam."
+  expect text_of(tab, ".spent span") == "Tue | Wed" and text_of(tab, ".hers span") == "Thu"
 }
