@@ -1,5 +1,6 @@
 // The fable's report of an afternoon, one venture at a time.
 import ./attempts { Attempt }
+import ./crow
 import ./game
 import ./onward { Onward }
 import ./tales { tale_of, telling_of }
@@ -15,6 +16,10 @@ pub view Afternoon() {
         <p class="kicker">"{@day.title} afternoon · {outcome_of(attempt)}"</p>
         <h2>{tale_of(attempt.venture).title}</h2>
         <Report attempt={attempt}/>
+      } else if game.is_finding_out {
+        <p class="kicker">"{@day.title} afternoon · found out"</p>
+        <h2>{tales.discovery.title}</h2>
+        <Discovery/>
       } else {
         <p class="kicker">"{@day.title} afternoon"</p>
         <h2>"Nothing happens"</h2>
@@ -23,7 +28,7 @@ pub view Afternoon() {
     </div>
     <footer>
       <Onward class="primary" autofocus on.press={go_on()}>
-        if game.has_more_ventures {
+        if game.has_more_to_tell {
           "And then…"
         } else if @day == :sunday {
           "Read the moral"
@@ -81,6 +86,24 @@ pub view Report(attempt: Attempt) {
   <div class="effects">
     <Effect label="Her happiness" change={attempt.happiness()} story={telling_of(attempt).for_her}/>
     <Effect label="Your peace" change={attempt.peace()} story={telling_of(attempt).for_you}/>
+  </div>
+}
+
+// Nothing can be rigged after she finds him out, so this reads the same on any later day.
+pub view Discovery() {
+  live rigged = game.attempts.count(attempt => attempt.is_rigged())
+
+  <p class="reckoning">
+    "She counts {@rigged.with_noun("rigged venture", "rigged ventures")}. Nothing that you rigged is "
+    "proof or evidence now, and her suspicion is {crow.most_suspicion}."
+  </p>
+  <div class="effects">
+    <Effect
+      label="Her happiness"
+      change={attempts.heartbreak_over(game.attempts)}
+      story={tales.discovery.for_her}
+    />
+    <Effect label="Your peace" change={0} story={tales.discovery.for_you}/>
   </div>
 }
 

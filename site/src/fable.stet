@@ -1,5 +1,5 @@
 // The whole fable so far, which is also the fox's record of what he has told her.
-import ./afternoon { Report, cheese_news, outcome_of }
+import ./afternoon { Discovery, Report, cheese_news, outcome_of }
 import ./game
 import ./tales { tale_of }
 import ./thoughts
@@ -36,6 +36,13 @@ view Day(chapter: Chapter) {
           <h4>{tale_of(attempt.venture).title}</h4>
           if attempt.is_meddled { <p class="meddled">{outcome_of(attempt)}</p> }
           <Report attempt={attempt}/>
+        </div>
+      }
+      if chapter.is_found_out {
+        <div class="venture">
+          <h4>{tales.discovery.title}</h4>
+          <p class="meddled">"found out"</p>
+          <Discovery/>
         </div>
       }
       if @is_finished { <p class="quiet fate">{cheese_news(chapter, true)}</p> }

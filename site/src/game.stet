@@ -18,14 +18,19 @@ pub live morals = @saved.value.morals
 // Nothing is lost if this tab still has the week. From the first move it has one, saved or not.
 pub live is_save_lost = @saved.is_unreadable and @saved.found is none
 
-// This is which of the afternoon's ventures is on show.
+// This is which of the afternoon's ventures is on show. If she finds the fox out, that comes last.
 var act: Size = 0
 
 pub live attempt = if @story.phase == :afternoon { @story.today.attempts.get(@act) } else { none }
-pub live has_more_ventures = @story.phase == :afternoon and @act + 1 < @story.today.attempts.size
+
+pub live is_finding_out =
+  @story.phase == :afternoon and @story.today.is_found_out and @attempt is none
+
+live acts = @story.today.attempts.size + (if @story.today.is_found_out { 1 } else { 0 })
+pub live has_more_to_tell = @story.phase == :afternoon and @act + 1 < @acts
 
 // The page shows only as much of the story as the reader has been told.
-pub live today = if @has_more_ventures { @story.today_as_far_as(@act + 1) } else { @story.today }
+pub live today = if @has_more_to_tell { @story.today_as_far_as(@act + 1) } else { @story.today }
 pub live chapters = @story.past + [@today]
 pub live attempts = @chapters.flat_map(chapter => chapter.attempts)
 pub live is_found_out = week.is_found_out(@chapters)
@@ -34,7 +39,7 @@ pub live tally = week.tally(@chapters)
 // Whether a day has been told to its end.
 pub fn is_finished(day: Day) -> Bool {
   Int(day) < @story.past.size
-    or (day == @today.day and @story.phase is :afternoon | :over and not @has_more_ventures)
+    or (day == @today.day and @story.phase is :afternoon | :over and not @has_more_to_tell)
 }
 
 pub var quality: Quality? = none
@@ -67,7 +72,7 @@ pub fn let_her_go() { play(:let_her_go) }
 pub fn meddle(target: Venture) { play(:meddle(target)) }
 
 pub fn go_on() {
-  if @has_more_ventures { @act += 1 } else { play(:sleep) }
+  if @has_more_to_tell { @act += 1 } else { play(:sleep) }
 }
 
 pub fn start_over() {

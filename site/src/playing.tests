@@ -35,12 +35,12 @@ pub fn say(tab: BrowserTab, quality: Str, comparison: Str, evidence: Str) {
 pub fn text_of(tab: BrowserTab, selector: Str) -> Text { tab.texts(css(selector)).join(" | ") }
 
 // Sits through the afternoon, and goes on to the next morning or to the moral.
-pub fn finish_the_day(tab: BrowserTab) {
+pub fn finish_the_day(tab: BrowserTab, choice: Str = "Just watch") {
   tab.click(
     if tab.is_visible("Say no more today") { "Say no more today" } else { "See what she does" }
   )
   if tab.is_visible("Say nothing") { tab.click("Say nothing") }
-  if tab.is_visible("Just watch") { tab.click("Just watch") }
+  if choice != "Just watch" or tab.is_visible(choice) { tab.click(choice) }
   while tab.is_visible("And then…") { tab.click("And then…") }
   tab.click(if tab.is_visible("Sleep on it") { "Sleep on it" } else { "Read the moral" })
 }

@@ -1,0 +1,102 @@
+// Whole weeks of meddling, played through the page.
+import test_tabs { BrowserTab, css, open_tab }
+import ./playing { finish_the_day, say, text_of }
+
+with test_tabs
+
+const warning = "She will find you out this afternoon."
+
+fn open_on_wednesday() -> BrowserTab {
+  tab = open_tab("/")
+  say(tab, "glossy", "peacock", "Sun on her wing")
+  say(tab, "careful", "phoenix", "You're my first crow")
+  finish_the_day(tab)
+  say(tab, "merry", "magpie", "Only I admire you")
+  say(tab, "eloquent", "hen", "Her morning call")
+  say(tab, "musical", "hen", "Her morning call")
+  finish_the_day(tab)
+  say(tab, "radiant", "hen", "The Promenade")
+  say(tab, "wise", "phoenix", "The Inspection")
+  tab
+}
+
+fn call_her_a_singer(tab: BrowserTab) { say(tab, "a singer", "hen", "The Address to the Rooks") }
+
+fn see_plans_in_silence(tab: BrowserTab) {
+  tab.click("Say no more today")
+  tab.click("Say nothing")
+}
+
+fn score(tab: BrowserTab) -> Text { text_of(tab, ".tally dd") }
+
+fn mark_of(tab: BrowserTab, quality: Str) -> Text? { tab.attribute(quality, "aria-description") }
+
+test "when the cheese runs out, she hears her own voice and finds the fox out" {
+  tab = open_on_wednesday()
+  call_her_a_singer(tab)
+  finish_the_day(tab, choice: "Rig The Opera")
+  expect score(tab) == "2 | +4 | −2" and text_of(tab, ".spent span") == "Wed"
+  expect tab.is_visible("The Opera") and text_of(tab, ".chips").contains("The Opera")
+  for _ in 0..2 { finish_the_day(tab, choice: "Rig The Encore") }
+  expect score(tab) == "0 | +8 | −4"
+
+  see_plans_in_silence(tab)
+  expect text_of(tab, ".obstacle") == "You can't, since you have no cheese to pay with."
+  expect text_of(tab, "#terms-of-watching .warning") == warning and tab.count(css(".warning")) == 1
+  tab.click("Just watch")
+  for round in 0..2 {
+    if round > 0 { tab.reload() }
+    expect text_of(tab, ".passage h2") == "The Encore" and score(tab) == "1 | +7 | −6"
+    expect mark_of(tab, "musical") == "voice, seen proved"
+    expect not tab.is_visible("The Bird in the Bush")
+    tab.click("And then…")
+    expect text_of(tab, ".passage h2") == "The Bird in the Bush" and score(tab) == "1 | −2 | −6"
+    expect text_of(tab, ".passage .effects b") == "Her happiness −9 | Your peace is unchanged"
+    expect text_of(tab, ".plaque.is-believed") == "musical | radiant | a singer"
+  }
+
+  tab.click("Sleep on it")
+  expect tab.is_visible("Suspicion 2") and not text_of(tab, ".chips").contains("The Opera")
+  expect text_of(tab, ".chips").contains("The Promenade")
+  see_plans_in_silence(tab)
+  expect text_of(tab, ".obstacle") == "You can't, since she has found you out."
+  expect tab.is_disabled("Rig The Encore") and tab.count(css(".warning")) == 0
+  tab.click("Just watch")
+  tab.click("Read the moral")
+  expect score(tab) == "2 | −3 | −8" and text_of(tab, ".epilogue h2") == "The Fox Found Out"
+  expect text_of(tab, ".moral") == "A lie must be fed every day."
+  expect tab.texts(css(".fable .meddled"))
+    == List<Text>.filled(3, "rigged into a triumph") + ["found out"]
+}
+
+test "a real ballad covers the fox's tracks, unless he spoils it" {
+  tab = open_on_wednesday()
+  call_her_a_singer(tab)
+  finish_the_day(tab, choice: "Rig The Opera")
+  say(tab, "inspired", "hen", "The Court of the Stump")
+  tab.click("Say no more today")
+  expect text_of(tab, "#terms-comic_song .warning") == warning and tab.count(css(".warning")) == 1
+  tab.click("Just watch")
+  tab.click("Sleep on it")
+  for _ in 0..3 { finish_the_day(tab) }
+  expect tab.texts(css(".fable h4")).count(title => title == "By Request") == 3
+  expect score(tab) == "6 | +10 | −1" and text_of(tab, ".epilogue h2") == "The Double Act"
+}
+
+test "a crow whose every song was rigged has a hired nightingale" {
+  tab = open_on_wednesday()
+  for _ in 0..3 { finish_the_day(tab) }
+  call_her_a_singer(tab)
+  finish_the_day(tab, choice: "Rig The Opera")
+  finish_the_day(tab, choice: "Rig The Encore")
+  expect score(tab) == "0 | +6 | −3" and text_of(tab, ".epilogue h2") == "The Hired Nightingale"
+  expect text_of(tab, ".moral") == "Behind many a great voice is a small bird, paid in cheese."
+  expect tab.is_visible("Morals found: 1 of 10")
+}
+
+test "the same compliments, only watched, end as they always did" {
+  tab = open_on_wednesday()
+  call_her_a_singer(tab)
+  for _ in 0..5 { finish_the_day(tab) }
+  expect score(tab) == "7 | −5 | −11" and text_of(tab, ".epilogue h2") == "The Captive Audience"
+}
