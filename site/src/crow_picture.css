@@ -32,9 +32,13 @@
 .bristling .lid { scale: 1 1.1; rotate: 16deg }
 .bristling .tail { rotate: -14deg }
 
-.crying_out .head { rotate: -26deg }
-.crying_out .jaw { rotate: 32deg }
-.crying_out .wing { rotate: 52deg; animation: flap 0.9s ease-in-out infinite alternate }
+.crying_out .head, .aghast .head { rotate: -26deg }
+.crying_out .jaw, .aghast .jaw { rotate: 32deg }
+.crying_out .wing, .aghast .wing { rotate: 52deg; animation: flap 0.9s ease-in-out infinite alternate }
+
+.aghast .crest { scale: 1 }
+.aghast .tail { rotate: -16deg }
+.aghast .tear { opacity: 1 }
 
 .crestfallen .head { translate: 9px 17px; rotate: 34deg }
 .crestfallen .wing { rotate: -20deg }

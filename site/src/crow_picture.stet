@@ -10,6 +10,7 @@ pub table Mood | described: Str {
   wavering     | "with her head on one side"
   bristling    | "bristling with suspicion"
   crying_out   | "with her beak wide open"
+  aghast       | "crying out in dismay"
   crestfallen  | "crestfallen"
 }
 

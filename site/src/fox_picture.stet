@@ -5,7 +5,17 @@ const shade = "#bf5420"
 const bib = "#fff4e0"
 const socks = "#3f2a22"
 
-pub view FoxPicture(is_abashed: Bool) {
+// What he's up to. At any work he wears a mask, and holds out a paw.
+pub table Work | described: Str {
+  hoisting     | "You and a stoat are working the ropes."
+  conducting   | "You are conducting a nightingale in a bush."
+  tripping     | "You are pulling a tripwire."
+}
+
+// This is where that paw is.
+pub const paw = (-62.0, -84.0)
+
+pub view FoxPicture(is_abashed: Bool, work: Work?) {
   <g class="fox" class.abashed={is_abashed}>
     <ellipse cx="28" cy="1" rx="86" ry="7" opacity="0.13"/>
     <g class="brush">
@@ -31,18 +41,27 @@ pub view FoxPicture(is_abashed: Bool) {
       stroke-linecap="round"
     />
     <path
-      d="M -25 -28 v 24 h -9 M -8 -28 v 24 h -9 M 34 -4 h -20"
+      d="M -8 -28 v 24 h -9 M 34 -4 h -20"
       fill="none"
       stroke={socks}
       stroke-width="10"
       stroke-linecap="round"
       stroke-linejoin="round"
     />
-    <g transform="translate(-10 -122)"><Head/></g>
+    <g fill="none" stroke={socks} stroke-width="10" stroke-linecap="round" stroke-linejoin="round">
+      if work is none {
+        <path d="M -25 -28 v 24 h -9"/>
+      } else {
+        <path d="M -22 -78 l -20 8" stroke={coat} stroke-width="13"/>
+        <path d="M -42 -70 L {paw.0} {paw.1}"/>
+      }
+    </g>
+    if work == :conducting { <path class="baton" d="M {paw.0} {paw.1} l -30 -26"/> }
+    <g transform="translate(-10 -122)"><Head is_masked={work is not none}/></g>
   </g>
 }
 
-view Head() {
+view Head(is_masked: Bool) {
   <g class="head">
     <g class="ears">
       <path d="M -14 -24 L -6 -62 L 12 -26 Z" fill={socks}/>
@@ -59,6 +78,13 @@ view Head() {
     />
     <circle cx="-63" cy="-5" r="5" fill={socks}/>
     <path class="line grin" d="M -52 5 Q -26 14 -10 4"/>
+    if is_masked {
+      <path
+        class="mask"
+        d="M -31 -13 Q -22 -28 -4 -25 L 28 -16 l 16 -8 l -5 12 l 9 7 l -19 -3 L -4 -5 Q -22 -2 -31 -13 Z"
+        fill="#2b2420"
+      />
+    }
     <path d="M -24 -13 Q -16 -21 -5 -15 Q -13 -8 -24 -13 Z" fill="#fbe08a"/>
     <circle cx="-17" cy="-14.5" r="3" fill={socks}/>
     <path class="line" d="M -25 -13 Q -16 -21 -3 -15"/>

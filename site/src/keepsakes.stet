@@ -24,6 +24,20 @@ pub table Keepsake | x: Int | y: Int {
   plumes           | 760    | 434
   teacup           | 806    | 434
   eagle            | 752    | 132
+  white_flag       | 728    | 300
+  ram_on_the_roof  | 888    | 213
+  flat_fence       | 790    | 312
+  crow_in_churn    | 940    | 304
+  spoons           | 178    | 352
+  papers           | 236    | 398
+  crab_apples      | 352    | 412
+  ants             | 204    | 420
+  butter           | 862    | 428
+  bouquet          | 892    | 410
+  leaky_pitcher    | 712    | 392
+  glue_pot         | 760    | 434
+  harebell         | 806    | 434
+  fallen_eagle     | 700    | 272
 }
 
 table left_by(venture: Venture) -> Keepsake? {
@@ -50,9 +64,37 @@ table left_by(venture: Venture) -> Keepsake? {
   else                                  => none
 }
 
+table left_by_meddling(venture: Venture) -> Keepsake? {
+  :war                                  => :white_flag
+  :ram                                  => :ram_on_the_roof
+  :hounds_tail                          => :hound
+  :fox_proofing                         => :bell
+  :inspection                           => :flat_fence
+  :dairy_raid                           => :crow_in_churn
+  :statue                               => :spoons
+  :coronation                           => :throne
+  :funeral                              => :gravestone
+  :dawn_chorus                          => :music_stand
+  :crying_the_news or :speech or :trial => :papers
+  :jokes or :impressions or :good_word or :comic_song or :by_request => :crab_apples
+  :concert or :opera or :royal_concert  => :footlights
+  :supper                               => :ants
+  :parade                               => :butter
+  :ballet                               => :bouquet
+  :pitcher                              => :leaky_pitcher
+  :borrowed_plumes                      => :glue_pot
+  :tea_party                            => :harebell
+  :duel                                 => :fallen_eagle
+  else                                  => none
+}
+
+fn keepsake_of(attempt: Attempt) -> Keepsake? {
+  if attempt.is_meddled { left_by_meddling(attempt.venture) } else { left_by(attempt.venture) }
+}
+
 pub view Keepsakes(attempts: List<Attempt>) {
   for keepsake in Keepsake.all {
-    if attempts.any(attempt => left_by(attempt.venture) == keepsake) {
+    if attempts.any(attempt => keepsake_of(attempt) == keepsake) {
       <g
         data-keepsake={keepsake.name}
         transform="translate({keepsake.x} {keepsake.y})"
@@ -228,5 +270,99 @@ view Drawing(keepsake: Keepsake) {
       <path d="M -10 -12 q -12 1 -10 11 l 10 -3 Z" fill={gold}/>
       <circle cx="-5" cy="-10" r="1.6" fill={iron}/>
     </g>
+    :white_flag => {
+      <g transform="translate(-16 4) rotate(84) scale(0.8)"><Drawing keepsake={:scarecrow}/></g>
+      <path d="M 6 0 v -44" stroke={timber} stroke-width="2"/>
+      <path d="M 7 -44 q 10 -4 22 1 v 14 q -12 -5 -22 -1 Z" fill="#fff"/>
+    }
+    :ram_on_the_roof => <g transform="scale(0.7)"><Drawing keepsake={:ram}/></g>
+    :flat_fence => <path
+      d="M -34 0 l 30 4 M -2 -2 l 32 -3 M 14 5 l 34 1 M -20 -5 l 12 13 M 22 -8 l -6 14"
+      stroke="#f4ead0"
+      stroke-width="3"
+    />
+    :crow_in_churn => {
+      <path d="M -2 -29 l -7 -14 l 6 4 l 2 -8 l 3 8 l 6 -4 l -5 14 Z" fill="#23222e"/>
+      <path
+        d="M -9 0 v -18 l 4 -7 v -5 h 10 v 5 l 4 7 v 18 Z M -9 -16 h 18"
+        fill="#c4c9cc"
+        stroke={iron}
+        stroke-width="1.2"
+      />
+    }
+    :spoons => {
+      <path d="M -16 0 h 32 v -9 h -32 Z" fill="#a9a59a"/>
+      <path
+        d="M -30 4 l 22 -14 M -8 -11 l 20 -5 M 10 -9 l 20 14 M -4 5 l 20 1"
+        stroke="#6f7c88"
+        stroke-width="2.5"
+      />
+      <path
+        d="M -30 4 l 3 -2 M 12 -16 h 3 M 30 5 l -2 -2 M -4 5 h -3"
+        stroke="#e9eef2"
+        stroke-width="7"
+      />
+    }
+    :papers => <path
+      d="M -22 -4 l 15 -4 l 5 9 l -15 4 Z M 2 2 l 16 2 l -3 9 l -16 -2 Z M 6 -14 l 15 1 l 1 8 l -15 0 Z"
+      fill={linen}
+      stroke={iron}
+      stroke-width="0.6"
+    />
+    :crab_apples => {
+      <path d="M -14 2 h 0.1 M 4 -5 h 0.1 M 20 4 h 0.1" stroke="#b5452e" stroke-width="9"/>
+      <path d="M -14 -2 l 1 -4 M 4 -9 l 2 -3 M 20 0 l -1 -4" stroke={timber} stroke-width="1.5"/>
+    }
+    :ants => {
+      <path
+        d="M -34 -14 h 62 l 12 20 h -78 Z"
+        fill={linen}
+        stroke="#cf3a2e"
+        stroke-width="2"
+        stroke-dasharray="5 5"
+      />
+      <path
+        d="M 20 -4 Q -30 -10 -84 4"
+        fill="none"
+        stroke="#2b2420"
+        stroke-width="3"
+        stroke-dasharray="2 7"
+      />
+      <path d="M -66 -8 h 12" stroke="#c58a52" stroke-width="10"/>
+    }
+    :butter => {
+      <path d="M -40 -4 q 14 -8 26 -4" fill="none" stroke="#fbe08a" stroke-width="5"/>
+      <path d="M -14 0 h 28" stroke="#5f86a0" stroke-width="3"/>
+      <path d="M -9 -2 v -9 h 13 l 5 4 v 5 Z" fill="#fbe08a"/>
+    }
+    :bouquet => {
+      <path
+        d="M 14 4 l -20 -10 M 14 4 l -24 -2 M 14 4 l -13 -15"
+        stroke="#47703f"
+        stroke-width="2"
+      />
+      <path d="M -8 -7 h 0.1 M -12 2 h 0.1 M 0 -12 h 0.1" stroke="#f08cae" stroke-width="10"/>
+    }
+    :leaky_pitcher => {
+      <Drawing keepsake={:pitcher}/>
+      <path d="M -7 -7 q -14 -4 -20 10 h -10" fill="none" stroke="#93c6cf" stroke-width="3"/>
+      <circle cx="-6" cy="-7" r="2" fill="#2b2420"/>
+    }
+    :glue_pot => {
+      <path d="M 2 -16 l 8 -16" stroke={timber} stroke-width="3"/>
+      <path d="M -10 0 v -17 h 20 v 17 Z" fill={iron}/>
+      <path d="M -10 -17 h 20 M -5 -17 v 8 M 4 -17 v 4" stroke={linen} stroke-width="3.5"/>
+    }
+    :harebell => {
+      <path d="M 14 0 q -2 -30 8 -28" fill="none" stroke="#47703f" stroke-width="2"/>
+      <path d="M 17 -18 q 0 -11 6 -11 t 6 11 Z" fill="#7d8fe0"/>
+      <path
+        d="M -14 -12 h 16 q 0 11 -8 11 t -8 -11 M -17 0 h 22"
+        fill={linen}
+        stroke="#5f86a0"
+        stroke-width="2"
+      />
+    }
+    :fallen_eagle => <g transform="rotate(170) scale(0.6)"><Drawing keepsake={:eagle}/></g>
   }
 }

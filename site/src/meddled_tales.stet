@@ -14,8 +14,8 @@ pub fn meddled_tale_of(venture: Venture) -> (Str, Str) {
       "The first item of news is where you sleep. It is given as Portugal.",
     )
     :inspection => (
-      "She goes over the farmyard fence plank by plank, and pronounces it sound. You have taken out the nails. She perches on it, and goes down yelling with all forty feet.",
-      "You used to have a hole. Now you have a frontage.",
+      "She goes over the farmyard fence plank by plank, and pronounces it sound. You have taken out the nails. She perches on it, and goes down yelling with a good six feet of it.",
+      "You used to have a hole. Now you have a front door.",
     )
     :hounds_tail => (
       "She strolls up behind the farmer's hound and pulls his tail. You have told him when to expect her. Her squawk is talked of in every hedge.",

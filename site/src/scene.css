@@ -1,5 +1,6 @@
 .scene { grid-area: scene; position: relative; container-type: inline-size; --sky: #d9ebe6 }
 .scene > svg { display: block; width: 100%; border-radius: 0.8rem; box-shadow: 0 0 0 1px var(--rule) }
+.noon { --sky: #e6f0dc }
 .afternoon { --sky: #fbe3b6 }
 .over { --sky: #d9a3a0 }
 .moonless { --sky: #39406b; --daylight: 0 }
@@ -8,6 +9,11 @@
 .flatterer { transition: scale 0.4s }
 .flatterer.turned { scale: -0.72 0.72 }
 .splash { fill: #93c6cf; stroke: #dff1ef; stroke-width: 4; animation: appear 0.3s 0.9s both }
+
+.rope { fill: none; stroke: #6b4a32; stroke-width: 2; stroke-linejoin: round; animation: appear 0.4s 0.8s both }
+.tackle { animation: appear 0.4s 0.8s both }
+.pulley { fill: #dcb987; stroke: #6b4a32; stroke-width: 2 }
+.glowworms { fill: #fff6d08c; stroke: #eaff8a; stroke-width: 12; stroke-dasharray: 0.1 30.8; stroke-linecap: round; animation: appear 1s 0.6s both }
 
 @keyframes appear { from { opacity: 0 } }
 

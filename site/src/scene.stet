@@ -1,9 +1,11 @@
 // The wood as it is at this moment in the story.
+import ./accomplices { Bush, Nightingale, Stoat }
+import ./attempts
 import ./audience { Audience, Notes }
 import ./bubble { Bubble }
 import ./cheese_picture { Cheese }
 import ./crow_picture { CrowPicture, Mood }
-import ./fox_picture { FoxPicture }
+import ./fox_picture { FoxPicture, Work, paw }
 import ./game
 import ./keepsakes { Keepsakes }
 import ./qualities { Quality }
@@ -11,13 +13,24 @@ import ./staging { Place }
 import ./wood_picture { Clearing, Distance, Oak }
 
 const fox_x = 570.0
+const fox_y = 420.0
 
 live is_morning = game.story.phase == :morning
 live is_over = game.story.phase == :over
-live place: Place = game.attempt.map(attempt => staging.place_of(attempt.venture)) else :oak
+live is_found_out_now = game.is_finding_out or (@is_over and game.is_found_out)
+live work: Work? = if game.attempt is some(attempt) { staging.work_during(attempt) } else { none }
+
+live place: Place = match game.attempt {
+  some(attempt) => staging.place_of(attempt.venture)
+  none => if game.is_finding_out { :stump } else { :oak }
+}
+
+// He turns to face whatever is behind him, and makes himself smaller so as not to hide it.
+live is_fox_turned = @place.x > fox_x
 
 live mood: Mood = match game.attempt {
-  some(attempt) => staging.mood_during(attempt.venture)
+  some(attempt) => staging.mood_during(attempt)
+  none if @is_found_out_now => :bristling
   none if @is_morning => staging.morning_mood(game.today, game.feathers)
   none if @is_over and game.tally.happiness > 0 => :pleased
   none if @is_over and game.tally.happiness < 0 => :crestfallen
@@ -26,11 +39,18 @@ live mood: Mood = match game.attempt {
 
 live is_fox_abashed = match game.attempt {
   some(attempt) => attempt.peace() < 0
+  none if @is_found_out_now => true
   none => if @is_over {
     game.tally.peace < 0
   } else {
     @is_morning and staging.was_rebuffed(game.today)
   }
+}
+
+live caption = "The crow is {@place.described}, {@mood.described}." + match @work {
+  some(job) => " {job.described}"
+  none if game.is_finding_out => " She has found your nightingale."
+  none => ""
 }
 
 pub view Scene() {
@@ -52,22 +72,20 @@ pub view Scene() {
     class.listening={game.story.is_listening()}
     class.moonless={game.attempt?.venture == :moonrise}
   >
-    <svg
-      viewBox="0 0 960 440"
-      role="img"
-      aria-label="The crow is {@place.described}, {@mood.described}."
-    >
+    <svg viewBox="0 0 960 440" role="img" aria-label={@caption}>
       <g class="camera" style.translate="{@camera.0}px {@camera.1}px" style.scale="{@place.zoom}">
         <Distance/>
         <Oak/>
         <Clearing/>
         <Keepsakes attempts={game.attempts}/>
+        <Hideout/>
         <Onlookers/>
+        <Ropes/>
         <Performer/>
-        <g class="flatterer" class.turned={@place.x > fox_x} style.translate="{fox_x}px 420px">
-          <FoxPicture is_abashed={@is_fox_abashed}/>
+        <g class="flatterer" class.turned={@is_fox_turned} style.translate="{fox_x}px {fox_y}px">
+          <FoxPicture is_abashed={@is_fox_abashed} work={@work}/>
         </g>
-        if game.today.is_cheese_won() {
+        if game.today.is_cheese_won() and game.today.spent != game.today.day {
           <g transform="translate(500 410)"><g class="fallen"><Cheese day={game.today.day}/></g></g>
         }
       </g>
@@ -80,15 +98,18 @@ view Performer() {
   live has_cheese = not game.today.is_cheese_won() and not @is_over
 
   <g class="performer" style.translate="{@place.x}px {@place.y}px" style.scale="{@place.size}">
+    if game.attempt == attempts.Attempt { venture: :moonrise, is_meddled: true } {
+      <circle class="glowworms" cy="-70" r="118"/>
+    }
     <CrowPicture
       mood={@mood}
       beliefs={Quality.all.filter(quality => game.story.crow.beliefs.has(quality))}
       cheese={if @has_cheese and @mood != :crying_out { game.today.day } else { none }}
     />
-    if game.attempt is some(attempt) and attempt.venture.is_song() {
+    if game.attempt is some(attempt) and attempt.venture.is_song() and not attempt.is_rigged() {
       <Notes is_sour={not attempt.is_triumph()}/>
     }
-    if @place == :pond {
+    if @place == :pond and @work is none {
       <path
         class="splash"
         d="M -120 -30 q 30 -16 56 -4 t 56 -4 t 56 4 t 50 0 q -10 44 -110 44 t -108 -40"
@@ -97,15 +118,72 @@ view Performer() {
   </g>
 }
 
+view Hideout() {
+  if not attempts.has_nightingale(game.attempts) { return }
+  <g transform="translate(462 340)">
+    if @work == :conducting {
+      <g transform="translate(0 -26)"><Nightingale/></g>
+      <g transform="translate(-118 -2) scale(0.5)"><Notes is_sour={false}/></g>
+    }
+    <Bush is_bare={game.is_found_out}/>
+    if game.is_finding_out { <g transform="translate(0 -26)"><Nightingale/></g> }
+    if @work == :conducting { <g transform="translate(22 -2)"><Wages/></g> }
+  </g>
+}
+
+// A rope runs from the fox's paw, over a pulley to hold her up, or to her leg to bring her down.
+view Ropes() {
+  (x, y) = if @is_fox_turned {
+    (fox_x - paw.0 * 0.72, fox_y + paw.1 * 0.72)
+  } else {
+    (fox_x + paw.0, fox_y + paw.1)
+  }
+
+  if @work == :tripping {
+    <path
+      class="rope"
+      d="M {x} {y} Q {(x + @place.x) / 2.0} {max(y, @place.y)} {@place.x} {@place.y - 10.0 * @place.size}"
+    />
+  } else if @work == :hoisting {
+    (pulley_x, pulley_y) = (@place.x - 20.0 * @place.size, @place.y - 200.0 * @place.size)
+    <g class="tackle">
+      <path
+        class="rope"
+        d="M {x} {y} L {pulley_x} {pulley_y} V {@place.y - 70.0 * @place.size} M {pulley_x} 0 V {pulley_y}"
+      />
+      <circle class="pulley" cx={pulley_x} cy={pulley_y} r="6"/>
+      <g
+        transform={
+          if @is_fox_turned {
+            "translate(646 376) scale(-0.8 0.8)"
+          } else {
+            "translate(488 384) scale(0.8)"
+          }
+        }
+      >
+        <Stoat/>
+        <g transform="translate(-14 -26)"><Wages/></g>
+      </g>
+    </g>
+  }
+}
+
+view Wages() {
+  day = game.today.spent else return
+
+  <g class="wages" transform="scale(0.45)"><Cheese day={day}/></g>
+}
+
 view Onlookers() {
-  attempt = game.attempt else return
+  if game.attempt is none and not game.is_finding_out { return }
+
   (x, y) = match @place {
     :stump | :oak | :sky => (392, 386)
     :bank | :pond => (846, 346)
     :field | :farm => (820, 330)
   }
 
-  <g key={attempt.venture.name} transform="translate({x} {y}) scale(0.85)">
-    <Audience is_delighted={attempt.is_triumph()}/>
+  <g key={game.attempt?.venture.name else ""} transform="translate({x} {y}) scale(0.85)">
+    <Audience is_delighted={game.attempt is some(attempt) and attempt.is_triumph()}/>
   </g>
 }

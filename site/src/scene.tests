@@ -1,5 +1,6 @@
-import test_tabs { css, open_tab }
-import ./playing { compose, say }
+import test_tabs { BrowserTab, css, open_tab }
+import ./flattery { meddle_in, plain, up_to_the_opera }
+import ./playing { compose, say, skip_to }
 
 with test_tabs
 
@@ -60,4 +61,56 @@ test "a keepsake appears when its venture is told, and stays" {
   tab.click("And then…")
   tab.click("Sleep on it")
   expect tab.count(css("[data-keepsake]")) == 2 and tab.count(css("[data-keepsake=hound]")) == 1
+}
+
+fn caption_of(tab: BrowserTab) -> Text? { tab.attribute(css(".scene > svg"), "aria-label") }
+
+test "the fox is seen spoiling the one venture, and it leaves a different keepsake" {
+  tab = open_tab("/")
+  skip_to(tab, [:flatter(plain(:glossy)), :flatter(plain(:careful)), :end_morning])
+  expect tab.count(css("[data-keepsake], .audience, .mask")) == 0
+  tab.click("Spoil The Inspection")
+  expect tab.count(css(".mask, .rope")) == 0 and tab.count(css(".audience.delighted")) == 1
+  tab.click("And then…")
+  expect caption_of(tab)
+    == "The crow is at the farm, crying out in dismay. You are pulling a tripwire."
+  expect tab.count(css(".mask, .rope, .fallen")) == 3 and tab.count(css(".audience.delighted")) == 0
+  tab.click("Sleep on it")
+  expect tab.count(css("[data-keepsake]")) == 2 and tab.count(css(".mask, .rope")) == 0
+  expect tab.count(css("[data-keepsake=ducks], [data-keepsake=flat_fence]")) == 2
+}
+
+test "the stoat has the cheese that paid for the rigging" {
+  tab = open_tab("/")
+  skip_to(tab, [
+    :flatter(plain(:glossy, comparison: :peacock)),
+    :flatter(plain(:dainty, comparison: :magpie)),
+    :end_morning,
+  ])
+  expect tab.count(css(".fallen")) == 1
+  tab.click("Rig The Borrowed Plumes")
+  expect caption_of(tab)
+    == "The crow is beside the pond, fluffed up with pleasure. You and a stoat are working the ropes."
+  expect tab.count(css(".stoat, .wages, .audience.delighted")) == 3
+    and tab.count(css(".fallen")) == 0
+  expect tab.attribute(css("[data-keepsake]"), "data-keepsake") == "glue_pot"
+}
+
+test "the nightingale sings from a bush, which stays until she strips it" {
+  tab = open_tab("/")
+  skip_to(tab, up_to_the_opera + meddle_in(:opera) + [:end_morning])
+  tab.click("Rig The Encore")
+  expect caption_of(tab)
+    == "The crow is on the stump, fluffed up with pleasure. You are conducting a nightingale in a bush."
+  expect tab.count(css(".nightingale, .baton, .notes, .crow .cheese")) == 4
+  expect tab.count(css(".notes.sour, .stoat")) == 0
+
+  skip_to(tab, up_to_the_opera + meddle_in(:opera) + [:end_morning, :let_her_go])
+  expect tab.count(css(".notes.sour, [data-keepsake=bush]")) == 2
+    and tab.count(css(".nightingale")) == 0
+  tab.click("And then…")
+  expect caption_of(tab)
+    == "The crow is on the stump, bristling with suspicion. She has found your nightingale."
+  expect tab.count(css(".nightingale, [data-keepsake=bare_bush], .fox.abashed, .audience")) == 4
+  expect tab.count(css(".notes, .audience.delighted")) == 0
 }

@@ -1,6 +1,8 @@
 // Where in the wood each venture happens, and how the crow looks in the middle of it.
+import ./attempts { Attempt }
 import ./crow { Feathers }
 import ./crow_picture { Mood }
+import ./fox_picture { Work }
 import ./ventures { Venture }
 import ./week { Chapter }
 
@@ -32,7 +34,19 @@ pub fn Place.camera(self) -> (F64, F64) {
   (x, y)
 }
 
-pub fn mood_during(venture: Venture) -> Mood {
+pub fn work_during(attempt: Attempt) -> Work? {
+  if not attempt.is_meddled { return none }
+  if attempt.is_spoiled() { return :tripping }
+  if attempt.venture.is_song() { :conducting } else { :hoisting }
+}
+
+// Even in a rigged song her beak stays shut, which is how she keeps the cheese.
+pub fn mood_during(attempt: Attempt) -> Mood {
+  if attempt.is_meddled {
+    return if attempt.is_rigged() { :pleased } else { :aghast }
+  }
+
+  venture = attempt.venture
   if venture.beliefs.has(:singer) or venture is :speech | :crying_the_news | :jokes | :impressions {
     return :crying_out
   }
