@@ -1,4 +1,7 @@
 .plans { padding-block: 0.7rem 0.3rem; container-type: inline-size }
+/* The keyboard's place is scrolled into view with its terms. */
+.choice > :global(button) { scroll-margin-block: 3rem }
+
 h2:focus { outline: none }
 h3 { margin: 0; font-size: 1.08rem; line-height: 1.2 }
 ol { margin: 0; padding: 0; list-style: none }

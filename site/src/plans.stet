@@ -11,7 +11,12 @@ import ./words
 
 // The keyboard starts at the heading, so that one Enter too many chooses nothing.
 pub view Plans() {
-  <article class="passage plans">
+  task come_into_view {
+    await next_draw()
+    Window.scroll_into_view("plans")
+  }
+
+  <article id="plans" class="passage plans">
     <header>
       <div>
         <p class="kicker">"{game.today.day.title} noon · Suspicion {game.story.crow.suspicion}"</p>
@@ -22,7 +27,7 @@ pub view Plans() {
           "Just watch"
         </Onward>
         <div id="terms-of-watching">
-          <p class="price">"Costs nothing. Or meddle in one of these."</p>
+          <p class="price">"Costs nothing."</p>
           <Warning target={none}/>
         </div>
       </div>

@@ -57,9 +57,9 @@ pub view Scene() {
   live camera = @place.camera()
 
   // When the talking stops there's something to watch, and a small screen may have scrolled past
-  // it.
+  // it. At noon her plans matter more.
   task come_into_view {
-    run while not game.story.is_listening()
+    run while not game.story.is_listening() and game.story.phase != :noon
     restart on game.attempt
 
     await next_draw()

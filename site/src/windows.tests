@@ -1,6 +1,6 @@
 // What has to stay in sight, whatever the window's shape.
 import test_tabs { BoundingBox, BrowserTab, css, open_tab }
-import ./flattery { fibbing, plain }
+import ./flattery { fibbing, meddle_in, plain, up_to_the_opera }
 import ./playing { compose, skip_to }
 import ./week { Move }
 
@@ -96,4 +96,33 @@ test "at 1366 by 768 the whole of the ladder's key is in sight, whatever the lin
   if picked != "" { tab.click(picked) }
   expect is_on_screen(tab.bounding_box(css("h1")), 768)
   expect tab.bounding_boxes(css(".key li")).count(box => is_on_screen(box, 767)) == 5
+}
+
+// Three new beliefs and an encore are the most that she can plan, and most choices carry a warning.
+const four_plans: List<Move> = up_to_the_opera + meddle_in(:opera) + [
+  :flatter(plain(:well_spoken)),
+  :flatter(plain(:dainty)),
+  :flatter(plain(:clever)),
+]
+
+test "a double click opens her plans and no more, and the keyboard reaches each choice in sight" {
+  set_time_limit(5m)
+  (width, height) = windows[each(0..windows.size)]
+  tab = open_tab("/")
+  tab.resize(width, height)
+  skip_to(tab, four_plans)
+  tab.double_click("See what she does")
+  expect tab.count(css(".plans li")) == 4 and tab.count(css(".warning")) == 4
+  expect is_on_screen(tab.bounding_box(css(".plans h2")), height)
+  expect not tab.overflows_horizontally(css(".plans"))
+
+  tab.focus(css(".plans h2"))
+  for _ in 0..5 {
+    press_and_look(tab, "tab", 1, height)
+    expect is_on_screen(tab.bounding_box(css(".choice:has(:focus)")), height)
+  }
+
+  expect tab.is_focused("Rig The Encore")
+  tab.press("space")
+  expect tab.is_focused("And then…") and is_on_screen(tab.bounding_box(css(".crow")), height)
 }
