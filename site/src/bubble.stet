@@ -25,6 +25,6 @@ view Reaction(remark: Remark) {
   <p class="verdict" class.accepted={remark.verdict.is_accepted()}>
     {thoughts.heading_for(remark.verdict)}
   </p>
-  <p class="thought">{thoughts.thought_on(remark)}</p>
+  <p class="thought">{thoughts.thought_on(remark, game.is_found_out)}</p>
   <p class="reckoning">{thoughts.reckoning(remark)}</p>
 }

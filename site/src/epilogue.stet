@@ -9,13 +9,16 @@ pub view Epilogue() {
   live ending = ending_of(game.story)
   live remarks = game.chapters.flat_map(chapter => chapter.remarks)
   live has_doubted = @remarks.any(remark => not remark.verdict.is_accepted())
+  live rigged = game.attempts.count(attempt => attempt.is_rigged())
+  live spoiled = game.attempts.count(attempt => attempt.is_spoiled())
 
   <article class="passage epilogue">
     <p class="kicker">"The end"</p>
     <h2 tabindex="-1" autofocus>{@ending.title}</h2>
     <p class="summary">
-      "{of_the_song(song_of(game.story.crow))} {of_her(game.tally.happiness, @has_doubted)} "
-      "{of_the_cheese(game.tally.cheeses)}, {of_you(game.tally.peace)}"
+      "{of_the_song(song_of(game.story.crow))} {of_her(game.tally.happiness, @has_doubted, game.is_found_out)} "
+      if @rigged + @spoiled > 0 { "{of_meddling(@rigged, @spoiled)} " }
+      "{of_the_cheese(game.tally.cheeses, @rigged)}, {of_you(game.tally.peace)}"
     </p>
     <p class="moral">{@ending.moral}</p>
     <Onward class="primary" on.press={ask_to_begin_again()}>"Begin another week"</Onward>
@@ -42,23 +45,41 @@ table of_the_song(song: Song) -> Str {
   :fiasco  => "The crow sang, and the wood has not got over it."
   :triumph => "The crow sang, and they are humming it still."
   :hired   => "The crow sang, or so everyone thinks but you and a rather stout nightingale."
-  :exposed => "The crow sang, and found out who had been helping."
+  :exposed => "The crow sang, and found you out."
 }
 
-table of_her(happiness: Int, has_doubted: Bool) -> Str {
-  8..     | _     => "She has become nearly everything that you said, and has never been so happy."
-  1..=7   | _     => "On the whole she is the better for knowing you."
-  0       | _     => "She is neither better nor worse for knowing you."
-  -7..=-1 | _     => "She has noticed that the talk stops when she lands, and she doesn't know why."
-  _       | true  => "She keeps to the inside of the oak now. She wishes that she had doubted you more."
-  _       | false => "She keeps to the inside of the oak now. She still believes every word."
+table of_her(happiness: Int, has_doubted: Bool, has_found_out: Bool) -> Str {
+  1..     | _     | true  => "She has had a good week in spite of you, and says so."
+  8..     | _     | _     => "She has become nearly everything that you said, and has never been so happy."
+  1..=7   | _     | _     => "On the whole she is the better for knowing you."
+  0       | _     | _     => "She is neither better nor worse for knowing you."
+  -7..=-1 | _     | true  => "She has noticed that the talk stops when she lands, and she knows exactly why."
+  -7..=-1 | _     | _     => "She has noticed that the talk stops when she lands, and she doesn't know why."
+  _       | false | false => "She keeps to the inside of the oak now. She still believes every word."
+  _       | _     | _     => "She keeps to the inside of the oak now. She wishes that she had doubted you more."
 }
 
-fn of_the_cheese(cheeses: Int) -> Text {
+fn of_meddling(rigged: Int, spoiled: Int) -> Text {
+  var tricks = List<Text>()
+  if rigged > 0 {
+    tricks.push(
+      "spent {rigged.with_noun("cheese", "cheeses")} to rig {rigged.with_noun("fiasco", "fiascos")}"
+    )
+  }
+
+  if spoiled > 0 {
+    tricks.push("spoiled {spoiled.with_noun("triumph", "triumphs")}")
+  }
+
+  "You {tricks.join(", and ")}."
+}
+
+fn of_the_cheese(cheeses: Int, spent: Int) -> Text {
+  verb = if spent > 0 { "kept" } else { "had" }
   match cheeses {
-    0 => "You had no cheese at all"
+    0 => "You {verb} no cheese at all"
     7 => "You had all seven cheeses"
-    else => "You had {cheeses} of the 7 cheeses"
+    else => "You {verb} {cheeses} of the 7 cheeses"
   }
 }
 

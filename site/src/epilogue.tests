@@ -123,14 +123,25 @@ fn facts_about(moves: [Move]) -> List<(Text, Bool)> {
 
   songs = wood.done.filter(deed => deed.needs.has(:singer))
   total = wood.tally()
+  rigged = wood.done.count(deed => deed.trick == :rigged)
+  spoiled = wood.done.count(deed => deed.trick == :spoiled)
   [
     ("never did sing", songs.is_empty()),
-    ("humming it still", songs.any(song => song.for_her > 0)),
+    ("humming it still", wood.has_sung_well() and not wood.is_found_out),
+    ("stout nightingale", not songs.is_empty() and songs.all(song => song.trick == :rigged)),
+    ("found you out", wood.is_found_out),
+    ("she doesn't know why", -8 < total.happiness < 0 and not wood.is_found_out),
+    ("to rig {rigged} fiasco", rigged > 0),
+    ("spoiled {spoiled} triumph", spoiled > 0),
     ("neither better nor worse", total.happiness == 0),
     ("keeps to the inside of the oak", total.happiness < -7),
-    ("still believes every word", total.happiness < -7 and not has_doubted),
+    (
+      "still believes every word",
+      total.happiness < -7 and not has_doubted and not wood.is_found_out,
+    ),
     ("no cheese at all", total.cheeses == 0),
-    ("had {total.cheeses} of the 7 cheeses", 0 < total.cheeses < 7),
+    ("had {total.cheeses} of the 7 cheeses", 0 < total.cheeses < 7 and rigged == 0),
+    ("kept {total.cheeses} of the 7 cheeses", 0 < total.cheeses and rigged > 0),
   ]
 }
 
@@ -138,8 +149,7 @@ test "whatever the summary states is so of the week that was played" {
   set_time_limit(120s)
   tab = open_tab("/")
   var tried = Set<List<(Text, Bool)>>()
-  for seed in 0..600 {
-    moves = foxes.week_played_by(u64(seed))
+  for moves in foxes.weeks_of_both_breeds() {
     facts = facts_about(moves)
     if tried.has(facts) { continue }
     tried.add(facts)

@@ -36,7 +36,8 @@ test "when the cheese runs out, she hears her own voice and finds the fox out" {
   call_her_a_singer(tab)
   finish_the_day(tab, choice: "Rig The Opera")
   expect score(tab) == "2 | +4 | −2" and text_of(tab, ".spent span") == "Wed"
-  expect tab.is_visible("The Opera") and text_of(tab, ".chips").contains("The Opera")
+  expect text_of(tab, ".bubble") == "What a voice I was in yesterday! And I never felt a thing."
+  expect text_of(tab, ".chips").contains("The Opera")
   for _ in 0..2 { finish_the_day(tab, choice: "Rig The Encore") }
   expect score(tab) == "0 | +8 | −4"
 
@@ -58,6 +59,8 @@ test "when the cheese runs out, she hears her own voice and finds the fox out" {
   tab.click("Sleep on it")
   expect tab.is_visible("Suspicion 2") and not text_of(tab, ".chips").contains("The Opera")
   expect text_of(tab, ".chips").contains("The Promenade")
+  expect text_of(tab, ".bubble")
+    == "A nightingale. In a bush. And he sat there and let me take a bow."
   see_plans_in_silence(tab)
   expect text_of(tab, ".obstacle") == "You can't, since she has found you out."
   expect tab.is_disabled("Rig The Encore") and tab.count(css(".warning")) == 0
@@ -65,6 +68,11 @@ test "when the cheese runs out, she hears her own voice and finds the fox out" {
   tab.click("Read the moral")
   expect score(tab) == "2 | −3 | −8" and text_of(tab, ".epilogue h2") == "The Fox Found Out"
   expect text_of(tab, ".moral") == "A lie must be fed every day."
+  expect text_of(tab, ".summary")
+    == "The crow sang, and found you out. "
+      + "She has noticed that the talk stops when she lands, and she knows exactly why. "
+      + "You spent 3 cheeses to rig 3 fiascos. "
+      + "You kept 2 of the 7 cheeses, and you are looking at dens in another county."
   expect tab.texts(css(".fable .meddled"))
     == List<Text>.filled(3, "rigged into a triumph") + ["found out"]
 }
@@ -99,4 +107,16 @@ test "the same compliments, only watched, end as they always did" {
   call_her_a_singer(tab)
   for _ in 0..5 { finish_the_day(tab) }
   expect score(tab) == "7 | −5 | −11" and text_of(tab, ".epilogue h2") == "The Captive Audience"
+}
+
+test "once she has found him out, she never again calls him honest" {
+  tab = open_on_wednesday()
+  call_her_a_singer(tab)
+  finish_the_day(tab, choice: "Rig The Opera")
+  for _ in 0..3 { finish_the_day(tab) }
+  expect tab.is_visible("Suspicion 0")
+  expect text_of(tab, ".bubble") == "I do all my own singing now. The fox shall hear every note."
+  say(tab, "inky", "hen", "Sun on her wing")
+  expect text_of(tab, ".bubble .thought")
+    == "I know that I am inky. So he can tell the truth, when he tries."
 }

@@ -92,6 +92,8 @@ test "spoiling wins the cheese, proves nothing, and leaves her too suspicious fo
 
   tab.click("Sleep on it")
   expect tab.is_visible("Suspicion 1")
+  expect text_of(tab, ".bubble")
+    == "The Inspection was going so well. And I am nearly sure that I saw a red tail."
   expect tab.is_visible("The Daily News")
     and text_of(tab, ".chip:has(.fresh)") == "The Promenade new | The Daily News new"
   say(tab, "daring", "hen", "Last winter")
@@ -131,6 +133,7 @@ test "this morning's cheese pays for a rigged triumph, which is proof and eviden
 
   tab.click("Sleep on it")
   expect text_of(tab, ".chip:has(.fresh)") == "The Borrowed Plumes new"
+  expect text_of(tab, ".bubble").starts_with("I am dainty, and everyone saw it.")
   say(tab, "mighty", "hen", "Last winter")
   expect text_of(tab, ".bubble .verdict") == "A contradiction"
   expect text_of(tab, ".bubble .reckoning")

@@ -1,7 +1,9 @@
 // What goes through the crow's head. She can't say it, because of the cheese.
+import ./attempts { Attempt }
 import ./compliments { Compliment }
 import ./crow { Feathers, Verdict, Weighing }
 import ./qualities { Quality }
+import ./tales
 import ./week { Remark, Week }
 import ./words
 
@@ -13,6 +15,19 @@ pub table described(feathers: Feathers) -> Str {
 
 pub fn on_waking(story: Week) -> Text {
   cheese = story.today.day.cheese
+  yesterday = story.past.last()?.attempts else []
+  if story.past.last()?.is_found_out == true {
+    return "A nightingale. In a bush. And he sat there and let me take a bow."
+  }
+
+  if story.crow.has_found_out {
+    return "I do all my own singing now. The fox shall hear every note."
+  }
+
+  if yesterday.first_where(attempt => attempt.is_meddled) is some(meddled) {
+    return on_meddling(meddled)
+  }
+
   if story.crow.suspicion > 0 {
     return "I have been going over what that fox said. He shan't have this {cheese}."
   }
@@ -21,7 +36,6 @@ pub fn on_waking(story: Week) -> Text {
     return "I must rest my voice. Holding {cheese} is very good for it."
   }
 
-  yesterday = story.past.last()?.attempts else []
   latest = yesterday.last() else return "That fox is looking at my {cheese}."
   name = words.name_of(latest.venture.summit())
   if latest.is_triumph() {
@@ -31,11 +45,23 @@ pub fn on_waking(story: Week) -> Text {
   }
 }
 
-pub fn thought_on(remark: Remark) -> Text {
+fn on_meddling(attempt: Attempt) -> Text {
+  if attempt.is_spoiled() {
+    "{tales.tale_of(attempt.venture).title} was going so well. And I am nearly sure that I saw a red tail."
+  } else if attempt.venture.is_song() {
+    "What a voice I was in yesterday! And I never felt a thing."
+  } else {
+    "I am {words.name_of(attempt.venture.summit())}, and everyone saw it. Even that stoat, who is everywhere lately."
+  }
+}
+
+pub fn thought_on(remark: Remark, has_found_out: Bool) -> Text {
   name = words.name_of(remark.compliment.quality)
   footing = words.name_of(remark.weighing.footing)
   match remark.verdict {
     :persuaded => "Well, I am {footing}. {on_believing(remark.compliment.quality)}"
+    :reassured if has_found_out =>
+      "I know that I am {name}. So he can tell the truth, when he tries."
     :reassured => "I know that I am {name}. At least he is honest."
     :too_far if remark.weighing.stretch == 0 => "I am {name}, but that is no way to prove it."
     :too_far => "I am {footing}, I grant him. But {name}? What is he after?"
