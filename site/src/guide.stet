@@ -7,6 +7,7 @@ import ./endings { Ending }
 import ./game
 import ./qualities { Quality, opposite_of }
 import ./questions
+import ./week
 import ./words
 
 type Topic = rules | morals
@@ -105,7 +106,52 @@ view Rules() {
     <dd>
       "Every afternoon she acts on her new beliefs. The true ones tend to go well for her, though not always for you."
     </dd>
+    <MeddlingRules/>
   </dl>
+}
+
+view MeddlingRules() {
+  <dt>"Watch, or meddle"</dt>
+  <dd>
+    "At noon you see her plans, and choose once: just watch, or meddle in one. You can't meddle while "
+    "her suspicion is {week.suspicion_that_stops_meddling} or more, or once she has found you out."
+    <ul>
+      <li>
+        "Rig a fiasco, and it's a triumph, with happiness +2 and peace −1 in place of its own. It wins "
+        "no cheese. It proves its beliefs, and can be cited unless it's an encore. Your accomplice "
+        "takes the latest cheese that you already hold, counting one that fell this morning, and the "
+        "score and the morals count only those left."
+      </li>
+      <li>
+        "Spoil a triumph, and it's a fiasco, with happiness −2 and peace +1 in place of its own. She "
+        "cries out, so today's cheese is yours. It proves nothing and can't be cited, and her "
+        "suspicion rises by {crow.suspicion_from_spoiling}."
+      </li>
+    </ul>
+  </dd>
+  <dt>"Don't be found out"</dt>
+  <dd>
+    "A song is any venture that names “a singer”, encores included, and you rig one by hiding a "
+    "nightingale nearby. Once you have, she finds you out at the end of the first afternoon, that one "
+    "included, in which a song is a fiasco. Any choice that leads there carries a warning, and it "
+    "happens only once."
+    <ul>
+      <li>
+        "Her suspicion becomes {crow.most_suspicion}, and her happiness falls by 3 for each venture "
+        "that you rigged this week."
+      </li>
+      <li>
+        "Rigged ventures stop being proof or evidence. What an honest triumph proved stays proved."
+      </li>
+      <li>"She keeps every belief, and still sings daily."</li>
+    </ul>
+  </dd>
+  <dt>"Earn a moral"</dt>
+  <dd>
+    "Two morals outrank the rest: one if she found you out, and one if she sang and every song was "
+    "rigged. For the others, and for By Request in place of The Encore, only an unspoiled Ballad of "
+    "the Fox counts as singing well."
+  </dd>
 }
 
 view OppositeQualities() {

@@ -38,6 +38,21 @@ test "the rules say what a denied fib costs, and what it spares" {
   )
 }
 
+test "the rules give the price of meddling, and what it is to be found out" {
+  tab = open_tab("/")
+  tab.click("How to flatter")
+  for phrase in [
+    "You can't meddle while her suspicion is 2 or more, or once she has found you out.",
+    "it's a triumph, with happiness +2 and peace −1",
+    "it's a fiasco, with happiness −2 and peace +1",
+    "her suspicion rises by 2.",
+    "Her suspicion becomes 3, and her happiness falls by 3 for each venture",
+    "only an unspoiled Ballad of the Fox counts as singing well",
+  ] {
+    expect tab.has_text(css("dialog"), phrase)
+  }
+}
+
 test "starting over asks first" {
   tab = open_tab("/")
   say(tab, "glossy", "hen", "Sun on her wing")
