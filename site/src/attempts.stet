@@ -27,6 +27,16 @@ pub fn Attempt.is_proof(self, is_found_out: Bool) -> Bool {
   @is_triumph() and not (is_found_out and @is_meddled)
 }
 
+// Meddling turns a venture around at the rates that the guide gives, and watching changes nothing.
+claim every venture: Venture {
+  watched = Attempt { venture }
+  meddled = Attempt { venture, is_meddled: true }
+  (watched.happiness(), watched.peace(), watched.yields_cheese())
+      == (venture.happiness, venture.peace, venture.yields_cheese)
+    and (meddled.happiness(), meddled.peace(), meddled.yields_cheese())
+      == if venture.happiness > 0 { (-2, 1, true) } else { (2, -1, false) }
+}
+
 pub fn ventures_of(attempts: [Attempt]) -> List<Venture> {
   attempts.map(attempt => attempt.venture)
 }

@@ -37,11 +37,16 @@ pub type Crow {
     @attempts[later].venture is :encore | :by_request
       or every sooner in 0..later { @attempts[sooner].venture != @attempts[later].venture }
   }
+  // She never accuses a fox who has rigged no song, and never forgets finding one out.
+  claim if @has_found_out { has_rigged_a_song(@attempts) }
+  claim every pub method { @has_found_out or not old @has_found_out }
   // What she knew from the start takes no believing.
   claim every belief in @beliefs { belief.rung > 0 }
   // Nothing but a compliment changes what she remembers or believes, so a night takes neither.
   claim every pub method except [hear] { @heard == old @heard and @beliefs == old @beliefs }
-  claim every pub method except [go_out] { @attempts == old @attempts }
+  claim every pub method except [go_out] {
+    @attempts == old @attempts and @has_found_out == old @has_found_out
+  }
   claim every pub method except [hear, sleep] {
     @suspicion == old @suspicion or any attempt in @attempts { attempt.is_meddled }
   }
@@ -283,6 +288,8 @@ table suspicion_from(verdict: Verdict) -> Int {
 fn Crow.doubt_what_clashes_with(edit self, compliment: Compliment) {
   if @beliefs.has(:singer) { return }
   for at, earlier in @heard {
+    invariant not @beliefs.has(:singer)
+
     // This spares the claims of `hear` a long search.
     invariant every belief in old @beliefs {
       @beliefs.has(belief)
@@ -318,6 +325,16 @@ pub fn Crow.go_out(edit self, target: Venture?) -> List<Attempt> {
       and every belief in attempt.venture.beliefs { @beliefs.has(belief) }
   }
 
+  claim every belief in @beliefs { ventures.has_acted_on(ventures_of(@attempts), belief) }
+
+  // Her ventures and their order are the same whatever he does, and he meddles in just the one.
+  claim result == (old self).prospects(target) and ventures_of(result) == (old self).plans()
+  claim every attempt in result { attempt.is_meddled == (attempt.venture == target) }
+
+  // She finds him out when a song is a fiasco, if he has rigged one by the end of that afternoon.
+  claim @has_found_out
+    == (old @has_found_out or (has_rigged_a_song(@attempts) and has_failed_a_song(result)))
+
   outing = @prospects(target)
   if @would_find_out(outing) {
     @has_found_out = true
@@ -326,12 +343,36 @@ pub fn Crow.go_out(edit self, target: Venture?) -> List<Attempt> {
     @suspicion = min(@suspicion + suspicion_from_spoiling, most_suspicion)
   }
 
+  spec earlier = ventures_of(@attempts)
   @attempts.extend(outing)
+  prove ventures_of(@attempts) == earlier + ventures_of(outing)
   outing
+}
+
+// These two follow the guide's words, and are written apart from the code's own helpers.
+spec fn has_rigged_a_song(all: [Attempt]) -> Bool {
+  any attempt in all {
+    attempt.venture.beliefs.has(:singer) and attempt.is_meddled and attempt.venture.happiness <= 0
+  }
+}
+
+spec fn has_failed_a_song(outing: [Attempt]) -> Bool {
+  any attempt in outing {
+    attempt.venture.beliefs.has(:singer) and attempt.happiness() <= 0
+  }
 }
 
 // The triumphs that the fox can offer as evidence.
 pub fn Crow.feats(self) -> List<Venture> {
+  claim every venture: Venture {
+    result.has(venture)
+      == (venture is not :encore | :by_request and any attempt in @attempts {
+        attempt.venture == venture
+          and attempt.happiness() > 0
+          and not (@has_found_out and attempt.is_meddled)
+      })
+  }
+
   ventures_of(
     @attempts.filter(
       attempt => attempt.is_proof(@has_found_out) and not attempt.venture.is_encore()

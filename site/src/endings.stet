@@ -1,6 +1,6 @@
 // How a week is summed up.
 import json { Json }
-import ./attempts
+import ./attempts { Attempt }
 import ./crow { Crow }
 import ./week { Week }
 
@@ -25,10 +25,12 @@ pub type Song = unsung | fiasco | triumph | hired | exposed
 
 pub fn song_of(singer: Crow) -> Song {
   if singer.has_found_out { return :exposed }
-  songs = singer.attempts.filter(attempt => attempt.venture.is_song())
-  if songs.is_empty() { return :unsung }
-  if songs.all(song => song.is_rigged()) { return :hired }
-  if attempts.has_sung_well(songs) { :triumph } else { :fiasco }
+  if not singer.attempts.any(attempt => attempt.venture.is_song()) { return :unsung }
+  if singer.attempts.all(attempt => attempt.is_rigged() or not attempt.venture.is_song()) {
+    return :hired
+  }
+
+  if attempts.has_sung_well(singer.attempts) { :triumph } else { :fiasco }
 }
 
 const cheeses_to_be_fed = 5
@@ -40,6 +42,22 @@ pub fn ending_of(story: Week) -> Ending {
   claim if story.phase == :over {
     (result is :duet | :unsinkable | :aesop | :captive_audience | :hired_nightingale | :found_out)
       == story.crow.beliefs.has(:singer)
+  }
+
+  // Two of them outrank the rest, and The Double Act takes a ballad that was left alone.
+  spec all = story.crow.attempts
+  spec is_all_rigged = (any attempt in all { attempt.venture.is_song() })
+    and every attempt in all { not attempt.venture.is_song() or attempt.is_rigged() }
+  claim (result == :found_out) == story.crow.has_found_out
+  claim (result == :hired_nightingale) == (is_all_rigged and not story.crow.has_found_out)
+  claim if result == :duet { all.has(Attempt { venture: :comic_song, is_meddled: false }) }
+
+  prove if story.phase == :over and story.crow.beliefs.has(:singer) {
+    any venture in attempts.ventures_of(all) { venture.is_song() }
+  }
+
+  prove if story.phase == :over and story.crow.beliefs.has(:singer) {
+    any attempt in all { attempt.venture.is_song() }
   }
 
   tally = week.tally(story.chapters())

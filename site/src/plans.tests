@@ -1,6 +1,9 @@
 import test_tabs { BrowserTab, css, open_tab }
 import ./flattery { meddle_in, up_to_the_opera }
+import ./foxes
+import ./model { Model }
 import ./playing { open_with_save, say, skip_to, text_of }
+import ./week { Move }
 
 with test_tabs
 
@@ -166,4 +169,41 @@ test "a rigged song wins no cheese, and the plans say so" {
   expect text_of(tab, ".cheese-news")
     == "She eats the Red Leicester herself. You pay the nightingale with the Edam."
   expect text_of(tab, ".spent span") == "Tue | Wed" and text_of(tab, ".hers span") == "Thu"
+}
+
+// Gives whether the model allows a choice, and whether she then finds the fox out.
+fn outcome_of(wood: Model, choice: Move) -> (Bool, Bool) {
+  var after = copy wood
+  after.play(choice)
+  (wood.allows(choice), after.is_found_out and not wood.is_found_out)
+}
+
+test "at any meddler's noon, just the choices that get him found out carry the warning" {
+  set_time_limit(120s)
+  tab = open_tab("/")
+  var tried = Set<List<(Bool, Bool)>>()
+  for seed in 0..600 {
+    moves = foxes.week_meddled_by(u64(seed))
+    var wood = Model {}
+    for at, move in moves {
+      wood.play(move)
+      if wood.phase != :noon { continue }
+      choices = [Move.let_her_go] + wood.plans().map(deed => Move.meddle(deed.venture))
+      outcomes = choices.map(choice => outcome_of(wood, choice))
+      if tried.has(outcomes) { continue }
+      tried.add(outcomes)
+
+      skip_to(tab, moves[..=at])
+      expect tab.count(css(".choice")) == choices.size
+      for place, (is_allowed, is_found_out) in outcomes {
+        row = if place == 0 { ".plans header" } else { ".plans li:nth-child({place})" }
+        expect (tab.count(css("{row} .warning")) == 1) == is_found_out
+        expect tab.is_disabled(css("{row} button")) == not is_allowed
+        expect (tab.count(css("{row} .obstacle")) == 1) == not is_allowed
+      }
+    }
+  }
+
+  // The warning has been seen on watching alone, and on meddling alone.
+  expect tried.has([(true, true), (true, false)]) and tried.has([(true, false), (true, true)])
 }

@@ -66,6 +66,12 @@ pub fn is_spent(chapters: [Chapter], day: Day) -> Bool {
 
 // The days whose cheeses the fox has won and still holds, the earliest first.
 pub fn larder(chapters: [Chapter]) -> List<Day> {
+  claim every day: Day {
+    result.has(day)
+      == ((any chapter in chapters { chapter.day == day and chapter.is_cheese_won() })
+        and every chapter in chapters { chapter.spent != day })
+  }
+
   chapters
     .filter(chapter => chapter.is_cheese_won() and not is_spent(chapters, chapter.day))
     .map(chapter => chapter.day)
@@ -121,6 +127,13 @@ pub type Week {
       any attempt in @crow.attempts { attempt.venture == venture and attempt.happiness() > 0 }
     }
   }
+  // He meddles at most once an afternoon, and never spends a cheese that he doesn't hold.
+  claim every at, chapter in @past { Int(chapter.day) == at and is_fair(@past[..at], chapter) }
+  claim is_fair(@past, @today)
+  // The fable says that she found him out exactly when she did.
+  claim @crow.has_found_out
+    == (@today.is_found_out or any chapter in @past { chapter.is_found_out })
+  claim if @phase is :morning | :noon { not @today.is_found_out }
   claim if @phase == :over { @today.day == :sunday }
   // The fable is only ever added to.
   claim every method {
@@ -134,6 +147,22 @@ spec fn remarks_in(past: [Chapter], today: Chapter) -> [Remark] {
 
 spec fn attempts_in(past: [Chapter], today: Chapter) -> [Attempt] {
   past.flat_map(chapter => chapter.attempts) + today.attempts
+}
+
+// No two attempts are meddled in. Rigging always costs a cheese, and nothing else does. It's one
+// that he won on an earlier day or that fell this morning, and he hasn't spent it before.
+spec fn is_fair(earlier: [Chapter], chapter: Chapter) -> Bool {
+  (every later in 0..chapter.attempts.size {
+    every sooner in 0..later {
+      not (chapter.attempts[sooner].is_meddled and chapter.attempts[later].is_meddled)
+    }
+  })
+    and (chapter.spent is not none) == (any attempt in chapter.attempts { attempt.is_rigged() })
+    and if chapter.spent is some(day) {
+      (every other in earlier { other.spent != day })
+        and ((day == chapter.day and chapter.is_cheese_dropped())
+          or any other in earlier { other.day == day and other.is_cheese_won() })
+    }
 }
 
 // She objects to exactly the compliments that contradict an earlier one, whatever she made of that.
@@ -211,6 +240,24 @@ pub fn Week.allows(self, move: Move) -> Bool {
             and not @is_bursting_to_sing())))
   }
 
+  // He can meddle in any of her plans, unless she's on her guard or he can't pay.
+  claim if move is :meddle(target) {
+    result
+      == (@phase == :noon
+        and @crow.plans().has(target)
+        and @crow.suspicion < 2
+        and not @crow.has_found_out
+        and (target.happiness > 0 or larder(@chapters()).size > 0))
+  }
+
+  // Once she has found him out, he can cite only a triumph that he had no hand in.
+  claim if result
+      and @crow.has_found_out
+      and move is :flatter(said)
+      and said.evidence is :feat(venture) {
+    venture.happiness > 0 and @crow.attempts.has(Attempt { venture })
+  }
+
   match move {
     :flatter(compliment) => match compliment.evidence {
       :feat(venture) => @is_listening() and @crow.feats().has(venture)
@@ -255,6 +302,18 @@ pub fn Week.play(edit self, move: Move) -> Bool {
       else => @crow.suspicion == old @crow.suspicion
     }
   }
+
+  // It costs nothing to look at her plans.
+  claim if @phase == :noon {
+    @crow == old @crow and @today == old @today and @past == old @past
+  }
+
+  // The afternoon goes just as its forecast said, and she finds him out exactly when that warned of
+  // it.
+  spec is_choice = (old self).allows(move) and (move is :let_her_go | :meddle(_))
+  spec foreseen = (old self).forecast(if move is :meddle(target) { some(target) } else { none })
+  claim if is_choice { @today == foreseen }
+  claim (@crow.has_found_out != old @crow.has_found_out) == (is_choice and foreseen.is_found_out)
 
   if not @allows(move) { return false }
   match move {
@@ -307,6 +366,12 @@ pub fn Week.forecast(self, target: Venture?) -> Chapter {
 }
 
 fn Week.spend_afternoon(edit self, target: Venture?) {
+  proved require @phase is :morning | :noon
+  proved require if target is some(venture) { @obstacle_to(venture) is none }
+
+  spec foreseen = @forecast(target)
+  prove if foreseen.spent is some(day) { larder(@chapters()).has(day) }
+  prove is_fair(@past, foreseen)
   @today = @forecast(target)
   _ = @crow.go_out(target)
   @phase = :afternoon
