@@ -250,6 +250,10 @@ pub fn Week.allows(self, move: Move) -> Bool {
         and (target.happiness > 0 or larder(@chapters()).size > 0))
   }
 
+  claim if move is :flatter(said) and said.evidence is :feat(venture) {
+    result == (@is_listening() and @crow.feats().has(venture))
+  }
+
   // Once she has found him out, he can cite only a triumph that he had no hand in.
   claim if result
       and @crow.has_found_out
@@ -367,7 +371,13 @@ pub fn Week.forecast(self, target: Venture?) -> Chapter {
 
 fn Week.spend_afternoon(edit self, target: Venture?) {
   proved require @phase is :morning | :noon
-  proved require if target is some(venture) { @obstacle_to(venture) is none }
+  proved require if target is some(venture) { @allows(:meddle(venture)) }
+  claim @phase == :afternoon and @today == (old self).forecast(target)
+  claim @crow.suspicion == match target {
+    _ if @crow.has_found_out != old @crow.has_found_out => 3
+    some(venture) if venture.is_triumph() => old @crow.suspicion + 2
+    else => old @crow.suspicion
+  }
 
   spec foreseen = @forecast(target)
   prove if foreseen.spent is some(day) { larder(@chapters()).has(day) }
