@@ -54,7 +54,8 @@ These are proved, for any moves in any order, from Monday morning to Sunday nigh
   those things or a neighbor of one, so she never skips a rung.
 - **Your credit is what the ? button says:** the neighbors that she accepts, plus that compliment's
   comparison and evidence, less her suspicion. Suspicion starts at 0, stops at 3, and moves only with
-  a verdict or a night, by the amounts given there. You can't cite a triumph that she hasn't had.
+  a verdict, a night, a spoiled venture or her finding you out, by the amounts given there. You can't
+  cite a triumph that she hasn't had.
 - **She never believes that she can sing without believing seven smaller things,** and with seven
   it's no longer too soon. The four that she knows from the start don't count.
 - **Each new belief brings its neighbors at least a point nearer.** After she accepts a compliment,
@@ -76,8 +77,22 @@ These are proved, for any moves in any order, from Monday morning to Sunday nigh
   accepted that. One that she neither believes nor has seen proved is marked "ruled out" exactly
   then, however near or far it is, and no other quality ever is. Whatever its mark, a ruled-out
   quality gets no hearts and no threads, and her feathers bristle at every comparison and evidence.
-- The week can always go on to its end, and its moral is one of the four about song exactly when
-  she believes that she can sing.
+- **You meddle at most once an afternoon, and never spend a cheese that you don't hold.** Every rigged
+  venture costs one, and nothing else does. It was won on an earlier day or fell that morning, and
+  is never spent twice. At noon you may meddle in any of her plans, exactly when her suspicion is
+  under 2, she hasn't found you out, and you have a cheese if it takes one.
+- **Meddling changes how one venture goes,** to the happiness, peace and cheese given above. Her
+  ventures and their order are those of her plans, and each of the others keeps its own effects.
+  Looking at her plans changes nothing. Adding up the score is only tested.
+- **She finds you out exactly when the forecast for your choice said so,** which is in the first
+  afternoon with a failed song by whose end you have rigged one. It happens once, and takes no
+  belief. The page draws its warning from that forecast, and the drawing is only tested.
+- **After that, nothing rigged is proof or evidence,** and every honest triumph still is. Before it,
+  every triumph is proof, rigged or not. A spoiled venture never is, and an encore is never evidence.
+- The week can always go on to its end, and its moral is one of the six about song exactly when
+  she believes that she can sing. It's The Fox Found Out exactly when she found you out, and
+  otherwise The Hired Nightingale exactly when she sang and every song was rigged. The Double Act
+  takes an unspoiled Ballad.
 - The notebook, which is what's saved, takes a move exactly when it's allowed and was meant for the
   week that's there. Starting over erases only the week that it was meant for. Neither loses a
   moral, and any list of moves replays in order, without a panic.
@@ -94,21 +109,25 @@ These are proved, for any moves in any order, from Monday morning to Sunday nigh
 
 ### What's only tested
 
-- The ladder's layout, pleasure, when the cheese falls, which venture she picks, that you may cite
-  each triumph but an encore, the score, and which moral you get. These are compared, move by move,
-  with a plain model of the whole game in site/src/model.tests. The simulated foxes who play both
-  bring about all 32 ventures and all eight endings.
+- The ladder's layout, pleasure, when the cheese falls, which venture she picks, that it's the
+  latest cheese that's spent, the score, with what finding you out costs her, and which of the other
+  eight morals you get. These are compared, move by move, with a plain model of the whole game in
+  site/src/model.tests. The simulated foxes who play both bring about all 32 ventures, watched and
+  meddled in, and all ten endings.
 - The totals in endings.tests, which that model works out again on every run. It shares no code with
   the rules, but its tables were copied from theirs. So it catches a slip, and can't say that a
   number was well chosen. To retune the game, change both.
 - Saving, reloading, two tabs at once, a tab that has fallen behind, a damaged save and its notice,
   and that Sunday night's moral goes into the book.
-- That a saved week replays to the same verdicts, ventures, score and ending as when it was played.
-  A save holds only the moves, so this lasts for as long as the model's rules aren't changed.
+- That a saved week replays to the same verdicts, ventures, score and ending as when it was played,
+  including one from before there was meddling. A save holds only the moves, so this lasts for as long as the model's rules aren't changed.
 - What the page shows, including the ladder's marks, the line that names an opposite, the beliefs
-  that it names for each of the 32 ventures, and the facts in the closing summary.
+  that it names for each of the 32 ventures, the plans with their prices, warnings and reasons, the
+  spent cheeses, that the score and the ladder keep pace with the telling, and the facts in the
+  closing summary.
 - That a double click does just what one click does, on each button that moves the story on.
-- That her feathers, her verdict and the keyboard's place stay in sight, in eleven sizes of window.
+- That her feathers, her verdict, her plans and the keyboard's place stay in sight, in eleven sizes
+  of window, and that the ladder's key fits at 1366 by 768.
 
 Most of the prose and the drawings have only been read and looked at. No rule is left to a check at
 run time.
@@ -138,19 +157,28 @@ run time.
   browser's storage. A tab that was already open carries on with the week that it has.
 - In a window that's too short to keep her in view, the finished compliment describes her feathers.
 - A reload in the afternoon tells that afternoon again from its first venture.
+- A rigged encore proves that she's a singer, as By Request does. It only can't be cited.
+- A day has one cheese, so the plans mark only the first venture that would win it, and none if it
+  fell that morning. If your meddling would change how that goes, the choice says so.
+- The accomplice's cheese is picked at noon, so it's never one that the same afternoon wins. It
+  shows as spent when the rigged venture is told.
+- The plans appear even when you can only watch. They open with the keyboard on their heading, so
+  that one Enter too many chooses nothing.
 
 ## The code
 
 It's all in site/src.
 
-- **Rules,** with no vars or views: qualities, compliments, crow, hints, ventures, week, endings
-  and notebook.
+- **Rules,** with no vars or views: qualities, compliments, crow, hints, ventures, attempts,
+  week, endings and notebook.
 - **State:** game.
-- **Prose:** words, thoughts and tales.
-- **The page:** app, masthead, guide, ladder, morning, composer, bubble, afternoon, epilogue,
-  fable, questions and onward.
-- **The picture:** scene, staging, audience, regalia, keepsakes and the `_picture` files.
+- **Prose:** words, thoughts, tales and meddled_tales.
+- **The page:** app, masthead, guide, ladder, morning, composer, bubble, plans, afternoon,
+  epilogue, fable, questions and onward.
+- **The picture:** scene, staging, audience, regalia, keepsakes, accomplices and the `_picture`
+  files.
 
 It uses Stet's look, icons, dialogs and tooltips. It leaves out combobox, because the choices are
 few and have to be seen side by side; toasts, because her reactions and the notice of a damaged save
-have to stay until the next move; and zoomable, because the story moves the camera.
+have to stay until the next move; zoomable, because the story moves the camera; and data_table,
+because her plans are a list of four at most, whose order mustn't be sorted or filtered.
