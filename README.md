@@ -16,6 +16,29 @@ button gives the arithmetic, and the browser keeps your week.
 
 It's written in Stet, whose pages are experimental. It has been tried only in Chromium.
 
+## A question for the owner
+
+Should you be able to own up when she believes that she can sing, and just seven smaller things? The
+ticket on owning up doesn't except this, but it would leave her a singer with six, and she never
+believes that she can sing without seven. That rule was kept: she won't hear it, and the page says
+why. Persuade her of one more thing, and she will.
+
+## Owning up
+
+Pick a quality that she believes, and you can **Own up**, with no comparison or evidence. You admit
+that she isn't that, and she stops believing it. The ladder, her finery and her plans follow, and her
+suspicion falls by 2, stopping at 0.
+
+- It uses one of the morning's three compliments. You can do it once a morning, on any day, while
+  she's still listening. A morning in which you only owned up isn't a silent one.
+- It isn't a contradiction, gives no pleasure, and leaves the score and her past ventures alone.
+- She won't hear it of anything that she has seen proved, of "a singer", or of any belief while she
+  thinks that she can sing and has only seven smaller ones. The page says why, and nothing is used up.
+- You may praise that quality again, and she weighs it like any new claim. It brings no second
+  venture if she has already acted on it. Its opposite stays ruled out.
+
+A week without owning up plays as it did before you could, and so does every week that was saved then.
+
 ## Meddling
 
 After the morning, if she has any ventures, you see her plans in order. You choose once: just watch,
@@ -23,9 +46,9 @@ or meddle in one. Her ventures and their order stay the same. Each choice shows 
 if she'll find you out that afternoon. A reload neither reopens the morning nor undoes your choice.
 
 - **Rig a fiasco,** and it's a triumph, with happiness +2 and peace −1 in place of its own. It wins
-  no cheese. It proves its beliefs, and can be cited unless it's an encore. Your accomplice takes the
-  latest cheese that you already hold, counting one that fell this morning. The score and the morals
-  count only those left.
+  no cheese. It proves its beliefs, even if it's an encore, and can be cited unless it is one. Your
+  accomplice takes the latest cheese that you already hold, counting one that fell this morning. The
+  score and the morals count only those left.
 - **Spoil a triumph,** and it's a fiasco, with happiness −2 and peace +1 in place of its own. She
   cries out, so today's cheese is yours if it wasn't already. It proves nothing and can't be cited.
   Her suspicion rises by 2.
@@ -41,8 +64,9 @@ if she'll find you out that afternoon. A reload neither reopens the morning nor 
   Nightingale, if she sang and every song was rigged. For the other morals, and for By Request in
   place of The Encore, only an unspoiled Ballad of the Fox counts as singing well.
 
-The score and the ladder change only as each thing is told. A week of only watching plays as it did
-before there was any meddling, and so does every week that was saved then.
+The score and the ladder change only as each thing is told, and on a laptop the score stays in sight
+for the whole of the telling. A week of only watching plays as it did before there was any meddling,
+and so does every week that was saved then.
 
 ## The rules that it keeps
 
@@ -157,7 +181,9 @@ run time.
   browser's storage. A tab that was already open carries on with the week that it has.
 - In a window that's too short to keep her in view, the finished compliment describes her feathers.
 - A reload in the afternoon tells that afternoon again from its first venture.
-- A rigged encore proves that she's a singer, as By Request does. It only can't be cited.
+- Once she has found you out, you can own up to a belief that only a rigged venture had proved.
+- Owning up unsays no compliment, so a fib that you told for that belief is still used, and can still
+  be contradicted.
 - A day has one cheese, so the plans mark only the first venture that would win it, and none if it
   fell that morning. If your meddling would change how that goes, the choice says so.
 - The accomplice's cheese is picked at noon, so it's never one that the same afternoon wins. It
