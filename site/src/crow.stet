@@ -7,6 +7,7 @@ import ./ventures { Venture }
 pub const beliefs_before_song = 7
 pub const most_suspicion = 3
 pub const suspicion_from_spoiling = 2
+pub const calm_from_owning_up = 2
 
 pub type Suspicion = Int where 0 <= it <= most_suspicion
 
@@ -26,9 +27,10 @@ pub type Crow {
   claim every a in @beliefs {
     every b in @beliefs { opposite_of(a) != b }
   }
-  // What she has proved in public, she never stops believing.
+  // What she has proved in public, she believes for as long as the proof stands.
   claim every attempt in @attempts {
-    not attempt.is_triumph() or every belief in attempt.venture.beliefs { @beliefs.has(belief) }
+    not attempt.is_proof(@has_found_out)
+      or every belief in attempt.venture.beliefs { @beliefs.has(belief) }
   }
   // Nor does she get over having sung, however it went.
   claim every attempt in @attempts { not attempt.venture.is_song() or @beliefs.has(:singer) }
@@ -42,12 +44,13 @@ pub type Crow {
   claim every pub method { @has_found_out or not old @has_found_out }
   // What she knew from the start takes no believing.
   claim every belief in @beliefs { belief.rung > 0 }
-  // Nothing but a compliment changes what she remembers or believes, so a night takes neither.
-  claim every pub method except [hear] { @heard == old @heard and @beliefs == old @beliefs }
+  // Only the fox's words change what she believes, and owning up unsays no compliment.
+  claim every pub method except [hear] { @heard == old @heard }
+  claim every pub method except [hear, hear_confession] { @beliefs == old @beliefs }
   claim every pub method except [go_out] {
     @attempts == old @attempts and @has_found_out == old @has_found_out
   }
-  claim every pub method except [hear, sleep] {
+  claim every pub method except [hear, hear_confession, sleep] {
     @suspicion == old @suspicion or any attempt in @attempts { attempt.is_meddled }
   }
 
@@ -240,7 +243,7 @@ pub fn Crow.hear(edit self, compliment: Compliment) -> Verdict {
     quality.rung <= 1 or any belief in old @beliefs { belief.rung >= quality.rung - 1 }
   }
 
-  // Only an accepted claim adds a belief, and only a contradiction takes one away.
+  // A compliment adds a belief only if she accepts it, and takes one only if it's a contradiction.
   claim every belief in @beliefs {
     (old @beliefs).has(belief) or (belief == quality and result == :persuaded)
   }
@@ -299,6 +302,28 @@ fn Crow.doubt_what_clashes_with(edit self, compliment: Compliment) {
     if @has_seen_proved(earlier.quality) { continue }
     if compliment.contradicts(earlier) { @beliefs.swap_remove(earlier.quality) }
   }
+}
+
+// Why she won't be told that she isn't something. Her song rests on seven smaller beliefs, so with
+// only seven she can spare none.
+pub type Conviction = song | seen_proved | song_rests_on_it
+
+pub fn Crow.conviction_about(self, quality: Quality) -> Conviction? {
+  if quality == :singer { return :song }
+  if @has_seen_proved(quality) { return :seen_proved }
+  if @beliefs.has(:singer) and @smaller_beliefs() <= beliefs_before_song {
+    return :song_rests_on_it
+  }
+
+  none
+}
+
+// The fox admits that she isn't something that she believes she is.
+pub fn Crow.hear_confession(edit self, quality: Quality) {
+  proved require @beliefs.has(quality) and @conviction_about(quality) is none
+
+  @beliefs.swap_remove(quality)
+  @suspicion = max(@suspicion - calm_from_owning_up, 0)
 }
 
 pub fn Crow.plans(self) -> List<Venture> {

@@ -108,3 +108,33 @@ test "a denied fib takes every belief that it was told for, and no other" {
     == :contradicts(fibbing(:glossy, :loathe_cheese))
   expect crow.beliefs == Set.of([Quality.well_spoken, :careful])
 }
+
+test "a confession takes one belief and two points of suspicion, and unsays nothing" {
+  (refusals, left) = each((0, 0), (1, 0), (2, 0), (3, 1))
+  var crow = believing([:glossy, :dainty])
+  for _ in 0..refusals { expect crow.hear(plain(:wise)) == :too_far }
+  crow.hear_confession(:dainty)
+  expect crow.beliefs == Set.of([Quality.glossy]) and crow.suspicion == left
+  expect crow.plans() == [:parade]
+  expect crow.judge(plain(:mighty)) == :contradicts(plain(:dainty))
+}
+
+test "she is sure of what she has seen proved, but not of what went badly" {
+  var crow = believing([:careful, :glossy, :dainty])
+  expect crow.conviction_about(:careful) is none
+  _ = crow.go_out(none)
+  expect crow.conviction_about(:careful) == :seen_proved
+  expect crow.conviction_about(:inky) == :seen_proved
+  expect crow.conviction_about(:dainty) is none
+}
+
+test "a singer can spare an eighth smaller belief, but not a seventh, and never her song" {
+  var crow = believing([:well_spoken, :merry, :eloquent, :musical, :radiant, :glossy, :careful])
+  expect crow.conviction_about(:glossy) is none
+  expect crow.hear(fibbing(:singer, :only_i_notice)) == :persuaded
+  expect crow.conviction_about(:glossy) == :song_rests_on_it
+  expect crow.hear(plain(:dainty)) == :persuaded
+  expect crow.conviction_about(:singer) == :song and crow.conviction_about(:glossy) is none
+  crow.hear_confession(:glossy)
+  expect crow.conviction_about(:dainty) == :song_rests_on_it
+}
