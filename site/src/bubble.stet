@@ -1,14 +1,19 @@
 // What the fox can read in her feathers before he speaks, and in her face afterward.
 import ./game
 import ./thoughts
-import ./week { Remark }
+import ./qualities { Quality }
+import ./week { Praise }
+import ./words
 
 pub view Bubble() {
   <div id="bubble" class="bubble" role="status">
     if game.feathers is some(feathers) {
       <p class="tell">{thoughts.described(feathers)}</p>
     } else if game.story.today.remarks.last() is some(remark) {
-      <Reaction remark={remark}/>
+      match remark {
+        :praise(praise) => <Reaction praise={praise}/>
+        :confession(quality) => <Disillusion quality={quality}/>
+      }
     } else if game.today.day == :monday {
       <p class="tell">
         <b>"You are the fox."</b>
@@ -21,10 +26,17 @@ pub view Bubble() {
   </div>
 }
 
-view Reaction(remark: Remark) {
-  <p class="verdict" class.accepted={remark.verdict.is_accepted()}>
-    {thoughts.heading_for(remark.verdict)}
+view Reaction(praise: Praise) {
+  <p class="verdict" class.accepted={praise.verdict.is_accepted()}>
+    {thoughts.heading_for(praise.verdict)}
   </p>
-  <p class="thought">{thoughts.thought_on(remark, game.is_found_out)}</p>
-  <p class="reckoning">{thoughts.reckoning(remark)}</p>
+  <p class="thought">{thoughts.thought_on(praise, game.is_found_out)}</p>
+  <p class="reckoning">{thoughts.reckoning(praise)}</p>
+}
+
+view Disillusion(quality: Quality) {
+  <p class="verdict accepted">{thoughts.heading_for_confession}</p>
+  <p class="confessed">{words.confessed(quality)}</p>
+  <p class="thought">{thoughts.on_confession(quality)}</p>
+  <p class="reckoning">{thoughts.beliefs_lost([quality])}</p>
 }

@@ -1,9 +1,10 @@
 // The whole fable so far, which is also the fox's record of what he has told her.
 import ./afternoon { Discovery, Report, cheese_news, outcome_of }
 import ./game
+import ./qualities { Quality }
 import ./tales { tale_of }
 import ./thoughts
-import ./week { Chapter, Remark }
+import ./week { Chapter, Praise }
 import ./words
 
 pub view Fable() {
@@ -25,7 +26,12 @@ view Day(chapter: Chapter) {
   <article>
     <h3>{chapter.day.title} <small>{chapter.day.cheese}</small></h3>
     <div>
-      for i, remark in chapter.remarks key i { <Exchange remark={remark}/> }
+      for i, remark in chapter.remarks key i {
+        match remark {
+          :praise(praise) => <Exchange praise={praise}/>
+          :confession(quality) => <Confession quality={quality}/>
+        }
+      }
       if chapter.remarks.is_empty() {
         <p class="quiet">
           if @can_speak { "You have yet to speak." } else { "You said nothing." }
@@ -50,14 +56,24 @@ view Day(chapter: Chapter) {
   </article>
 }
 
-view Exchange(remark: Remark) {
+view Exchange(praise: Praise) {
   <div class="exchange">
-    <p class="said">{words.spoken(remark.compliment)}</p>
+    <p class="said">{words.spoken(praise.compliment)}</p>
     <p class="outcome">
-      <b class={if remark.verdict.is_accepted() { "gain" } else { "loss" }}>
-        "{thoughts.heading_for(remark.verdict)}."
+      <b class={if praise.verdict.is_accepted() { "gain" } else { "loss" }}>
+        "{thoughts.heading_for(praise.verdict)}."
       </b>
-      " {thoughts.reckoning(remark)}"
+      " {thoughts.reckoning(praise)}"
+    </p>
+  </div>
+}
+
+view Confession(quality: Quality) {
+  <div class="exchange">
+    <p class="said">{words.confessed(quality)}</p>
+    <p class="outcome">
+      <b class="gain">"{thoughts.heading_for_confession}."</b>
+      " She thinks, “{thoughts.on_confession(quality)}” {thoughts.beliefs_lost([quality])}"
     </p>
   </div>
 }

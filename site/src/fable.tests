@@ -1,5 +1,6 @@
 import test_tabs { css, open_tab }
-import ./playing { say, text_of }
+import ./flattery { plain }
+import ./playing { say, skip_to, text_of }
 
 with test_tabs
 
@@ -35,4 +36,23 @@ test "the fable and the score keep pace with the telling" {
     == "She eats the Cheddar herself. | You flattered the Edam out of her beak."
   expect text_of(tab, ".hers span") == "Mon" and text_of(tab, ".yours span") == "Tue"
   expect tab.count(css(".to_come")) == 5
+}
+
+test "the bubble and the fable give a confession, her reaction and what she no longer believes" {
+  tab = open_tab("/")
+  skip_to(tab, [:flatter(plain(:well_spoken)), :own_up(:well_spoken)])
+  expect tab.texts(css(".bubble p")) == [
+    "You own up",
+    "“Madam, I flattered you. You are not well-spoken.”",
+    "Not well-spoken. So that is why they say pardon.",
+    "She no longer believes that she is well-spoken.",
+  ]
+  expect tab.count(css(".crow.crestfallen")) == 1
+
+  say(tab, "glossy", "hen", "Sun on her wing")
+  expect text_of(tab, ".outcome b") == "She believes it. | You own up. | She believes it."
+  expect tab.texts(css(".exchange"))[1]
+    == "“Madam, I flattered you. You are not well-spoken.” "
+      + "You own up. She thinks, “Not well-spoken. So that is why they say pardon.” "
+      + "She no longer believes that she is well-spoken."
 }

@@ -17,7 +17,7 @@ fn Aim.liking_for(self, compliment: Compliment) -> Int {
 }
 
 // He keeps off some qualities, and thinks of up to `patience` compliments before he pays one.
-data Fox { rng: random.Rng, subjects: List<Quality>, patience: Int, aim: Aim, meddles: Bool }
+data Fox { rng: random.Rng, subjects: List<Quality>, patience: Int, aim: Aim, meddles: Bool, repents: Bool }
 
 // Gives a whole week's moves, with some among them that aren't allowed. This fox never stops at
 // noon, so his weeks are like those that were saved before there was any meddling.
@@ -25,12 +25,15 @@ pub fn week_played_by(seed: u64) -> List<Move> { play_a_week(seed, meddles: fals
 
 pub fn week_meddled_by(seed: u64) -> List<Move> { play_a_week(seed, meddles: true) }
 
+// This one meddles, and owns up too.
+pub fn week_repented_by(seed: u64) -> List<Move> { play_a_week(seed, meddles: true, repents: true) }
+
 pub fn weeks_of_both_breeds() -> List<List<Move>> {
   List.filled_by(600, seed => week_played_by(u64(seed)))
     + List.filled_by(600, seed => week_meddled_by(u64(seed)))
 }
 
-fn play_a_week(seed: u64, meddles: Bool = false) -> List<Move> {
+fn play_a_week(seed: u64, meddles: Bool = false, repents: Bool = false) -> List<Move> {
   var rng = random.new(seed)
   is_honest = rng.below(4) == 0
   subjects = Quality.all.filter(quality => {
@@ -39,7 +42,8 @@ fn play_a_week(seed: u64, meddles: Bool = false) -> List<Move> {
 
   patience = pick(edit rng, [10, 100, 400])
   aim = pick(edit rng, Aim.all)
-  var fox = Fox { rng, subjects, patience, aim, meddles }, wood = Model {}, moves = List<Move>()
+  var fox = Fox { rng, subjects, patience, aim, meddles, repents }
+  var wood = Model {}, moves = List<Move>()
   while wood.phase != :over {
     move = fox.next_move(wood)
     wood.play(move)
@@ -51,6 +55,10 @@ fn play_a_week(seed: u64, meddles: Bool = false) -> List<Move> {
 
 fn Fox.next_move(edit self, wood: Model) -> Move {
   if wood.phase == :noon { return @choose_at_noon(wood) }
+  if @repents and @rng.below(5) == 0 {
+    return :own_up(pick(edit @rng, wood.believed + [pick(edit @rng, Quality.all)]))
+  }
+
   stop: Move = if @meddles { :end_morning } else { :let_her_go }
   var idea = @think_of_one(wood)
 

@@ -129,6 +129,7 @@ pub data Model {
   phase: Phase = :morning,
   said: List<Compliment> = [],
   said_today: Int = 0,
+  has_owned_up_today: Bool = false,
   hearts: Int = 0,
   believed: List<Quality> = [],
   suspicion: Int = 0,
@@ -156,6 +157,7 @@ pub fn Model.has_sung_well(self) -> Bool {
 pub fn Model.allows(self, move: Move) -> Bool {
   match move {
     :flatter(compliment) => @will_hear(compliment)
+    :own_up(quality) => @is_attending() and @would_give_up(quality)
     :end_morning => @phase == :morning
     :let_her_go => @phase == :morning or @phase == :noon
     :meddle(target) => @phase == :noon
@@ -166,9 +168,18 @@ pub fn Model.allows(self, move: Move) -> Bool {
   }
 }
 
-fn Model.will_hear(self, compliment: Compliment) -> Bool {
+fn Model.is_attending(self) -> Bool {
   if @phase != :morning or @said_today == 3 or @days_with_cheese.has(@day) { return false }
-  if @believed.has(:singer) and not @has_tried(:singer) { return false }
+  not @believed.has(:singer) or @has_tried(:singer)
+}
+
+fn Model.would_give_up(self, quality: Quality) -> Bool {
+  if @has_owned_up_today or quality == :singer or @mark(quality) != "believed" { return false }
+  not @believed.has(:singer) or @believed.count(left => left != :singer and left != quality) >= 7
+}
+
+fn Model.will_hear(self, compliment: Compliment) -> Bool {
+  if not @is_attending() { return false }
   :feat(cited) = compliment.evidence else return true
   @citable().has(cited)
 }
@@ -248,6 +259,12 @@ pub fn Model.play(edit self, move: Move) {
   if not @allows(move) { return }
   match move {
     :flatter(compliment) => @listen(compliment)
+    :own_up(quality) => {
+      @believed.retain(belief => belief != quality)
+      @suspicion -= 2
+      @said_today += 1
+      @has_owned_up_today = true
+    }
     :end_morning => @phase = if @plans().is_empty() { :afternoon } else { :noon }
     :let_her_go => @spend_afternoon(none)
     :meddle(target) => @spend_afternoon(target)
@@ -256,6 +273,7 @@ pub fn Model.play(edit self, move: Move) {
       @day += 1
       @phase = :morning
       @said_today = 0
+      @has_owned_up_today = false
       @hearts = 0
       @suspicion -= 1
     }

@@ -60,17 +60,15 @@ pub fn morning_mood(today: Chapter, feathers: Feathers?) -> Mood {
     :fluffed => :pleased
     :wavering => :wavering
     :bristling => :bristling
-    none => if was_rebuffed(today) {
-      :bristling
-    } else if today.remarks.is_empty() {
-      :calm
-    } else {
-      :pleased
+    none => match today.remarks.last() {
+      none => :calm
+      some(:confession(_)) => :crestfallen
+      some(:praise(_)) => if was_rebuffed(today) { :bristling } else { :pleased }
     }
   }
 }
 
 pub fn was_rebuffed(today: Chapter) -> Bool {
-  latest = today.remarks.last() else return false
+  some(:praise(latest)) = today.remarks.last() else return false
   not latest.verdict.is_accepted()
 }

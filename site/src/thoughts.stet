@@ -4,7 +4,7 @@ import ./compliments { Compliment }
 import ./crow { Feathers, Verdict, Weighing }
 import ./qualities { Quality }
 import ./tales
-import ./week { Remark, Week }
+import ./week { Praise, Week }
 import ./words
 
 pub table described(feathers: Feathers) -> Str {
@@ -55,18 +55,18 @@ fn on_meddling(attempt: Attempt) -> Text {
   }
 }
 
-pub fn thought_on(remark: Remark, has_found_out: Bool) -> Text {
-  name = words.name_of(remark.compliment.quality)
-  footing = words.name_of(remark.weighing.footing)
-  match remark.verdict {
-    :persuaded => "Well, I am {footing}. {on_believing(remark.compliment.quality)}"
+pub fn thought_on(praise: Praise, has_found_out: Bool) -> Text {
+  name = words.name_of(praise.compliment.quality)
+  footing = words.name_of(praise.weighing.footing)
+  match praise.verdict {
+    :persuaded => "Well, I am {footing}. {on_believing(praise.compliment.quality)}"
     :reassured if has_found_out =>
       "I know that I am {name}. So he can tell the truth, when he tries."
     :reassured => "I know that I am {name}. At least he is honest."
-    :too_far if remark.weighing.stretch == 0 => "I am {name}, but that is no way to prove it."
+    :too_far if praise.weighing.stretch == 0 => "I am {name}, but that is no way to prove it."
     :too_far => "I am {footing}, I grant him. But {name}? What is he after?"
     :too_soon => "A singer? Me? I should have to be a good many other things first."
-    :contradicts(earlier) => objection(remark.compliment, earlier)
+    :contradicts(earlier) => objection(praise.compliment, earlier)
   }
 }
 
@@ -101,6 +101,35 @@ table on_believing(quality: Quality) -> Str {
   :singer                                 => "And I can sing. I can SING! They must all be told."
 }
 
+pub const heading_for_confession = "You own up"
+
+pub fn on_confession(quality: Quality) -> Text {
+  "Not {words.name_of(quality)}. {on_letting_go(quality)}"
+}
+
+// She never hears a confession about the bottom rung or the top one.
+table on_letting_go(quality: Quality) -> Str {
+  :inky or :loud or :sharp_eyed or :hardy or :singer => ""
+  :glossy      => "Then I can come in out of the rain."
+  :well_spoken => "So that is why they say pardon."
+  :careful     => "Then I have been very lucky."
+  :daring      => "It was only hunger, after all."
+  :dainty      => "I owe the twigs an apology."
+  :merry       => "Then what is that noise?"
+  :clever      => "I should have worked that out."
+  :mighty      => "It is rather a small cheese."
+  :graceful    => "Then why do they stare? Oh."
+  :eloquent    => "I don't know what to say."
+  :solemn      => "Black just happens to suit me."
+  :generous    => "Good. He may stop looking."
+  :regal       => "We are, I am, a little relieved."
+  :musical     => "The others were in tune, then."
+  :wise        => "A wise bird would have known."
+  :humble      => "And I was so proud of it."
+  :radiant     => "It must have been the moon."
+  :inspired    => "It may have been the cheese."
+}
+
 pub table heading_for(verdict: Verdict) -> Str {
   :persuaded      => "She believes it"
   :reassured      => "She is reassured"
@@ -110,14 +139,18 @@ pub table heading_for(verdict: Verdict) -> Str {
 }
 
 // Shows how she reached her verdict, so that the fox can do better next time.
-pub fn reckoning(remark: Remark) -> Text {
-  match remark.verdict {
+pub fn reckoning(praise: Praise) -> Text {
+  match praise.verdict {
     :too_soon => "She has to believe {crow.beliefs_before_song} smaller things first."
-    :contradicts(_) if remark.shaken.is_empty() =>
+    :contradicts(_) if praise.shaken.is_empty() =>
       "It shakes none of her beliefs, but she won't forget it."
-    :contradicts(_) => "She no longer believes that she is {words.listed(remark.shaken)}."
-    else => arithmetic(remark.weighing)
+    :contradicts(_) => beliefs_lost(praise.shaken)
+    else => arithmetic(praise.weighing)
   }
+}
+
+pub fn beliefs_lost(lost: [Quality]) -> Text {
+  "She no longer believes that she is {words.listed(lost)}."
 }
 
 fn arithmetic(weighing: Weighing) -> Text {

@@ -2,7 +2,7 @@
 import json { Json }
 import ./attempts { Attempt, ventures_of }
 import ./compliments { Comparison, Compliment }
-import ./crow { Crow, Verdict, Weighing }
+import ./crow { Conviction, Crow, Verdict, Weighing }
 import ./qualities { Quality }
 import ./ventures { Venture }
 
@@ -21,7 +21,7 @@ pub table Day | title: Str  | cheese: Str     | grip: Int {
 }
 
 // A compliment and what came of it. `shaken` has the beliefs that it cost her.
-pub data Remark {
+pub data Praise {
   compliment: Compliment,
   weighing: Weighing,
   verdict: Verdict,
@@ -33,9 +33,16 @@ pub fn pleasure_from(quality: Quality, comparison: Comparison, is_news: Bool) ->
   if is_news { comparison.effect_on(quality).thrill } else { 1 }
 }
 
-pub fn Remark.pleasure(self) -> Int {
+pub fn Praise.pleasure(self) -> Int {
   if not @verdict.is_accepted() { return 0 }
   pleasure_from(@compliment.quality, @compliment.comparison, @verdict == :persuaded)
+}
+
+// Each of these uses up one of the morning's compliments.
+pub type Remark = praise(Praise) | confession(Quality)
+
+pub fn praise_in(remarks: [Remark]) -> List<Praise> {
+  remarks.filter_map(remark => if remark is :praise(praise) { some(praise) } else { none })
 }
 
 // `spent` is the day whose cheese paid for rigging one of the attempts. `is_found_out` is true
@@ -48,7 +55,9 @@ pub data Chapter {
   is_found_out: Bool = false,
 }
 
-pub fn Chapter.pleasure(self) -> Int { @remarks.sum(remark => remark.pleasure()) }
+pub fn Chapter.pleasure(self) -> Int { praise_in(@remarks).sum(praise => praise.pleasure()) }
+
+pub fn Chapter.has_confession(self) -> Bool { @remarks.any(remark => remark is :confession(_)) }
 
 pub fn Chapter.is_cheese_dropped(self) -> Bool { @pleasure() >= @day.grip }
 
@@ -97,7 +106,13 @@ pub type Phase = morning | noon | afternoon | over
 
 // To let her go is just to watch. Weeks that were saved before there was a noon do that straight
 // from the morning.
-pub type Move = flatter(Compliment) | end_morning | let_her_go | meddle(Venture) | sleep
+pub type Move =
+  | flatter(Compliment)
+  | own_up(Quality)
+  | end_morning
+  | let_her_go
+  | meddle(Venture)
+  | sleep
 
 pub Move is Json
 
@@ -117,10 +132,10 @@ pub type Week {
   // By the end of any afternoon, she has acted on everything that she believes.
   claim (@phase is :morning | :noon and not @today.remarks.is_empty())
     or every belief in @crow.beliefs { ventures.has_acted_on(ventures_of(@crow.attempts), belief) }
-  // She remembers all that the fable says was said and done since Monday, and nothing else.
-  claim @crow.heard == remarks_in(@past, @today).map(remark => remark.compliment)
+  // She remembers every compliment and venture that the fable has since Monday, and no other.
+  claim @crow.heard == praise_in(remarks_in(@past, @today)).map(praise => praise.compliment)
   claim @crow.attempts == attempts_in(@past, @today)
-  claim notices_every_contradiction(remarks_in(@past, @today))
+  claim notices_every_contradiction(praise_in(remarks_in(@past, @today)))
   // The fox never gets credit for a triumph that she hasn't had.
   claim every said in @crow.heard {
     if said.evidence is :feat(venture) {
@@ -166,7 +181,7 @@ spec fn is_fair(earlier: [Chapter], chapter: Chapter) -> Bool {
 }
 
 // She objects to exactly the compliments that contradict an earlier one, whatever she made of that.
-spec fn notices_every_contradiction(remarks: [Remark]) -> Bool {
+spec fn notices_every_contradiction(remarks: [Praise]) -> Bool {
   every later in 0..remarks.size {
     (remarks[later].verdict is :contradicts(_)) == any earlier in 0..later {
       remarks[later].compliment.contradicts(remarks[earlier].compliment)
@@ -229,6 +244,14 @@ pub fn Week.obstacle_to(self, target: Venture) -> Obstacle? {
   none
 }
 
+pub type Hindrance = conviction(Conviction) | once_already
+
+// What stops the fox from owning up to something that she holds, while she's listening.
+pub fn Week.hindrance_to(self, quality: Quality) -> Hindrance? {
+  if @crow.conviction_about(quality) is some(conviction) { return :conviction(conviction) }
+  if @today.has_confession() { :once_already } else { none }
+}
+
 pub fn Week.allows(self, move: Move) -> Bool {
   // She always hears the morning's first compliment, and up to three unless something happens.
   claim if move is :flatter(compliment) and compliment.evidence is not :feat(_) {
@@ -267,6 +290,7 @@ pub fn Week.allows(self, move: Move) -> Bool {
       :feat(venture) => @is_listening() and @crow.feats().has(venture)
       else => @is_listening()
     }
+    :own_up(quality) => @is_listening() and @crow.holds(quality) and @hindrance_to(quality) is none
     :end_morning => @phase == :morning
     :let_her_go => @phase is :morning | :noon
     :meddle(target) =>
@@ -293,6 +317,7 @@ pub fn Week.play(edit self, move: Move) -> Bool {
   // She hears each compliment just as it was paid, and hears nothing else.
   claim match move {
     :flatter(compliment) if result => @crow.heard == old @crow.heard + [compliment]
+    :own_up(_) if result => @crow.heard == old @crow.heard
     else => @crow.heard == old @crow.heard and @crow.beliefs == old @crow.beliefs
   }
 
@@ -300,6 +325,7 @@ pub fn Week.play(edit self, move: Move) -> Bool {
   claim if result {
     match move {
       :flatter(compliment) => @crow == crow.after_hearing(old @crow, compliment)
+      :own_up(_) => @crow.suspicion == max(old @crow.suspicion - 2, 0)
       :sleep if @phase == :morning => @crow.suspicion == max(old @crow.suspicion - 1, 0)
       _ if @crow.has_found_out != old @crow.has_found_out => @crow.suspicion == 3
       :meddle(target) if target.is_triumph() => @crow.suspicion == old @crow.suspicion + 2
@@ -322,6 +348,7 @@ pub fn Week.play(edit self, move: Move) -> Bool {
   if not @allows(move) { return false }
   match move {
     :flatter(compliment) => @flatter(compliment)
+    :own_up(quality) => @own_up(quality)
     :end_morning if not @crow.plans().is_empty() => @phase = :noon
     :end_morning | :let_her_go => @spend_afternoon(none)
     :meddle(target) => @spend_afternoon(target)
@@ -336,7 +363,7 @@ fn Week.flatter(edit self, compliment: Compliment) {
   claim @crow.heard == old @crow.heard + [compliment]
 
   // The fable records her own weighing and verdict, and just the beliefs that she lost.
-  claim @today.remarks.last() is some(remark)
+  claim @today.remarks.last() is some(:praise(remark))
     and remark.compliment == compliment
     and remark.weighing == (old @crow).weigh(compliment)
     and remark.verdict == (old @crow).judge(compliment)
@@ -354,7 +381,14 @@ fn Week.flatter(edit self, compliment: Compliment) {
     shaken.has(quality) == (held.has(quality) and not @crow.holds(quality))
   }
 
-  @today.remarks.push(Remark { compliment, weighing, verdict, shaken })
+  @today.remarks.push(:praise(Praise { compliment, weighing, verdict, shaken }))
+}
+
+fn Week.own_up(edit self, quality: Quality) {
+  proved require @allows(:own_up(quality))
+
+  @crow.hear_confession(quality)
+  @today.remarks.push(:confession(quality))
 }
 
 // Today's chapter as it will stand if the fox meddles in `target`, or with none, just watches.

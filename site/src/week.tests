@@ -71,7 +71,7 @@ test "a remark records the beliefs that it cost her" {
     :flatter(fibbing(:glossy, :loathe_cheese)),
     :flatter(fibbing(:well_spoken, :adore_cheese)),
   ])
-  expect week.today.remarks.map(remark => remark.shaken) == [[], [:glossy]]
+  expect praise_in(week.today.remarks).map(praise => praise.shaken) == [[], [:glossy]]
 }
 
 test "on Sunday she remembers what she refused on Monday" {
@@ -81,7 +81,7 @@ test "on Sunday she remembers what she refused on Monday" {
 
   expect week.today.day == :sunday and week.crow.beliefs.is_empty()
   expect week.play(:flatter(each(plain(:regal), fibbing(:glossy, :adore_cheese))))
-  expect week.today.remarks.map(remark => remark.verdict) == [:contradicts(refused)]
+  expect praise_in(week.today.remarks).map(praise => praise.verdict) == [:contradicts(refused)]
 }
 
 test "the week ends on Sunday night" {
@@ -105,7 +105,7 @@ test "the chapters record all that she heard and did" (mornings: List<List<Compl
   }
 
   remarks = week.chapters().flat_map(chapter => chapter.remarks)
-  expect remarks.map(remark => remark.compliment) == week.crow.heard
+  expect praise_in(remarks).map(praise => praise.compliment) == week.crow.heard
   expect week.chapters().flat_map(chapter => chapter.attempts) == week.crow.attempts
 }
 
@@ -119,6 +119,8 @@ fn play_beside_the_model(moves: [Move]) -> Week {
       expect week.crow.judge(compliment) == expected.verdict(compliment)
     }
 
+    expect Quality.all.filter(quality => week.allows(:own_up(quality)))
+      == Quality.all.filter(quality => expected.allows(:own_up(quality)))
     if week.phase == :noon {
       expect week.crow.plans() == expected.plans().map(deed => deed.venture)
       expect Venture.all.filter(target => week.allows(:meddle(target)))
@@ -159,6 +161,33 @@ test "any fox's week goes as the model says" (seed: u64) {
 
 test "any meddler's week goes as the model says" (seed: u64) {
   _ = play_beside_the_model(foxes.week_meddled_by(seed))
+}
+
+test "any penitent's week goes as the model says" (seed: u64) {
+  _ = play_beside_the_model(foxes.week_repented_by(seed))
+}
+
+test "between them, the penitents own up to all that can be, and meet every hindrance" {
+  set_time_limit(120s)
+  var confessed = Set<Quality>(), met = Set<Hindrance>()
+  for seed in 0..300 {
+    moves = foxes.week_repented_by(u64(seed))
+    _ = play_beside_the_model(moves)
+    var week = Week()
+    for move in moves {
+      is_played = week.play(move)
+      :own_up(quality) = move else continue
+      if is_played {
+        confessed.add(quality)
+      } else if week.hindrance_to(quality) is some(hindrance) {
+        met.add(hindrance)
+      }
+    }
+  }
+
+  expect Quality.all.filter(quality => not confessed.has(quality))
+    == [:inky, :loud, :sharp_eyed, :hardy, :singer]
+  expect met.size == Conviction.all.size + 1
 }
 
 test "between them, the meddlers meddle in every venture and earn every moral" {
@@ -234,4 +263,21 @@ test "a spoiled ballad isn't asked for again, but a spoiled By Request is" {
   expect play_beside_the_model(ballad + meddle_in(:comic_song)).crow.plans() == [:encore]
   expect play_beside_the_model(ballad + watch + meddle_in(:by_request)).crow.plans()
     == [:by_request]
+}
+
+test "the fox can own up only while she's listening" {
+  (moves, is_allowed) = each(
+    (monday[..1].list(), true),
+    (monday, false),
+    (monday[..1] + [:flatter(plain(:inky)), :flatter(plain(:wise))], false),
+    (monday[..1] + [:end_morning], false),
+  )
+  expect play_beside_the_model(moves).allows(:own_up(:glossy)) == is_allowed
+}
+
+test "once she has found him out, he can own up to what only rigging had proved" {
+  rigged = up_to_the_opera + meddle_in(:opera) + [:flatter(plain(:graceful))]
+  expect replay(rigged).hindrance_to(:musical) == :conviction(:seen_proved)
+  week = play_beside_the_model(rigged + watch + [:own_up(:musical)])
+  expect week.crow.has_found_out and not week.crow.holds(:musical) and week.crow.suspicion == 0
 }

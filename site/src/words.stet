@@ -109,6 +109,10 @@ pub fn spoken(compliment: Compliment) -> Text {
     + "{testimony_of(compliment.evidence)}”"
 }
 
+pub fn confessed(quality: Quality) -> Text {
+  "“Madam, I flattered you. You are not {name_of(quality)}.”"
+}
+
 pub fn listed(several: [Quality]) -> Text {
   names = several.map(quality => name_of(quality))
   if names.size < 2 { return names.join("") }
