@@ -27,3 +27,7 @@ h1 { margin: 0 auto 0 0; font-size: 1.75rem; font-style: italic; letter-spacing:
   .tally { gap: 0 }
   .tally dd { font-size: 1.1rem }
 }
+
+@media (max-width: 22rem) {
+  .cheeseboard li { padding-inline: 0.15rem }
+}
