@@ -1,21 +1,34 @@
-// Where the fox finishes a compliment and says it.
+// Where the fox finishes a compliment and says it, or takes one back.
 import icons { Icon }
 import ./compliments { Comparison, Evidence, Fib }
 import ./game
 import ./hints
-import ./qualities { Theme }
+import ./owning_up { OwningUp }
+import ./qualities { Quality, Theme }
 import ./thoughts
 import ./words
 
-// The next compliment starts at the ladder, so the keyboard goes back there. But if the window
-// hasn't room for both, her verdict is the one to show.
 fn speak() {
   game.say_it()
+  turn_to_her()
+}
+
+fn own_up(quality: Quality) {
+  game.own_up(quality)
+  turn_to_her()
+}
+
+// The next compliment starts at the ladder, so the keyboard goes back there. But if the window
+// hasn't room for both, her verdict is the one to show.
+fn turn_to_her() {
   if game.story.is_listening() { Window.focus("ladder") }
   Window.scroll_into_view("bubble")
 }
 
 pub view Composer() {
+  if game.quality is some(quality) and game.story.crow.holds(quality) {
+    <OwningUp quality={quality} on.press={own_up(quality)}/>
+  }
   <form on.submit={speak()}>
     <Comparisons/>
     <Evidences/>

@@ -67,6 +67,7 @@ pub fn say_it() {
   if @draft is some(compliment) { play(:flatter(compliment)) }
 }
 
+pub fn own_up(regretted: Quality) { play(:own_up(regretted)) }
 pub fn end_morning() { play(:end_morning) }
 pub fn let_her_go() { play(:let_her_go) }
 pub fn meddle(target: Venture) { play(:meddle(target)) }

@@ -69,6 +69,8 @@ const ways_to_save: List<(List<Move>, List<Text>)> = [
   ([], ["daring", "hen", "Last winter", "Say it"]),
   ([], ["Say no more today", "Say nothing"]),
   (cheese_won[..1], ["Say no more today"]),
+  (cheese_won[..1], ["glossy", "Own up"]),
+  (cheese_won[..1] + [:flatter(plain(:daring))], ["glossy", "Own up"]),
   (cheese_won, ["See what she does"]),
   (cheese_won + [:end_morning], ["Just watch"]),
   (cheese_won + [:end_morning], ["Spoil The Promenade"]),

@@ -1,7 +1,7 @@
 // What has to stay in sight, whatever the window's shape.
 import test_tabs { BoundingBox, BrowserTab, css, open_tab }
 import ./flattery { fibbing, meddle_in, plain, up_to_the_opera }
-import ./playing { compose, skip_to }
+import ./playing { compose, say, skip_to }
 import ./week { Move }
 
 with test_tabs
@@ -88,6 +88,20 @@ test "whatever the keyboard reaches is in sight, and clear of the pinned panels"
   press_and_look(tab, "down", 21, height)
   press_and_look(tab, "tab", 3, height)
   press_and_look(tab, "down", 16, height)
+}
+
+test "the keyboard reaches Own up in sight, with its terms, and then her reaction is in sight" {
+  set_time_limit(5m)
+  (width, height) = windows[each(0..windows.size)]
+  tab = open_on_friday(width, height)
+  say(tab, "graceful", "hen", "Sun on her wing")
+  tab.press_in("graceful", "space")
+  press_and_look(tab, "tab", 2, height)
+  expect tab.is_focused("Own up") and not tab.overflows_horizontally(css("html"))
+  expect is_on_screen(tab.bounding_box(css("#terms-of-owning-up")), height)
+  tab.press("enter")
+  expect tab.has_text(css(".bubble"), "You are not graceful.")
+  expect is_on_screen(tab.bounding_box(css(".bubble")), height)
 }
 
 test "at 1366 by 768 the whole of the ladder's key is in sight, whatever the line above it says" {
