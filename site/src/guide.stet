@@ -98,6 +98,7 @@ view Rules() {
       "told for, even one that also had true evidence, unless a triumph has proved it or she thinks "
       "that she can sing."
     </dd>
+    <OwningUpRules/>
     <dt>"Get the cheese"</dt>
     <dd>
       "Fill her hearts in one morning and she opens her beak. Some of her ventures get you the cheese too."
@@ -108,6 +109,30 @@ view Rules() {
     </dd>
     <MeddlingRules/>
   </dl>
+}
+
+view OwningUpRules() {
+  <dt>"Own up"</dt>
+  <dd>
+    "Pick a quality that she believes, and you can admit that she isn't that, with no comparison or "
+    "evidence. She stops believing it, and her suspicion falls by {crow.calm_from_owning_up}, "
+    "stopping at 0."
+    <ul>
+      <li>
+        "It uses one of the morning's compliments, and you can do it once a morning, while she's "
+        "still listening. It isn't a contradiction, gives no pleasure, and leaves the score and her "
+        "past ventures alone."
+      </li>
+      <li>
+        "She won't hear it of anything that she has seen proved, or of “a singer”. Nor will a singer "
+        "give up any of her last {crow.beliefs_before_song} smaller beliefs."
+      </li>
+      <li>
+        "You may praise that quality again, and she weighs it like any new claim. It brings no second "
+        "venture if she has already acted on it. Its opposite stays ruled out."
+      </li>
+    </ul>
+  </dd>
 }
 
 view MeddlingRules() {

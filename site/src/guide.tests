@@ -53,6 +53,20 @@ test "the rules give the price of meddling, and what it is to be found out" {
   }
 }
 
+test "the rules say what owning up does, and when she won't hear it" {
+  tab = open_tab("/")
+  tab.click("How to flatter")
+  for phrase in [
+    "She stops believing it, and her suspicion falls by 2, stopping at 0.",
+    "you can do it once a morning",
+    "She won't hear it of anything that she has seen proved, or of “a singer”.",
+    "any of her last 7 smaller beliefs",
+    "Its opposite stays ruled out.",
+  ] {
+    expect tab.has_text(css("dialog"), phrase)
+  }
+}
+
 test "starting over asks first" {
   tab = open_tab("/")
   say(tab, "glossy", "hen", "Sun on her wing")
