@@ -4,12 +4,12 @@ import ./game
 import ./guide
 import ./onward { Onward }
 import ./questions
-import ./week
 
 pub view Epilogue() {
   live ending = ending_of(game.story)
   live remarks = game.chapters.flat_map(chapter => chapter.remarks)
-  live has_doubted = week.praise_in(@remarks).any(praise => not praise.verdict.is_accepted())
+  live has_doubted =
+    @remarks.any(remark => not (remark is :praise(praise) and praise.verdict.is_accepted()))
   live rigged = game.attempts.count(attempt => attempt.is_rigged())
   live spoiled = game.attempts.count(attempt => attempt.is_spoiled())
 

@@ -110,6 +110,24 @@ test "a crow who has caught the fox out isn't said to believe every word" {
   expect not tab.has_text(css(".summary"), "She still believes every word.")
 }
 
+test "nor is a crow to whom he has owned up" {
+  has_owned_up = each(false, true)
+  tab = open_tab("/")
+  for quality in ["glossy", "dainty", "graceful"] { say(tab, quality, "hen", "Sun on her wing") }
+  finish_the_day(tab)
+  say(tab, "regal", "hen", "Sun on her wing")
+  say(tab, "musical", "hen", "Her morning call")
+  finish_the_day(tab)
+  if has_owned_up {
+    tab.click("regal")
+    tab.click("Own up")
+  }
+
+  for _ in 0..5 { finish_the_day(tab) }
+  expect tab.has_text(css(".summary"), "She keeps to the inside of the oak now.")
+  expect tab.has_text(css(".summary"), "She still believes every word.") == not has_owned_up
+}
+
 // The things that a summary can state as fact, and whether each is so of the week.
 fn facts_about(moves: [Move]) -> List<(Text, Bool)> {
   var wood = Model {}, has_doubted = false
