@@ -21,7 +21,7 @@ fn fate_on(day: Day) -> Fate {
 }
 
 pub view Masthead() {
-  <header>
+  <header class.telling={game.story.phase == :afternoon}>
     <h1>"A Ladder of Compliments"</h1>
     <ol class="cheeseboard" aria-label="The week's cheeses">
       for day in Day.all { <Platter day={day}/> }

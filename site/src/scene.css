@@ -36,3 +36,8 @@
   /* When it's scrolled into view, so is the score above it. */
   .scene { scroll-margin-top: 18rem }
 }
+
+/* If there's room for the score, the picture and the telling, they come into view together. */
+@media (width > 54rem) and (min-height: 46rem) {
+  .scene.afternoon { scroll-margin-top: 18rem }
+}

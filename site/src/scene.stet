@@ -60,7 +60,7 @@ pub view Scene() {
   // it. At noon her plans matter more.
   task come_into_view {
     run while not game.story.is_listening() and game.story.phase != :noon
-    restart on game.attempt
+    restart on game.attempt, game.story.phase
 
     await next_draw()
     Window.scroll_into_view("scene")

@@ -1,7 +1,7 @@
 // What has to stay in sight, whatever the window's shape.
 import test_tabs { BoundingBox, BrowserTab, css, open_tab }
 import ./flattery { fibbing, meddle_in, plain, up_to_the_opera }
-import ./playing { compose, say, skip_to }
+import ./playing { compose, say, skip_to, text_of }
 import ./week { Move }
 
 with test_tabs
@@ -139,4 +139,73 @@ test "a double click opens her plans and no more, and the keyboard reaches each 
   expect tab.is_focused("Rig The Encore")
   tab.press("space")
   expect tab.is_focused("And then…") and is_on_screen(tab.bounding_box(css(".crow")), height)
+}
+
+// It mustn't hide the top of the picture either.
+fn expect_score_in_sight(tab: BrowserTab, height: Int) {
+  score = tab.bounding_box(css(".tally"))
+  expect is_on_screen(score, height) and not score.overlaps(tab.bounding_box(css(".scene")))
+}
+
+// Goes through the rest of the day, and gives the titles that were told.
+fn watch_the_score(tab: BrowserTab, height: Int, choice: Str = "Just watch") -> List<Text> {
+  for label in ["Say no more today", "Say nothing", "See what she does", choice] {
+    if tab.is_visible(label) { tab.click(label) }
+  }
+
+  var titles = List<Text>()
+  while tab.count(css(".scene.afternoon")) == 1 {
+    expect_score_in_sight(tab, height)
+    titles.push(text_of(tab, ".passage h2"))
+    tab.click(css(".passage button"))
+  }
+
+  titles
+}
+
+test "at 1366 by 768 the score is in sight at every venture of the week" {
+  set_time_limit(5m)
+  tab = open_tab("/")
+  tab.resize(1366, 768)
+  say(tab, "glossy", "peacock", "Sun on her wing")
+  say(tab, "careful", "phoenix", "You're my first crow")
+  expect watch_the_score(tab, 768) == ["The Promenade", "The Inspection"]
+  say(tab, "merry", "magpie", "Only I admire you")
+  say(tab, "eloquent", "hen", "Her morning call")
+  say(tab, "musical", "hen", "Her morning call")
+  expect watch_the_score(tab, 768).size == 3
+  say(tab, "radiant", "hen", "The Promenade")
+  say(tab, "wise", "phoenix", "The Inspection")
+  say(tab, "a singer", "hen", "The Address to the Rooks")
+  expect watch_the_score(tab, 768).size == 3
+  say(tab, "graceful", "hen", "Sun on her wing")
+  say(tab, "regal", "hen", "Sun on her wing")
+  tab.click("regal")
+  tab.click("Own up")
+  expect watch_the_score(tab, 768) == ["Swan Lake", "The Encore"]
+  for _ in 0..3 { expect watch_the_score(tab, 768) == ["The Encore"] }
+}
+
+test "the score comes back for a quiet afternoon, a meddled one, and her finding the fox out" {
+  set_time_limit(5m)
+  tab = open_on_friday(1366, 768)
+  for _ in 0..3 { say(tab, "inky", "hen", "Sun on her wing") }
+  tab.scroll_by(css(".desk"), 0.0, 200.0)
+  expect watch_the_score(tab, 768) == ["Nothing happens"]
+
+  skip_to(tab, four_plans)
+  expect watch_the_score(tab, 768, choice: "Rig The Encore").size == 4
+  expect watch_the_score(tab, 768) == ["The Encore", "The Bird in the Bush"]
+}
+
+test "on a laptop the score stays in sight of a reader who scrolls or reloads in the afternoon" {
+  set_time_limit(5m)
+  height = each(768, 650)
+  tab = open_on_friday(1366, height)
+  skip_to(tab, four_plans + [:let_her_go])
+  tab.scroll_by(css(".desk"), 0.0, 500.0)
+  for round in 0..2 {
+    if round > 0 { tab.reload() }
+    expect is_on_screen(tab.bounding_box(css(".tally")), height)
+  }
 }
