@@ -17,7 +17,14 @@ fn Aim.liking_for(self, compliment: Compliment) -> Int {
 }
 
 // He keeps off some qualities, and thinks of up to `patience` compliments before he pays one.
-data Fox { rng: random.Rng, subjects: List<Quality>, patience: Int, aim: Aim, meddles: Bool, repents: Bool }
+data Fox {
+  rng: random.Rng,
+  subjects: List<Quality>,
+  patience: Int,
+  aim: Aim,
+  meddles: Bool,
+  repents: Bool,
+}
 
 // Gives a whole week's moves, with some among them that aren't allowed. This fox never stops at
 // noon, so his weeks are like those that were saved before there was any meddling.

@@ -133,15 +133,18 @@ pub type Week {
   claim (@phase is :morning | :noon and not @today.remarks.is_empty())
     or every belief in @crow.beliefs { ventures.has_acted_on(ventures_of(@crow.attempts), belief) }
   // She remembers every compliment and venture that the fable has since Monday, and no other.
-  claim @crow.heard == praise_in(remarks_in(@past, @today)).map(praise => praise.compliment)
+  claim @crow.heard == all_praise_in(@past, @today).map(praise => praise.compliment)
   claim @crow.attempts == attempts_in(@past, @today)
-  claim notices_every_contradiction(praise_in(remarks_in(@past, @today)))
+  claim notices_every_contradiction(all_praise_in(@past, @today))
   // The fox never gets credit for a triumph that she hasn't had.
   claim every said in @crow.heard {
     if said.evidence is :feat(venture) {
       any attempt in @crow.attempts { attempt.venture == venture and attempt.happiness() > 0 }
     }
   }
+  // He owns up at most once a morning.
+  claim every chapter in @past { confessions_in(chapter) <= 1 }
+  claim confessions_in(@today) <= 1
   // He meddles at most once an afternoon, and never spends a cheese that he doesn't hold.
   claim every at, chapter in @past { Int(chapter.day) == at and is_fair(@past[..at], chapter) }
   claim is_fair(@past, @today)
@@ -160,8 +163,16 @@ spec fn remarks_in(past: [Chapter], today: Chapter) -> [Remark] {
   past.flat_map(chapter => chapter.remarks) + today.remarks
 }
 
+spec fn all_praise_in(past: [Chapter], today: Chapter) -> [Praise] {
+  past.flat_map(chapter => praise_in(chapter.remarks)) + praise_in(today.remarks)
+}
+
 spec fn attempts_in(past: [Chapter], today: Chapter) -> [Attempt] {
   past.flat_map(chapter => chapter.attempts) + today.attempts
+}
+
+spec fn confessions_in(chapter: Chapter) -> Int {
+  chapter.remarks.count(remark => remark is :confession(_))
 }
 
 // No two attempts are meddled in. Rigging always costs a cheese, and nothing else does. It's one
@@ -248,6 +259,9 @@ pub type Hindrance = conviction(Conviction) | once_already
 
 // What stops the fox from owning up to something that she holds, while she's listening.
 pub fn Week.hindrance_to(self, quality: Quality) -> Hindrance? {
+  claim if result is some(:conviction(held)) { @crow.conviction_about(quality) == held }
+  claim if result == :once_already { confessions_in(@today) == 1 }
+
   if @crow.conviction_about(quality) is some(conviction) { return :conviction(conviction) }
   if @today.has_confession() { :once_already } else { none }
 }
@@ -261,6 +275,22 @@ pub fn Week.allows(self, move: Move) -> Bool {
           or (@today.remarks.size < 3
             and not @today.is_cheese_dropped()
             and not @is_bursting_to_sing())))
+  }
+
+  // He can own up to any belief but song that she hasn't seen proved, unless he has already this
+  // morning, or it would leave a singer short of seven. So any refusal has a reason to show.
+  claim if move is :own_up(quality) {
+    result
+      == (@is_listening()
+        and confessions_in(@today) == 0
+        and @crow.beliefs.has(quality)
+        and quality != :singer
+        and not @crow.has_seen_proved(quality)
+        and (not @crow.beliefs.has(:singer) or @crow.beliefs.size > 1 + 7))
+  }
+
+  claim if move is :own_up(quality) and @is_listening() and @crow.holds(quality) {
+    result == (@hindrance_to(quality) is none)
   }
 
   // He can meddle in any of her plans, unless she's on her guard or he can't pay.
@@ -317,7 +347,9 @@ pub fn Week.play(edit self, move: Move) -> Bool {
   // She hears each compliment just as it was paid, and hears nothing else.
   claim match move {
     :flatter(compliment) if result => @crow.heard == old @crow.heard + [compliment]
-    :own_up(_) if result => @crow.heard == old @crow.heard
+    :own_up(quality) if result => @crow.heard == old @crow.heard and every belief: Quality {
+      @crow.beliefs.has(belief) == ((old @crow.beliefs).has(belief) and belief != quality)
+    }
     else => @crow.heard == old @crow.heard and @crow.beliefs == old @crow.beliefs
   }
 
@@ -331,6 +363,22 @@ pub fn Week.play(edit self, move: Move) -> Bool {
       :meddle(target) if target.is_triumph() => @crow.suspicion == old @crow.suspicion + 2
       else => @crow.suspicion == old @crow.suspicion
     }
+  }
+
+  // No move at all costs her song, or anything that she has seen proved.
+  claim every quality: Quality {
+    if (old @crow).has_seen_proved(quality) { @crow.holds(quality) }
+  }
+
+  claim if (old @crow.beliefs).has(:singer) { @crow.beliefs.has(:singer) }
+
+  // Owning up uses one compliment and gives no pleasure, and the rest of the fable is as it was.
+  claim if result and move is :own_up(quality) {
+    @today.remarks == old @today.remarks + [Remark.confession(quality)]
+      and @today == Chapter { ..old @today, remarks: @today.remarks }
+      and @today.pleasure() == (old @today).pleasure()
+      and @past == old @past
+      and @crow.attempts == old @crow.attempts
   }
 
   // It costs nothing to look at her plans.
@@ -372,6 +420,7 @@ fn Week.flatter(edit self, compliment: Compliment) {
         == ((old @crow).beliefs.has(belief) and not @crow.beliefs.has(belief))
     }
 
+  spec earlier = all_praise_in(@past, @today)
   weighing = @crow.weigh(compliment)
   held = Quality.all.filter(quality => @crow.holds(quality))
   prove every quality: Quality { held.has(quality) == @crow.holds(quality) }
@@ -381,7 +430,10 @@ fn Week.flatter(edit self, compliment: Compliment) {
     shaken.has(quality) == (held.has(quality) and not @crow.holds(quality))
   }
 
-  @today.remarks.push(:praise(Praise { compliment, weighing, verdict, shaken }))
+  praise = Praise { compliment, weighing, verdict, shaken }
+  spec expected = earlier + [praise]
+  @today.remarks.push(:praise(praise))
+  prove all_praise_in(@past, @today) == expected
 }
 
 fn Week.own_up(edit self, quality: Quality) {
