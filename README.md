@@ -78,8 +78,8 @@ These are proved, for any moves in any order, from Monday morning to Sunday nigh
   those things or a neighbor of one, so she never skips a rung.
 - **Your credit is what the ? button says:** the neighbors that she accepts, plus that compliment's
   comparison and evidence, less her suspicion. Suspicion starts at 0, stops at 3, and moves only with
-  a verdict, a night, a spoiled venture or her finding you out, by the amounts given there. You can't
-  cite a triumph that she hasn't had.
+  a verdict, a night, your owning up, a spoiled venture or her finding you out, by the amounts given
+  there. You can't cite a triumph that she hasn't had.
 - **She never believes that she can sing without believing seven smaller things,** and with seven
   it's no longer too soon. The four that she knows from the start don't count.
 - **Each new belief brings its neighbors at least a point nearer.** After she accepts a compliment,
@@ -88,9 +88,16 @@ These are proved, for any moves in any order, from Monday morning to Sunday nigh
 - **She notices every direct contradiction, and imagines none.** She remembers every compliment of
   the week, even one that she refused. A direct contradiction is one of four pairs of opposite
   qualities, or one of three pairs of opposite fibs.
-- **Only a contradiction takes a belief away.** It takes exactly those that you praised in the
-  compliments that it contradicts, apart from any that a triumph has proved. It takes none once she
-  thinks that she can sing.
+- **Only a contradiction or your owning up takes a belief away.** A contradiction takes exactly those
+  that you praised in the compliments that it contradicts, apart from any that a triumph has proved.
+  It takes none once she thinks that she can sing.
+- **Owning up takes just the belief that you name.** Neither it nor any other move takes "a singer",
+  or a belief that she has seen proved. It uses one compliment, gives no pleasure, and changes no
+  venture, no cheese and no compliment that she remembers.
+- **You own up at most once a morning.** You may do it for any other belief, exactly when she's
+  listening, you haven't yet that morning, and it wouldn't leave a singer with fewer than seven
+  smaller ones. While she's listening, the rules give a true reason for each belief that's refused.
+  Putting that into words is only tested.
 - She believes only what you've told her, and never a thing and its opposite.
 - **Each venture has at least one belief behind it, and she has all of those beliefs when she
   attempts it.** By the end of an afternoon she has acted on everything that she believes. She
@@ -137,21 +144,22 @@ These are proved, for any moves in any order, from Monday morning to Sunday nigh
   latest cheese that's spent, the score, with what finding you out costs her, and which of the other
   eight morals you get. These are compared, move by move, with a plain model of the whole game in
   site/src/model.tests. The simulated foxes who play both bring about all 32 ventures, watched and
-  meddled in, and all ten endings.
+  meddled in, and all ten endings, and own up to all 18 qualities that they can.
 - The totals in endings.tests, which that model works out again on every run. It shares no code with
   the rules, but its tables were copied from theirs. So it catches a slip, and can't say that a
   number was well chosen. To retune the game, change both.
 - Saving, reloading, two tabs at once, a tab that has fallen behind, a damaged save and its notice,
   and that Sunday night's moral goes into the book.
 - That a saved week replays to the same verdicts, ventures, score and ending as when it was played,
-  including one from before there was meddling. A save holds only the moves, so this lasts for as long as the model's rules aren't changed.
+  including one from before there was meddling or owning up. A save holds only the moves, so this
+  lasts for as long as the model's rules aren't changed.
 - What the page shows, including the ladder's marks, the line that names an opposite, the beliefs
   that it names for each of the 32 ventures, the plans with their prices, warnings and reasons, the
-  spent cheeses, that the score and the ladder keep pace with the telling, and the facts in the
-  closing summary.
+  spent cheeses, that the score and the ladder keep pace with the telling, what the bubble and the
+  fable say when you own up, that such a morning isn't silent, and the facts in the closing summary.
 - That a double click does just what one click does, on each button that moves the story on.
 - That her feathers, her verdict, her plans and the keyboard's place stay in sight, in eleven sizes
-  of window, and that the ladder's key fits at 1366 by 768.
+  of window. At 1366 by 768, that the ladder's key fits and the score is in sight all afternoon.
 
 Most of the prose and the drawings have only been read and looked at. No rule is left to a check at
 run time.
@@ -184,6 +192,9 @@ run time.
 - Once she has found you out, you can own up to a belief that only a rigged venture had proved.
 - Owning up unsays no compliment, so a fib that you told for that belief is still used, and can still
   be contradicted.
+- "Own up" appears above the comparisons for anything that she believes or has seen proved. Once she
+  stops listening no quality can be picked, and the passage that ends the morning says why.
+- The closing summary doesn't say that she believes every word if you have taken one back.
 - A day has one cheese, so the plans mark only the first venture that would win it, and none if it
   fell that morning. If your meddling would change how that goes, the choice says so.
 - The accomplice's cheese is picked at noon, so it's never one that the same afternoon wins. It
@@ -199,8 +210,8 @@ It's all in site/src.
   week, endings and notebook.
 - **State:** game.
 - **Prose:** words, thoughts, tales and meddled_tales.
-- **The page:** app, masthead, guide, ladder, morning, composer, bubble, plans, afternoon,
-  epilogue, fable, questions and onward.
+- **The page:** app, masthead, guide, ladder, morning, composer, owning_up, bubble, plans,
+  afternoon, epilogue, fable, questions and onward.
 - **The picture:** scene, staging, audience, regalia, keepsakes, accomplices and the `_picture`
   files.
 

@@ -467,6 +467,8 @@ fn Week.spend_afternoon(edit self, target: Venture?) {
 
   spec foreseen = @forecast(target)
   prove if foreseen.spent is some(day) { larder(@chapters()).has(day) }
+
+  // So he holds the cheese that he spends, which is what the week's own claim asks.
   prove is_fair(@past, foreseen)
   @today = @forecast(target)
   _ = @crow.go_out(target)
