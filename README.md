@@ -70,81 +70,100 @@ and so does every week that was saved then.
 
 ## The rules that it keeps
 
-These are proved, for any moves in any order, from Monday morning to Sunday night.
+These are proved, for any moves in any order, from Monday morning to Sunday night. "Where the proofs
+stop", below, gives the gaps that they share.
+
+### What she believes
 
 - **She accepts a claim only when it's close enough** to something that she believes or has seen
   proved. She accepts it exactly when your credit covers the distance from the nearest such thing,
-  it contradicts nothing, and it isn't song too soon. However it's dressed up, it has to be one of
-  those things or a neighbor of one, so she never skips a rung.
+  it contradicts nothing, and it isn't "a singer" too soon. However it's dressed up, it has to be one
+  of those things or a neighbor of one, so she never skips a rung.
 - **Your credit is what the ? button says:** the neighbors that she accepts, plus that compliment's
-  comparison and evidence, less her suspicion. Suspicion starts at 0, stops at 3, and moves only with
-  a verdict, a night, your owning up, a spoiled venture or her finding you out, by the amounts given
-  there. You can't cite a triumph that she hasn't had.
+  comparison and evidence, less her suspicion. You can't cite a triumph that she hasn't had.
+- **Her suspicion starts at 0 and stops at 3.** It moves only with a verdict, a night's sleep, your
+  owning up, a spoiled venture or her finding you out, by the amounts that the ? button gives.
 - **She never believes that she can sing without believing seven smaller things,** and with seven
   it's no longer too soon. The four that she knows from the start don't count.
 - **Each new belief brings its neighbors at least a point nearer.** After she accepts a compliment,
   she still accepts any that she would have before, unless the two contradict each other. Neither
   rule covers using the same fib or triumph again, since those wear out.
+- **She believes only what you've told her,** and never a thing and its opposite.
+- **Fluffed feathers mean that she'll accept, unless the compliment denies an earlier fib.**
+  Bristling ones mean that she won't. They waver only when your credit is just enough, or one short.
+
+### Contradictions and owning up
+
 - **She notices every direct contradiction, and imagines none.** She remembers every compliment of
   the week, even one that she refused. A direct contradiction is one of four pairs of opposite
   qualities, or one of three pairs of opposite fibs.
-- **Only a contradiction or your owning up takes a belief away.** A contradiction takes exactly those
-  that you praised in the compliments that it contradicts, apart from any that a triumph has proved.
-  It takes none once she thinks that she can sing.
-- **Owning up takes just the belief that you name.** Neither it nor any other move takes "a singer",
-  or a belief that she has seen proved. It uses one compliment, gives no pleasure, and changes no
-  venture, no cheese and no compliment that she remembers.
-- **You own up at most once a morning.** You may do it for any other belief, exactly when she's
-  listening, you haven't yet that morning, and it wouldn't leave a singer with fewer than seven
-  smaller ones. While she's listening, the rules give a true reason for each belief that's refused.
-  Putting that into words is only tested.
-- She believes only what you've told her, and never a thing and its opposite.
+- **A quality is ruled out for the week once you've praised its opposite,** whether or not she
+  accepted that. It gets no hearts and no threads on the ladder, and her feathers bristle however you
+  put it. It's marked "ruled out" unless she believes it or has seen it proved, and no other quality
+  gets that mark.
+- **Only a contradiction or your owning up takes a belief away.** Neither takes "a singer", or a
+  belief that she has seen proved.
+- **A contradiction takes just the beliefs that you praised in the compliments that it contradicts.**
+  It takes every one of them that isn't proved, or none at all once she thinks that she can sing.
+- **Owning up takes just the belief that you name.** It uses one compliment and gives no pleasure.
+  It changes no past venture, no cheese and no compliment that she remembers.
+- **You own up at most once a morning, and only while she's listening.** Within those limits she
+  hears it of any belief, except "a singer", one that she has seen proved, or one of a singer's last
+  seven smaller beliefs. While she's listening, each refusal has a true reason.
+
+### Ventures and meddling
+
 - **Each venture has at least one belief behind it, and she has all of those beliefs when she
   attempts it.** By the end of an afternoon she has acted on everything that she believes. She
-  repeats nothing but an encore.
-- **Fluffed feathers mean that she'll accept, unless the compliment denies an earlier fib.**
-  Bristling ones mean that she won't. They waver only when your credit is just enough, or one short.
-- **A quality is ruled out for the week once you've praised its opposite,** whether or not she
-  accepted that. One that she neither believes nor has seen proved is marked "ruled out" exactly
-  then, however near or far it is, and no other quality ever is. Whatever its mark, a ruled-out
-  quality gets no hearts and no threads, and her feathers bristle at every comparison and evidence.
-- **You meddle at most once an afternoon, and never spend a cheese that you don't hold.** Every rigged
-  venture costs one, and nothing else does. It was won on an earlier day or fell that morning, and
-  is never spent twice. At noon you may meddle in any of her plans, exactly when her suspicion is
-  under 2, she hasn't found you out, and you have a cheese if it takes one.
-- **Meddling changes how one venture goes,** to the happiness, peace and cheese given above. Her
-  ventures and their order are those of her plans, and each of the others keeps its own effects.
-  Looking at her plans changes nothing. Adding up the score is only tested.
-- **She finds you out exactly when the forecast for your choice said so,** which is in the first
-  afternoon with a failed song by whose end you have rigged one. It happens once, and takes no
-  belief. The page draws its warning from that forecast, and the drawing is only tested.
-- **After that, nothing rigged is proof or evidence,** and every honest triumph still is. Before it,
-  every triumph is proof, rigged or not. A spoiled venture never is, and an encore is never evidence.
-- The week can always go on to its end, and its moral is one of the six about song exactly when
-  she believes that she can sing. It's The Fox Found Out exactly when she found you out, and
-  otherwise The Hired Nightingale exactly when she sang and every song was rigged. The Double Act
-  takes an unspoiled Ballad.
-- The notebook, which is what's saved, takes a move exactly when it's allowed and was meant for the
-  week that's there. Starting over erases only the week that it was meant for. Neither loses a
-  moral, and any list of moves replays in order, without a panic.
-- **No button erases a week unless you've just said yes to a question.** "Start over" and "Begin
-  another week" both ask. What they ask, and that declining changes nothing, is only tested.
+  repeats nothing but the two encores, The Encore and By Request.
+- **You meddle at most once an afternoon.** At noon you may meddle in any of her plans, exactly when
+  her suspicion is under 2, she hasn't found you out, and you have a cheese if it takes one. Looking
+  at her plans changes nothing.
+- **You never spend a cheese that you don't hold.** Every rigged venture costs one, and nothing else
+  does. It was won on an earlier day or fell that morning, and is never spent twice.
+- **Meddling changes how just one venture goes,** to the happiness and peace given under "Meddling".
+  She attempts what she planned, in order, and each of the others keeps its own effects. Whether you
+  end up with that day's cheese is only tested.
+- **She finds you out at the end of the first afternoon in which a song fails, once you've rigged
+  one,** that afternoon or earlier. It happens only once, and takes no belief. The forecast behind
+  the warning on each choice is always right about it.
+- **Every triumph is proof, and can be cited unless it's an encore.** Once she has found you out,
+  that holds only for the honest ones. A spoiled venture is never proof or evidence.
+
+### The week and its save
+
+- **The week can always go on to its end.** Its moral is one of the six about song exactly when she
+  believes that she can sing. It's The Fox Found Out exactly when she found you out, and otherwise
+  The Hired Nightingale exactly when she sang and every song was rigged. The Double Act takes an
+  unspoiled Ballad of the Fox.
+- **A move goes into the save exactly when it's allowed and was meant for the week that's there.**
+  Any list of moves replays in order, without a crash.
+- **Starting over erases only the week that it was meant for, and only after you've said yes to a
+  question.** That goes for "Start over" and "Begin another week" alike. No other button erases a
+  week, but no proof says so.
+- **Neither a move nor starting over loses a moral.** A save that can't be read does lose them all.
 
 ### Where the proofs stop
 
 - They take the ladder's layout and the table of ventures as given. They hold for those distances,
   neighbors, themes and triumphs, and don't say that they're the right ones.
+- They take the game's word for when a cheese is won, by flattery or by a venture, and for when she
+  stops listening. She stops after three compliments, when the cheese falls, or as soon as she first
+  believes that she can sing.
+- They say what you may do at noon, but not that noon comes whenever she has plans.
 - The numbers in the claims were copied from the ? button's text by hand, so change both together.
-- They end at the rules. No claim covers the browser's storage or what the page draws, and only the
-  one about erasing a week covers the buttons. That one relies on Stet's experimental model of a page.
+- They end at the rules. No claim covers the browser's storage, or what the page draws and says, such
+  as its marks, warnings, reasons and questions. Only the rule about saying yes before starting over
+  covers the buttons, and it relies on Stet's experimental model of a page.
 
 ### What's only tested
 
-- The ladder's layout, pleasure, when the cheese falls, which venture she picks, that it's the
-  latest cheese that's spent, the score, with what finding you out costs her, and which of the other
-  eight morals you get. These are compared, move by move, with a plain model of the whole game in
-  site/src/model.tests. The simulated foxes who play both bring about all 32 ventures, watched and
-  meddled in, and all ten endings, and own up to all 18 qualities that they can.
+- The ladder's layout, pleasure, when a cheese is won, when she stops listening, that noon comes,
+  which venture she picks, that it's the latest cheese that's spent, the score, with what finding you
+  out costs her, and which of the other eight morals you get. These are compared, move by move, with
+  a plain model of the whole game in site/src/model.tests. The simulated foxes who play both bring
+  about all 32 ventures, watched and meddled in, and all ten endings, and own up to all 18 qualities
+  that they can.
 - The totals in endings.tests, which that model works out again on every run. It shares no code with
   the rules, but its tables were copied from theirs. So it catches a slip, and can't say that a
   number was well chosen. To retune the game, change both.
@@ -157,6 +176,7 @@ These are proved, for any moves in any order, from Monday morning to Sunday nigh
   that it names for each of the 32 ventures, the plans with their prices, warnings and reasons, the
   spent cheeses, that the score and the ladder keep pace with the telling, what the bubble and the
   fable say when you own up, that such a morning isn't silent, and the facts in the closing summary.
+- What "Start over" and "Begin another week" ask, and that declining changes nothing.
 - That a double click does just what one click does, on each button that moves the story on.
 - That her feathers, her verdict, her plans and the keyboard's place stay in sight, in eleven sizes
   of window. At 1366 by 768, that the ladder's key fits and the score is in sight all afternoon.
