@@ -1,9 +1,13 @@
 // What a damaged save costs, and what the page says about it.
 import json
-import test_tabs { BrowserTab, css }
+import random
+import test_tabs { BrowserTab, css, open_tab }
+import ./endings { Ending }
 import ./flattery { plain }
+import ./foxes
 import ./notebook { Notebook }
 import ./playing { open_with_save, say, text_of }
+import ./week { Move }
 
 with test_tabs
 
@@ -48,4 +52,178 @@ test "a save that's cut off in its first move can't be read at all" {
   expect text_of(tab, ".today span") == "Mon" and tab.is_visible("3 compliments left")
   expect text_of(tab, ".lost-save")
     == "Your saved week and morals couldn't be read, so the fable begins again."
+}
+
+const key = "ladder-of-compliments"
+
+// Each of these is JSON, and is neither a move nor a moral.
+table Junk         | json: Str {
+  unknown_name     | `"dance"`
+  unknown_bird     | `{"flatter":{"quality":"glossy","comparison":"parrot","evidence":{"sight":"looks"}}}`
+  half_a_move      | `{"flatter":{"quality":"glossy"}}`
+  repeated_name    | `{"own_up":"glossy","own_up":"regal"}`
+  half_a_character | `"\ud800"`
+  huge_number      | "1e999"
+  nested           | `[[{"morals":["duet"]}]]`
+}
+
+// Junk is put among a list's items, or takes the place of the whole list.
+type Damage = among(at: u8, junk: Junk, more: Junk?) | instead(Junk)
+
+fn list_with(take items: List<Text>, damage: Damage?) -> Text {
+  match damage {
+    some(:instead(junk)) => return if junk == :nested { "true" } else { junk.json }
+    some(:among(at, junk, more)) => {
+      items.insert(Int(at) % (items.size + 1), junk.json)
+      if more is some(last) { items.push(last.json) }
+    }
+    none => {}
+  }
+
+  "[{items.join(",")}]"
+}
+
+// The week is the start of a simulated fox's.
+data Save { fox: u8, length: u8, morals: Set<Ending>, to_the_week: Damage?, to_the_morals: Damage? }
+
+fn Save.moves(self) -> List<Move> {
+  whole = foxes.week_repented_by(u64(@fox))
+  whole[..Int(@length) % (whole.size + 1)]
+}
+
+fn Save.text(self) -> Text {
+  moves = list_with(@moves().map(move => json.encode(move)), @to_the_week)
+  found = Ending.all.filter(ending => @morals.has(ending))
+  morals = list_with(found.map(ending => json.encode(ending)), @to_the_morals)
+  "\{\"moves\":{moves},\"morals\":{morals}}"
+}
+
+fn Save.is_whole(self) -> Bool { @to_the_week is none and @to_the_morals is none }
+
+fn Save.readable_morals(self) -> List<Ending> {
+  Ending.all.filter(ending => @morals.has(ending) and @to_the_morals is not some(:instead(_)))
+}
+
+fn Save.junk_among_morals(self) -> Int {
+  some(:among(_, _, more)) = @to_the_morals else return 0
+  if more is none { 1 } else { 2 }
+}
+
+// Any nine numbers in a row give each kind of damage to the week with each kind to the morals.
+fn draw_save(number: Int) -> Save {
+  var rng = random.new(u64(number))
+  Save {
+    fox: u8(rng.below(256)),
+    length: u8(rng.below(256)),
+    morals: Set.of(List.filled_by(rng.below(5), _ => Ending.all[rng.below(Ending.all.size)])),
+    to_the_week: draw_damage(edit rng, number % 3),
+    to_the_morals: draw_damage(edit rng, number / 3 % 3),
+  }
+}
+
+fn draw_damage(edit rng: random.Rng, kind: Int) -> Damage? {
+  junk = Junk.all[rng.below(Junk.all.size)]
+  match kind {
+    0 => none
+    1 => :among(u8(rng.below(256)), junk, Junk.all.get(rng.below(2 * Junk.all.size)))
+    else => :instead(junk)
+  }
+}
+
+fn open_whole(notebook: Notebook) -> BrowserTab {
+  tab = open_tab("/", browser: "whole")
+  tab.store(:local, key, json.encode(notebook))
+  tab
+}
+
+fn expect_the_same(tab: BrowserTab, whole: BrowserTab) {
+  expect text_of(tab, ".tally, main, .fable") == text_of(whole, ".tally, main, .fable")
+  expect morals_in_the_book(tab) == morals_in_the_book(whole)
+}
+
+// Presses whatever moves the story on, until something has been saved.
+fn move_on(tab: BrowserTab, starts_over: Bool) {
+  presses: List<Text> = if starts_over {
+    ["Start over", "Go back"]
+  } else {
+    [
+      "Say no more today", "Say nothing", "See what she does", "Just watch", "And then…",
+      "And then…", "And then…", "And then…", "Sleep on it", "Read the moral", "Begin another week",
+      "Begin again",
+    ]
+  }
+
+  for label in presses {
+    if tab.is_visible(label) { tab.click(label) }
+  }
+}
+
+test "a damaged save plays on as a whole one would that had just what can be read of it" {
+  set_time_limit(120s)
+  (starts_over, is_full) = each((false, false), (true, false), (false, true))
+  save = draw_save(each(0..9) + if starts_over { 9 } else if is_full { 18 } else { 0 })
+  moves = if save.to_the_week is none { save.moves() } else { [] }
+  whole = open_whole(Notebook { moves, morals: save.readable_morals() })
+  tab = open_with_save(save.text())
+  tab.reload()
+  expect_the_same(tab, whole)
+  expect tab.stored(:local, key) == save.text()
+
+  notice = text_of(tab, ".lost-save")
+  expect notice.contains("week") == (save.to_the_week is not none)
+  expect notice.contains("begins again") == (save.to_the_week is not none)
+  expect notice.contains("moral") == (save.to_the_morals is not none)
+  expect notice.lower_ascii().contains("a saved moral ") == (save.junk_among_morals() == 1)
+  expect notice.contains("2 saved morals ") == (save.junk_among_morals() == 2)
+
+  tab.set_storage_full(is_full)
+  for both in [tab, whole] { move_on(both, starts_over and not moves.is_empty()) }
+  expect_the_same(tab, whole)
+  expect text_of(tab, ".lost-save") == ""
+
+  tab.set_storage_full(false)
+  for both in [tab, whole] { move_on(both, false) }
+  tab.reload()
+  whole.reload()
+  expect_the_same(tab, whole)
+  expect text_of(tab, ".lost-save") == ""
+  expect tab.stored(:local, "{key}.unread")
+    == if save.is_whole() { none } else { some(save.text()) }
+}
+
+test "a tab that was already open loses no moral to a damaged save, and no week that can be read" {
+  set_time_limit(120s)
+  is_heard = each(false, true)
+  save = draw_save(each(1..9) + if is_heard { 27 } else { 36 })
+  own_moral = Ending.duet
+  own_moves: List<Move> = [:flatter(plain(:inky, comparison: :eagle))]
+  tab = open_with_save(json.encode(Notebook { moves: own_moves, morals: [own_moral] }))
+  tab.store(:local, key, save.text(), is_heard: is_heard)
+
+  // If it hasn't heard, this press counts only where there's no newer week to catch up with.
+  if not is_heard { tab.click("Say no more today") }
+  moves = if save.to_the_week is none {
+    save.moves()
+  } else if is_heard {
+    own_moves
+  } else {
+    own_moves + [:end_morning]
+  }
+
+  others = save.readable_morals().filter(ending => ending != own_moral)
+  whole = open_whole(Notebook { moves, morals: others + [own_moral] })
+  expect_the_same(tab, whole)
+  expect not text_of(tab, ".lost-save").contains("week")
+
+  // If the save no longer shows this tab's moral, that's one of those that can't be read.
+  restored = if save.readable_morals().has(own_moral) { 0 } else { 1 }
+  if is_heard {
+    expect text_of(tab, ".lost-save").contains("moral") == (save.junk_among_morals() > restored)
+  }
+
+  for both in [tab, whole] { move_on(both, false) }
+  tab.reload()
+  whole.reload()
+  expect_the_same(tab, whole)
+  expect tab.stored(:local, "{key}.unread") == save.text()
 }
