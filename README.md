@@ -68,6 +68,20 @@ The score and the ladder change only as each thing is told, and on a laptop the 
 for the whole of the telling. A week of only watching plays as it did before there was any meddling,
 and so does every week that was saved then.
 
+## A damaged save
+
+A moral that can be read is never lost, whatever is wrong with the week saved beside it.
+
+- If any move can't be read, you begin on Monday and keep the morals.
+- If a moral can't be read, only that one is dropped, and you keep the week.
+- If the text isn't a JSON object, as when it's cut short, none of it can be read. You begin on
+  Monday with no morals.
+
+A notice at the top says what was lost, until your next move or until you start over. That puts the
+old text under "ladder-of-compliments.unread" in the browser's storage. A tab that was already open
+keeps its own morals as well as the save's. It catches up with the saved week if that can be read,
+and otherwise carries on with its own.
+
 ## The rules that it keeps
 
 These are proved, for any moves in any order, from Monday morning to Sunday night. "Where the proofs
@@ -141,7 +155,8 @@ stop", below, gives the gaps that they share.
 - **Starting over erases only the week that it was meant for, and only after you've said yes to a
   question.** That goes for "Start over" and "Begin another week" alike. No other button erases a
   week, but no proof says so.
-- **Neither a move nor starting over loses a moral.** A save that can't be read does lose them all.
+- **Neither a move nor starting over loses a moral.** Nor does putting together what was read of a
+  damaged save and what an open tab already had. Reading it, and saving the result, are only tested.
 
 ### Where the proofs stop
 
@@ -167,8 +182,10 @@ stop", below, gives the gaps that they share.
 - The totals in endings.tests, which that model works out again on every run. It shares no code with
   the rules, but its tables were copied from theirs. So it catches a slip, and can't say that a
   number was well chosen. To retune the game, change both.
-- Saving, reloading, two tabs at once, a tab that has fallen behind, a damaged save and its notice,
-  and that Sunday night's moral goes into the book.
+- Saving, reloading, two tabs at once, a tab that has fallen behind, and that Sunday night's moral
+  goes into the book.
+- That a damaged save plays on as a whole one would that had just what can be read of it, and that
+  its notice names just what was lost.
 - That a saved week replays to the same verdicts, ventures, score and ending as when it was played,
   including one from before there was meddling or owning up. A save holds only the moves, so this
   lasts for as long as the model's rules aren't changed.
@@ -204,9 +221,6 @@ run time.
   double click, and a third quick click on the same spot is part of it. Every key press counts.
 - If another tab has moved the story on, a press or an answer that was meant for the older story
   does nothing, and the page catches up.
-- If any of a save can't be read, the page starts on Monday with no morals, and says so at the top
-  until the first move. That move puts the old text under "ladder-of-compliments.unread" in the
-  browser's storage. A tab that was already open carries on with the week that it has.
 - In a window that's too short to keep her in view, the finished compliment describes her feathers.
 - A reload in the afternoon tells that afternoon again from its first venture.
 - Once she has found you out, you can own up to a belief that only a rigged venture had proved.
@@ -227,7 +241,7 @@ run time.
 It's all in site/src.
 
 - **Rules,** with no vars or views: qualities, compliments, crow, hints, ventures, attempts,
-  week, endings and notebook.
+  week, endings, notebook and remains.
 - **State:** game.
 - **Prose:** words, thoughts, tales and meddled_tales.
 - **The page:** app, masthead, guide, ladder, morning, composer, owning_up, bubble, plans,

@@ -4,19 +4,25 @@ import ./compliments { Comparison, Compliment, Evidence }
 import ./crow { Feathers }
 import ./notebook { Notebook }
 import ./qualities { Quality }
+import ./remains { Remains, remains_of }
 import ./ventures { Venture }
 import ./week { Day, Move }
 
+const save_key = "ladder-of-compliments"
+
 // If another tab moves the story on, what was half done here no longer applies.
-live saved =
-  storage.slot("ladder-of-compliments", Notebook {}, on.outside_change: forget_the_moment())
+live saved = storage.slot(save_key, Notebook {}, on.outside_change: forget_the_moment())
 
-pub live moves = @saved.value.moves
+// The slot reads a save whole or not at all, and sets a damaged one aside when it's next changed.
+// Until then, this stands in for it.
+var text_seen = Storage.get(:local, save_key)
+pub var salvage: Remains? = remains_of(@text_seen)
+live other_tabs = storage.watch(save_key, on.outside_change: look_for_damage())
+
+live current = @salvage?.notebook() else @saved.value
+pub live moves = @current.moves
 pub live story = week.replay(@moves)
-pub live morals = @saved.value.morals
-
-// Nothing is lost if this tab still has the week. From the first move it has one, saved or not.
-pub live is_save_lost = @saved.is_unreadable and @saved.found is none
+pub live morals = @current.morals
 
 // This is which of the afternoon's ventures is on show. If she finds the fox out, that comes last.
 var act: Size = 0
@@ -78,14 +84,39 @@ pub fn go_on() {
 
 pub fn start_over() {
   seen = @moves
-  @saved.change(notebook => notebook.start_over(seen))
+  save(notebook => notebook.start_over(seen))
   forget_the_moment()
 }
 
 fn play(move: Move) {
   seen = @moves
-  @saved.change(notebook => notebook.record(move, seen))
+  save(notebook => notebook.record(move, seen))
   forget_the_moment()
+}
+
+fn save(change: pure fn(edit Notebook)) {
+  seen = @moves
+  look_for_damage()
+  if @salvage is some(remains) {
+    // A press that was meant for another week leaves the damage to be reported.
+    if @moves != seen { return }
+    @saved.set(remains.notebook())
+    @salvage = none
+  }
+
+  @saved.change(change)
+  @text_seen = Storage.get(:local, save_key)
+}
+
+// If storage is full, the damaged text outlasts the next move, and mustn't be salvaged twice.
+fn look_for_damage() {
+  text = Storage.get(:local, save_key)
+  if text == @text_seen { return }
+  seen = @moves
+  earlier = @salvage else Remains { moves: @saved.found?.moves, morals: @saved.found?.morals }
+  @salvage = remains_of(text)?.filled_from(earlier)
+  @text_seen = text
+  if @moves != seen { forget_the_moment() }
 }
 
 fn forget_the_moment() {

@@ -113,7 +113,7 @@ const lost_save = "Your saved week and morals couldn't be read, so the fable beg
 
 test "a damaged save is reported until the first move, and a first visit isn't" {
   expect not open_tab("/", browser: "new").is_visible(lost_save)
-  tab = open_with_save(`{"moves": ["bribe"], "morals": ["duet"]}`)
+  tab = open_with_save(`{"moves": ["bribe"], "morals": "duet"}`)
   expect tab.is_visible(lost_save) and text_of(tab, ".today span") == "Mon"
   tab.click("Morals")
   expect text_of(tab, ".found") == "You have found 0 of 10."
@@ -126,32 +126,39 @@ test "a damaged save is reported until the first move, and a first visit isn't" 
   expect not tab.is_visible(lost_save) and text_of(tab, ".plaque.is-believed") == "glossy"
 }
 
-// The save cut short at various points, and some that are whole but make no sense.
-fn damaged_saves() -> List<Text> {
+// The save cut short at various points, and some that are whole but make no sense, with the notice
+// for each. They all open on a new Monday.
+fn damaged_saves() -> List<(Text, Text)> {
   whole = json.encode(Notebook { moves: cheese_won, morals: [:duet] })
-  var saves: List<Text> = [
-    "null", "[]", whole.replace("duet", "trio"), whole.replace("peacock", "parrot"),
+  var saves: List<(Text, Text)> = [
+    ("null", lost_save),
+    ("[]", lost_save),
+    (`{"moves":[],"morals":["trio"]}`, "A saved moral couldn't be read."),
+    (
+      whole.replace("peacock", "parrot"),
+      "Your saved week couldn't be read, so the fable begins again.",
+    ),
   ]
-  for length in 0..whole.size by 40 { saves.push(whole.first_bytes(length)) }
+  for length in 0..whole.size by 40 { saves.push((whole.first_bytes(length), lost_save)) }
   saves
 }
 
 test "any damaged save is reported and kept, and the notice goes for good at any first move" {
   set_time_limit(120s)
   saves = damaged_saves()
-  damaged = saves[each(0..saves.size)]
+  (damaged, notice) = saves[each(0..saves.size)]
   presses = ways_to_save[each(0, 1)].1
   is_full = each(false, true)
   tab = open_with_save(damaged)
   tab.reload()
-  expect tab.is_visible(lost_save) and tab.stored(:local, "ladder-of-compliments") == damaged
+  expect tab.is_visible(notice) and tab.stored(:local, "ladder-of-compliments") == damaged
 
   tab.set_storage_full(is_full)
   for label in presses { tab.click(label) }
-  expect not tab.is_visible(lost_save)
+  expect not tab.is_visible(notice)
   tab.click("Start over")
   tab.click("Go back")
-  expect not tab.is_visible(lost_save) and tab.is_visible("3 compliments left")
+  expect not tab.is_visible(notice) and tab.is_visible("3 compliments left")
   kept_under = if is_full { "ladder-of-compliments" } else { "ladder-of-compliments.unread" }
   expect tab.stored(:local, kept_under) == damaged
 }
@@ -160,7 +167,7 @@ test "a tab that still has the week when the save is damaged keeps it, and repor
   tab = open_tab("/")
   say(tab, "glossy", "hen", "Sun on her wing")
   tab.store(:local, "ladder-of-compliments", "damaged", is_heard: each(false, true))
-  expect not tab.is_visible(lost_save)
+  expect tab.count(css(".lost-save")) == 0
   say(tab, "daring", "hen", "Last winter")
   tab.reload()
   expect not tab.is_visible(lost_save) and text_of(tab, ".plaque.is-believed") == "glossy | daring"
@@ -168,7 +175,7 @@ test "a tab that still has the week when the save is damaged keeps it, and repor
 
 test "a save that can be read is never reported as damaged" (notebook: Notebook) {
   set_time_limit(120s)
-  expect not open_with_save(json.encode(notebook)).is_visible(lost_save)
+  expect open_with_save(json.encode(notebook)).count(css(".lost-save")) == 0
 }
 
 test "the week can be played when nothing can be saved" {

@@ -7,6 +7,7 @@ import ./flattery { plain }
 import ./foxes
 import ./notebook { Notebook }
 import ./playing { open_with_save, say, text_of }
+import ./remains { Remains, remains_of }
 import ./week { Move }
 
 with test_tabs
@@ -52,6 +53,25 @@ test "a save that's cut off in its first move can't be read at all" {
   expect text_of(tab, ".today span") == "Mon" and tab.is_visible("3 compliments left")
   expect text_of(tab, ".lost-save")
     == "Your saved week and morals couldn't be read, so the fable begins again."
+}
+
+test "starting over erases a week that was all that could be read" {
+  tab = open_with_save(`{"moves":["let_her_go","sleep"],"morals":["trio"]}`)
+  expect text_of(tab, ".today span") == "Tue"
+  tab.click("Start over")
+  tab.click("Go back")
+  tab.reload()
+  expect text_of(tab, ".today span") == "Mon" and text_of(tab, ".lost-save") == ""
+}
+
+test "two tabs that opened the same damaged save go on together" {
+  first = open_with_save(two_morals_and_a_move().replace("fair_trade", "free_lunch"))
+  second = open_tab("/")
+  say(first, "daring", "hen", "Last winter")
+  expect text_of(second, ".lost-save") == "" and second.is_visible("1 compliment left")
+  say(second, "dainty", "hen", "Sun on her wing")
+  expect text_of(first, ".plaque.is-believed") == "glossy | daring | dainty"
+  expect morals_in_the_book(first) == Set.of(["Sour Grapes"])
 }
 
 const key = "ladder-of-compliments"
@@ -107,6 +127,22 @@ fn Save.readable_morals(self) -> List<Ending> {
 fn Save.junk_among_morals(self) -> Int {
   some(:among(_, _, more)) = @to_the_morals else return 0
   if more is none { 1 } else { 2 }
+}
+
+test "just what's damaged is lost, whatever the damage" (save: Save) {
+  set_time_limit(120s)
+  expected = Remains {
+    moves: if save.to_the_week is none { save.moves() } else { none },
+    morals: if save.to_the_morals is some(:instead(_)) { none } else { save.readable_morals() },
+    dropped: save.junk_among_morals(),
+  }
+
+  expect remains_of(save.text()) == if save.is_whole() { none } else { some(expected) }
+}
+
+test "the morals can be read beside a week of any depth or length" {
+  moves = each("[".repeat(20_000) + "]".repeat(20_000), "[{`"sleep",`.repeat(100_000)}0]")
+  expect remains_of("\{\"moves\":{moves},\"morals\":[\"duet\"]}") == Remains { morals: [:duet] }
 }
 
 // Any nine numbers in a row give each kind of damage to the week with each kind to the morals.
