@@ -16,13 +16,6 @@ button gives the arithmetic, and the browser keeps your week.
 
 It's written in Stet, whose pages are experimental. It has been tried only in Chromium.
 
-## A question for the owner
-
-Should you be able to own up when she believes that she can sing, and just seven smaller things? The
-ticket on owning up doesn't except this, but it would leave her a singer with six, and she never
-believes that she can sing without seven. That rule was kept: she won't hear it, and the page says
-why. Persuade her of one more thing, and she will.
-
 ## Owning up
 
 Pick a quality that she believes, and you can **Own up**, with no comparison or evidence. You admit
