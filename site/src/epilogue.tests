@@ -128,6 +128,32 @@ test "nor is a crow to whom he has owned up" {
   expect tab.has_text(css(".summary"), "She still believes every word.") == not has_owned_up
 }
 
+test "a happy crow who refused most of it isn't said to have become what he called her" {
+  tab = open_tab("/")
+  say(tab, "glossy", "hen", "Sun on her wing")
+  say(tab, "well-spoken", "hen", "Her morning call")
+  say(tab, "careful", "hen", "The dairy latch")
+  finish_the_day(tab)
+  say(tab, "merry", "hen", "Her morning call")
+  say(tab, "clever", "hen", "The dairy latch")
+  say(tab, "eloquent", "hen", "Her morning call")
+  finish_the_day(tab)
+  refused = [
+    "daring", "dainty", "mighty", "graceful", "solemn", "generous", "regal", "musical", "wise",
+    "humble", "radiant", "inspired", "a singer",
+  ]
+  for morning in refused.chunks(3) {
+    for quality in morning { say(tab, quality, "phoenix", "Sun on her wing") }
+    finish_the_day(tab)
+  }
+
+  expect text_of(tab, ".tally dd") == "1 | +8 | −7"
+  expect text_of(tab, ".epilogue h2") == "The Accidental Friend"
+  expect text_of(tab, ".summary")
+    == "The crow never did sing. She is very happy, and much the better for knowing you. "
+      + "You had 1 of the 7 cheeses, and you are looking at dens in another county."
+}
+
 // The things that a summary can state as fact, and whether each is so of the week.
 fn facts_about(moves: [Move]) -> List<(Text, Bool)> {
   var wood = Model {}, has_doubted = false
