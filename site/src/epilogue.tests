@@ -2,7 +2,8 @@ import test_tabs { css, open_tab }
 import ./foxes
 import ./model { Model }
 import ./playing { finish_the_day, say, skip_to, text_of }
-import ./week { Move }
+import ./qualities { Quality }
+import ./week { Move, Tally }
 
 with test_tabs
 
@@ -154,43 +155,71 @@ test "a happy crow who refused most of it isn't said to have become what he call
       + "You had 1 of the 7 cheeses, and you are looking at dens in another county."
 }
 
-// The things that a summary can state as fact, and whether each is so of the week.
+// Every clause that a summary may have, and whether each is so of the week.
 fn facts_about(moves: [Move]) -> List<(Text, Bool)> {
   var wood = Model {}, has_doubted = false
+  var called = Set<Quality>(), best_for_her = 0, best_for_him = 0
   for move in moves {
     if move is :flatter(compliment) and wood.allows(move) {
+      called.add(compliment.quality)
       if wood.verdict(compliment) is not :persuaded | :reassured { has_doubted = true }
     }
 
+    if move is :own_up(_) and wood.allows(move) { has_doubted = true }
     wood.play(move)
+    best_for_her = max(best_for_her, wood.tally().happiness)
+    best_for_him = max(best_for_him, wood.tally().peace)
   }
 
   songs = wood.done.filter(deed => deed.needs.has(:singer))
-  total = wood.tally()
+  is_hired = not songs.is_empty() and songs.all(song => song.trick == :rigged)
+  is_exposed = wood.is_found_out
+  Tally { cheeses, happiness, peace } = wood.tally()
   rigged = wood.done.count(deed => deed.trick == :rigged)
   spoiled = wood.done.count(deed => deed.trick == :spoiled)
+  rigging =
+    "spent {rigged.with_noun("cheese", "cheeses")} to rig {rigged.with_noun("fiasco", "fiascos")}"
+  spoiling = "spoiled {spoiled.with_noun("triumph", "triumphs")}."
+  has_become = 4 * wood.believed.size >= 3 * called.size and happiness == best_for_her
   [
-    ("never did sing", songs.is_empty()),
-    ("humming it still", wood.has_sung_well() and not wood.is_found_out),
-    ("stout nightingale", not songs.is_empty() and songs.all(song => song.trick == :rigged)),
-    ("found you out", wood.is_found_out),
-    ("she doesn't know why", -8 < total.happiness < 0 and not wood.is_found_out),
-    ("to rig {rigged} fiasco", rigged > 0),
-    ("spoiled {spoiled} triumph", spoiled > 0),
-    ("neither better nor worse", total.happiness == 0),
-    ("keeps to the inside of the oak", total.happiness < -7),
+    ("The crow never did sing.", songs.is_empty()),
     (
-      "still believes every word",
-      total.happiness < -7 and not has_doubted and not wood.is_found_out,
+      "The crow sang, and the wood has not got over it.",
+      songs.any(song => song.for_her < 0) and not wood.has_sung_well() and not is_exposed,
     ),
-    ("no cheese at all", total.cheeses == 0),
-    ("had {total.cheeses} of the 7 cheeses", 0 < total.cheeses < 7 and rigged == 0),
-    ("kept {total.cheeses} of the 7 cheeses", 0 < total.cheeses and rigged > 0),
+    ("The crow sang, and they are humming it still.", wood.has_sung_well() and not is_exposed),
+    ("The crow sang, or so everyone thinks but you and a rather stout nightingale.", is_hired),
+    ("The crow sang, and found you out.", is_exposed),
+    ("She has had a good week in spite of you, and says so.", happiness > 0 and is_exposed),
+    (
+      "She has become nearly everything that you said, and has never been so happy.",
+      happiness > 7 and not is_exposed and has_become,
+    ),
+    ("On the whole she is the better for knowing you.", 0 < happiness < 8 and not is_exposed),
+    ("She is neither better nor worse for knowing you.", happiness == 0),
+    ("She has noticed that the talk stops when she lands,", -8 < happiness < 0),
+    ("and she knows exactly why.", -8 < happiness < 0 and is_exposed),
+    ("and she doesn't know why.", -8 < happiness < 0 and not is_exposed),
+    ("She keeps to the inside of the oak now.", happiness < -7),
+    ("She still believes every word.", happiness < -7 and not has_doubted and not is_exposed),
+    ("She wishes that she had doubted you more.", happiness < -7 and (has_doubted or is_exposed)),
+    ("You {rigging}.", rigged > 0 and spoiled == 0),
+    ("You {spoiling}", rigged == 0 and spoiled > 0),
+    ("You {rigging}, and {spoiling}", rigged > 0 and spoiled > 0),
+    ("You had no cheese at all,", cheeses == 0 and rigged == 0),
+    ("You kept no cheese at all,", cheeses == 0 and rigged > 0),
+    ("You had {cheeses} of the 7 cheeses,", 0 < cheeses < 7 and rigged == 0),
+    ("You kept {cheeses} of the 7 cheeses,", 0 < cheeses and rigged > 0),
+    ("You had all seven cheeses,", cheeses == 7),
+    ("and the wood has never suited you better.", peace > 2 and peace == best_for_him),
+    ("and you sleep about as well as you did.", 0 <= peace <= 2),
+    ("and the wood is a harder place to be a fox.", -6 < peace < 0),
+    ("and you are looking at dens in another county.", peace < -5),
   ]
 }
 
-test "whatever the summary states is so of the week that was played" {
-  set_time_limit(120s)
+test "the summary states what's so of the week that was played, and nothing else" {
+  set_time_limit(5m)
   tab = open_tab("/")
   var tried = Set<List<(Text, Bool)>>()
   for moves in foxes.weeks_of_both_breeds() {
@@ -198,8 +227,7 @@ test "whatever the summary states is so of the week that was played" {
     if tried.has(facts) { continue }
     tried.add(facts)
     skip_to(tab, moves)
-    summary = text_of(tab, ".summary")
-    for (phrase, is_so) in facts { expect (phrase, summary.contains(phrase)) == (phrase, is_so) }
+    expect text_of(tab, ".summary") == facts.filter(fact => fact.1).map(fact => fact.0).join(" ")
   }
 
   // Each of them has been seen both ways.
