@@ -185,7 +185,8 @@ stop", below, gives the gaps that they share.
 - What the page shows, including the ladder's marks, the line that names an opposite, the beliefs
   that it names for each of the 32 ventures, the plans with their prices, warnings and reasons, the
   spent cheeses, that the score and the ladder keep pace with the telling, what the bubble and the
-  fable say when you own up, that such a morning isn't silent, and the facts in the closing summary.
+  fable say when you own up, that such a morning isn't silent, and that each clause of the closing summary
+  is true of the week.
 - What "Start over" and "Begin another week" ask, and that declining changes nothing.
 - That a double click does just what one click does, on each button that moves the story on.
 - That her feathers, her verdict, her plans and the keyboard's place stay in sight, in eleven sizes

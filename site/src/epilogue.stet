@@ -51,7 +51,7 @@ table of_the_song(song: Song) -> Str {
 
 table of_her(happiness: Int, has_doubted: Bool, has_found_out: Bool) -> Str {
   1..     | _     | true  => "She has had a good week in spite of you, and says so."
-  8..     | _     | _     => "She has become nearly everything that you said, and has never been so happy."
+  8..     | _     | _     => "She is very happy, and much the better for knowing you."
   1..=7   | _     | _     => "On the whole she is the better for knowing you."
   0       | _     | _     => "She is neither better nor worse for knowing you."
   -7..=-1 | _     | true  => "She has noticed that the talk stops when she lands, and she knows exactly why."
@@ -85,7 +85,7 @@ fn of_the_cheese(cheeses: Int, spent: Int) -> Text {
 }
 
 table of_you(peace: Int) -> Str {
-  3..     => "and the wood has never suited you better."
+  3..     => "and the wood suits you better than it used to."
   0..=2   => "and you sleep about as well as you did."
   -5..=-1 => "and the wood is a harder place to be a fox."
   else    => "and you are looking at dens in another county."

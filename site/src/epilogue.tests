@@ -2,7 +2,6 @@ import test_tabs { css, open_tab }
 import ./foxes
 import ./model { Model }
 import ./playing { finish_the_day, say, skip_to, text_of }
-import ./qualities { Quality }
 import ./week { Move, Tally }
 
 with test_tabs
@@ -40,7 +39,7 @@ test "a fox who keeps to the truth gets her all the way to a song" {
   expect text_of(tab, ".epilogue h2") == "The Double Act"
   expect text_of(tab, ".summary")
     == "The crow sang, and they are humming it still. "
-      + "She has become nearly everything that you said, and has never been so happy. "
+      + "She is very happy, and much the better for knowing you. "
       + "You had 5 of the 7 cheeses, and the wood is a harder place to be a fox."
 
   tab.click("Begin another week")
@@ -158,17 +157,13 @@ test "a happy crow who refused most of it isn't said to have become what he call
 // Every clause that a summary may have, and whether each is so of the week.
 fn facts_about(moves: [Move]) -> List<(Text, Bool)> {
   var wood = Model {}, has_doubted = false
-  var called = Set<Quality>(), best_for_her = 0, best_for_him = 0
   for move in moves {
     if move is :flatter(compliment) and wood.allows(move) {
-      called.add(compliment.quality)
       if wood.verdict(compliment) is not :persuaded | :reassured { has_doubted = true }
     }
 
     if move is :own_up(_) and wood.allows(move) { has_doubted = true }
     wood.play(move)
-    best_for_her = max(best_for_her, wood.tally().happiness)
-    best_for_him = max(best_for_him, wood.tally().peace)
   }
 
   songs = wood.done.filter(deed => deed.needs.has(:singer))
@@ -180,7 +175,6 @@ fn facts_about(moves: [Move]) -> List<(Text, Bool)> {
   rigging =
     "spent {rigged.with_noun("cheese", "cheeses")} to rig {rigged.with_noun("fiasco", "fiascos")}"
   spoiling = "spoiled {spoiled.with_noun("triumph", "triumphs")}."
-  has_become = 4 * wood.believed.size >= 3 * called.size and happiness == best_for_her
   [
     ("The crow never did sing.", songs.is_empty()),
     (
@@ -191,10 +185,7 @@ fn facts_about(moves: [Move]) -> List<(Text, Bool)> {
     ("The crow sang, or so everyone thinks but you and a rather stout nightingale.", is_hired),
     ("The crow sang, and found you out.", is_exposed),
     ("She has had a good week in spite of you, and says so.", happiness > 0 and is_exposed),
-    (
-      "She has become nearly everything that you said, and has never been so happy.",
-      happiness > 7 and not is_exposed and has_become,
-    ),
+    ("She is very happy, and much the better for knowing you.", happiness > 7 and not is_exposed),
     ("On the whole she is the better for knowing you.", 0 < happiness < 8 and not is_exposed),
     ("She is neither better nor worse for knowing you.", happiness == 0),
     ("She has noticed that the talk stops when she lands,", -8 < happiness < 0),
@@ -211,7 +202,7 @@ fn facts_about(moves: [Move]) -> List<(Text, Bool)> {
     ("You had {cheeses} of the 7 cheeses,", 0 < cheeses < 7 and rigged == 0),
     ("You kept {cheeses} of the 7 cheeses,", 0 < cheeses and rigged > 0),
     ("You had all seven cheeses,", cheeses == 7),
-    ("and the wood has never suited you better.", peace > 2 and peace == best_for_him),
+    ("and the wood suits you better than it used to.", peace > 2),
     ("and you sleep about as well as you did.", 0 <= peace <= 2),
     ("and the wood is a harder place to be a fox.", -6 < peace < 0),
     ("and you are looking at dens in another county.", peace < -5),
@@ -222,7 +213,8 @@ test "the summary states what's so of the week that was played, and nothing else
   set_time_limit(5m)
   tab = open_tab("/")
   var tried = Set<List<(Text, Bool)>>()
-  for moves in foxes.weeks_of_both_breeds() {
+  repented = List.filled_by(200, seed => foxes.week_repented_by(u64(seed)))
+  for moves in foxes.weeks_of_both_breeds() + repented {
     facts = facts_about(moves)
     if tried.has(facts) { continue }
     tried.add(facts)
