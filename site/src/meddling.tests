@@ -1,6 +1,7 @@
 // Whole weeks of meddling, played through the page.
 import test_tabs { BrowserTab, css, open_tab }
-import ./playing { finish_the_day, say, text_of }
+import ./flattery { meddle_in, up_to_the_opera }
+import ./playing { finish_the_day, say, skip_to, text_of }
 
 with test_tabs
 
@@ -119,4 +120,19 @@ test "once she has found him out, she never again calls him honest" {
   say(tab, "inky", "hen", "Sun on her wing")
   expect text_of(tab, ".bubble .thought")
     == "I know that I am inky. So he can tell the truth, when he tries."
+}
+
+test "the Encore that's watched after a rigged Opera doesn't say that the Opera went badly" {
+  tab = open_tab("/")
+  skip_to(tab, up_to_the_opera + meddle_in(:opera))
+  for label in ["Say no more today", "Say nothing", "Just watch"] { tab.click(label) }
+  expect text_of(tab, ".passage .kicker, .passage h2")
+    == "Thursday afternoon · a fiasco | The Encore"
+  expect tab.texts(css(".passage .effects p")) == [
+    "Her happiness −1 She is sure that the wood wants more, and sings it again, with all the voice that she has. The swallows leave early this year.",
+    "Your peace −2 Her branch is directly above your bed.",
+  ]
+  tab.click("And then…")
+  expect text_of(tab, ".passage h2") == "The Bird in the Bush"
+  expect text_of(tab, ".tally dd") == "3 | 0 | −4"
 }
