@@ -187,6 +187,8 @@ stop", below, gives the gaps that they share.
   spent cheeses, that the score and the ladder keep pace with the telling, what the bubble and the
   fable say when you own up, that such a morning isn't silent, and that each clause of the closing summary
   is true of the week.
+- That a song which can follow either a triumph or a fiasco, as The Encore can, has none of a list of
+  words that would say which it followed.
 - What "Start over" and "Begin another week" ask, and that declining changes nothing.
 - That a double click does just what one click does, on each button that moves the story on.
 - That her feathers, her verdict, her plans and the keyboard's place stay in sight, in eleven sizes

@@ -172,7 +172,7 @@ pub fn tale_of(venture: Venture) -> Tale {
     }
     :encore => Tale {
       title: "The Encore",
-      for_her: "She decides that they did not hear it properly, and sings it again, louder. The swallows leave early this year.",
+      for_her: "She is sure that the wood wants more, and sings it again, with all the voice that she has. The swallows leave early this year.",
       for_you: "Her branch is directly above your bed.",
     }
     :by_request => Tale {
