@@ -1,5 +1,5 @@
 // What has to stay in sight, whatever the window's shape.
-import test_tabs { BoundingBox, BrowserTab, css, open_tab }
+import test_tabs { BoundingBox, BrowserTab, css, open_blank_tab, open_tab }
 import ./flattery { fibbing, meddle_in, plain, up_to_the_opera }
 import ./playing { compose, say, skip_to, text_of }
 import ./week { Move }
@@ -141,49 +141,85 @@ test "a double click opens her plans and no more, and the keyboard reaches each 
   expect tab.is_focused("And then…") and is_on_screen(tab.bounding_box(css(".crow")), height)
 }
 
-// It mustn't hide the top of the picture either.
-fn expect_score_in_sight(tab: BrowserTab, height: Int) {
+// The score mustn't hide the top of the picture either.
+fn expect_venture_in_sight(tab: BrowserTab, height: Int) {
   score = tab.bounding_box(css(".tally"))
   expect is_on_screen(score, height) and not score.overlaps(tab.bounding_box(css(".scene")))
+  expect is_on_screen(tab.bounding_box(css(".crow")), height)
+  expect is_on_screen(tab.bounding_box(css(".passage h2")), height)
 }
 
-// Goes through the rest of the day, and gives the titles that were told.
-fn watch_the_score(tab: BrowserTab, height: Int, choice: Str = "Just watch") -> List<Text> {
+fn press(tab: BrowserTab, target: Str, by_touch: Bool) {
+  if by_touch { tab.tap(target) } else { tab.click(target) }
+}
+
+// Goes through the rest of the day, scrolling only as far as each button needs, and gives the
+// titles that were told.
+fn watch_the_score(
+  tab: BrowserTab,
+  height: Int,
+  choice: Str = "Just watch",
+  by_touch: Bool = false,
+) -> List<Text> {
   for label in ["Say no more today", "Say nothing", "See what she does", choice] {
-    if tab.is_visible(label) { tab.click(label) }
+    if tab.is_visible(label) { press(tab, label, by_touch) }
   }
 
   var titles = List<Text>()
   while tab.count(css(".scene.afternoon")) == 1 {
-    expect_score_in_sight(tab, height)
+    expect_venture_in_sight(tab, height)
     titles.push(text_of(tab, ".passage h2"))
-    tab.click(css(".passage button"))
+
+    below = tab.bounding_box(css(".passage button"))
+    tab.scroll_by(css(".passage h2"), 0.0, max((below.y + below.height).ceil() - F64(height), 0.0))
+    (score, button) = (tab.bounding_box(css(".tally")), tab.bounding_box(css(".passage button")))
+    expect is_on_screen(score, height)
+      and is_on_screen(button, height)
+      and not score.overlaps(button)
+    press(tab, css(".passage button"), by_touch)
   }
 
   titles
 }
 
-test "at 1366 by 768 the score is in sight at every venture of the week" {
+test "the score, the crow and the title are in sight at every venture of the week" {
   set_time_limit(5m)
-  tab = open_tab("/")
-  tab.resize(1366, 768)
+  (width, height, by_touch) = each(
+    (1280, 560, false),
+    (1093, 520, false),
+    (1024, 698, false),
+    (1366, 768, false),
+    (844, 390, true),
+    (667, 331, true),
+    (375, 553, true),
+    (390, 664, true),
+  )
+  tab = open_blank_tab()
+  if by_touch { tab.add_touch_screen() }
+  tab.resize(width, height)
+  tab.visit("/")
   say(tab, "glossy", "peacock", "Sun on her wing")
   say(tab, "careful", "phoenix", "You're my first crow")
-  expect watch_the_score(tab, 768) == ["The Promenade", "The Inspection"]
+  expect watch_the_score(tab, height, by_touch: by_touch) == ["The Promenade", "The Inspection"]
   say(tab, "merry", "magpie", "Only I admire you")
   say(tab, "eloquent", "hen", "Her morning call")
   say(tab, "musical", "hen", "Her morning call")
-  expect watch_the_score(tab, 768).size == 3
+  expect watch_the_score(tab, height, by_touch: by_touch).size == 3
   say(tab, "radiant", "hen", "The Promenade")
   say(tab, "wise", "phoenix", "The Inspection")
   say(tab, "a singer", "hen", "The Address to the Rooks")
-  expect watch_the_score(tab, 768).size == 3
+  expect watch_the_score(tab, height, by_touch: by_touch).size == 3
   say(tab, "graceful", "hen", "Sun on her wing")
   say(tab, "regal", "hen", "Sun on her wing")
   tab.click("regal")
   tab.click("Own up")
-  expect watch_the_score(tab, 768) == ["Swan Lake", "The Encore"]
-  for _ in 0..3 { expect watch_the_score(tab, 768) == ["The Encore"] }
+  expect watch_the_score(tab, height, by_touch: by_touch) == ["Swan Lake", "The Encore"]
+  for _ in 0..3 {
+    expect watch_the_score(tab, height, by_touch: by_touch) == ["The Encore"]
+  }
+
+  expect text_of(tab, ".tally dd") == "7 | −7 | −10"
+  expect text_of(tab, ".epilogue h2") == "The Captive Audience"
 }
 
 test "the score comes back for a quiet afternoon, a meddled one, and her finding the fox out" {
