@@ -1,7 +1,11 @@
 // What has to stay in sight, whatever the window's shape.
+import json
 import test_tabs { BoundingBox, BrowserTab, css, open_blank_tab, open_tab }
 import ./flattery { fibbing, meddle_in, plain, up_to_the_opera }
+import ./foxes
+import ./model { Model }
 import ./playing { compose, say, skip_to, text_of }
+import ./ventures { Venture }
 import ./week { Move }
 
 with test_tabs
@@ -222,26 +226,80 @@ test "the score, the crow and the title are in sight at every venture of the wee
   expect text_of(tab, ".epilogue h2") == "The Captive Audience"
 }
 
+// These add the smallest window that README.md promises, and others on each side of the sizes at
+// which the afternoon's layout changes.
+const afternoon_windows: List<(Int, Int)> = windows + [
+  (320, 256), (576, 256), (577, 256), (865, 256), (1089, 256), (576, 576), (864, 736), (1088, 736),
+  (1366, 768),
+]
+
 test "the score comes back for a quiet afternoon, a meddled one, and her finding the fox out" {
   set_time_limit(5m)
-  tab = open_on_friday(1366, 768)
-  for _ in 0..3 { say(tab, "inky", "hen", "Sun on her wing") }
+  (width, height) = afternoon_windows[each(0..afternoon_windows.size)]
+  tab = open_on_friday(width, height)
+  skip_to(tab, until_friday + List.filled(3, Move.flatter(plain(:inky))))
   tab.scroll_by(css(".desk"), 0.0, 200.0)
-  expect watch_the_score(tab, 768) == ["Nothing happens"]
+  expect watch_the_score(tab, height) == ["Nothing happens"]
 
   skip_to(tab, four_plans)
-  expect watch_the_score(tab, 768, choice: "Rig The Encore").size == 4
-  expect watch_the_score(tab, 768) == ["The Encore", "The Bird in the Bush"]
+  expect watch_the_score(tab, height, choice: "Rig The Encore").size == 4
+  expect watch_the_score(tab, height) == ["The Encore", "The Bird in the Bush"]
 }
 
-test "on a laptop the score stays in sight of a reader who scrolls or reloads in the afternoon" {
+test "the score stays in sight of a reader who scrolls or reloads in the afternoon" {
   set_time_limit(5m)
-  height = each(768, 650)
-  tab = open_on_friday(1366, height)
+  (width, height) = afternoon_windows[each(0..afternoon_windows.size)]
+  tab = open_on_friday(width, height)
   skip_to(tab, four_plans + [:let_her_go])
-  tab.scroll_by(css(".desk"), 0.0, 500.0)
-  for round in 0..2 {
-    if round > 0 { tab.reload() }
+  for distance in [-500.0, 500.0, 50_000.0] {
+    tab.scroll_by(css(".tally"), 0.0, distance)
     expect is_on_screen(tab.bounding_box(css(".tally")), height)
   }
+
+  tab.reload()
+  expect_venture_in_sight(tab, height)
+  expect not tab.overflows_horizontally(css("html"))
+}
+
+test "an afternoon that opens with the notice of a lost moral has that in sight too" {
+  set_time_limit(5m)
+  (width, height) = afternoon_windows[each(0..afternoon_windows.size)]
+  tab = open_on_friday(width, height)
+  tab.scroll_by(css(".desk"), 0.0, 500.0)
+  moves = json.encode(four_plans + [:let_her_go])
+  tab.store(:local, "ladder-of-compliments", "\{\"moves\":{moves},\"morals\":[0]}", is_heard: false)
+  tab.reload()
+  expect_venture_in_sight(tab, height)
+  notice = tab.bounding_box(css(".lost-save"))
+  expect is_on_screen(notice, height) and not notice.overlaps(tab.bounding_box(css(".tally")))
+}
+
+// Meddling gives a venture the longest line above its title.
+test "every venture there is opens in sight, however its title wraps" {
+  set_time_limit(5m)
+  (width, height) = each((320, 256), (577, 256))
+  tab = open_tab("/")
+  tab.resize(width, height)
+  var unseen = Set.of(Venture.all)
+  for seed in 0..600 {
+    if unseen.is_empty() { break }
+    moves = foxes.week_meddled_by(u64(seed))
+    var wood = Model {}
+    for at, move in moves {
+      if move is :meddle(target) and wood.allows(move) and unseen.has(target) {
+        unseen.swap_remove(target)
+        skip_to(tab, moves[..=at])
+        for plan in wood.plans() {
+          if plan.venture == target { break }
+          tab.click("And then…")
+        }
+
+        expect_venture_in_sight(tab, height)
+      }
+
+      wood.play(move)
+    }
+  }
+
+  expect unseen.is_empty()
 }
