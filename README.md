@@ -57,9 +57,14 @@ if she'll find you out that afternoon. A reload neither reopens the morning nor 
   Nightingale, if she sang and every song was rigged. For the other morals, and for By Request in
   place of The Encore, only an unspoiled Ballad of the Fox counts as singing well.
 
-The score and the ladder change only as each thing is told, and on a laptop the score stays in sight
-for the whole of the telling. A week of only watching plays as it did before there was any meddling,
-and so does every week that was saved then.
+The score and the ladder change only as each thing is told. A week of only watching plays as it did
+before there was any meddling, and so does every week that was saved then.
+
+## What stays in sight
+
+In any window of at least **320 by 256**, at the browser's usual text size, the whole score stays at
+the top for as long as an afternoon is being told. Each venture opens with the crow and its title in
+sight, and in a short window the picture shrinks to make room. You scroll to the rest.
 
 ## A damaged save
 
@@ -192,7 +197,9 @@ stop", below, gives the gaps that they share.
 - What "Start over" and "Begin another week" ask, and that declining changes nothing.
 - That a double click does just what one click does, on each button that moves the story on.
 - That her feathers, her verdict, her plans and the keyboard's place stay in sight, in eleven sizes
-  of window. At 1366 by 768, that the ladder's key fits and the score is in sight all afternoon.
+  of window. At 1366 by 768, that the ladder's key fits.
+- That the score is in sight all afternoon, and the crow and the title as each venture opens, in
+  more than twenty sizes of window, down to the smallest. Touch is only emulated.
 
 Most of the prose and the drawings have only been read and looked at. No rule is left to a check at
 run time.

@@ -13,6 +13,13 @@
   --faded: #6f604b;
   --rust: #b4481e;
   --moss: #456b28;
+
+  /* This much of the window goes to the score, where masthead.css pins it. */
+  --score-height: 2rem;
+}
+
+@media (width > 68rem) {
+  :root { --score-height: 3.05rem }
 }
 
 body, .book { background: var(--paper); color: var(--ink) }

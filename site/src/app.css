@@ -12,3 +12,7 @@
   /* When it's scrolled into view, so is the title above it. */
   scroll-margin-top: 12rem;
 }
+
+/* In the afternoon it keeps to one line, between the score and the picture. */
+.lost-save:has(+ .afternoon) { font-size: 0.85rem; scroll-margin-top: var(--score-height) }
+.lost-save + .afternoon { --notice-height: 2.8rem }

@@ -15,11 +15,6 @@ h1 { margin: 0 auto 0 0; font-size: 1.75rem; font-style: italic; letter-spacing:
 .tally dt { color: var(--faded); font-size: 0.78rem; font-weight: 400 }
 .tally dd { margin: 0; font-size: 1.35rem; font-weight: 700; line-height: 1.1 }
 
-/* Where it takes just one line, the score stays in sight while an afternoon is told. */
-@media (width > 68rem) and (min-height: 36rem) {
-  .telling { position: sticky; top: 0; z-index: 2; background: var(--paper); box-shadow: 0 0 0 0.3rem var(--paper) }
-}
-
 @media (max-width: 68rem) {
   header { justify-content: space-between; column-gap: 0.5rem }
   h1 { width: calc(100% - 8rem); font-size: clamp(1.2rem, 5.4vw, 1.75rem) }
@@ -35,4 +30,33 @@ h1 { margin: 0 auto 0 0; font-size: 1.75rem; font-style: italic; letter-spacing:
 
 @media (max-width: 22rem) {
   .cheeseboard li { padding-inline: 0.15rem }
+}
+
+/* The score stays in sight while an afternoon is told, with all of the masthead if that's one line. */
+@media (width > 68rem) {
+  .telling { position: sticky; top: 0; z-index: 2; background: var(--paper); box-shadow: 0 0 0 0.3rem var(--paper) }
+}
+
+@media (max-width: 68rem) {
+  .telling { padding-top: var(--score-height) }
+  .telling :global(:is(li, button)) { scroll-margin-top: var(--score-height) }
+
+  .telling .tally {
+    position: fixed;
+    inset: 0 0 auto;
+    z-index: 2;
+    align-items: center;
+    justify-content: space-evenly;
+    gap: 0;
+    height: var(--score-height);
+    border-bottom: 1px solid var(--rule);
+    background: var(--paper);
+    white-space: nowrap;
+  }
+
+  .telling .tally div { display: flex; align-items: baseline; gap: 0.3rem }
+}
+
+@media (max-width: 22rem) {
+  .telling .tally dt { font-size: 0.7rem }
 }

@@ -63,7 +63,12 @@ pub view Scene() {
     restart on game.attempt, game.story.phase
 
     await next_draw()
-    Window.scroll_into_view("scene")
+    if game.story.phase != :afternoon { return Window.scroll_into_view("scene") }
+
+    // A venture's title needs the room below. After a reload the browser scrolls back to where the
+    // player was, so this waits until it has.
+    _ = await Window.next_frame()
+    Window.scroll_to("scene")
   }
 
   <section

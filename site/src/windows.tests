@@ -1,6 +1,6 @@
 // What has to stay in sight, whatever the window's shape.
 import json
-import test_tabs { BoundingBox, BrowserTab, css, open_blank_tab, open_tab }
+import test_tabs { BoundingBox, BrowserTab, css, open_blank_tab, open_tab, wait }
 import ./flattery { fibbing, meddle_in, plain, up_to_the_opera }
 import ./foxes
 import ./model { Model }
@@ -149,12 +149,16 @@ test "a double click opens her plans and no more, and the keyboard reaches each 
 fn expect_venture_in_sight(tab: BrowserTab, height: Int) {
   score = tab.bounding_box(css(".tally"))
   expect is_on_screen(score, height) and not score.overlaps(tab.bounding_box(css(".scene")))
+  expect not tab.overflows_horizontally(css(".tally"))
   expect is_on_screen(tab.bounding_box(css(".crow")), height)
   expect is_on_screen(tab.bounding_box(css(".passage h2")), height)
 }
 
+// Without the pause, two taps that fell on the same spot would be one double tap.
 fn press(tab: BrowserTab, target: Str, by_touch: Bool) {
-  if by_touch { tab.tap(target) } else { tab.click(target) }
+  if not by_touch { return tab.click(target) }
+  wait(1s)
+  tab.tap(target)
 }
 
 // Goes through the rest of the day, scrolling only as far as each button needs, and gives the
