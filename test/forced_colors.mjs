@@ -59,10 +59,58 @@ await withTab(process.env.SITE, async tab => {
     }
   }
 
+  // Puts one element into each state in turn, so that its words can't be what tells them apart.
+  async function expectAllDifferent(selector, states) {
+    const seen = [];
+    for (const state of states) {
+      await tab.run((selector, state, states) => {
+        const element = document.querySelector(selector), input = element.querySelector("input");
+        element.classList.remove(...states.flat());
+        element.classList.add(...state);
+        if (input) input.checked = state.includes("picked");
+        if (state.includes("focused")) input.focus({ focusVisible: true });
+        else document.activeElement.blur();
+      }, selector, state, states);
+      const look = await picture(selector, 9);
+      for (const earlier of seen) {
+        assert(looksDifferent(earlier.look, look), `${selector} looks the same as [${earlier.state}] and as [${state}]`);
+      }
+
+      seen.push({ state, look });
+    }
+  }
+
+  async function everyState() {
+    const marks = await tab.run(() => [...document.querySelectorAll(".key li")].map(item => item.className.match(/is-\w+/)[0]));
+    assert.equal(marks.length, 5);
+    await expectAllDifferent(choice("clever"), marks.flatMap(mark => [[mark], [mark, "picked"], [mark, "focused"]]));
+    for (const chip of ["owl", "Last winter", "I adore cheese"]) {
+      await expectAllDifferent(choice(chip), [[], ["picked"], ["focused"], ["picked", "focused"]]);
+    }
+
+    for (const mark of marks) {
+      const [plaque, swatch] = await tab.run(mark => {
+        const look = (box, sign) => [box.backgroundColor, box.borderTopColor, box.borderTopStyle, sign.content.match(/[✓✕]/)?.[0]];
+        const plaque = document.querySelector(".plaque"), swatch = getComputedStyle(document.querySelector(`.key .${mark}`), "::before");
+        plaque.className = plaque.className.replace(/is-\w+/, mark);
+        return [look(getComputedStyle(plaque), getComputedStyle(plaque, "::after")), look(swatch, swatch)];
+      }, mark);
+      assert.deepEqual(swatch, plaque, `the key doesn't match the ladder for ${mark}`);
+    }
+
+    await expectAllDifferent(".key li", marks.map(mark => [mark]));
+
+    // Today's name is bold, but it's the ring that has to show.
+    await tab.run(() => (document.querySelector(".cheeseboard span").style.visibility = "hidden"));
+    await expectAllDifferent(".cheeseboard li", [[], ["today"], ["yours"]]);
+  }
+
   await tab.send("Emulation.setDeviceMetricsOverride", { width: 1366, height: 900, deviceScaleFactor: 1, mobile: false });
   for (const theme of ["light", "dark"]) {
     const features = { "forced-colors": "active", "prefers-color-scheme": theme, "prefers-reduced-motion": "reduce" };
     await tab.send("Emulation.setEmulatedMedia", { features: Object.entries(features).map(([name, value]) => ({ name, value })) });
+    await tab.visit();
+    await everyState();
     await tab.visit();
     await afterOneCompliment();
     await tab.run(() => localStorage.clear());
