@@ -10,8 +10,8 @@ Each afternoon she tries out her new talents, and the fable reports what that do
 you. You can just watch, or meddle and live with that too. There are ten morals to find. The **?**
 button gives the arithmetic, and the browser keeps your week.
 
-    stet run --watch    # serves it at http://127.0.0.1:8080
-    stet test           # some of the page tests need Chromium
+    stet run --watch       # serves it at http://127.0.0.1:8080
+    stet test --scripts    # the script and some of the page tests need Chromium
     stet prove
 
 It's written in Stet, whose pages are experimental. It has been tried only in Chromium.
@@ -65,6 +65,11 @@ before there was any meddling, and so does every week that was saved then.
 In any window of at least **320 by 256**, at the browser's usual text size, the whole score stays at
 the top for as long as an afternoon is being told. Each venture opens with the crow and its title in
 sight, and in a short window the picture shrinks to make room. You scroll to the rest.
+
+In a high-contrast theme (forced colors), an empty heart or suspicion mark is an outline. A picked
+quality has a ring, and a picked comparison or piece of evidence is filled. On the ladder and in its
+key, "seen proved" has a tick, "believed" a solid fill, "one step away" a plain edge, "out of reach"
+a dashed one, and "ruled out" a cross.
 
 ## A damaged save
 
@@ -200,6 +205,8 @@ stop", below, gives the gaps that they share.
   of window. At 1366 by 768, that the ladder's key fits.
 - That the score is in sight all afternoon, and the crow and the title as each venture opens, in
   more than twenty sizes of window, down to the smallest. Touch is only emulated.
+- That in Chromium's forced colors, light and dark, the gauges, the picked choices, the five marks
+  and today's cheese can be told apart, and the key matches. test/forced_colors.mjs reads the pixels.
 
 Most of the prose and the drawings have only been read and looked at. No rule is left to a check at
 run time.
@@ -241,7 +248,7 @@ run time.
 
 ## The code
 
-It's all in site/src.
+The page is all in site/src.
 
 - **Rules,** with no vars or views: qualities, compliments, crow, hints, ventures, attempts,
   week, endings, notebook and remains.

@@ -78,6 +78,12 @@ label:has(:focus-visible) { outline: 2px solid var(--ink); outline-offset: 4px }
 .theme-wits > svg { color: #96660a }
 .theme-spirit > svg { color: #b5333f }
 
+/* The focus ring stands clear of a picked plaque's, and an icon takes the color of its label. */
+@media (forced-colors: active) {
+  label:has(:focus-visible) { outline-color: CanvasText; outline-offset: 7px }
+  label[class*="theme-"] > svg { color: inherit }
+}
+
 @media (prefers-reduced-motion: reduce) {
   *, ::before, ::after { animation: none !important; transition: none !important }
 }

@@ -63,3 +63,9 @@ form { display: grid; gap: 0.55rem; max-width: none; margin: 0; container-type: 
   .sentence { font-size: 1rem }
   .blank { padding-inline: 0.3rem }
 }
+
+/* A high-contrast theme would drop the ring around a picked chip, so it's filled instead. */
+@media (forced-colors: active) {
+  .chips .chip:has(:checked) { forced-color-adjust: none; border-color: Highlight; background: Highlight; box-shadow: none; color: HighlightText }
+  .thrill, .used, .fresh { color: inherit }
+}

@@ -88,3 +88,18 @@
 }
 
 .key .is-ruled_out::before { content: "✕" / ""; display: inline-grid; place-content: center; vertical-align: middle; color: var(--rust) }
+
+/* In a high-contrast theme the marks go by shape: a tick, a solid fill, a plain edge, a dashed edge
+   and a cross. They use the theme's own colors, but aren't left to it, which would drop their fills. */
+@media (forced-colors: active) {
+  .plaque, .key li { --fill: Canvas; --edge: CanvasText; --ink: CanvasText; --faded: CanvasText; --moss: CanvasText; --rust: CanvasText }
+  .plaque, .key li::before { forced-color-adjust: none; border-width: 2px }
+  :is(.plaque, .key li).is-believed { --fill: CanvasText; --ink: Canvas }
+  .plaque:has(:checked) { box-shadow: 0 0 0 2px Canvas, 0 0 0 6px Highlight }
+  .plaque::after { font-size: 1.15em; font-weight: 700 }
+  .plaque.is-believed { animation: none }
+
+  .key li::before { display: inline-grid; place-content: center; width: 1.3em; height: 1.3em; vertical-align: middle; color: var(--ink); font-weight: 700 }
+  .key .is-proved::before { content: "✓" / "" }
+  .key .is-far::before { border-style: dashed }
+}

@@ -60,3 +60,8 @@ h1 { margin: 0 auto 0 0; font-size: 1.75rem; font-style: italic; letter-spacing:
 @media (max-width: 22rem) {
   .telling .tally dt { font-size: 0.7rem }
 }
+
+/* A high-contrast theme drops the shadow that rings today's cheese. */
+@media (forced-colors: active) {
+  .today:not(:focus-visible) { outline: 1px solid }
+}

@@ -17,3 +17,9 @@
 .pleasure i { font-size: 1.35rem; line-height: 1 }
 .pleasure .lit { color: #c5303f }
 .suspicion .lit { color: var(--ink) }
+
+/* A high-contrast theme has one color for both, so an empty sign is drawn as an outline. */
+@media (forced-colors: active) {
+  .pips i { forced-color-adjust: none; color: Canvas; letter-spacing: 2px; -webkit-text-stroke: 1px CanvasText }
+  .gauges .pips .lit { color: CanvasText }
+}
