@@ -195,8 +195,8 @@ stop", below, gives the gaps that they share.
 - What the page shows, including the ladder's marks, the line that names an opposite, the beliefs
   that it names for each of the 32 ventures, the plans with their prices, warnings and reasons, the
   spent cheeses, that the score and the ladder keep pace with the telling, what the bubble and the
-  fable say when you own up, that such a morning isn't silent, and that each clause of the closing summary
-  is true of the week.
+  fable say when you own up, that such a morning isn't silent, and that each clause of the closing
+  summary is true of the week.
 - That a song which can follow either a triumph or a fiasco, as The Encore can, has none of a list of
   words that would say which it followed.
 - What "Start over" and "Begin another week" ask, and that declining changes nothing.

@@ -21,7 +21,11 @@ view Page() {
     if game.salvage is some(remains) and notice_of(remains) is some(notice) {
       <LostSave notice={notice}/>
     }
-    <main class="spread" class.listening={game.story.is_listening()} class.afternoon={game.story.phase == :afternoon}>
+    <main
+      class="spread"
+      class.listening={game.story.is_listening()}
+      class.afternoon={game.story.phase == :afternoon}
+    >
       <Scene/>
       <Ladder/>
       <section class="desk">
