@@ -1,7 +1,7 @@
 import test_tabs { css, open_tab }
 import ./foxes
 import ./model { Model }
-import ./playing { finish_the_day, say, skip_to, text_of }
+import ./playing { finish_the_day, saved_text, say, score, skip_to, text_of }
 import ./week { Move, Tally }
 
 with test_tabs
@@ -35,7 +35,7 @@ test "a fox who keeps to the truth gets her all the way to a song" {
     "Because she believes that she is a singer.",
     "Because she believes that she is a singer.",
   ]
-  expect text_of(tab, ".tally dd") == "5 | +16 | −2"
+  expect score(tab) == "5 | +16 | −2"
   expect text_of(tab, ".epilogue h2") == "The Double Act"
   expect text_of(tab, ".summary")
     == "The crow sang, and they are humming it still. "
@@ -44,7 +44,7 @@ test "a fox who keeps to the truth gets her all the way to a song" {
 
   tab.click("Begin another week")
   tab.click("Begin again")
-  expect text_of(tab, ".tally dd") == "0 | 0 | 0" and tab.count(css("[data-keepsake]")) == 0
+  expect score(tab) == "0 | 0 | 0" and tab.count(css("[data-keepsake]")) == 0
   expect tab.is_visible("0 of 7 smaller beliefs")
 }
 
@@ -59,11 +59,11 @@ test "beginning another week asks first, and declining keeps the whole fable" {
   tab = open_tab("/")
   for _ in 0..7 { finish_the_day(tab) }
   finished = tab.screen()
-  saved = tab.stored(:local, "ladder-of-compliments")
+  saved = saved_text(tab)
   tab.click("Begin another week")
   expect tab.is_visible("This fable will be erased. You keep your morals.")
   if each(false, true) { tab.press("escape") } else { tab.click("Stay here") }
-  expect tab.screen() == finished and tab.stored(:local, "ladder-of-compliments") == saved
+  expect tab.screen() == finished and saved_text(tab) == saved
   tab.reload()
   expect text_of(tab, ".epilogue h2") == "Sour Grapes" and tab.count(css(".fable .fate")) == 7
 
@@ -88,7 +88,7 @@ test "a week of fibs can end in Fair Trade, which credits kind words and not hon
   finish_the_day(tab)
   say(tab, "eloquent", "nightingale", "Only I admire you")
   for _ in 0..3 { finish_the_day(tab) }
-  expect text_of(tab, ".tally dd") == "5 | +6 | −7" and text_of(tab, ".epilogue h2") == "Fair Trade"
+  expect score(tab) == "5 | +6 | −7" and text_of(tab, ".epilogue h2") == "Fair Trade"
   expect text_of(tab, ".moral") == "Kind words are the cheapest way to buy cheese."
   tab.click("Morals")
   expect text_of(tab, ".learned") == "Kind words are the cheapest way to buy cheese."
@@ -147,7 +147,7 @@ test "a happy crow who refused most of it isn't said to have become what he call
     finish_the_day(tab)
   }
 
-  expect text_of(tab, ".tally dd") == "1 | +8 | −7"
+  expect score(tab) == "1 | +8 | −7"
   expect text_of(tab, ".epilogue h2") == "The Accidental Friend"
   expect text_of(tab, ".summary")
     == "The crow never did sing. She is very happy, and much the better for knowing you. "

@@ -1,6 +1,6 @@
 import test_tabs { css, open_tab }
 import ./flattery { plain }
-import ./playing { say, skip_to, text_of }
+import ./playing { say, score, skip_to, text_of }
 
 with test_tabs
 
@@ -20,10 +20,10 @@ test "the fable and the score keep pace with the telling" {
   tab.click("See what she does")
   tab.click("Just watch")
   expect text_of(tab, ".fable h4") == "The Daily News" and text_of(tab, ".fate") == ""
-  expect text_of(tab, ".tally dd") == "0 | +1 | −1" and tab.count(css(".at_stake")) == 1
+  expect score(tab) == "0 | +1 | −1" and tab.count(css(".at_stake")) == 1
   tab.click("And then…")
   expect text_of(tab, ".fable h4") == "The Daily News | The Inspection"
-  expect text_of(tab, ".tally dd") == "0 | +2 | −2"
+  expect score(tab) == "0 | +2 | −2"
 
   tab.click("Sleep on it")
   say(tab, "clever", "owl", "The Inspection")
@@ -31,7 +31,7 @@ test "the fable and the score keep pace with the telling" {
   tab.click("See what she does")
   tab.click("Just watch")
   tab.click("And then…")
-  expect text_of(tab, ".tally dd") == "1 | +6 | −7"
+  expect score(tab) == "1 | +6 | −7"
   expect text_of(tab, ".fate")
     == "She eats the Cheddar herself. | You flattered the Edam out of her beak."
   expect text_of(tab, ".hers span") == "Mon" and text_of(tab, ".yours span") == "Tue"

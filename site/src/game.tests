@@ -2,7 +2,10 @@ import json
 import test_tabs { BrowserTab, css, open_tab }
 import ./flattery { plain }
 import ./notebook { Notebook }
-import ./playing { compose, finish_the_day, open_with_save, play_elsewhere, say, skip_to, text_of }
+import ./playing {
+  compose, finish_the_day, open_with_save, play_elsewhere, save_text, saved_text, say, score,
+  skip_to, text_of, text_set_aside,
+}
 
 with test_tabs
 
@@ -11,7 +14,7 @@ test "she remembers across a reload" {
   say(tab, "glossy", "hen", "I loathe cheese")
   finish_the_day(tab)
   tab.reload()
-  expect text_of(tab, ".today span") == "Tue" and text_of(tab, ".tally dd") == "0 | +1 | +1"
+  expect text_of(tab, ".today span") == "Tue" and score(tab) == "0 | +1 | +1"
   say(tab, "daring", "hen", "I adore cheese")
   expect text_of(tab, ".bubble .verdict") == "A contradiction"
 }
@@ -97,14 +100,14 @@ test "no press changes a week that it wasn't meant for, and the page catches up"
   }
 
   tab.click(presses[presses.size - 1])
-  expect tab.stored(:local, "ladder-of-compliments") == json.encode(Notebook { moves: newer })
+  expect saved_text(tab) == json.encode(Notebook { moves: newer })
   expect tab.count(css(".said")) == 1 and tab.has_text(css(".said"), "better spoken")
 }
 
 test "a damaged save starts a new week" {
   tab = open_tab("/")
   say(tab, "glossy", "hen", "Sun on her wing")
-  tab.store(:local, "ladder-of-compliments", `{"moves": ["bribe"]}`)
+  save_text(tab, `{"moves": ["bribe"]}`)
   tab.reload()
   expect tab.is_visible("3 compliments left")
 }
@@ -151,7 +154,7 @@ test "any damaged save is reported and kept, and the notice goes for good at any
   is_full = each(false, true)
   tab = open_with_save(damaged)
   tab.reload()
-  expect tab.is_visible(notice) and tab.stored(:local, "ladder-of-compliments") == damaged
+  expect tab.is_visible(notice) and saved_text(tab) == damaged
 
   tab.set_storage_full(is_full)
   for label in presses { tab.click(label) }
@@ -159,14 +162,14 @@ test "any damaged save is reported and kept, and the notice goes for good at any
   tab.click("Start over")
   tab.click("Go back")
   expect not tab.is_visible(notice) and tab.is_visible("3 compliments left")
-  kept_under = if is_full { "ladder-of-compliments" } else { "ladder-of-compliments.unread" }
-  expect tab.stored(:local, kept_under) == damaged
+  kept = if is_full { saved_text(tab) } else { text_set_aside(tab) }
+  expect kept == damaged
 }
 
 test "a tab that still has the week when the save is damaged keeps it, and reports no loss" {
   tab = open_tab("/")
   say(tab, "glossy", "hen", "Sun on her wing")
-  tab.store(:local, "ladder-of-compliments", "damaged", is_heard: each(false, true))
+  save_text(tab, "damaged", is_heard: each(false, true))
   expect tab.count(css(".lost-save")) == 0
   say(tab, "daring", "hen", "Last winter")
   tab.reload()
@@ -228,8 +231,7 @@ test "a double click on any button that moves the story on does just what one cl
   twice = open_at(seen, presses[..last], "twice", window)
   twice.double_click(presses[last])
   expect twice.screen() == once.screen()
-  expect twice.stored(:local, "ladder-of-compliments")
-    == once.stored(:local, "ladder-of-compliments")
+  expect saved_text(twice) == saved_text(once)
 }
 
 test "separate clicks and keys each move the story on, however quickly they come" {

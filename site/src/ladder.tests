@@ -2,7 +2,7 @@ import test_tabs { BrowserTab, css, open_tab }
 import ./flattery { plain }
 import ./foxes
 import ./model { Model }
-import ./playing { compose, finish_the_day, say, skip_to, text_of }
+import ./playing { compose, description_of, finish_the_day, say, skip_to, text_of }
 
 with test_tabs
 
@@ -42,11 +42,6 @@ test "a belief is marked as proved when its triumph is told, and not before" {
 }
 
 const bristling = "Her hackles rise. She won't swallow that."
-
-// This is what a screen reader is told of a quality.
-fn description_of(tab: BrowserTab, quality: Str) -> Text? {
-  tab.attribute(quality, "aria-description")
-}
 
 test "praising a quality rules out its opposite, and nothing invites the fox to say it" {
   tab = open_tab("/")

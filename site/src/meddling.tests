@@ -1,7 +1,10 @@
 // Whole weeks of meddling, played through the page.
 import test_tabs { BrowserTab, css, open_tab }
 import ./flattery { meddle_in, up_to_the_opera }
-import ./playing { finish_the_day, say, skip_to, text_of }
+import ./playing {
+  begin_the_afternoon, description_of, end_the_morning, finish_the_day, say, score, skip_to,
+  text_of,
+}
 
 with test_tabs
 
@@ -23,15 +26,6 @@ fn open_on_wednesday() -> BrowserTab {
 
 fn call_her_a_singer(tab: BrowserTab) { say(tab, "a singer", "hen", "The Address to the Rooks") }
 
-fn see_plans_in_silence(tab: BrowserTab) {
-  tab.click("Say no more today")
-  tab.click("Say nothing")
-}
-
-fn score(tab: BrowserTab) -> Text { text_of(tab, ".tally dd") }
-
-fn mark_of(tab: BrowserTab, quality: Str) -> Text? { tab.attribute(quality, "aria-description") }
-
 test "when the cheese runs out, she hears her own voice and finds the fox out" {
   tab = open_on_wednesday()
   call_her_a_singer(tab)
@@ -42,14 +36,14 @@ test "when the cheese runs out, she hears her own voice and finds the fox out" {
   for _ in 0..2 { finish_the_day(tab, choice: "Rig The Encore") }
   expect score(tab) == "0 | +8 | −4"
 
-  see_plans_in_silence(tab)
+  end_the_morning(tab)
   expect text_of(tab, ".obstacle") == "You can't, since you have no cheese to pay with."
   expect text_of(tab, "#terms-of-watching .warning") == warning and tab.count(css(".warning")) == 1
   tab.click("Just watch")
   for round in 0..2 {
     if round > 0 { tab.reload() }
     expect text_of(tab, ".passage h2") == "The Encore" and score(tab) == "1 | +7 | −6"
-    expect mark_of(tab, "musical") == "voice, seen proved"
+    expect description_of(tab, "musical") == "voice, seen proved"
     expect not tab.is_visible("The Bird in the Bush")
     tab.click("And then…")
     expect text_of(tab, ".passage h2") == "The Bird in the Bush" and score(tab) == "1 | −2 | −6"
@@ -62,7 +56,7 @@ test "when the cheese runs out, she hears her own voice and finds the fox out" {
   expect text_of(tab, ".chips").contains("The Promenade")
   expect text_of(tab, ".bubble")
     == "A nightingale. In a bush. And he sat there and let me take a bow."
-  see_plans_in_silence(tab)
+  end_the_morning(tab)
   expect text_of(tab, ".obstacle") == "You can't, since she has found you out."
   expect tab.is_disabled("Rig The Encore") and tab.count(css(".warning")) == 0
   tab.click("Just watch")
@@ -125,7 +119,7 @@ test "once she has found him out, she never again calls him honest" {
 test "the Encore that's watched after a rigged Opera doesn't say that the Opera went badly" {
   tab = open_tab("/")
   skip_to(tab, up_to_the_opera + meddle_in(:opera))
-  for label in ["Say no more today", "Say nothing", "Just watch"] { tab.click(label) }
+  begin_the_afternoon(tab)
   expect text_of(tab, ".passage .kicker, .passage h2")
     == "Thursday afternoon · a fiasco | The Encore"
   expect tab.texts(css(".passage .effects p")) == [
@@ -134,5 +128,5 @@ test "the Encore that's watched after a rigged Opera doesn't say that the Opera 
   ]
   tab.click("And then…")
   expect text_of(tab, ".passage h2") == "The Bird in the Bush"
-  expect text_of(tab, ".tally dd") == "3 | 0 | −4"
+  expect score(tab) == "3 | 0 | −4"
 }

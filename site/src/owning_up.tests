@@ -1,7 +1,6 @@
-// The cases of the ticket on owning up, played through the page.
 import test_tabs { BrowserTab, css, open_tab }
 import ./flattery { plain, up_to_the_opera, watch }
-import ./playing { finish_the_day, say, skip_to, text_of }
+import ./playing { description_of, finish_the_day, saved_text, say, score, skip_to, text_of }
 
 with test_tabs
 
@@ -12,13 +11,11 @@ fn own_up(tab: BrowserTab, quality: Str) {
 
 // Gives the page's reason, having seen that the button is disabled and that nothing was saved.
 fn refusal_of(tab: BrowserTab, quality: Str) -> Text {
-  saved = tab.stored(:local, "ladder-of-compliments")
+  saved = saved_text(tab)
   tab.click(quality)
-  expect tab.is_disabled("Own up") and tab.stored(:local, "ladder-of-compliments") == saved
+  expect tab.is_disabled("Own up") and saved_text(tab) == saved
   text_of(tab, "#terms-of-owning-up")
 }
-
-fn score(tab: BrowserTab) -> Text { text_of(tab, ".tally dd") }
 
 fn open_with_her_dainty() -> BrowserTab {
   tab = open_tab("/")
@@ -59,8 +56,8 @@ test "the ladder, her finery and her plans follow, and the opposite stays ruled 
     if round > 0 { tab.reload() }
     expect tab.is_visible("Pleasure 2 of 5") and tab.is_visible("Suspicion 0")
     expect tab.is_visible("She has heard enough") and tab.count(css(".worn")) == 1
-    expect tab.attribute("dainty", "aria-description") == "looks, one step away"
-    expect tab.attribute("mighty", "aria-description") == "spirit, ruled out"
+    expect description_of(tab, "dainty") == "looks, one step away"
+    expect description_of(tab, "mighty") == "spirit, ruled out"
     expect text_of(tab, ".bubble .reckoning") == "She no longer believes that she is dainty."
   }
 

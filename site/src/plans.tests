@@ -2,7 +2,7 @@ import test_tabs { BrowserTab, css, open_tab }
 import ./flattery { meddle_in, up_to_the_opera }
 import ./foxes
 import ./model { Model }
-import ./playing { open_with_save, say, skip_to, text_of }
+import ./playing { open_with_save, say, score, skip_to, text_of }
 import ./week { Move }
 
 with test_tabs
@@ -23,7 +23,7 @@ test "her plans are listed in order, and outlast a double click and a reload" {
     expect text_of(tab, ".beliefs em") == "glossy | well-spoken | careful"
     expect tab.texts(css(".outlook"))
       == List.filled(3, "Headed for a triumph, and wouldn't win the cheese.")
-    expect text_of(tab, ".tally dd") == "0 | 0 | 0" and text_of(tab, ".at_stake span") == "Mon"
+    expect score(tab) == "0 | 0 | 0" and text_of(tab, ".at_stake span") == "Mon"
     expect text_of(tab, ".fable h4, .fable .fate") == "" and tab.is_disabled("merry")
     tab.reload()
   }
@@ -32,7 +32,7 @@ test "her plans are listed in order, and outlast a double click and a reload" {
   tab.reload()
   expect text_of(tab, ".passage h2") == "The Promenade"
   for _ in 0..2 { tab.click("And then…") }
-  expect text_of(tab, ".tally dd") == "0 | +3 | −1"
+  expect score(tab) == "0 | +3 | −1"
 }
 
 // This is how the page saved that afternoon before there were any plans.
@@ -49,7 +49,7 @@ test "an afternoon that was saved before there were plans opens as already watch
   tab = open_with_save(old_save)
   expect text_of(tab, ".passage h2") == "The Promenade" and not tab.is_visible("Just watch")
   for _ in 0..2 { tab.click("And then…") }
-  expect text_of(tab, ".tally dd") == "0 | +3 | −1"
+  expect score(tab) == "0 | +3 | −1"
 }
 
 test "the plans say which venture would win the cheese" {
@@ -86,9 +86,9 @@ test "spoiling wins the cheese, proves nothing, and leaves her too suspicious fo
     if round > 0 { tab.reload() }
     expect text_of(tab, ".passage h2") == "The Promenade"
     tab.click("And then…")
-    expect text_of(tab, ".tally dd") == "0 | +2 | 0" and text_of(tab, ".cheese-news") == ""
+    expect score(tab) == "0 | +2 | 0" and text_of(tab, ".cheese-news") == ""
     tab.click("And then…")
-    expect text_of(tab, ".tally dd") == "1 | 0 | +1"
+    expect score(tab) == "1 | 0 | +1"
     expect text_of(tab, ".cheese-news") == "She cries out, and the Cheddar is yours."
     expect text_of(tab, ".plaque.is-believed") == "careful"
   }
@@ -117,7 +117,7 @@ test "there's no rigging without a cheese" {
   expect text_of(tab, "li .price") == "Costs a cheese. Her happiness +2, your peace −1."
   expect text_of(tab, ".obstacle") == "You can't, since you have no cheese to pay with."
   tab.click("Just watch")
-  expect text_of(tab, ".tally dd") == "0 | −2 | +1"
+  expect score(tab) == "0 | −2 | +1"
 }
 
 test "this morning's cheese pays for a rigged triumph, which is proof and evidence" {
@@ -128,7 +128,7 @@ test "this morning's cheese pays for a rigged triumph, which is proof and eviden
   expect text_of(tab, "li .price") == "Costs the Cheddar. Her happiness +2, your peace −1."
   expect text_of(tab, ".stake, .obstacle, .warning") == ""
   tab.click("Rig The Borrowed Plumes")
-  expect text_of(tab, ".tally dd") == "0 | +2 | −1"
+  expect score(tab) == "0 | +2 | −1"
   expect tab.attribute(css(".spent"), "data-tip") == "Monday's Cheddar: spent on an accomplice"
   expect text_of(tab, ".cheese-news")
     == "You flattered the Cheddar out of her beak. You pay the stoat with the Cheddar."
@@ -154,10 +154,10 @@ test "the accomplice takes the latest cheese held at noon, and not until that's 
     == "She would cry out, and drop the Edam. | She would cry out, and drop the Edam."
   tab.click("Rig The Rehearsal")
   tab.click("And then…")
-  expect text_of(tab, ".yours span") == "Mon | Tue" and text_of(tab, ".tally dd") == "2 | +4 | 0"
+  expect text_of(tab, ".yours span") == "Mon | Tue" and score(tab) == "2 | +4 | 0"
   tab.click("And then…")
   expect text_of(tab, ".yours span") == "Tue" and text_of(tab, ".spent span") == "Mon"
-  expect text_of(tab, ".tally dd") == "1 | +6 | −1"
+  expect score(tab) == "1 | +6 | −1"
 }
 
 test "a rigged song wins no cheese, and the plans say so" {

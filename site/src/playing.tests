@@ -1,22 +1,33 @@
-// Steps that several files of page tests take.
+// What the page tests share: reaching the save, pressing buttons, and reading the page.
 import json
-import test_tabs { BrowserTab, css, open_blank_tab }
+import test_tabs { BrowserTab, css, open_blank_tab, wait }
 import ./notebook { Notebook }
 import ./week { Move }
 
-// Puts the page where these moves lead, as if another tab had made them.
-pub fn skip_to(tab: BrowserTab, moves: [Move]) {
-  tab.store(:local, "ladder-of-compliments", json.encode(Notebook { moves }))
+// This is typed apart from the page's own constant, since a new key would lose everyone's save.
+const key = "ladder-of-compliments"
+
+pub fn saved_text(tab: BrowserTab) -> Text? { tab.stored(:local, key) }
+
+// This is where a damaged save goes, once the page has saved over it.
+pub fn text_set_aside(tab: BrowserTab) -> Text? { tab.stored(:local, "{key}.unread") }
+
+// Saves as another tab would. The page doesn't hear of that if it's frozen in the background.
+pub fn save_text(tab: BrowserTab, text: Str, is_heard: Bool = true) {
+  tab.store(:local, key, text, is_heard: is_heard)
 }
 
-// Saves these moves without the page hearing of it, as when its tab is frozen in the background.
+// Puts the page where these moves lead, as if another tab had made them.
+pub fn skip_to(tab: BrowserTab, moves: [Move]) { save_text(tab, json.encode(Notebook { moves })) }
+
+// Saves these moves without the page hearing of it.
 pub fn play_elsewhere(tab: BrowserTab, moves: [Move]) {
-  tab.store(:local, "ladder-of-compliments", json.encode(Notebook { moves }), is_heard: false)
+  save_text(tab, json.encode(Notebook { moves }), is_heard: false)
 }
 
 pub fn open_with_save(text: Str) -> BrowserTab {
   tab = open_blank_tab()
-  tab.store(:local, "ladder-of-compliments", text)
+  save_text(tab, text)
   tab.visit("/")
   tab
 }
@@ -32,15 +43,44 @@ pub fn say(tab: BrowserTab, quality: Str, comparison: Str, evidence: Str) {
   tab.click("Say it")
 }
 
-pub fn text_of(tab: BrowserTab, selector: Str) -> Text { tab.texts(css(selector)).join(" | ") }
+// Without the pause, two taps that fell on the same spot would be one double tap.
+pub fn press(tab: BrowserTab, target: Str, by_touch: Bool) {
+  if not by_touch { return tab.click(target) }
+  wait(1s)
+  tab.tap(target)
+}
 
-// Sits through the afternoon, and goes on to the next morning or to the moral.
-pub fn finish_the_day(tab: BrowserTab, choice: Str = "Just watch") {
-  tab.click(
-    if tab.is_visible("Say no more today") { "Say no more today" } else { "See what she does" }
-  )
-  if tab.is_visible("Say nothing") { tab.click("Say nothing") }
-  if choice != "Just watch" or tab.is_visible(choice) { tab.click(choice) }
+// Goes on to her plans, or to the afternoon if she has none.
+pub fn end_the_morning(tab: BrowserTab, by_touch: Bool = false) {
+  if tab.is_visible("See what she does") { return press(tab, "See what she does", by_touch) }
+  is_silent = tab.is_visible("3 compliments left")
+  press(tab, "Say no more today", by_touch)
+  if is_silent { press(tab, "Say nothing", by_touch) }
+}
+
+// Goes from the morning to the afternoon's first venture.
+pub fn begin_the_afternoon(tab: BrowserTab, choice: Str = "Just watch", by_touch: Bool = false) {
+  end_the_morning(tab, by_touch: by_touch)
+  if choice != "Just watch" or tab.is_visible(choice) { press(tab, choice, by_touch) }
+}
+
+// Sits through the rest of the afternoon, and goes on to the next morning or to the moral.
+pub fn end_the_afternoon(tab: BrowserTab) {
   while tab.is_visible("And then…") { tab.click("And then…") }
   tab.click(if tab.is_visible("Sleep on it") { "Sleep on it" } else { "Read the moral" })
+}
+
+pub fn finish_the_day(tab: BrowserTab, choice: Str = "Just watch") {
+  begin_the_afternoon(tab, choice: choice)
+  end_the_afternoon(tab)
+}
+
+pub fn text_of(tab: BrowserTab, selector: Str) -> Text { tab.texts(css(selector)).join(" | ") }
+
+// Gives the fox's cheeses, her happiness and his peace.
+pub fn score(tab: BrowserTab) -> Text { text_of(tab, ".tally dd") }
+
+// This is what a screen reader is told of a quality: its theme, and its mark on the ladder.
+pub fn description_of(tab: BrowserTab, quality: Str) -> Text? {
+  tab.attribute(quality, "aria-description")
 }

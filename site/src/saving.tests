@@ -6,9 +6,12 @@ import ./endings { Ending }
 import ./flattery { plain }
 import ./foxes
 import ./notebook { Notebook }
-import ./playing { open_with_save, say, text_of }
+import ./playing {
+  end_the_afternoon, end_the_morning, open_with_save, save_text, saved_text, say, text_of,
+  text_set_aside,
+}
 import ./remains { Remains, remains_of }
-import ./week { Move }
+import ./week { Move, Phase }
 
 with test_tabs
 
@@ -36,7 +39,7 @@ test "a move that can't be read costs the week, and no moral" {
   tab.reload()
   expect text_of(tab, ".lost-save") == "" and tab.is_visible("2 compliments left")
   expect morals_in_the_book(tab) == Set.of(["Sour Grapes", "Fair Trade"])
-  expect tab.stored(:local, "ladder-of-compliments.unread") == damaged
+  expect text_set_aside(tab) == damaged
 }
 
 test "a moral that can't be read costs neither the week nor another moral" {
@@ -58,8 +61,7 @@ test "a save that's cut off in its first move can't be read at all" {
 test "starting over erases a week that was all that could be read" {
   tab = open_with_save(`{"moves":["let_her_go","sleep"],"morals":["trio"]}`)
   expect text_of(tab, ".today span") == "Tue"
-  tab.click("Start over")
-  tab.click("Go back")
+  start_over(tab)
   tab.reload()
   expect text_of(tab, ".today span") == "Mon" and text_of(tab, ".lost-save") == ""
 }
@@ -73,8 +75,6 @@ test "two tabs that opened the same damaged save go on together" {
   expect text_of(first, ".plaque.is-believed") == "glossy | daring | dainty"
   expect morals_in_the_book(first) == Set.of(["Sour Grapes"])
 }
-
-const key = "ladder-of-compliments"
 
 // Each of these is JSON, and is neither a move nor a moral.
 table Junk         | json: Str {
@@ -168,7 +168,7 @@ fn draw_damage(edit rng: random.Rng, kind: Int) -> Damage? {
 
 fn open_whole(notebook: Notebook) -> BrowserTab {
   tab = open_tab("/", browser: "whole")
-  tab.store(:local, key, json.encode(notebook))
+  save_text(tab, json.encode(notebook))
   tab
 }
 
@@ -177,21 +177,22 @@ fn expect_the_same(tab: BrowserTab, whole: BrowserTab) {
   expect morals_in_the_book(tab) == morals_in_the_book(whole)
 }
 
-// Presses whatever moves the story on, until something has been saved.
-fn move_on(tab: BrowserTab, starts_over: Bool) {
-  presses: List<Text> = if starts_over {
-    ["Start over", "Go back"]
-  } else {
-    [
-      "Say no more today", "Say nothing", "See what she does", "Just watch", "And then…",
-      "And then…", "And then…", "And then…", "Sleep on it", "Read the moral", "Begin another week",
-      "Begin again",
-    ]
-  }
+fn is_at(tab: BrowserTab, phase: Phase) -> Bool { tab.count(css(".scene.{phase.name}")) == 1 }
 
-  for label in presses {
-    if tab.is_visible(label) { tab.click(label) }
+// Plays on to the next morning from wherever the story is, so that something has been saved.
+fn move_on(tab: BrowserTab) {
+  if is_at(tab, :morning) { end_the_morning(tab) }
+  if is_at(tab, :noon) { tab.click("Just watch") }
+  if is_at(tab, :afternoon) { end_the_afternoon(tab) }
+  if is_at(tab, :over) {
+    tab.click("Begin another week")
+    tab.click("Begin again")
   }
+}
+
+fn start_over(tab: BrowserTab) {
+  tab.click("Start over")
+  tab.click("Go back")
 }
 
 test "a damaged save plays on as a whole one would that had just what can be read of it" {
@@ -203,7 +204,7 @@ test "a damaged save plays on as a whole one would that had just what can be rea
   tab = open_with_save(save.text())
   tab.reload()
   expect_the_same(tab, whole)
-  expect tab.stored(:local, key) == save.text()
+  expect saved_text(tab) == save.text()
 
   notice = text_of(tab, ".lost-save")
   expect notice.contains("week") == (save.to_the_week is not none)
@@ -213,18 +214,20 @@ test "a damaged save plays on as a whole one would that had just what can be rea
   expect notice.contains("2 saved morals ") == (save.junk_among_morals() == 2)
 
   tab.set_storage_full(is_full)
-  for both in [tab, whole] { move_on(both, starts_over and not moves.is_empty()) }
+  for both in [tab, whole] {
+    if starts_over and not moves.is_empty() { start_over(both) } else { move_on(both) }
+  }
+
   expect_the_same(tab, whole)
   expect text_of(tab, ".lost-save") == ""
 
   tab.set_storage_full(false)
-  for both in [tab, whole] { move_on(both, false) }
+  for both in [tab, whole] { move_on(both) }
   tab.reload()
   whole.reload()
   expect_the_same(tab, whole)
   expect text_of(tab, ".lost-save") == ""
-  expect tab.stored(:local, "{key}.unread")
-    == if save.is_whole() { none } else { some(save.text()) }
+  expect text_set_aside(tab) == if save.is_whole() { none } else { some(save.text()) }
 }
 
 test "a tab that was already open loses no moral to a damaged save, and no week that can be read" {
@@ -234,7 +237,7 @@ test "a tab that was already open loses no moral to a damaged save, and no week 
   own_moral = Ending.duet
   own_moves: List<Move> = [:flatter(plain(:inky, comparison: :eagle))]
   tab = open_with_save(json.encode(Notebook { moves: own_moves, morals: [own_moral] }))
-  tab.store(:local, key, save.text(), is_heard: is_heard)
+  save_text(tab, save.text(), is_heard: is_heard)
 
   // If it hasn't heard, this press counts only where there's no newer week to catch up with.
   if not is_heard { tab.click("Say no more today") }
@@ -257,9 +260,9 @@ test "a tab that was already open loses no moral to a damaged save, and no week 
     expect text_of(tab, ".lost-save").contains("moral") == (save.junk_among_morals() > restored)
   }
 
-  for both in [tab, whole] { move_on(both, false) }
+  for both in [tab, whole] { move_on(both) }
   tab.reload()
   whole.reload()
   expect_the_same(tab, whole)
-  expect tab.stored(:local, "{key}.unread") == save.text()
+  expect text_set_aside(tab) == save.text()
 }

@@ -1,10 +1,10 @@
 // What has to stay in sight, whatever the window's shape.
 import json
-import test_tabs { BoundingBox, BrowserTab, css, open_blank_tab, open_tab, wait }
+import test_tabs { BoundingBox, BrowserTab, css, open_blank_tab, open_tab }
 import ./flattery { fibbing, meddle_in, plain, up_to_the_opera }
 import ./foxes
 import ./model { Model }
-import ./playing { compose, say, skip_to, text_of }
+import ./playing { begin_the_afternoon, compose, press, save_text, say, score, skip_to, text_of }
 import ./ventures { Venture }
 import ./week { Move }
 
@@ -66,7 +66,7 @@ test "the notice of a damaged save is in sight, wherever the page had been scrol
   (width, height) = windows[each(0..windows.size)]
   tab = open_on_friday(width, height)
   tab.click("I adore cheese")
-  tab.store(:local, "ladder-of-compliments", "damaged", is_heard: false)
+  save_text(tab, "damaged", is_heard: false)
   tab.reload()
   expect is_on_screen(tab.bounding_box(css(".lost-save")), height)
 }
@@ -154,13 +154,6 @@ fn expect_venture_in_sight(tab: BrowserTab, height: Int) {
   expect is_on_screen(tab.bounding_box(css(".passage h2")), height)
 }
 
-// Without the pause, two taps that fell on the same spot would be one double tap.
-fn press(tab: BrowserTab, target: Str, by_touch: Bool) {
-  if not by_touch { return tab.click(target) }
-  wait(1s)
-  tab.tap(target)
-}
-
 // Goes through the rest of the day, scrolling only as far as each button needs, and gives the
 // titles that were told.
 fn watch_the_score(
@@ -169,10 +162,7 @@ fn watch_the_score(
   choice: Str = "Just watch",
   by_touch: Bool = false,
 ) -> List<Text> {
-  for label in ["Say no more today", "Say nothing", "See what she does", choice] {
-    if tab.is_visible(label) { press(tab, label, by_touch) }
-  }
-
+  begin_the_afternoon(tab, choice: choice, by_touch: by_touch)
   var titles = List<Text>()
   while tab.count(css(".scene.afternoon")) == 1 {
     expect_venture_in_sight(tab, height)
@@ -226,7 +216,7 @@ test "the score, the crow and the title are in sight at every venture of the wee
     expect watch_the_score(tab, height, by_touch: by_touch) == ["The Encore"]
   }
 
-  expect text_of(tab, ".tally dd") == "7 | −7 | −10"
+  expect score(tab) == "7 | −7 | −10"
   expect text_of(tab, ".epilogue h2") == "The Captive Audience"
 }
 
@@ -271,7 +261,7 @@ test "an afternoon that opens with the notice of a lost moral has that in sight 
   tab = open_on_friday(width, height)
   tab.scroll_by(css(".desk"), 0.0, 500.0)
   moves = json.encode(four_plans + [:let_her_go])
-  tab.store(:local, "ladder-of-compliments", "\{\"moves\":{moves},\"morals\":[0]}", is_heard: false)
+  save_text(tab, "\{\"moves\":{moves},\"morals\":[0]}", is_heard: false)
   tab.reload()
   expect_venture_in_sight(tab, height)
   notice = tab.bounding_box(css(".lost-save"))
