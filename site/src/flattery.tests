@@ -21,20 +21,21 @@ pub const watch: List<Move> = [:end_morning, :let_her_go, :sleep]
 
 pub fn meddle_in(target: Venture) -> List<Move> { [:end_morning, :meddle(target), :sleep] }
 
-// This ends on Wednesday morning, with three cheeses won and The Opera about to be planned.
-pub const up_to_the_opera: List<Move> = [
-  :flatter(plain(:glossy, comparison: :peacock)),
-  :flatter(fibbing(:careful, :never_met_a_crow, comparison: :phoenix)),
-  :end_morning,
-  :let_her_go,
-  :sleep,
-  :flatter(fibbing(:merry, :only_i_notice, comparison: :magpie)),
-  :flatter(plain(:eloquent)),
-  :flatter(plain(:musical)),
-  :end_morning,
-  :let_her_go,
-  :sleep,
-  :flatter(citing(:radiant, :parade)),
-  :flatter(citing(:wise, :inspection, comparison: :phoenix)),
-  :flatter(citing(:singer, :speech)),
+// Monday's, Tuesday's and Wednesday's compliments, the last of which makes her a singer.
+pub const opera_mornings: List<List<Compliment>> = [
+  [plain(:glossy, comparison: :peacock), fibbing(:careful, :never_met_a_crow, comparison: :phoenix)],
+  [fibbing(:merry, :only_i_notice, comparison: :magpie), plain(:eloquent), plain(:musical)],
+  [
+    citing(:radiant, :parade),
+    citing(:wise, :inspection, comparison: :phoenix),
+    citing(:singer, :speech),
+  ],
 ]
+
+fn paying(compliments: [Compliment]) -> List<Move> {
+  compliments.map(compliment => Move.flatter(compliment))
+}
+
+// This ends on Wednesday morning, with three cheeses won and The Opera about to be planned.
+pub const up_to_the_opera: List<Move> =
+  paying(opera_mornings[0]) + watch + paying(opera_mornings[1]) + watch + paying(opera_mornings[2])

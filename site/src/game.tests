@@ -2,10 +2,7 @@ import json
 import test_tabs { BrowserTab, css, open_tab }
 import ./flattery { plain }
 import ./notebook { Notebook }
-import ./playing {
-  compose, finish_the_day, open_with_save, play_elsewhere, save_text, saved_text, say, score,
-  skip_to, text_of, text_set_aside,
-}
+import ./playing { compose, finish_the_day, open_with_save, play_elsewhere, save_text, saved_text, say, score, skip_to, text_of, text_set_aside }
 
 with test_tabs
 

@@ -1,30 +1,14 @@
 // Whole weeks of meddling, played through the page.
-import test_tabs { BrowserTab, css, open_tab }
+import test_tabs { css, open_tab }
 import ./flattery { meddle_in, up_to_the_opera }
 import ./playing {
-  begin_the_afternoon, description_of, end_the_morning, finish_the_day, say, score, skip_to,
-  text_of,
+  begin_the_afternoon, call_her_a_singer, description_of, end_the_morning, finish_the_day,
+  open_on_wednesday, say, score, skip_to, text_of,
 }
 
 with test_tabs
 
 const warning = "She will find you out this afternoon."
-
-fn open_on_wednesday() -> BrowserTab {
-  tab = open_tab("/")
-  say(tab, "glossy", "peacock", "Sun on her wing")
-  say(tab, "careful", "phoenix", "You're my first crow")
-  finish_the_day(tab)
-  say(tab, "merry", "magpie", "Only I admire you")
-  say(tab, "eloquent", "hen", "Her morning call")
-  say(tab, "musical", "hen", "Her morning call")
-  finish_the_day(tab)
-  say(tab, "radiant", "hen", "The Promenade")
-  say(tab, "wise", "phoenix", "The Inspection")
-  tab
-}
-
-fn call_her_a_singer(tab: BrowserTab) { say(tab, "a singer", "hen", "The Address to the Rooks") }
 
 test "when the cheese runs out, she hears her own voice and finds the fox out" {
   tab = open_on_wednesday()

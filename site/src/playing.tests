@@ -1,8 +1,11 @@
 // What the page tests share: reaching the save, pressing buttons, and reading the page.
 import json
-import test_tabs { BrowserTab, css, open_blank_tab, wait }
+import test_tabs { BrowserTab, css, open_blank_tab, open_tab, wait }
+import ./compliments { Compliment }
+import ./flattery { opera_mornings }
 import ./notebook { Notebook }
 import ./week { Move }
+import ./words
 
 // This is typed apart from the page's own constant, since a new key would lose everyone's save.
 const key = "ladder-of-compliments"
@@ -43,6 +46,12 @@ pub fn say(tab: BrowserTab, quality: Str, comparison: Str, evidence: Str) {
   tab.click("Say it")
 }
 
+pub fn say_all(tab: BrowserTab, compliments: [Compliment]) {
+  for said in compliments {
+    say(tab, words.name_of(said.quality), said.comparison.name, words.label_of(said.evidence))
+  }
+}
+
 // Without the pause, two taps that fell on the same spot would be one double tap.
 pub fn press(tab: BrowserTab, target: Str, by_touch: Bool) {
   if not by_touch { return tab.click(target) }
@@ -74,6 +83,20 @@ pub fn finish_the_day(tab: BrowserTab, choice: Str = "Just watch") {
   begin_the_afternoon(tab, choice: choice)
   end_the_afternoon(tab)
 }
+
+// Plays up to The Opera through the page, but for the last compliment, which can wait.
+pub fn open_on_wednesday() -> BrowserTab {
+  tab = open_tab("/")
+  for morning in opera_mornings[..2] {
+    say_all(tab, morning)
+    finish_the_day(tab)
+  }
+
+  say_all(tab, opera_mornings[2][..2])
+  tab
+}
+
+pub fn call_her_a_singer(tab: BrowserTab) { say_all(tab, opera_mornings[2][2..]) }
 
 pub fn text_of(tab: BrowserTab, selector: Str) -> Text { tab.texts(css(selector)).join(" | ") }
 

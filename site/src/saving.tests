@@ -6,10 +6,7 @@ import ./endings { Ending }
 import ./flattery { plain }
 import ./foxes
 import ./notebook { Notebook }
-import ./playing {
-  end_the_afternoon, end_the_morning, open_with_save, save_text, saved_text, say, text_of,
-  text_set_aside,
-}
+import ./playing { end_the_afternoon, end_the_morning, open_with_save, save_text, saved_text, say, text_of, text_set_aside }
 import ./remains { Remains, remains_of }
 import ./week { Move, Phase }
 

@@ -1,10 +1,12 @@
 // What has to stay in sight, whatever the window's shape.
 import json
 import test_tabs { BoundingBox, BrowserTab, css, open_blank_tab, open_tab }
-import ./flattery { fibbing, meddle_in, plain, up_to_the_opera }
+import ./flattery { fibbing, meddle_in, opera_mornings, plain, up_to_the_opera }
 import ./foxes
 import ./model { Model }
-import ./playing { begin_the_afternoon, compose, press, save_text, say, score, skip_to, text_of }
+import ./playing {
+  begin_the_afternoon, compose, press, save_text, say, say_all, score, skip_to, text_of,
+}
 import ./ventures { Venture }
 import ./week { Move }
 
@@ -196,17 +198,13 @@ test "the score, the crow and the title are in sight at every venture of the wee
   if by_touch { tab.add_touch_screen() }
   tab.resize(width, height)
   tab.visit("/")
-  say(tab, "glossy", "peacock", "Sun on her wing")
-  say(tab, "careful", "phoenix", "You're my first crow")
+  say_all(tab, opera_mornings[0])
   expect watch_the_score(tab, height, by_touch: by_touch) == ["The Promenade", "The Inspection"]
-  say(tab, "merry", "magpie", "Only I admire you")
-  say(tab, "eloquent", "hen", "Her morning call")
-  say(tab, "musical", "hen", "Her morning call")
-  expect watch_the_score(tab, height, by_touch: by_touch).size == 3
-  say(tab, "radiant", "hen", "The Promenade")
-  say(tab, "wise", "phoenix", "The Inspection")
-  say(tab, "a singer", "hen", "The Address to the Rooks")
-  expect watch_the_score(tab, height, by_touch: by_touch).size == 3
+  for morning in opera_mornings[1..] {
+    say_all(tab, morning)
+    expect watch_the_score(tab, height, by_touch: by_touch).size == 3
+  }
+
   say(tab, "graceful", "hen", "Sun on her wing")
   say(tab, "regal", "hen", "Sun on her wing")
   tab.click("regal")
