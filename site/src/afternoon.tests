@@ -1,8 +1,8 @@
 import test_tabs { css, open_tab }
 import ./foxes
 import ./meddled_tales { meddled_tale_of }
-import ./model { Deed, Model }
-import ./playing { say, skip_to, text_of }
+import ./model { Deed }
+import ./playing { say, skip_to, skip_to_the_meddling, text_of }
 import ./qualities { Quality }
 import ./ventures { Venture }
 
@@ -82,72 +82,50 @@ fn effect_of(change: Int) -> Text {
 test "every venture there is names its beliefs, both as it happens and in the fable" {
   set_time_limit(120s)
   tab = open_tab("/")
-  var unseen = Set.of(Venture.all), titles = Set<Text>()
-  for seed in 0..600 {
-    if unseen.is_empty() { break }
-    moves = foxes.week_played_by(u64(seed))
-    var expected = Model {}
-    for at, move in moves {
-      done_before = expected.done.size
-      expected.play(move)
-      if not expected.done.any(deed => unseen.has(deed.venture)) { continue }
-
-      skip_to(tab, moves[..=at])
-      for told, deed in expected.done[done_before..] {
-        if told > 0 { tab.click("And then…") }
-        expect text_of(tab, ".passage .because") == reason_for(deed)
-        expect text_of(tab, ".passage .effects b")
-          == "Her happiness {effect_of(deed.for_her)} | Your peace {effect_of(deed.for_him)}"
-        titles.add(text_of(tab, ".passage h2"))
-        unseen.swap_remove(deed.venture)
-      }
-
-      expect not tab.is_visible("And then…")
-      expect tab.texts(css(".fable .because")) == expected.done.map(deed => reason_for(deed))
+  finds =
+    foxes.search(:watcher, (_, deeds) => deeds.map(deed => deed.venture), enough: Venture.all.size)
+  var titles = Set<Text>()
+  for find in finds {
+    skip_to(tab, find.moves)
+    for place, deed in find.deeds {
+      if place > 0 { tab.click("And then…") }
+      expect text_of(tab, ".passage .because") == reason_for(deed)
+      expect text_of(tab, ".passage .effects b")
+        == "Her happiness {effect_of(deed.for_her)} | Your peace {effect_of(deed.for_him)}"
+      titles.add(text_of(tab, ".passage h2"))
     }
+
+    expect not tab.is_visible("And then…")
+    expect tab.texts(css(".fable .because")) == find.wood.done.map(deed => reason_for(deed))
   }
 
-  expect unseen.is_empty() and titles.size == Venture.all.size
+  expect finds.sum(find => find.news.size) == Venture.all.size and titles.size == Venture.all.size
 }
 
 test "every venture has a meddled tale of its own, which is labeled and names her beliefs" {
   set_time_limit(120s)
   tab = open_tab("/")
-  var unseen = Set.of(Venture.all), passages = Set<Text>()
+  var passages = Set<Text>()
   for venture in Venture.all {
     passages.add(tale_of(venture).for_her)
     passages.add(tale_of(venture).for_you)
   }
 
-  for seed in 0..600 {
-    if unseen.is_empty() { break }
-    moves = foxes.week_meddled_by(u64(seed))
-    var expected = Model {}
-    for at, move in moves {
-      done_before = expected.done.size
-      expected.play(move)
-      today = expected.done[done_before..]
-      place =
-        today.find_where(deed => deed.trick != :honest and unseen.has(deed.venture)) else continue
-      deed = today[place]
-      unseen.swap_remove(deed.venture)
-
-      skip_to(tab, moves[..=at])
-      for _ in 0..place { tab.click("And then…") }
-      label = if deed.trick == :rigged { "rigged into a triumph" } else { "spoiled into a fiasco" }
-      expect text_of(tab, ".passage .kicker").ends_with("afternoon · {label}")
-      expect tab.texts(css(".fable .meddled")).last() == label
-      expect text_of(tab, ".passage h2") == tale_of(deed.venture).title
-      expect text_of(tab, ".passage .because") == reason_for(deed)
-      (for_her, for_you) = meddled_tale_of(deed.venture)
-      expect tab.texts(css(".passage .effects p")) == [
-        "Her happiness {effect_of(deed.for_her)} {for_her}",
-        "Your peace {effect_of(deed.for_him)} {for_you}",
-      ]
-      passages.add(for_her)
-      passages.add(for_you)
-    }
+  for find in foxes.every_meddling() {
+    deed = skip_to_the_meddling(tab, find)
+    label = if deed.trick == :rigged { "rigged into a triumph" } else { "spoiled into a fiasco" }
+    expect text_of(tab, ".passage .kicker").ends_with("afternoon · {label}")
+    expect tab.texts(css(".fable .meddled")).last() == label
+    expect text_of(tab, ".passage h2") == tale_of(deed.venture).title
+    expect text_of(tab, ".passage .because") == reason_for(deed)
+    (for_her, for_you) = meddled_tale_of(deed.venture)
+    expect tab.texts(css(".passage .effects p")) == [
+      "Her happiness {effect_of(deed.for_her)} {for_her}",
+      "Your peace {effect_of(deed.for_him)} {for_you}",
+    ]
+    passages.add(for_her)
+    passages.add(for_you)
   }
 
-  expect unseen.is_empty() and passages.size == 4 * 32
+  expect passages.size == 4 * 32
 }

@@ -213,8 +213,8 @@ test "the summary states what's so of the week that was played, and nothing else
   set_time_limit(5m)
   tab = open_tab("/")
   var tried = Set<List<(Text, Bool)>>()
-  repented = List.filled_by(200, seed => foxes.week_repented_by(u64(seed)))
-  for moves in foxes.weeks_of_both_breeds() + repented {
+  repented = foxes.weeks_of(:penitent, count: 200)
+  for moves in foxes.weeks_of(:watcher) + foxes.weeks_of(:meddler) + repented {
     facts = facts_about(moves)
     if tried.has(facts) { continue }
     tried.add(facts)
@@ -232,7 +232,7 @@ test "a liar can earn any of the morals, and none of them calls him honest" {
   set_time_limit(120s)
   tab = open_tab("/")
   var earned = Set<Ending>()
-  for moves in foxes.weeks_of_both_breeds() {
+  for moves in foxes.weeks_of(:watcher) + foxes.weeks_of(:meddler) {
     var wood = Model {}
     for move in moves { wood.play(move) }
     has_lied = wood.said.any(compliment => compliment.evidence is :fib(_))

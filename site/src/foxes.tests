@@ -1,10 +1,14 @@
 // Simulated foxes. Compliments drawn blindly never get far up the ladder, so these ask the model.
 import random
 import ./compliments { Comparison, Compliment, Evidence, Fib }
-import ./model { Model }
+import ./model { Deed, Model }
 import ./qualities { Quality, Theme }
 import ./ventures { Venture }
 import ./week { Move }
+
+// A watcher never stops at noon, so his weeks are like those that were saved before there was any
+// meddling. A penitent meddles, and owns up too.
+pub type Breed = watcher | meddler | penitent
 
 type Aim = anything | song | cheese
 
@@ -17,30 +21,58 @@ fn Aim.liking_for(self, compliment: Compliment) -> Int {
 }
 
 // He keeps off some qualities, and thinks of up to `patience` compliments before he pays one.
-data Fox {
-  rng: random.Rng,
-  subjects: List<Quality>,
-  patience: Int,
-  aim: Aim,
-  meddles: Bool,
-  repents: Bool,
+data Fox { rng: random.Rng, subjects: List<Quality>, patience: Int, aim: Aim, breed: Breed }
+
+// This many foxes of a breed bring about everything that the tests look for.
+const litter = 600
+
+pub fn weeks_of(breed: Breed, count: Size = litter) -> List<List<Move>> {
+  List.filled_by(count, seed => week_of(breed, u64(seed)))
 }
 
-// Gives a whole week's moves, with some among them that aren't allowed. This fox never stops at
-// noon, so his weeks are like those that were saved before there was any meddling.
-pub fn week_played_by(seed: u64) -> List<Move> { play_a_week(seed, meddles: false) }
+// A point in some fox's week. `wood` is where the `moves` lead, `deeds` has the ventures that the
+// last of them brought about, and `news` is what no earlier point had shown.
+pub data Find<Sight> { moves: List<Move>, wood: Model, deeds: List<Deed>, news: List<Sight> }
 
-pub fn week_meddled_by(seed: u64) -> List<Move> { play_a_week(seed, meddles: true) }
+// Looks at the wood and its latest deeds after every move of a litter's weeks, and gives each point
+// at which there's something new to see. It stops early once it has seen `enough` things.
+pub fn search<Sight: Key + Copy + Owned>(
+  breed: Breed,
+  look: fn(Model, [Deed]) -> List<Sight>,
+  enough: Int? = none,
+) -> List<Find<Sight>> {
+  var seen = Set<Sight>(), finds = List<Find<Sight>>()
+  for seed in 0..litter {
+    if seen.size == enough { break }
+    moves = week_of(breed, u64(seed))
+    var wood = Model {}
+    for at, move in moves {
+      done_before = wood.done.size
+      wood.play(move)
+      deeds = wood.done[done_before..]
+      news = look(wood, deeds).filter(sight => not seen.has(sight))
+      if news.is_empty() { continue }
+      for sight in news { seen.add(sight) }
+      finds.push(Find { moves: moves[..=at], wood, deeds, news })
+    }
+  }
 
-// This one meddles, and owns up too.
-pub fn week_repented_by(seed: u64) -> List<Move> { play_a_week(seed, meddles: true, repents: true) }
-
-pub fn weeks_of_both_breeds() -> List<List<Move>> {
-  List.filled_by(600, seed => week_played_by(u64(seed)))
-    + List.filled_by(600, seed => week_meddled_by(u64(seed)))
+  finds
 }
 
-fn play_a_week(seed: u64, meddles: Bool = false, repents: Bool = false) -> List<Move> {
+// Finds an afternoon for each venture there is, in which the fox meddled in that one.
+pub fn every_meddling() -> List<Find<Venture>> {
+  finds = search(
+    :meddler,
+    (_, deeds) => deeds.filter(deed => deed.trick != :honest).map(deed => deed.venture),
+    enough: Venture.all.size,
+  )
+  expect finds.size == Venture.all.size
+  finds
+}
+
+// Gives a whole week's moves, with some among them that aren't allowed.
+pub fn week_of(breed: Breed, seed: u64) -> List<Move> {
   var rng = random.new(seed)
   is_honest = rng.below(4) == 0
   subjects = Quality.all.filter(quality => {
@@ -49,7 +81,7 @@ fn play_a_week(seed: u64, meddles: Bool = false, repents: Bool = false) -> List<
 
   patience = pick(edit rng, [10, 100, 400])
   aim = pick(edit rng, Aim.all)
-  var fox = Fox { rng, subjects, patience, aim, meddles, repents }
+  var fox = Fox { rng, subjects, patience, aim, breed }
   var wood = Model {}, moves = List<Move>()
   while wood.phase != :over {
     move = fox.next_move(wood)
@@ -62,11 +94,11 @@ fn play_a_week(seed: u64, meddles: Bool = false, repents: Bool = false) -> List<
 
 fn Fox.next_move(edit self, wood: Model) -> Move {
   if wood.phase == :noon { return @choose_at_noon(wood) }
-  if @repents and @rng.below(5) == 0 {
+  if @breed == :penitent and @rng.below(5) == 0 {
     return :own_up(pick(edit @rng, wood.believed + [pick(edit @rng, Quality.all)]))
   }
 
-  stop: Move = if @meddles { :end_morning } else { :let_her_go }
+  stop: Move = if @breed == :watcher { :let_her_go } else { :end_morning }
   var idea = @think_of_one(wood)
 
   // Now and then he blunders, and the more often the less patience he has.

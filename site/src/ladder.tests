@@ -114,32 +114,32 @@ fn expect_warning(tab: BrowserTab, quality: Quality, praised: Quality) {
   }
 }
 
+// Gives each quality whose opposite has been praised, with its mark, if she's still listening.
+fn marks_of_the_ruled_out(wood: Model) -> List<(Quality, Text)> {
+  if not wood.allows(:flatter(plain(:inky))) { return [] }
+  Quality.all
+    .filter(quality => wood.praised_against(quality) is not none)
+    .map(quality => (quality, Text(wood.mark(quality))))
+}
+
 test "in any fox's week the marks are the model's, and whatever is ruled out warns him off" {
   set_time_limit(120s)
   tab = open_tab("/")
-  var tried = Set<(Quality, Text)>()
-  for seed in 0..600 {
-    moves = foxes.week_played_by(u64(seed))
-    var wood = Model {}
-    for at, move in moves {
-      wood.play(move)
-      if not wood.allows(:flatter(plain(:inky))) { continue }
-      for quality in Quality.all {
-        praised = wood.praised_against(quality) else continue
-        if tried.has((quality, wood.mark(quality))) { continue }
-        tried.add((quality, wood.mark(quality)))
-        skip_to(tab, moves[..=at])
-        for other in Quality.all {
-          expect description_of(tab, words.name_of(other))
-            == "{other.theme.name}, {wood.mark(other)}"
-        }
-
-        expect_warning(tab, quality, praised)
+  finds = foxes.search(:watcher, (wood, _) => marks_of_the_ruled_out(wood))
+  for find in finds {
+    skip_to(tab, find.moves)
+    for (quality, _) in find.news {
+      for other in Quality.all {
+        expect description_of(tab, words.name_of(other))
+          == "{other.theme.name}, {find.wood.mark(other)}"
       }
+
+      expect_warning(tab, quality, find.wood.praised_against(quality) else panic("it's ruled out"))
     }
   }
 
   // Each of the eight has been ruled out, and some were still believed or proved.
+  tried = finds.flat_map(find => find.news)
   expect Quality.all.count(quality => tried.has((quality, "ruled out"))) == 8
   for mark in ["believed", "seen proved"] {
     expect Quality.all.any(quality => tried.has((quality, mark)))

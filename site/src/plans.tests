@@ -178,32 +178,34 @@ fn outcome_of(wood: Model, choice: Move) -> (Bool, Bool) {
   (wood.allows(choice), after.is_found_out and not wood.is_found_out)
 }
 
+// Watching comes first, and then meddling in each of her plans.
+fn outcomes_at_noon(wood: Model) -> List<(Bool, Bool)> {
+  choices = [Move.let_her_go] + wood.plans().map(deed => Move.meddle(deed.venture))
+  choices.map(choice => outcome_of(wood, choice))
+}
+
 test "at any meddler's noon, just the choices that get him found out carry the warning" {
   set_time_limit(120s)
   tab = open_tab("/")
-  var tried = Set<List<(Bool, Bool)>>()
-  for seed in 0..600 {
-    moves = foxes.week_meddled_by(u64(seed))
-    var wood = Model {}
-    for at, move in moves {
-      wood.play(move)
-      if wood.phase != :noon { continue }
-      choices = [Move.let_her_go] + wood.plans().map(deed => Move.meddle(deed.venture))
-      outcomes = choices.map(choice => outcome_of(wood, choice))
-      if tried.has(outcomes) { continue }
-      tried.add(outcomes)
+  finds = foxes.search<List<(Bool, Bool)>>(:meddler, (wood, _) => if wood.phase == :noon {
+    [outcomes_at_noon(wood)]
+  } else {
+    []
+  })
 
-      skip_to(tab, moves[..=at])
-      expect tab.count(css(".choice")) == choices.size
-      for place, (is_allowed, is_found_out) in outcomes {
-        row = if place == 0 { ".plans header" } else { ".plans li:nth-child({place})" }
-        expect (tab.count(css("{row} .warning")) == 1) == is_found_out
-        expect tab.is_disabled(css("{row} button")) == not is_allowed
-        expect (tab.count(css("{row} .obstacle")) == 1) == not is_allowed
-      }
+  for find in finds {
+    outcomes = outcomes_at_noon(find.wood)
+    skip_to(tab, find.moves)
+    expect tab.count(css(".choice")) == outcomes.size
+    for place, (is_allowed, is_found_out) in outcomes {
+      row = if place == 0 { ".plans header" } else { ".plans li:nth-child({place})" }
+      expect (tab.count(css("{row} .warning")) == 1) == is_found_out
+      expect tab.is_disabled(css("{row} button")) == not is_allowed
+      expect (tab.count(css("{row} .obstacle")) == 1) == not is_allowed
     }
   }
 
   // The warning has been seen on watching alone, and on meddling alone.
+  tried = finds.flat_map(find => find.news)
   expect tried.has([(true, true), (true, false)]) and tried.has([(true, false), (true, true)])
 }

@@ -3,7 +3,10 @@ import json
 import test_tabs { BrowserTab, css, open_blank_tab, open_tab, wait }
 import ./compliments { Compliment }
 import ./flattery { opera_mornings }
+import ./foxes { Find }
+import ./model { Deed }
 import ./notebook { Notebook }
+import ./ventures { Venture }
 import ./week { Move }
 import ./words
 
@@ -22,6 +25,17 @@ pub fn save_text(tab: BrowserTab, text: Str, is_heard: Bool = true) {
 
 // Puts the page where these moves lead, as if another tab had made them.
 pub fn skip_to(tab: BrowserTab, moves: [Move]) { save_text(tab, json.encode(Notebook { moves })) }
+
+// Goes on through the afternoon that was found, as far as the deed that the fox meddled in.
+pub fn skip_to_the_meddling(tab: BrowserTab, find: Find<Venture>) -> Deed {
+  skip_to(tab, find.moves)
+  for deed in find.deeds {
+    if deed.trick != :honest { return deed }
+    tab.click("And then…")
+  }
+
+  panic("he didn't meddle that afternoon")
+}
 
 // Saves these moves without the page hearing of it.
 pub fn play_elsewhere(tab: BrowserTab, moves: [Move]) {

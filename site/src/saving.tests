@@ -104,7 +104,7 @@ fn list_with(take items: List<Text>, damage: Damage?) -> Text {
 data Save { fox: u8, length: u8, morals: Set<Ending>, to_the_week: Damage?, to_the_morals: Damage? }
 
 fn Save.moves(self) -> List<Move> {
-  whole = foxes.week_repented_by(u64(@fox))
+  whole = foxes.week_of(:penitent, u64(@fox))
   whole[..Int(@length) % (whole.size + 1)]
 }
 

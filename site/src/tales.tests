@@ -10,7 +10,7 @@ const hindsight: List<Text> = [
 test "a song that can follow either a triumph or a fiasco doesn't say which it followed" {
   set_time_limit(120s)
   var after_triumph = Set<Attempt>(), after_fiasco = Set<Attempt>()
-  for moves in foxes.weeks_of_both_breeds() {
+  for moves in foxes.weeks_of(:watcher) + foxes.weeks_of(:meddler) {
     var wood = Model {}
     for move in moves { wood.play(move) }
     songs = wood.done.filter(deed => deed.needs.has(:singer))

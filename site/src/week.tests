@@ -156,22 +156,21 @@ test "any moves at all go as the model says" (moves: List<Move>) {
 }
 
 test "any fox's week goes as the model says" (seed: u64) {
-  _ = play_beside_the_model(foxes.week_played_by(seed))
+  _ = play_beside_the_model(foxes.week_of(:watcher, seed))
 }
 
 test "any meddler's week goes as the model says" (seed: u64) {
-  _ = play_beside_the_model(foxes.week_meddled_by(seed))
+  _ = play_beside_the_model(foxes.week_of(:meddler, seed))
 }
 
 test "any penitent's week goes as the model says" (seed: u64) {
-  _ = play_beside_the_model(foxes.week_repented_by(seed))
+  _ = play_beside_the_model(foxes.week_of(:penitent, seed))
 }
 
 test "between them, the penitents own up to all that can be, and meet every hindrance" {
   set_time_limit(120s)
   var confessed = Set<Quality>(), met = Set<Hindrance>()
-  for seed in 0..300 {
-    moves = foxes.week_repented_by(u64(seed))
+  for moves in foxes.weeks_of(:penitent, count: 300) {
     _ = play_beside_the_model(moves)
     var week = Week()
     for move in moves {
@@ -193,8 +192,8 @@ test "between them, the penitents own up to all that can be, and meet every hind
 test "between them, the meddlers meddle in every venture and earn every moral" {
   set_time_limit(120s)
   var meddled = Set<Venture>(), reached = Set<Ending>()
-  for seed in 0..600 {
-    week = play_beside_the_model(foxes.week_meddled_by(u64(seed)))
+  for moves in foxes.weeks_of(:meddler) {
+    week = play_beside_the_model(moves)
     for attempt in week.crow.attempts {
       if attempt.is_meddled { meddled.add(attempt.venture) }
     }
@@ -208,8 +207,8 @@ test "between them, the meddlers meddle in every venture and earn every moral" {
 
 test "between them, foxes who only watch bring about every venture and the other eight morals" {
   var attempted = Set<Venture>(), reached = Set<Ending>()
-  for seed in 0..600 {
-    week = play_beside_the_model(foxes.week_played_by(u64(seed)))
+  for moves in foxes.weeks_of(:watcher) {
+    week = play_beside_the_model(moves)
     for attempt in week.crow.attempts { attempted.add(attempt.venture) }
     reached.add(ending_of(week))
   }

@@ -3,11 +3,7 @@ import json
 import test_tabs { BoundingBox, BrowserTab, css, open_blank_tab, open_tab }
 import ./flattery { fibbing, meddle_in, opera_mornings, plain, up_to_the_opera }
 import ./foxes
-import ./model { Model }
-import ./playing {
-  begin_the_afternoon, compose, press, save_text, say, say_all, score, skip_to, text_of,
-}
-import ./ventures { Venture }
+import ./playing { begin_the_afternoon, compose, press, save_text, say, say_all, score, skip_to, skip_to_the_meddling, text_of }
 import ./week { Move }
 
 with test_tabs
@@ -272,26 +268,8 @@ test "every venture there is opens in sight, however its title wraps" {
   (width, height) = each((320, 256), (577, 256))
   tab = open_tab("/")
   tab.resize(width, height)
-  var unseen = Set.of(Venture.all)
-  for seed in 0..600 {
-    if unseen.is_empty() { break }
-    moves = foxes.week_meddled_by(u64(seed))
-    var wood = Model {}
-    for at, move in moves {
-      if move is :meddle(target) and wood.allows(move) and unseen.has(target) {
-        unseen.swap_remove(target)
-        skip_to(tab, moves[..=at])
-        for plan in wood.plans() {
-          if plan.venture == target { break }
-          tab.click("And then…")
-        }
-
-        expect_venture_in_sight(tab, height)
-      }
-
-      wood.play(move)
-    }
+  for find in foxes.every_meddling() {
+    _ = skip_to_the_meddling(tab, find)
+    expect_venture_in_sight(tab, height)
   }
-
-  expect unseen.is_empty()
 }
