@@ -23,7 +23,10 @@ pub fn meddle_in(target: Venture) -> List<Move> { [:end_morning, :meddle(target)
 
 // Monday's, Tuesday's and Wednesday's compliments, the last of which makes her a singer.
 pub const opera_mornings: List<List<Compliment>> = [
-  [plain(:glossy, comparison: :peacock), fibbing(:careful, :never_met_a_crow, comparison: :phoenix)],
+  [
+    plain(:glossy, comparison: :peacock),
+    fibbing(:careful, :never_met_a_crow, comparison: :phoenix),
+  ],
   [fibbing(:merry, :only_i_notice, comparison: :magpie), plain(:eloquent), plain(:musical)],
   [
     citing(:radiant, :parade),

@@ -2,7 +2,9 @@ import json
 import test_tabs { BrowserTab, css, open_tab }
 import ./flattery { plain }
 import ./notebook { Notebook }
-import ./playing { compose, finish_the_day, open_with_save, play_elsewhere, save_text, saved_text, say, score, skip_to, text_of, text_set_aside }
+import ./playing {
+  compose, finish_the_day, play_elsewhere, saved_text, say, score, skip_to, text_of,
+}
 
 with test_tabs
 
@@ -99,91 +101,6 @@ test "no press changes a week that it wasn't meant for, and the page catches up"
   tab.click(presses[presses.size - 1])
   expect saved_text(tab) == json.encode(Notebook { moves: newer })
   expect tab.count(css(".said")) == 1 and tab.has_text(css(".said"), "better spoken")
-}
-
-test "a damaged save starts a new week" {
-  tab = open_tab("/")
-  say(tab, "glossy", "hen", "Sun on her wing")
-  save_text(tab, `{"moves": ["bribe"]}`)
-  tab.reload()
-  expect tab.is_visible("3 compliments left")
-}
-
-const lost_save = "Your saved week and morals couldn't be read, so the fable begins again."
-
-test "a damaged save is reported until the first move, and a first visit isn't" {
-  expect not open_tab("/", browser: "new").is_visible(lost_save)
-  tab = open_with_save(`{"moves": ["bribe"], "morals": "duet"}`)
-  expect tab.is_visible(lost_save) and text_of(tab, ".today span") == "Mon"
-  tab.click("Morals")
-  expect text_of(tab, ".found") == "You have found 0 of 10."
-  tab.click("Close")
-  compose(tab, "glossy", "hen", "Sun on her wing")
-  expect tab.is_visible(lost_save)
-  tab.click("Say it")
-  expect not tab.is_visible(lost_save)
-  tab.reload()
-  expect not tab.is_visible(lost_save) and text_of(tab, ".plaque.is-believed") == "glossy"
-}
-
-// The save cut short at various points, and some that are whole but make no sense, with the notice
-// for each. They all open on a new Monday.
-fn damaged_saves() -> List<(Text, Text)> {
-  whole = json.encode(Notebook { moves: cheese_won, morals: [:duet] })
-  var saves: List<(Text, Text)> = [
-    ("null", lost_save),
-    ("[]", lost_save),
-    (`{"moves":[],"morals":["trio"]}`, "A saved moral couldn't be read."),
-    (
-      whole.replace("peacock", "parrot"),
-      "Your saved week couldn't be read, so the fable begins again.",
-    ),
-  ]
-  for length in 0..whole.size by 40 { saves.push((whole.first_bytes(length), lost_save)) }
-  saves
-}
-
-test "any damaged save is reported and kept, and the notice goes for good at any first move" {
-  set_time_limit(120s)
-  saves = damaged_saves()
-  (damaged, notice) = saves[each(0..saves.size)]
-  presses = ways_to_save[each(0, 1)].1
-  is_full = each(false, true)
-  tab = open_with_save(damaged)
-  tab.reload()
-  expect tab.is_visible(notice) and saved_text(tab) == damaged
-
-  tab.set_storage_full(is_full)
-  for label in presses { tab.click(label) }
-  expect not tab.is_visible(notice)
-  tab.click("Start over")
-  tab.click("Go back")
-  expect not tab.is_visible(notice) and tab.is_visible("3 compliments left")
-  kept = if is_full { saved_text(tab) } else { text_set_aside(tab) }
-  expect kept == damaged
-}
-
-test "a tab that still has the week when the save is damaged keeps it, and reports no loss" {
-  tab = open_tab("/")
-  say(tab, "glossy", "hen", "Sun on her wing")
-  save_text(tab, "damaged", is_heard: each(false, true))
-  expect tab.count(css(".lost-save")) == 0
-  say(tab, "daring", "hen", "Last winter")
-  tab.reload()
-  expect not tab.is_visible(lost_save) and text_of(tab, ".plaque.is-believed") == "glossy | daring"
-}
-
-test "a save that can be read is never reported as damaged" (notebook: Notebook) {
-  set_time_limit(120s)
-  expect open_with_save(json.encode(notebook)).count(css(".lost-save")) == 0
-}
-
-test "the week can be played when nothing can be saved" {
-  tab = open_tab("/")
-  tab.set_storage_full(true)
-  say(tab, "glossy", "hen", "Sun on her wing")
-  say(tab, "daring", "hen", "Last winter")
-  expect text_of(tab, ".plaque.is-believed") == "glossy | daring"
 }
 
 test "a double click says a compliment once" {

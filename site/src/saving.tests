@@ -1,4 +1,4 @@
-// What a damaged save costs, and what the page says about it.
+// What a damaged save or full storage costs, and what the page says about it.
 import json
 import random
 import test_tabs { BrowserTab, css, open_tab }
@@ -6,11 +6,17 @@ import ./endings { Ending }
 import ./flattery { plain }
 import ./foxes
 import ./notebook { Notebook }
-import ./playing { end_the_afternoon, end_the_morning, open_with_save, save_text, saved_text, say, text_of, text_set_aside }
+import ./playing {
+  compose, end_the_afternoon, end_the_morning, open_with_save, save_text, saved_text, say, text_of,
+  text_set_aside,
+}
 import ./remains { Remains, remains_of }
 import ./week { Move, Phase }
 
 with test_tabs
+
+const lost_save = "Your saved week and morals couldn't be read, so the fable begins again."
+const lost_week = "Your saved week couldn't be read, so the fable begins again."
 
 fn two_morals_and_a_move() -> Text {
   json.encode(Notebook { moves: [:flatter(plain(:glossy))], morals: [:sour_grapes, :fair_trade] })
@@ -24,13 +30,17 @@ fn morals_in_the_book(tab: BrowserTab) -> Set<Text> {
   Set.of(titles)
 }
 
+fn start_over(tab: BrowserTab) {
+  tab.click("Start over")
+  tab.click("Go back")
+}
+
 test "a move that can't be read costs the week, and no moral" {
   damaged = two_morals_and_a_move().replace(`],"morals"`, `,"dance"],"morals"`)
   tab = open_with_save(damaged)
   expect morals_in_the_book(tab) == Set.of(["Sour Grapes", "Fair Trade"])
   expect text_of(tab, ".today span") == "Mon" and tab.is_visible("3 compliments left")
-  expect text_of(tab, ".lost-save")
-    == "Your saved week couldn't be read, so the fable begins again."
+  expect text_of(tab, ".lost-save") == lost_week
 
   say(tab, "glossy", "hen", "Sun on her wing")
   tab.reload()
@@ -51,8 +61,7 @@ test "a save that's cut off in its first move can't be read at all" {
   tab = open_with_save(two_morals_and_a_move().first_bytes(40))
   expect morals_in_the_book(tab).is_empty()
   expect text_of(tab, ".today span") == "Mon" and tab.is_visible("3 compliments left")
-  expect text_of(tab, ".lost-save")
-    == "Your saved week and morals couldn't be read, so the fable begins again."
+  expect text_of(tab, ".lost-save") == lost_save
 }
 
 test "starting over erases a week that was all that could be read" {
@@ -71,6 +80,83 @@ test "two tabs that opened the same damaged save go on together" {
   say(second, "dainty", "hen", "Sun on her wing")
   expect text_of(first, ".plaque.is-believed") == "glossy | daring | dainty"
   expect morals_in_the_book(first) == Set.of(["Sour Grapes"])
+}
+
+test "a damaged save is reported until the first move, and a first visit isn't" {
+  expect not open_tab("/", browser: "new").is_visible(lost_save)
+  tab = open_with_save(`{"moves": ["bribe"], "morals": "duet"}`)
+  expect tab.is_visible(lost_save) and text_of(tab, ".today span") == "Mon"
+  expect morals_in_the_book(tab).is_empty()
+  compose(tab, "glossy", "hen", "Sun on her wing")
+  expect tab.is_visible(lost_save)
+  tab.click("Say it")
+  expect not tab.is_visible(lost_save)
+  tab.reload()
+  expect not tab.is_visible(lost_save) and text_of(tab, ".plaque.is-believed") == "glossy"
+}
+
+// The save cut short at various points, and some that are whole but make no sense, with the notice
+// for each. They all open on a new Monday.
+fn damaged_saves() -> List<(Text, Text)> {
+  whole = json.encode(Notebook {
+    moves: [
+      :flatter(plain(:glossy, comparison: :peacock)),
+      :flatter(plain(:careful, comparison: :owl)),
+    ],
+    morals: [:duet],
+  })
+
+  var saves: List<(Text, Text)> = [
+    ("null", lost_save),
+    ("[]", lost_save),
+    (`{"moves":[],"morals":["trio"]}`, "A saved moral couldn't be read."),
+    (`{"moves": ["bribe"]}`, lost_week),
+    (whole.replace("peacock", "parrot"), lost_week),
+  ]
+  for length in 0..whole.size by 40 { saves.push((whole.first_bytes(length), lost_save)) }
+  saves
+}
+
+test "any damaged save is reported and kept, and the notice goes for good at any first move" {
+  set_time_limit(120s)
+  saves = damaged_saves()
+  (damaged, notice) = saves[each(0..saves.size)]
+  is_silent = each(false, true)
+  is_full = each(false, true)
+  tab = open_with_save(damaged)
+  tab.reload()
+  expect tab.is_visible(notice) and saved_text(tab) == damaged
+
+  tab.set_storage_full(is_full)
+  if is_silent { end_the_morning(tab) } else { say(tab, "daring", "hen", "Last winter") }
+  expect not tab.is_visible(notice)
+  start_over(tab)
+  expect not tab.is_visible(notice) and tab.is_visible("3 compliments left")
+  kept = if is_full { saved_text(tab) } else { text_set_aside(tab) }
+  expect kept == damaged
+}
+
+test "a tab that still has the week when the save is damaged keeps it, and reports no loss" {
+  tab = open_tab("/")
+  say(tab, "glossy", "hen", "Sun on her wing")
+  save_text(tab, "damaged", is_heard: each(false, true))
+  expect tab.count(css(".lost-save")) == 0
+  say(tab, "daring", "hen", "Last winter")
+  tab.reload()
+  expect not tab.is_visible(lost_save) and text_of(tab, ".plaque.is-believed") == "glossy | daring"
+}
+
+test "a save that can be read is never reported as damaged" (notebook: Notebook) {
+  set_time_limit(120s)
+  expect open_with_save(json.encode(notebook)).count(css(".lost-save")) == 0
+}
+
+test "the week can be played when nothing can be saved" {
+  tab = open_tab("/")
+  tab.set_storage_full(true)
+  say(tab, "glossy", "hen", "Sun on her wing")
+  say(tab, "daring", "hen", "Last winter")
+  expect text_of(tab, ".plaque.is-believed") == "glossy | daring"
 }
 
 // Each of these is JSON, and is neither a move nor a moral.
@@ -185,11 +271,6 @@ fn move_on(tab: BrowserTab) {
     tab.click("Begin another week")
     tab.click("Begin again")
   }
-}
-
-fn start_over(tab: BrowserTab) {
-  tab.click("Start over")
-  tab.click("Go back")
 }
 
 test "a damaged save plays on as a whole one would that had just what can be read of it" {

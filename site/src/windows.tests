@@ -3,7 +3,10 @@ import json
 import test_tabs { BoundingBox, BrowserTab, css, open_blank_tab, open_tab }
 import ./flattery { fibbing, meddle_in, opera_mornings, plain, up_to_the_opera }
 import ./foxes
-import ./playing { begin_the_afternoon, compose, press, save_text, say, say_all, score, skip_to, skip_to_the_meddling, text_of }
+import ./playing {
+  begin_the_afternoon, compose, press, save_text, say, say_all, score, skip_to,
+  skip_to_the_meddling, text_of,
+}
 import ./week { Move }
 
 with test_tabs
@@ -104,6 +107,31 @@ test "the keyboard reaches Own up in sight, with its terms, and then her reactio
   tab.press("enter")
   expect tab.has_text(css(".bubble"), "You are not graceful.")
   expect is_on_screen(tab.bounding_box(css(".bubble")), height)
+}
+
+test "on a phone everything fits, and she stays in view while the fox chooses" {
+  tab = open_tab("/")
+  tab.resize(360, 740)
+  compose(tab, "glossy", "peacock", "I adore cheese")
+  expect tab.bounding_box(css(".crow")).y >= 0.0
+  expect not tab.overflows_horizontally(css("html"))
+  tab.click("Say it")
+  say(tab, "daring", "eagle", "Last winter")
+  tab.click("See what she does")
+  expect not tab.overflows_horizontally(css("html"))
+  tab.click("Just watch")
+  expect tab.bounding_box(css(".scene")).y >= 0.0
+  expect not tab.overflows_horizontally(css("html"))
+}
+
+test "on a small laptop, the finished compliment doesn't cover the evidence that's being chosen" {
+  tab = open_tab("/")
+  tab.resize(1366, 650)
+  tab.press_in("glossy", "space")
+  tab.press_in("hen", "space")
+  tab.press_in("Sun on her wing", "space")
+  tab.press("down")
+  expect not tab.bounding_box("Her morning call").overlaps(tab.bounding_box(css(".mouth")))
 }
 
 test "at 1366 by 768 the whole of the ladder's key is in sight, whatever the line above it says" {
