@@ -2,7 +2,7 @@ import test_tabs { BrowserTab, css, open_tab }
 import ./flattery { meddle_in, up_to_the_opera }
 import ./foxes
 import ./model { Model }
-import ./playing { open_with_save, say, score, skip_to, text_of }
+import ./playing { end_the_morning, finish_the_day, open_with_save, say, score, skip_to, text_of }
 import ./week { Move }
 
 with test_tabs
@@ -169,6 +169,30 @@ test "a rigged song wins no cheese, and the plans say so" {
   expect text_of(tab, ".cheese-news")
     == "She eats the Red Leicester herself. You pay the nightingale with the Edam."
   expect text_of(tab, ".spent span") == "Tue | Wed" and text_of(tab, ".hers span") == "Thu"
+}
+
+test "rigging the venture that would win the cheese can leave a later one to win it" {
+  tab = open_tab("/")
+  say(tab, "well-spoken", "nightingale", "Her morning call")
+  say(tab, "careful", "magpie", "The dairy latch")
+  finish_the_day(tab)
+  say(tab, "merry", "hen", "Her morning call")
+  say(tab, "dainty", "hen", "Sun on her wing")
+  say(tab, "eloquent", "hen", "Her morning call")
+  end_the_morning(tab)
+  expect text_of(tab, ".plans h3")
+    == "Tea with the Wrens | The Impressions | The Address to the Rooks"
+  expect tab.texts(css(".outlook")).map(outlook => outlook.ends_with("would win the cheese."))
+    == [true, false, false]
+  expect tab.texts(css("#terms-tea_party p")) == [
+    "Costs the Cheddar. Her happiness +2, your peace −1.",
+    "The Address to the Rooks would win the Edam instead.",
+  ]
+  tab.click("Rig Tea with the Wrens")
+  for _ in 0..2 { tab.click("And then…") }
+  expect text_of(tab, ".cheese-news")
+    == "She opens her beak, and the Edam is yours. You pay the stoat with the Cheddar."
+  expect score(tab) == "1 | +7 | −6"
 }
 
 // Gives whether the model allows a choice, and whether she then finds the fox out.

@@ -151,6 +151,14 @@ test "a save that can be read is never reported as damaged" (notebook: Notebook)
   expect open_with_save(json.encode(notebook)).count(css(".lost-save")) == 0
 }
 
+test "a move that can be read, but isn't allowed where it stands, is passed over in silence" {
+  moves: List<Move> = [:sleep, :flatter(plain(:glossy)), :meddle(:parade)]
+  tab = open_with_save(json.encode(Notebook { moves, morals: [:sour_grapes] }))
+  expect text_of(tab, ".today span") == "Mon" and tab.count(css(".lost-save")) == 0
+  expect text_of(tab, ".plaque.is-believed") == "glossy" and tab.is_visible("2 compliments left")
+  expect morals_in_the_book(tab) == Set.of(["Sour Grapes"])
+}
+
 test "the week can be played when nothing can be saved" {
   tab = open_tab("/")
   tab.set_storage_full(true)

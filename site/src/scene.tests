@@ -1,8 +1,13 @@
 import test_tabs { BrowserTab, css, open_tab }
 import ./flattery { meddle_in, plain, up_to_the_opera }
-import ./playing { compose, say, skip_to }
+import ./playing {
+  begin_the_afternoon, call_her_a_singer, compose, end_the_afternoon, finish_the_day,
+  open_on_wednesday, say, score, skip_to, text_of,
+}
 
 with test_tabs
+
+fn caption_of(tab: BrowserTab) -> Text? { tab.attribute(css(".scene > svg"), "aria-label") }
 
 test "her picture shows what her feathers say" {
   tab = open_tab("/")
@@ -27,20 +32,18 @@ test "the cheese goes from her beak to the ground" {
 
 test "she goes to where each venture is, and comes home in the morning" {
   tab = open_tab("/")
-  picture = css(".scene > svg")
   say(tab, "glossy", "hen", "Sun on her wing")
   say(tab, "dainty", "hen", "Sun on her wing")
   say(tab, "daring", "hen", "Last winter")
   tab.click("See what she does")
   tab.click("Just watch")
-  expect tab.attribute(picture, "aria-label") == "The crow is beside the pond, crestfallen."
+  expect caption_of(tab) == "The crow is beside the pond, crestfallen."
   expect tab.count(css(".audience")) == 1 and tab.count(css(".audience.delighted")) == 0
   tab.click("And then…")
-  expect tab.attribute(picture, "aria-label")
-    == "The crow is at the farm, fluffed up with pleasure."
+  expect caption_of(tab) == "The crow is at the farm, fluffed up with pleasure."
   expect tab.count(css(".audience.delighted")) == 1
   tab.click("Sleep on it")
-  expect tab.attribute(picture, "aria-label") == "The crow is in the oak, sleek and watchful."
+  expect caption_of(tab) == "The crow is in the oak, sleek and watchful."
 }
 
 test "she dresses for a belief, for as long as she has it" {
@@ -62,8 +65,6 @@ test "a keepsake appears when its venture is told, and stays" {
   tab.click("Sleep on it")
   expect tab.count(css("[data-keepsake]")) == 2 and tab.count(css("[data-keepsake=hound]")) == 1
 }
-
-fn caption_of(tab: BrowserTab) -> Text? { tab.attribute(css(".scene > svg"), "aria-label") }
 
 test "the fox is seen spoiling the one venture, and it leaves a different keepsake" {
   tab = open_tab("/")
@@ -113,4 +114,49 @@ test "the nightingale sings from a bush, which stays until she strips it" {
     == "The crow is on the stump, bristling with suspicion. She has found your nightingale."
   expect tab.count(css(".nightingale, [data-keepsake=bare_bush], .fox.abashed, .audience")) == 4
   expect tab.count(css(".notes, .audience.delighted")) == 0
+}
+
+fn listen_until(tab: BrowserTab, title: Str) {
+  while text_of(tab, ".passage h2") != title { tab.click("And then…") }
+}
+
+test "the sky is dark for The Second Moon, and light again for The Opera" {
+  tab = open_on_wednesday()
+  call_her_a_singer(tab)
+  begin_the_afternoon(tab)
+  listen_until(tab, "The Second Moon")
+  expect tab.count(css(".moonless")) == 1 and tab.count(css(".glowworms")) == 0
+  expect caption_of(tab) == "The crow is in the sky, crestfallen."
+  listen_until(tab, "The Opera")
+  expect tab.count(css(".moonless")) == 0
+  end_the_afternoon(tab)
+  expect text_of(tab, ".bubble")
+    == "I must rest my voice. Holding Red Leicester is very good for it."
+}
+
+test "glowworms ring her when The Second Moon is rigged" {
+  tab = open_on_wednesday()
+  call_her_a_singer(tab)
+  begin_the_afternoon(tab, choice: "Rig The Second Moon")
+  listen_until(tab, "The Second Moon")
+  expect tab.count(css(".moonless")) == 1 and tab.count(css(".glowworms")) == 1
+  expect caption_of(tab)
+    == "The crow is in the sky, fluffed up with pleasure. You and a stoat are working the ropes."
+  listen_until(tab, "The Opera")
+  expect score(tab) == "2 | +3 | −6"
+}
+
+test "a week in which she found him out ends with her bristling, and the bush bare" {
+  tab = open_on_wednesday()
+  call_her_a_singer(tab)
+  finish_the_day(tab, choice: "Rig The Opera")
+  begin_the_afternoon(tab)
+  listen_until(tab, "The Bird in the Bush")
+  expect text_of(tab, ".passage .reckoning").starts_with("She counts 1 rigged venture.")
+  end_the_afternoon(tab)
+  for _ in 0..3 { finish_the_day(tab) }
+  expect score(tab) == "6 | −3 | −10" and text_of(tab, ".epilogue h2") == "The Fox Found Out"
+  expect caption_of(tab) == "The crow is in the oak, bristling with suspicion."
+  expect tab.count(css(".fox.abashed")) == 1 and tab.count(css("[data-keepsake=bare_bush]")) == 1
+  expect tab.count(css(".nightingale")) == 0
 }
