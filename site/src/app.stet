@@ -18,7 +18,7 @@ claim before Notebook.start_over(_, _) { dialog.confirm returned true }
 view Page() {
   <div class="book light">
     <Masthead/>
-    if game.salvage is some(remains) and notice_of(remains) is some(notice) {
+    if game.remains_of_damaged_save is some(remains) and notice_of(remains) is some(notice) {
       <LostSave notice={notice}/>
     }
     <main

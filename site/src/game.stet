@@ -1,28 +1,18 @@
 // The page's state: the week so far, and the compliment that the fox is putting together.
-import storage
 import ./compliments { Comparison, Compliment, Evidence }
 import ./crow { Feathers }
-import ./notebook { Notebook }
 import ./qualities { Quality }
-import ./remains { Remains, remains_of }
+import ./saving
 import ./ventures { Venture }
 import ./week { Day, Move }
 
-const save_key = "ladder-of-compliments"
-
 // If another tab moves the story on, what was half done here no longer applies.
-live saved = storage.slot(save_key, Notebook {}, on.outside_change: forget_the_moment())
+live save = saving.saved_game(on.outside_change: forget_the_moment())
 
-// The slot reads a save whole or not at all, and sets a damaged one aside when it's next changed.
-// Until then, this stands in for it.
-var text_seen = Storage.get(:local, save_key)
-pub var salvage: Remains? = remains_of(@text_seen)
-live other_tabs = storage.watch(save_key, on.outside_change: look_for_damage())
-
-live current = @salvage?.notebook() else @saved.value
-pub live moves = @current.moves
+pub live moves = @save.notebook.moves
 pub live story = week.replay(@moves)
-pub live morals = @current.morals
+pub live morals = @save.notebook.morals
+pub live remains_of_damaged_save = @save.remains
 
 // This is which of the afternoon's ventures is on show. If she finds the fox out, that comes last.
 var act: Size = 0
@@ -83,40 +73,13 @@ pub fn go_on() {
 }
 
 pub fn start_over() {
-  seen = @moves
-  save(notebook => notebook.start_over(seen))
+  @save.change((notebook, seen) => notebook.start_over(seen))
   forget_the_moment()
 }
 
 fn play(move: Move) {
-  seen = @moves
-  save(notebook => notebook.record(move, seen))
+  @save.change((notebook, seen) => notebook.record(move, seen))
   forget_the_moment()
-}
-
-fn save(change: pure fn(edit Notebook)) {
-  seen = @moves
-  look_for_damage()
-  if @salvage is some(remains) {
-    // A press that was meant for another week leaves the damage to be reported.
-    if @moves != seen { return }
-    @saved.set(remains.notebook())
-    @salvage = none
-  }
-
-  @saved.change(change)
-  @text_seen = Storage.get(:local, save_key)
-}
-
-// If storage is full, the damaged text outlasts the next move, and mustn't be salvaged twice.
-fn look_for_damage() {
-  text = Storage.get(:local, save_key)
-  if text == @text_seen { return }
-  seen = @moves
-  earlier = @salvage else Remains { moves: @saved.found?.moves, morals: @saved.found?.morals }
-  @salvage = remains_of(text)?.filled_from(earlier)
-  @text_seen = text
-  if @moves != seen { forget_the_moment() }
 }
 
 fn forget_the_moment() {

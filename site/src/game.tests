@@ -2,7 +2,9 @@ import json
 import test_tabs { BrowserTab, css, open_tab }
 import ./flattery { plain }
 import ./notebook { Notebook }
-import ./playing { compose, finish_the_day, play_elsewhere, saved_text, say, score, skip_to, text_of }
+import ./playing {
+  compose, finish_the_day, play_elsewhere, saved_text, say, score, skip_to, text_of,
+}
 
 with test_tabs
 

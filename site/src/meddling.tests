@@ -1,7 +1,10 @@
 // Whole weeks of meddling, played through the page.
 import test_tabs { css, open_tab }
 import ./flattery { meddle_in, up_to_the_opera }
-import ./playing { begin_the_afternoon, call_her_a_singer, description_of, end_the_morning, finish_the_day, open_on_wednesday, say, score, skip_to, text_of }
+import ./playing {
+  begin_the_afternoon, call_her_a_singer, description_of, end_the_morning, finish_the_day,
+  open_on_wednesday, say, score, skip_to, text_of,
+}
 
 with test_tabs
 

@@ -21,16 +21,16 @@ pub fn remains_of(saved: Text?) -> Remains? {
   Remains { moves, morals, dropped: entries.size - morals.size }
 }
 
-// Makes up for what's lost from what a tab had before the damage.
-pub fn Remains.filled_from(self, earlier: Remains) -> Remains {
+// Makes up for what's lost from what an open tab still has, which is none where it has nothing.
+pub fn Remains.filled_from(self, own_moves: List<Move>?, own_morals: List<Ending>?) -> Remains {
   // A week that can be read is the newer, and no moral is lost or invented.
-  claim result.moves == if @moves is none { earlier.moves } else { @moves }
+  claim result.moves == if @moves is none { own_moves } else { @moves }
   claim every moral: Ending {
-    has(result, moral) == (has(self, moral) or has(earlier, moral))
+    has(result.morals, moral) == (has(@morals, moral) or has(own_morals, moral))
   }
 
-  moves = @moves else earlier.moves
-  known = earlier.morals else return Remains { ..self, moves }
+  moves = @moves else own_moves
+  known = own_morals else return Remains { ..self, moves }
   found = @morals else []
 
   // A save never gives up a moral, so one that it has stopped showing is among the dropped.
@@ -38,14 +38,14 @@ pub fn Remains.filled_from(self, earlier: Remains) -> Remains {
   Remains { moves, morals: found + restored, dropped: max(@dropped - restored.size, 0) }
 }
 
-spec fn has(remains: Remains, moral: Ending) -> Bool {
-  remains.morals is some(morals) and morals.has(moral)
+spec fn has(morals: List<Ending>?, moral: Ending) -> Bool {
+  morals is some(kept) and kept.has(moral)
 }
 
 // The game goes on from this.
 pub fn Remains.notebook(self) -> Notebook {
   claim if @moves is some(moves) { result.moves == moves } else { result.moves.is_empty() }
-  claim every moral: Ending { result.morals.has(moral) == has(self, moral) }
+  claim every moral: Ending { result.morals.has(moral) == has(@morals, moral) }
 
   Notebook { moves: @moves else [], morals: @morals else [] }
 }
