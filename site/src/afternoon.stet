@@ -4,19 +4,20 @@ import ./crow
 import ./game
 import ./onward { Onward }
 import ./tales { tale_of, telling_of }
+import ./told
 import ./week { Chapter }
 import ./words
 
 pub view Afternoon() {
-  live day = game.today.day
+  live day = told.today.day
 
   <article class="passage">
     <div aria-live="polite">
-      if game.attempt is some(attempt) {
+      if told.attempt is some(attempt) {
         <p class="kicker">"{@day.title} afternoon · {outcome_of(attempt)}"</p>
         <h2>{tale_of(attempt.venture).title}</h2>
         <Report attempt={attempt}/>
-      } else if game.is_finding_out {
+      } else if told.is_finding_out {
         <p class="kicker">"{@day.title} afternoon · found out"</p>
         <h2>{tales.discovery.title}</h2>
         <Discovery/>
@@ -28,7 +29,7 @@ pub view Afternoon() {
     </div>
     <footer>
       <Onward class="primary" autofocus on.press={go_on()}>
-        if game.has_more_to_tell {
+        if told.has_more_to_come {
           "And then…"
         } else if @day == :sunday {
           "Read the moral"
@@ -36,8 +37,8 @@ pub view Afternoon() {
           "Sleep on it"
         }
       </Onward>
-      if game.is_finished(@day) or game.today.is_cheese_won() or game.today.spent is not none {
-        <p class="cheese-news">{cheese_news(game.today, game.is_finished(@day))}</p>
+      if told.is_finished(@day) or told.today.is_cheese_won() or told.today.spent is not none {
+        <p class="cheese-news">{cheese_news(told.today, told.is_finished(@day))}</p>
       }
     </footer>
   </article>
@@ -45,7 +46,7 @@ pub view Afternoon() {
 
 fn go_on() {
   game.go_on()
-  if game.story.is_listening() { Window.focus("ladder") }
+  if game.truth.is_listening() { Window.focus("ladder") }
 }
 
 pub fn outcome_of(attempt: Attempt) -> Str {
@@ -91,7 +92,7 @@ pub view Report(attempt: Attempt) {
 
 // Nothing can be rigged after she finds him out, so this reads the same on any later day.
 pub view Discovery() {
-  live rigged = game.attempts.count(attempt => attempt.is_rigged())
+  live rigged = told.attempts.count(attempt => attempt.is_rigged())
 
   <p class="reckoning">
     "She counts {@rigged.with_noun("rigged venture", "rigged ventures")}. Nothing that you rigged is "
@@ -100,7 +101,7 @@ pub view Discovery() {
   <div class="effects">
     <Effect
       label="Her happiness"
-      change={attempts.heartbreak_over(game.attempts)}
+      change={attempts.heartbreak_over(told.attempts)}
       story={tales.discovery.for_her}
     />
     <Effect label="Your peace" change={0} story={tales.discovery.for_you}/>

@@ -23,13 +23,13 @@ view Page() {
     }
     <main
       class="spread"
-      class.listening={game.story.is_listening()}
-      class.afternoon={game.story.phase == :afternoon}
+      class.listening={game.truth.is_listening()}
+      class.afternoon={game.truth.phase == :afternoon}
     >
       <Scene/>
       <Ladder/>
       <section class="desk">
-        match game.story.phase {
+        match game.truth.phase {
           :morning => <Morning/>
           :noon => <Plans/>
           :afternoon => <Afternoon/>

@@ -1,6 +1,7 @@
 // Where the fox finishes a compliment and says it, or takes one back.
 import icons { Icon }
 import ./compliments { Comparison, Evidence, Fib }
+import ./draft
 import ./game
 import ./hints
 import ./owning_up { OwningUp }
@@ -21,33 +22,33 @@ fn own_up(quality: Quality) {
 // The next compliment starts at the ladder, so the keyboard goes back there. But if the window
 // hasn't room for both, her verdict is the one to show.
 fn turn_to_her() {
-  if game.story.is_listening() { Window.focus("ladder") }
+  if game.truth.is_listening() { Window.focus("ladder") }
   Window.scroll_into_view("bubble")
 }
 
 pub view Composer() {
-  if game.quality is some(quality) and game.story.crow.holds(quality) {
+  if draft.quality is some(quality) and game.truth.crow.holds(quality) {
     <OwningUp quality={quality} on.press={own_up(quality)}/>
   }
   <form on.submit={speak()}>
     <Comparisons/>
     <Evidences/>
-    <div class="mouth" class.ready={game.draft is not none}>
+    <div class="mouth" class.ready={draft.compliment is not none}>
       <div>
         <Sentence/>
         <p class="aside">
-          if game.quality is some(quality) {
+          if draft.quality is some(quality) {
             "Between ourselves: {words.aside_on(quality)}"
           } else {
             "Start with a quality on the ladder, close to something that she already believes."
           }
         </p>
-        if game.feathers is some(feathers) {
+        if draft.feathers is some(feathers) {
           // A screen reader has heard this from the bubble.
           <p class="tell" aria-hidden="true">{thoughts.described(feathers)}</p>
         }
       </div>
-      <button class="primary" disabled={game.draft is none}>"Say it"</button>
+      <button class="primary" disabled={draft.compliment is none}>"Say it"</button>
     </div>
   </form>
 }
@@ -55,11 +56,14 @@ pub view Composer() {
 view Sentence() {
   <p class="sentence">
     "“Madam, you are "
-    <Slot words={game.quality.map(quality => words.comparative_of(quality))} blank="quality"/>
+    <Slot words={draft.quality.map(quality => words.comparative_of(quality))} blank="quality"/>
     " than "
-    <Slot words={game.comparison.map(comparison => words.rival_in(comparison))} blank="comparison"/>
+    <Slot
+      words={draft.comparison.map(comparison => words.rival_in(comparison))}
+      blank="comparison"
+    />
     ". "
-    <Slot words={game.evidence.map(evidence => words.testimony_of(evidence))} blank="evidence"/>
+    <Slot words={draft.evidence.map(evidence => words.testimony_of(evidence))} blank="evidence"/>
     "”"
   </p>
 }
@@ -81,11 +85,11 @@ view Comparisons() {
           group="comparison"
           label={comparison.name}
           theme={comparison.famous_for}
-          is_chosen={game.comparison == comparison}
-          on.choose={game.choose_comparison(comparison)}
+          is_chosen={draft.comparison == comparison}
+          on.choose={draft.choose_comparison(comparison)}
         >
-          if game.quality is some(quality)
-              and hints.hearts_for(game.story.crow, quality, comparison) is some(thrill) {
+          if draft.quality is some(quality)
+              and hints.hearts_for(game.truth.crow, quality, comparison) is some(thrill) {
             <span class="thrill" role="img" aria-label="pleasure {thrill}">"♥{thrill}"</span>
           }
         </Chip>
@@ -104,7 +108,7 @@ view Evidences() {
     <div class="chips">
       <span class="kind">"True"</span>
       for theme in Theme.all { <EvidenceChip evidence={:sight(theme)} theme={theme}/> }
-      for venture in game.story.crow.feats() {
+      for venture in game.truth.crow.feats() {
         <EvidenceChip evidence={:feat(venture)} theme={venture.summit().theme}/>
       }
     </div>
@@ -120,10 +124,10 @@ view EvidenceChip(evidence: Evidence, theme: Theme?) {
     group="evidence"
     label={words.label_of(evidence)}
     theme={theme}
-    is_chosen={game.evidence == evidence}
-    on.choose={game.choose_evidence(evidence)}
+    is_chosen={draft.evidence == evidence}
+    on.choose={draft.choose_evidence(evidence)}
   >
-    if evidence is not :sight(_) and game.story.crow.has_heard(evidence) {
+    if evidence is not :sight(_) and game.truth.crow.has_heard(evidence) {
       <small class="used">"used"</small>
     } else if evidence is :feat(_) {
       <small class="fresh">"new"</small>

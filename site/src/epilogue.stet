@@ -4,22 +4,23 @@ import ./game
 import ./guide
 import ./onward { Onward }
 import ./questions
+import ./told
 
 pub view Epilogue() {
-  live ending = ending_of(game.story)
-  live remarks = game.chapters.flat_map(chapter => chapter.remarks)
+  live ending = ending_of(game.truth)
+  live remarks = told.chapters.flat_map(chapter => chapter.remarks)
   live has_doubted =
     @remarks.any(remark => not (remark is :praise(praise) and praise.verdict.is_accepted()))
-  live rigged = game.attempts.count(attempt => attempt.is_rigged())
-  live spoiled = game.attempts.count(attempt => attempt.is_spoiled())
+  live rigged = told.attempts.count(attempt => attempt.is_rigged())
+  live spoiled = told.attempts.count(attempt => attempt.is_spoiled())
 
   <article class="passage epilogue">
     <p class="kicker">"The end"</p>
     <h2 tabindex="-1" autofocus>{@ending.title}</h2>
     <p class="summary">
-      "{of_the_song(song_of(game.story.crow))} {of_her(game.tally.happiness, @has_doubted, game.is_found_out)} "
+      "{of_the_song(song_of(game.truth.crow))} {of_her(told.tally.happiness, @has_doubted, told.is_found_out)} "
       if @rigged + @spoiled > 0 { "{of_meddling(@rigged, @spoiled)} " }
-      "{of_the_cheese(game.tally.cheeses, @rigged)}, {of_you(game.tally.peace)}"
+      "{of_the_cheese(told.tally.cheeses, @rigged)}, {of_you(told.tally.peace)}"
     </p>
     <p class="moral">{@ending.moral}</p>
     <Onward class="primary" on.press={ask_to_begin_again()}>"Begin another week"</Onward>

@@ -4,6 +4,7 @@ import ./game
 import ./qualities { Quality }
 import ./tales { tale_of }
 import ./thoughts
+import ./told
 import ./week { Chapter, Praise }
 import ./words
 
@@ -15,13 +16,13 @@ pub view Fable() {
       "about this, told her that she could sing, and she looked at him as if he were a fool. He saw "
       "that he would have to begin lower down."
     </p>
-    for chapter in game.chapters key chapter.day { <Day chapter={chapter}/> }
+    for chapter in told.chapters key chapter.day { <Day chapter={chapter}/> }
   </section>
 }
 
 view Day(chapter: Chapter) {
-  live is_finished = game.is_finished(chapter.day)
-  live can_speak = chapter.day == game.today.day and game.story.phase == :morning
+  live is_finished = told.is_finished(chapter.day)
+  live can_speak = chapter.day == told.today.day and game.truth.phase == :morning
 
   <article>
     <h3>{chapter.day.title} <small>{chapter.day.cheese}</small></h3>

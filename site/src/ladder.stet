@@ -1,9 +1,11 @@
 // The ladder shows what she believes, and is where the fox picks a quality to praise.
 import icons { Icon }
 import ./crow { Crow }
+import ./draft
 import ./game
 import ./hints { Standing }
 import ./qualities { Quality }
+import ./told
 import ./words
 
 const width = 400
@@ -24,17 +26,17 @@ fn y_of(rung: Int) -> Int { 596 - qualities.height_of(rung) * 32 }
 
 pub view Ladder() {
   <section id="ladder" class="ladder" tabindex="-1" aria-label="The ladder">
-    <fieldset disabled={not game.story.is_listening()}>
+    <fieldset disabled={not game.truth.is_listening()}>
       <legend>
-        if game.story.is_listening() { <b>"1"</b> "A quality" } else { "What she believes" }
-        if game.quality is some(quality) {
-          <small class="stretch">{stretch_to(game.story.crow, quality)}</small>
+        if game.truth.is_listening() { <b>"1"</b> "A quality" } else { "What she believes" }
+        if draft.quality is some(quality) {
+          <small class="stretch">{stretch_to(game.truth.crow, quality)}</small>
         }
       </legend>
       <div class="rungs">
         <svg viewBox="0 0 {width} {height}" aria-hidden="true">
           <Woodwork/>
-          if game.quality is some(quality) { <Supports quality={quality}/> }
+          if draft.quality is some(quality) { <Supports quality={quality}/> }
         </svg>
         for quality in Quality.all { <Plaque quality={quality}/> }
       </div>
@@ -55,7 +57,7 @@ view Woodwork() {
 
 view Supports(quality: Quality) {
   for other in Quality.all {
-    if hints.has_thread(game.story.crow, quality, other) {
+    if hints.has_thread(game.truth.crow, quality, other) {
       <line
         class="support"
         x1={x_of(other)}
@@ -68,8 +70,8 @@ view Supports(quality: Quality) {
 }
 
 view Plaque(quality: Quality) {
-  live standing = hints.standing_of(game.story.crow, game.attempts, game.is_found_out, quality)
-  live smaller = game.story.crow.smaller_beliefs()
+  live standing = hints.standing_of(game.truth.crow, told.attempts, told.is_found_out, quality)
+  live smaller = game.truth.crow.smaller_beliefs()
 
   <label
     class="plaque is-{@standing.name} theme-{quality.theme.name}"
@@ -82,12 +84,12 @@ view Plaque(quality: Quality) {
       name="quality"
       aria-label={words.name_of(quality)}
       aria-description="{quality.theme.name}, {@standing.label}"
-      checked={game.quality == quality}
-      on.change={game.choose_quality(quality)}
+      checked={draft.quality == quality}
+      on.change={draft.choose_quality(quality)}
     />
     <Icon name={words.icon_for(quality.theme)}/>
     <span>{words.name_of(quality)}</span>
-    if game.story.crow.is_too_soon_for(quality) {
+    if game.truth.crow.is_too_soon_for(quality) {
       <small>"{@smaller} of {crow.beliefs_before_song} smaller beliefs"</small>
     }
   </label>

@@ -2,6 +2,7 @@
 import ./cheese_picture { Cheese }
 import ./game
 import ./guide { Guide }
+import ./told
 import ./week { Day }
 import ./words
 
@@ -14,22 +15,22 @@ table Fate | described: Str {
 }
 
 fn fate_on(day: Day) -> Fate {
-  chapter = game.chapters.get(Int(day)) else return :to_come
-  if week.is_spent(game.chapters, day) { return :spent }
+  chapter = told.chapters.get(Int(day)) else return :to_come
+  if week.is_spent(told.chapters, day) { return :spent }
   if chapter.is_cheese_won() { return :yours }
-  if game.is_finished(day) { :hers } else { :at_stake }
+  if told.is_finished(day) { :hers } else { :at_stake }
 }
 
 pub view Masthead() {
-  <header class.telling={game.story.phase == :afternoon}>
+  <header class.telling={game.truth.phase == :afternoon}>
     <h1>"A Ladder of Compliments"</h1>
     <ol class="cheeseboard" aria-label="The week's cheeses">
       for day in Day.all { <Platter day={day}/> }
     </ol>
     <dl class="tally">
-      <div><dt>"Your cheeses"</dt><dd>{game.tally.cheeses}</dd></div>
-      <Fortune label="Her happiness" total={game.tally.happiness}/>
-      <Fortune label="Your peace" total={game.tally.peace}/>
+      <div><dt>"Your cheeses"</dt><dd>{told.tally.cheeses}</dd></div>
+      <Fortune label="Her happiness" total={told.tally.happiness}/>
+      <Fortune label="Your peace" total={told.tally.peace}/>
     </dl>
     <Guide/>
   </header>
@@ -39,7 +40,7 @@ view Platter(day: Day) {
   live fate = fate_on(day)
   live summary = "{day.title}'s {day.cheese}: {@fate.described}"
 
-  <li class={@fate.name} class.today={day == game.today.day} data-tip={@summary} tabindex="0">
+  <li class={@fate.name} class.today={day == told.today.day} data-tip={@summary} tabindex="0">
     <svg viewBox="-30 -22 60 44" role="img" aria-label={@summary}>
       if @fate == :hers {
         <path class="crumbs" d="M -14 12 h 0.1 M -2 15 h 0.1 M 4 8 h 0.1 M 15 13 h 0.1"/>

@@ -8,13 +8,13 @@ import ./week { Week }
 
 pub view Morning() {
   <Gauges/>
-  if game.story.is_listening() { <Composer/> } else { <EndOfTalk/> }
+  if game.truth.is_listening() { <Composer/> } else { <EndOfTalk/> }
 }
 
 view Gauges() {
-  live today = game.story.today
+  live today = game.truth.today
   live left = week.compliments_a_day - @today.remarks.size
-  live suspicion = game.story.crow.suspicion
+  live suspicion = game.truth.crow.suspicion
 
   <div class="gauges">
     <p class="pleasure">
@@ -25,7 +25,7 @@ view Gauges() {
       <span>"Suspicion {@suspicion}"</span>
       <Pips sign="▲" filled={@suspicion} total={crow.most_suspicion}/>
     </p>
-    if game.story.is_listening() {
+    if game.truth.is_listening() {
       <p class="patience">"{@left.with_noun("compliment", "compliments")} left"</p>
       <Onward class="small" on.press={stop_early()}>"Say no more today"</Onward>
     }
@@ -41,7 +41,7 @@ view Pips(sign: Str, filled: Int, total: Int) {
 action stop_early() {
   skip if running
 
-  if game.story.today.remarks.is_empty() {
+  if game.truth.today.remarks.is_empty() {
     is_sure = await questions.is_sure(
       "Let the morning go by?",
       detail: "You haven't paid her a single compliment today.",
@@ -69,7 +69,7 @@ fn why_it_ended(story: Week) -> (Text, Text) {
 }
 
 view EndOfTalk() {
-  live reason = why_it_ended(game.story)
+  live reason = why_it_ended(game.truth)
 
   <article class="passage">
     <h2>{@reason.0}</h2>

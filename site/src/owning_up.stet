@@ -7,7 +7,7 @@ import ./week { Hindrance }
 import ./words
 
 pub view OwningUp(quality: Quality, on.press) {
-  live hindrance = game.story.hindrance_to(quality)
+  live hindrance = game.truth.hindrance_to(quality)
 
   <div class="owning-up">
     <Onward

@@ -5,6 +5,7 @@ import ./crow
 import ./game
 import ./onward { Onward }
 import ./tales { tale_of }
+import ./told
 import ./ventures { Venture }
 import ./week { Obstacle, Week }
 import ./words
@@ -19,7 +20,7 @@ pub view Plans() {
   <article id="plans" class="passage plans">
     <header>
       <div>
-        <p class="kicker">"{game.today.day.title} noon · Suspicion {game.story.crow.suspicion}"</p>
+        <p class="kicker">"{told.today.day.title} noon · Suspicion {game.truth.crow.suspicion}"</p>
         <h2 tabindex="-1" autofocus>"Her plans"</h2>
       </div>
       <div class="choice">
@@ -33,7 +34,7 @@ pub view Plans() {
       </div>
     </header>
     <ol>
-      for venture in game.story.crow.plans() {
+      for venture in game.truth.crow.plans() {
         <li>
           <Plan venture={venture}/>
           <Meddling target={venture}/>
@@ -44,7 +45,7 @@ pub view Plans() {
 }
 
 view Plan(venture: Venture) {
-  live wins_cheese = game.story.forecast(none).cheese_attempt()?.venture == venture
+  live wins_cheese = game.truth.forecast(none).cheese_attempt()?.venture == venture
 
   <div>
     <h3>{tale_of(venture).title}</h3>
@@ -63,7 +64,7 @@ view Plan(venture: Venture) {
 
 view Meddling(target: Venture) {
   live verb = if target.is_triumph() { "Spoil" } else { "Rig" }
-  live obstacle = game.story.obstacle_to(target)
+  live obstacle = game.truth.obstacle_to(target)
 
   <div class="choice">
     <Onward
@@ -75,11 +76,11 @@ view Meddling(target: Venture) {
       {@verb}
     </Onward>
     <div id="terms-{target.name}">
-      <p class="price">{price_of(game.story, target)}</p>
+      <p class="price">{price_of(game.truth, target)}</p>
       if @obstacle is some(reason) {
-        <p class="obstacle">{explained(reason, game.story)}</p>
+        <p class="obstacle">{explained(reason, game.truth)}</p>
       } else {
-        if cheese_if_meddled(game.story, target) is some(news) { <p class="stake">{news}</p> }
+        if cheese_if_meddled(game.truth, target) is some(news) { <p class="stake">{news}</p> }
         <Warning target={target}/>
       }
     </div>
@@ -87,7 +88,7 @@ view Meddling(target: Venture) {
 }
 
 view Warning(target: Venture?) {
-  if game.story.forecast(target).is_found_out {
+  if game.truth.forecast(target).is_found_out {
     <p class="warning">
       <Icon name={icons.triangle_alert}/>"She will find you out this afternoon."
     </p>
