@@ -13,18 +13,22 @@ pub view Afternoon() {
 
   <article class="passage">
     <div aria-live="polite">
-      if told.attempt is some(attempt) {
-        <p class="kicker">"{@day.title} afternoon · {outcome_of(attempt)}"</p>
-        <h2>{tale_of(attempt.venture).title}</h2>
-        <Report attempt={attempt}/>
-      } else if told.is_finding_out {
-        <p class="kicker">"{@day.title} afternoon · found out"</p>
-        <h2>{tales.discovery.title}</h2>
-        <Discovery/>
-      } else {
-        <p class="kicker">"{@day.title} afternoon"</p>
-        <h2>"Nothing happens"</h2>
-        <p>"She has no new opinion of herself to try out, and the wood has a nap."</p>
+      match told.on_show {
+        :venture(attempt) => {
+          <p class="kicker">"{@day.title} afternoon · {outcome_of(attempt)}"</p>
+          <h2>{tale_of(attempt.venture).title}</h2>
+          <Report attempt={attempt}/>
+        }
+        :discovery => {
+          <p class="kicker">"{@day.title} afternoon · found out"</p>
+          <h2>{tales.discovery.title}</h2>
+          <Discovery/>
+        }
+        :nothing => {
+          <p class="kicker">"{@day.title} afternoon"</p>
+          <h2>"Nothing happens"</h2>
+          <p>"She has no new opinion of herself to try out, and the wood has a nap."</p>
+        }
       }
     </div>
     <footer>

@@ -50,7 +50,7 @@ table of_the_song(song: Song) -> Str {
   :exposed => "The crow sang, and found you out."
 }
 
-table of_her(happiness: Int, has_doubted: Bool, has_found_out: Bool) -> Str {
+table of_her(happiness: Int, has_doubted: Bool, is_found_out: Bool) -> Str {
   1..     | _     | true  => "She has had a good week in spite of you, and says so."
   8..     | _     | _     => "She is very happy, and much the better for knowing you."
   1..=7   | _     | _     => "On the whole she is the better for knowing you."

@@ -15,15 +15,20 @@ pub table Standing | label: Str {
 
 // A belief is marked as proved only once its triumph has been told, and keeps the mark of a rigged
 // one until it has been told that she found the fox out.
-pub fn standing_of(mind: Crow, told: [Attempt], is_found_out: Bool, quality: Quality) -> Standing {
-  spec is_hers = mind.holds(quality) or attempts.is_proved_by(told, quality, is_found_out)
+pub fn standing_of(
+  mind: Crow,
+  told: [Attempt],
+  is_discovery_told: Bool,
+  quality: Quality,
+) -> Standing {
+  spec is_hers = mind.holds(quality) or attempts.is_proved_by(told, quality, is_discovery_told)
 
   claim (result is :proved | :believed) == is_hers
   claim (result == :ruled_out)
     == (not is_hers and any said in mind.heard { opposite_of(said.quality) == quality })
   claim if result == :near { not is_hopeless(mind, quality) }
 
-  if quality.rung == 0 or attempts.is_proved_by(told, quality, is_found_out) { return :proved }
+  if quality.rung == 0 or attempts.is_proved_by(told, quality, is_discovery_told) { return :proved }
   if mind.holds(quality) { return :believed }
   if mind.has_ruled_out(quality) { return :ruled_out }
   is_near = Quality.all.any(other => mind.is_supported_by(quality, other))

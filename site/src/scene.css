@@ -7,7 +7,6 @@
 
 .camera, .performer { transition: translate 1s ease-in-out, scale 1s ease-in-out }
 .flatterer { transition: scale 0.4s }
-.flatterer.turned { scale: -0.72 0.72 }
 .splash { fill: #93c6cf; stroke: #dff1ef; stroke-width: 4; animation: appear 0.3s 0.9s both }
 
 .rope { fill: none; stroke: #6b4a32; stroke-width: 2; stroke-linejoin: round; animation: appear 0.4s 0.8s both }

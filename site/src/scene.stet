@@ -4,56 +4,34 @@ import ./attempts
 import ./audience { Audience, Notes }
 import ./bubble { Bubble }
 import ./cheese_picture { Cheese }
-import ./crow_picture { CrowPicture, Mood }
+import ./crow_picture { CrowPicture }
 import ./draft
-import ./fox_picture { FoxPicture, Work, paw }
+import ./fox_picture { FoxPicture, paw }
 import ./game
 import ./keepsakes { Keepsakes }
 import ./qualities { Quality }
-import ./staging { Place }
+import ./staging { Stage }
 import ./told
 import ./wood_picture { Clearing, Distance, Oak }
 
 const fox_x = 570.0
 const fox_y = 420.0
 
-live is_morning = game.truth.phase == :morning
-live is_over = game.truth.phase == :over
-live is_found_out_now = told.is_finding_out or (@is_over and told.is_found_out)
-live work: Work? = if told.attempt is some(attempt) { staging.work_during(attempt) } else { none }
+// He turns to face whatever is behind him, and shrinks to this so as not to hide it.
+const turned_fox_size = 0.72
 
-live place: Place = match told.attempt {
-  some(attempt) => staging.place_of(attempt.venture)
-  none => if told.is_finding_out { :stump } else { :oak }
+live stage: Stage = match (told.on_show, game.truth.phase) {
+  (:venture(attempt), _) => staging.for_venture(attempt)
+  (:discovery, _) => staging.for_discovery
+  (:nothing, :morning) => staging.for_morning(told.today, draft.feathers)
+  (:nothing, :noon | :afternoon) => Stage {}
+  (:nothing, :over) => staging.for_ending(told.tally, told.is_found_out)
 }
 
-// He turns to face whatever is behind him, and makes himself smaller so as not to hide it.
+live place = @stage.place
+live work = @stage.work
 live is_fox_turned = @place.x > fox_x
-
-live mood: Mood = match told.attempt {
-  some(attempt) => staging.mood_during(attempt)
-  none if @is_found_out_now => :bristling
-  none if @is_morning => staging.morning_mood(told.today, draft.feathers)
-  none if @is_over and told.tally.happiness > 0 => :pleased
-  none if @is_over and told.tally.happiness < 0 => :crestfallen
-  none => :calm
-}
-
-live is_fox_abashed = match told.attempt {
-  some(attempt) => attempt.peace() < 0
-  none if @is_found_out_now => true
-  none => if @is_over {
-    told.tally.peace < 0
-  } else {
-    @is_morning and staging.was_rebuffed(told.today)
-  }
-}
-
-live caption = "The crow is {@place.described}, {@mood.described}." + match @work {
-  some(job) => " {job.described}"
-  none if told.is_finding_out => " She has found your nightingale."
-  none => ""
-}
+live fox_scale = if @is_fox_turned { (-turned_fox_size, turned_fox_size) } else { (1.0, 1.0) }
 
 pub view Scene() {
   live camera = @place.camera()
@@ -62,7 +40,7 @@ pub view Scene() {
   // it. At noon her plans matter more.
   task come_into_view {
     run while not game.truth.is_listening() and game.truth.phase != :noon
-    restart on told.attempt, game.truth.phase
+    restart on told.on_show, game.truth.phase
 
     await next_draw()
     if game.truth.phase != :afternoon { return Window.scroll_into_view("scene") }
@@ -77,9 +55,9 @@ pub view Scene() {
     id="scene"
     class="scene {game.truth.phase.name}"
     class.listening={game.truth.is_listening()}
-    class.moonless={told.attempt?.venture == :moonrise}
+    class.moonless={@stage.light != :daylight}
   >
-    <svg viewBox="0 0 960 440" role="img" aria-label={@caption}>
+    <svg viewBox="0 0 960 440" role="img" aria-label={@stage.caption()}>
       <g class="camera" style.translate="{@camera.0}px {@camera.1}px" style.scale="{@place.zoom}">
         <Distance/>
         <Oak/>
@@ -89,39 +67,43 @@ pub view Scene() {
         <Onlookers/>
         <Ropes/>
         <Performer/>
-        <g class="flatterer" class.turned={@is_fox_turned} style.translate="{fox_x}px {fox_y}px">
-          <FoxPicture is_abashed={@is_fox_abashed} work={@work}/>
-        </g>
+        <Flatterer/>
         if told.today.is_cheese_won() and told.today.spent != told.today.day {
           <g transform="translate(500 410)"><g class="fallen"><Cheese day={told.today.day}/></g></g>
         }
       </g>
     </svg>
-    if @is_morning { <Bubble/> }
+    if game.truth.phase == :morning { <Bubble/> }
   </section>
 }
 
 view Performer() {
-  live has_cheese = not told.today.is_cheese_won() and not @is_over
+  live has_cheese = not told.today.is_cheese_won() and game.truth.phase != :over
 
   <g class="performer" style.translate="{@place.x}px {@place.y}px" style.scale="{@place.size}">
-    if told.attempt == attempts.Attempt { venture: :moonrise, is_meddled: true } {
-      <circle class="glowworms" cy="-70" r="118"/>
-    }
+    if @stage.light == :glowworms { <circle class="glowworms" cy="-70" r="118"/> }
     <CrowPicture
-      mood={@mood}
+      mood={@stage.mood}
       beliefs={Quality.all.filter(quality => game.truth.crow.beliefs.has(quality))}
-      cheese={if @has_cheese and @mood != :crying_out { told.today.day } else { none }}
+      cheese={if @has_cheese and @stage.mood != :crying_out { told.today.day } else { none }}
     />
-    if told.attempt is some(attempt) and attempt.venture.is_song() and not attempt.is_rigged() {
-      <Notes is_sour={not attempt.is_triumph()}/>
-    }
+    if @stage.voice is some(voice) { <Notes is_sour={voice == :sour}/> }
     if @place == :pond and @work is none {
       <path
         class="splash"
         d="M -120 -30 q 30 -16 56 -4 t 56 -4 t 56 4 t 50 0 q -10 44 -110 44 t -108 -40"
       />
     }
+  </g>
+}
+
+view Flatterer() {
+  <g
+    class="flatterer"
+    style.translate="{fox_x}px {fox_y}px"
+    style.scale="{@fox_scale.0} {@fox_scale.1}"
+  >
+    <FoxPicture is_abashed={@stage.is_fox_abashed} work={@work}/>
   </g>
 }
 
@@ -133,18 +115,14 @@ view Hideout() {
       <g transform="translate(-118 -2) scale(0.5)"><Notes is_sour={false}/></g>
     }
     <Bush is_bare={told.is_found_out}/>
-    if told.is_finding_out { <g transform="translate(0 -26)"><Nightingale/></g> }
+    if @stage.is_nightingale_exposed { <g transform="translate(0 -26)"><Nightingale/></g> }
     if @work == :conducting { <g transform="translate(22 -2)"><Wages/></g> }
   </g>
 }
 
 // A rope runs from the fox's paw, over a pulley to hold her up, or to her leg to bring her down.
 view Ropes() {
-  (x, y) = if @is_fox_turned {
-    (fox_x - paw.0 * 0.72, fox_y + paw.1 * 0.72)
-  } else {
-    (fox_x + paw.0, fox_y + paw.1)
-  }
+  (x, y) = (fox_x + paw.0 * @fox_scale.0, fox_y + paw.1 * @fox_scale.1)
 
   if @work == :tripping {
     <path
@@ -182,15 +160,9 @@ view Wages() {
 }
 
 view Onlookers() {
-  if told.attempt is none and not told.is_finding_out { return }
+  onlookers = @stage.onlookers else return
 
-  (x, y) = match @place {
-    :stump | :oak | :sky => (392, 386)
-    :bank | :pond => (846, 346)
-    :field | :farm => (820, 330)
-  }
-
-  <g key={told.attempt?.venture.name else ""} transform="translate({x} {y}) scale(0.85)">
-    <Audience is_delighted={told.attempt is some(attempt) and attempt.is_triumph()}/>
+  <g key={onlookers.act} transform="translate({@place.seats.0} {@place.seats.1}) scale(0.85)">
+    <Audience is_delighted={onlookers.is_delighted}/>
   </g>
 }

@@ -55,12 +55,12 @@ fn on_meddling(attempt: Attempt) -> Text {
   }
 }
 
-pub fn thought_on(praise: Praise, has_found_out: Bool) -> Text {
+pub fn thought_on(praise: Praise, is_found_out: Bool) -> Text {
   name = words.name_of(praise.compliment.quality)
   footing = words.name_of(praise.weighing.footing)
   match praise.verdict {
     :persuaded => "Well, I am {footing}. {on_believing(praise.compliment.quality)}"
-    :reassured if has_found_out =>
+    :reassured if is_found_out =>
       "I know that I am {name}. So he can tell the truth, when he tries."
     :reassured => "I know that I am {name}. At least he is honest."
     :too_far if praise.weighing.stretch == 0 => "I am {name}, but that is no way to prove it."

@@ -1,36 +1,31 @@
 // As much of the week as the reader has been told. It's behind `game.truth` only in the afternoon,
 // which is told one act at a time.
+import ./acts { Act, act_of, as_far_as }
 import ./game
 import ./week { Day }
 
-// This is which of the afternoon's ventures is on show. If she finds the fox out, that comes last.
-var act: Size = 0
+var act_number: Size = 0
 
-pub fn advance() { @act += 1 }
-pub fn rewind() { @act = 0 }
+pub fn advance() { @act_number += 1 }
+pub fn rewind() { @act_number = 0 }
 
-pub live attempt = if game.truth.phase == :afternoon {
-  game.truth.today.attempts.get(@act)
-} else {
-  none
-}
+live is_telling = game.truth.phase == :afternoon
 
-pub live is_finding_out =
-  game.truth.phase == :afternoon and game.truth.today.is_found_out and @attempt is none
-
-live acts = game.truth.today.attempts.size + (if game.truth.today.is_found_out { 1 } else { 0 })
-pub live has_more_to_come = game.truth.phase == :afternoon and @act + 1 < @acts
+pub live on_show: Act = if @is_telling { act_of(game.truth.today, @act_number) } else { :nothing }
+pub live has_more_to_come = @is_telling and act_of(game.truth.today, @act_number + 1) != :nothing
 
 pub live today = if @has_more_to_come {
-  game.truth.today_as_far_as(@act + 1)
+  as_far_as(game.truth.today, @act_number)
 } else {
   game.truth.today
 }
 
 pub live chapters = game.truth.past + [@today]
 pub live attempts = @chapters.flat_map(chapter => chapter.attempts)
-pub live is_found_out = week.is_found_out(@chapters)
 pub live tally = week.tally(@chapters)
+
+// In truth she has found him out from the start of that afternoon. This waits for the discovery.
+pub live is_found_out = week.is_found_out(@chapters)
 
 // Whether a day has been told to its end.
 pub fn is_finished(day: Day) -> Bool {

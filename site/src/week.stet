@@ -490,16 +490,3 @@ fn Week.sleep(edit self) {
 }
 
 pub fn Week.chapters(self) -> List<Chapter> { @past + [@today] }
-
-// An afternoon is told one venture at a time. This leaves out those that are still to come, and
-// her finding the fox out, which comes after them all.
-pub fn Week.today_as_far_as(self, ventures_told: Size) -> Chapter {
-  told = @today.attempts[..min(ventures_told, @today.attempts.size)]
-  is_paid = told.any(attempt => attempt.is_rigged())
-  Chapter {
-    ..@today,
-    attempts: told,
-    spent: if is_paid { @today.spent } else { none },
-    is_found_out: false,
-  }
-}
