@@ -1,7 +1,7 @@
 // An afternoon is told one act at a time: each venture in turn, and then her finding the fox out,
 // if she does.
 import ./attempts { Attempt }
-import ./week { Chapter }
+import ./chapters { Chapter }
 
 pub type Act = venture(Attempt) | discovery | nothing
 

@@ -1,4 +1,5 @@
 import ./flattery { meddle_in, up_to_the_opera }
+import ./week
 
 test "the ventures are told in order, and her finding the fox out comes after them" {
   today = week.replay(up_to_the_opera + meddle_in(:opera) + [:let_her_go]).today

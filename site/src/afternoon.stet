@@ -1,11 +1,11 @@
 // The fable's report of an afternoon, one venture at a time.
 import ./attempts { Attempt }
+import ./chapters { Chapter }
 import ./crow
 import ./game
 import ./onward { Onward }
 import ./tales { tale_of, telling_of }
 import ./told
-import ./week { Chapter }
 import ./words
 
 pub view Afternoon() {

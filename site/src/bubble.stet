@@ -1,10 +1,10 @@
 // What the fox can read in her feathers before he speaks, and in her face afterward.
+import ./chapters { Praise }
 import ./draft
 import ./game
 import ./thoughts
 import ./qualities { Quality }
 import ./told
-import ./week { Praise }
 import ./words
 
 pub view Bubble() {

@@ -1,4 +1,4 @@
-import ./week { Day }
+import ./days { Day }
 
 // The colors of a day's cheese: its paste, its rind, and its holes or veins.
 table colors_of(day: Day) -> (Literal, Literal, Literal) {

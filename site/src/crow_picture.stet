@@ -1,8 +1,8 @@
 // The crow, who is drawn with her feet at the origin, facing right.
 import ./cheese_picture { Cheese }
+import ./days { Day }
 import ./qualities { Quality }
 import ./regalia { Finery, Headgear }
-import ./week { Day }
 
 pub table Mood | described: Str {
   calm         | "sleek and watchful"

@@ -2,6 +2,7 @@
 import json { Json }
 import ./attempts { Attempt }
 import ./crow { Crow }
+import ./scoring
 import ./week { Week }
 
 pub table Ending    | title: Str              | moral: Str                                       | hint: Str {
@@ -60,7 +61,7 @@ pub fn ending_of(story: Week) -> Ending {
     any attempt in all { attempt.venture.is_song() }
   }
 
-  tally = week.tally(story.chapters())
+  tally = scoring.tally(story.chapters())
   is_fed = tally.cheeses >= cheeses_to_be_fed
   ending_for(song_of(story.crow), tally.happiness > 0, tally.peace >= 0, is_fed)
 }

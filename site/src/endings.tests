@@ -1,7 +1,8 @@
 import ./compliments { Comparison, Compliment, Evidence, Fib }
 import ./model { Model }
+import ./moves { Move }
 import ./qualities { Quality }
-import ./week { Move, Tally }
+import ./scoring { Tally }
 import ./ventures { Venture }
 
 // Reads a compliment such as "wise owl pitcher". With no third word, the evidence is a sight.
@@ -36,7 +37,7 @@ fn week_of(mornings: [Str]) -> Week {
     expected.play(move)
   }
 
-  expect week.tally(story.chapters()) == expected.tally()
+  expect scoring.tally(story.chapters()) == expected.tally()
   expect ending_of(story) == expected.ending()
   story
 }
@@ -51,7 +52,7 @@ test "a week can end as duet" {
     "wise hen fox_proofing",
     "inspired hen trial, singer hen impressions",
   ])
-  expect week.tally(story.chapters()) == Tally { cheeses: 5, happiness: 16, peace: -2 }
+  expect scoring.tally(story.chapters()) == Tally { cheeses: 5, happiness: 16, peace: -2 }
   expect ending_of(story) == :duet
 }
 
@@ -65,7 +66,7 @@ test "a week can end as unsinkable" {
     "singer magpie speech",
     "regal peacock",
   ])
-  expect week.tally(story.chapters()) == Tally { cheeses: 5, happiness: 1, peace: -13 }
+  expect scoring.tally(story.chapters()) == Tally { cheeses: 5, happiness: 1, peace: -13 }
   expect ending_of(story) == :unsinkable
 }
 
@@ -79,7 +80,7 @@ test "a week can end as aesop" {
     "radiant peacock, singer hen",
     "eloquent hen",
   ])
-  expect week.tally(story.chapters()) == Tally { cheeses: 4, happiness: -9, peace: 2 }
+  expect scoring.tally(story.chapters()) == Tally { cheeses: 4, happiness: -9, peace: 2 }
   expect ending_of(story) == :aesop
 }
 
@@ -92,7 +93,7 @@ test "a week can end as captive audience" {
     "musical nightingale, inspired magpie fox_proofing, radiant peacock",
     "singer hen",
   ])
-  expect week.tally(story.chapters()) == Tally { cheeses: 5, happiness: -5, peace: -4 }
+  expect scoring.tally(story.chapters()) == Tally { cheeses: 5, happiness: -5, peace: -4 }
   expect ending_of(story) == :captive_audience
 }
 
@@ -105,7 +106,7 @@ test "a week can end as fair trade" {
     "",
     "dainty phoenix, musical nightingale speech",
   ])
-  expect week.tally(story.chapters()) == Tally { cheeses: 5, happiness: 2, peace: -6 }
+  expect scoring.tally(story.chapters()) == Tally { cheeses: 5, happiness: 2, peace: -6 }
   expect ending_of(story) == :fair_trade
 }
 
@@ -115,7 +116,7 @@ test "a week can end as accidental friend" {
     "careful phoenix knew_your_mother, glossy magpie loathe_cheese",
     "clever owl, merry nightingale, eloquent hen crying_the_news",
   ])
-  expect week.tally(story.chapters()) == Tally { cheeses: 3, happiness: 8, peace: -7 }
+  expect scoring.tally(story.chapters()) == Tally { cheeses: 3, happiness: 8, peace: -7 }
   expect ending_of(story) == :accidental_friend
 }
 
@@ -129,6 +130,6 @@ test "a week can end as cheesemonger" {
     "",
     "graceful phoenix, regal phoenix loathe_cheese",
   ])
-  expect week.tally(story.chapters()) == Tally { cheeses: 5, happiness: -3, peace: -4 }
+  expect scoring.tally(story.chapters()) == Tally { cheeses: 5, happiness: -3, peace: -4 }
   expect ending_of(story) == :cheesemonger
 }

@@ -1,8 +1,9 @@
 import test_tabs { css, open_tab }
 import ./foxes
 import ./model { Model }
+import ./moves { Move }
 import ./playing { finish_the_day, saved_text, say, score, skip_to, text_of }
-import ./week { Move, Tally }
+import ./scoring { Tally }
 
 with test_tabs
 

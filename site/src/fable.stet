@@ -1,11 +1,11 @@
 // The whole fable so far, which is also the fox's record of what he has told her.
 import ./afternoon { Discovery, Report, cheese_news, outcome_of }
+import ./chapters { Chapter, Praise }
 import ./game
 import ./qualities { Quality }
 import ./tales { tale_of }
 import ./thoughts
 import ./told
-import ./week { Chapter, Praise }
 import ./words
 
 pub view Fable() {

@@ -1,8 +1,8 @@
 // Short ways to write the compliments that several files of tests pay.
 import ./compliments { Comparison, Compliment, Fib }
+import ./moves { Move }
 import ./qualities { Quality }
 import ./ventures { Venture }
-import ./week { Move }
 
 // This one is backed by something that the fox really saw.
 pub fn plain(quality: Quality, comparison: Comparison = :hen) -> Compliment {

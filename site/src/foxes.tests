@@ -2,9 +2,9 @@
 import random
 import ./compliments { Comparison, Compliment, Evidence, Fib }
 import ./model { Deed, Model }
+import ./moves { Move }
 import ./qualities { Quality, Theme }
 import ./ventures { Venture }
-import ./week { Move }
 
 // A watcher never stops at noon, so his weeks are like those that were saved before there was any
 // meddling. A penitent meddles, and owns up too.

@@ -1,11 +1,12 @@
 // The week as it truly stands, and the moves that change it. An afternoon is settled all at once,
 // so the truth can be ahead of the reader. told.stet has what the page may show.
 import ./draft
+import ./moves { Move }
 import ./qualities { Quality }
 import ./saving
 import ./told
 import ./ventures { Venture }
-import ./week { Move }
+import ./week
 
 // If another tab moves the story on, what was half done here no longer applies.
 live save = saving.saved_game(on.outside_change: forget_the_moment())

@@ -1,9 +1,9 @@
 // What the page tells the fox about a quality before he speaks.
 import ./attempts { Attempt }
+import ./chapters { pleasure_from }
 import ./compliments { Comparison, Compliment }
 import ./crow { Crow }
 import ./qualities { Quality, opposite_of }
-import ./week
 
 pub table Standing | label: Str {
   proved           | "seen proved"
@@ -40,7 +40,7 @@ pub fn hearts_for(mind: Crow, quality: Quality, comparison: Comparison) -> Int? 
   claim (result is none) == is_hopeless(mind, quality)
 
   if mind.has_ruled_out(quality) { return none }
-  week.pleasure_from(quality, comparison, not mind.holds(quality))
+  pleasure_from(quality, comparison, not mind.holds(quality))
 }
 
 // A thread runs to the chosen quality from each neighbor that would help her to believe it.

@@ -1,9 +1,10 @@
 // The title, and the score so far.
 import ./cheese_picture { Cheese }
+import ./days { Day }
 import ./game
 import ./guide { Guide }
+import ./scoring
 import ./told
-import ./week { Day }
 import ./words
 
 table Fate | described: Str {
@@ -16,7 +17,7 @@ table Fate | described: Str {
 
 fn fate_on(day: Day) -> Fate {
   chapter = told.chapters.get(Int(day)) else return :to_come
-  if week.is_spent(told.chapters, day) { return :spent }
+  if scoring.is_spent(told.chapters, day) { return :spent }
   if chapter.is_cheese_won() { return :yours }
   if told.is_finished(day) { :hers } else { :at_stake }
 }

@@ -3,9 +3,11 @@
 import ./compliments { Comparison, Compliment, Evidence, Fib }
 import ./crow { Feathers, Verdict }
 import ./endings { Ending }
+import ./moves { Move }
 import ./qualities { Quality, Theme }
+import ./scoring { Tally }
 import ./ventures { Venture }
-import ./week { Move, Phase, Tally }
+import ./week { Phase }
 
 const ladder: List<List<Quality>> = [
   [:inky, :loud, :sharp_eyed, :hardy],

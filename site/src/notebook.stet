@@ -1,7 +1,8 @@
 // What the browser keeps. A week is saved as its moves, so loading it goes through the same rules.
 import json { Json }
 import ./endings { Ending, ending_of }
-import ./week { Move }
+import ./moves { Move }
+import ./week
 
 pub data Notebook { moves: List<Move> = [], morals: List<Ending> = [] }
 

@@ -2,8 +2,8 @@ import test_tabs { BrowserTab, css, open_tab }
 import ./flattery { meddle_in, up_to_the_opera }
 import ./foxes
 import ./model { Model }
+import ./moves { Move }
 import ./playing { end_the_morning, finish_the_day, open_with_save, say, score, skip_to, text_of }
-import ./week { Move }
 
 with test_tabs
 

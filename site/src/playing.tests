@@ -5,9 +5,9 @@ import ./compliments { Compliment }
 import ./flattery { opera_mornings }
 import ./foxes { Find }
 import ./model { Deed }
+import ./moves { Move }
 import ./notebook { Notebook }
 import ./ventures { Venture }
-import ./week { Move }
 import ./words
 
 // This is typed apart from the page's own constant, since a new key would lose everyone's save.

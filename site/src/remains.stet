@@ -1,8 +1,8 @@
 // What can still be read of a damaged save. The week and each moral stand or fall by themselves.
 import json { Json, RawJson }
 import ./endings { Ending }
+import ./moves { Move }
 import ./notebook { Notebook }
-import ./week { Move }
 
 // A list is none if it's lost. `dropped` counts the morals that were left out of one that isn't.
 pub data Remains { moves: List<Move>? = none, morals: List<Ending>? = none, dropped: Int = 0 }

@@ -1,9 +1,9 @@
 // Keeps the notebook in the browser's storage, where other tabs may change it or damage it. The
 // rules for changing one are in notebook.stet, and for reading a damaged one in remains.stet.
 import storage
+import ./moves { Move }
 import ./notebook { Notebook }
 import ./remains { Remains, remains_of }
-import ./week { Move }
 
 const key = "ladder-of-compliments"
 

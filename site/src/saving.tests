@@ -5,13 +5,14 @@ import test_tabs { BrowserTab, css, open_tab }
 import ./endings { Ending }
 import ./flattery { plain }
 import ./foxes
+import ./moves { Move }
 import ./notebook { Notebook }
 import ./playing {
   compose, end_the_afternoon, end_the_morning, open_with_save, save_text, saved_text, say, text_of,
   text_set_aside,
 }
 import ./remains { Remains, remains_of }
-import ./week { Move, Phase }
+import ./week { Phase }
 
 with test_tabs
 

@@ -1,11 +1,12 @@
 // Decides what the picture shows: where she is, how she and the fox look, and who else is there.
 // scene.stet draws it.
 import ./attempts { Attempt }
+import ./chapters { Chapter }
 import ./crow { Feathers }
 import ./crow_picture { Mood }
 import ./fox_picture { Work }
+import ./scoring { Tally }
 import ./ventures { Venture }
-import ./week { Chapter, Tally }
 
 // `x` and `y` are where her feet go, `size` is her scale there, and `zoom` is the camera's. `seats`
 // is where an audience sits.

@@ -1,10 +1,11 @@
 // What goes through the crow's head. She can't say it, because of the cheese.
 import ./attempts { Attempt }
+import ./chapters { Praise }
 import ./compliments { Compliment }
 import ./crow { Feathers, Verdict, Weighing }
 import ./qualities { Quality }
 import ./tales
-import ./week { Praise, Week }
+import ./week { Week }
 import ./words
 
 pub table described(feathers: Feathers) -> Str {

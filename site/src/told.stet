@@ -1,8 +1,10 @@
 // As much of the week as the reader has been told. It's behind `game.truth` only in the afternoon,
 // which is told one act at a time.
 import ./acts { Act, act_of, as_far_as }
+import ./chapters
+import ./days { Day }
 import ./game
-import ./week { Day }
+import ./scoring
 
 var act_number: Size = 0
 
@@ -22,10 +24,10 @@ pub live today = if @has_more_to_come {
 
 pub live chapters = game.truth.past + [@today]
 pub live attempts = @chapters.flat_map(chapter => chapter.attempts)
-pub live tally = week.tally(@chapters)
+pub live tally = scoring.tally(@chapters)
 
 // In truth she has found him out from the start of that afternoon. This waits for the discovery.
-pub live is_found_out = week.is_found_out(@chapters)
+pub live is_found_out = chapters.is_found_out(@chapters)
 
 // Whether a day has been told to its end.
 pub fn is_finished(day: Day) -> Bool {

@@ -1,120 +1,19 @@
 // A week of cheeses. Each morning the fox flatters, and each afternoon the crow acts on it.
-import json { Json }
 import ./attempts { Attempt, ventures_of }
-import ./compliments { Comparison, Compliment }
-import ./crow { Conviction, Crow, Verdict, Weighing }
+import ./chapters { Chapter, Praise, Remark, praise_in }
+import ./compliments { Compliment }
+import ./crow { Conviction, Crow }
+import ./days { Day }
+import ./moves { Move }
 import ./qualities { Quality }
+import ./scoring { larder }
 import ./ventures { Venture }
 
 pub const compliments_a_day = 3
 pub const suspicion_that_stops_meddling = 2
 
-// `grip` is how much pleasure it takes to make her open her beak.
-pub table Day | title: Str  | cheese: Str     | grip: Int {
-  monday      | "Monday"    | "Cheddar"       | 5
-  tuesday     | "Tuesday"   | "Edam"          | 6
-  wednesday   | "Wednesday" | "Brie"          | 7
-  thursday    | "Thursday"  | "Red Leicester" | 7
-  friday      | "Friday"    | "Gruyère"       | 8
-  saturday    | "Saturday"  | "Stilton"       | 8
-  sunday      | "Sunday"    | "Roquefort"     | 9
-}
-
-// A compliment and what came of it. `shaken` has the beliefs that it cost her.
-pub data Praise {
-  compliment: Compliment,
-  weighing: Weighing,
-  verdict: Verdict,
-  shaken: List<Quality>,
-}
-
-// What a compliment is worth if she accepts it. There's little thrill in what she already knew.
-pub fn pleasure_from(quality: Quality, comparison: Comparison, is_news: Bool) -> Int {
-  if is_news { comparison.effect_on(quality).thrill } else { 1 }
-}
-
-pub fn Praise.pleasure(self) -> Int {
-  if not @verdict.is_accepted() { return 0 }
-  pleasure_from(@compliment.quality, @compliment.comparison, @verdict == :persuaded)
-}
-
-// Each of these uses up one of the morning's compliments.
-pub type Remark = praise(Praise) | confession(Quality)
-
-pub fn praise_in(remarks: [Remark]) -> List<Praise> {
-  remarks.filter_map(remark => if remark is :praise(praise) { some(praise) } else { none })
-}
-
-// `spent` is the day whose cheese paid for rigging one of the attempts. `is_found_out` is true
-// of just the day on which she finds the fox out.
-pub data Chapter {
-  day: Day,
-  remarks: List<Remark> = [],
-  attempts: List<Attempt> = [],
-  spent: Day? = none,
-  is_found_out: Bool = false,
-}
-
-pub fn Chapter.pleasure(self) -> Int { praise_in(@remarks).sum(praise => praise.pleasure()) }
-
-pub fn Chapter.has_confession(self) -> Bool { @remarks.any(remark => remark is :confession(_)) }
-
-pub fn Chapter.is_cheese_dropped(self) -> Bool { @pleasure() >= @day.grip }
-
-// If flattery didn't loosen the cheese, this is the venture that did.
-pub fn Chapter.cheese_attempt(self) -> Attempt? {
-  if @is_cheese_dropped() { return none }
-  @attempts.first_where(attempt => attempt.yields_cheese())
-}
-
-pub fn Chapter.is_cheese_won(self) -> Bool { @is_cheese_dropped() or @cheese_attempt() is not none }
-
-pub fn is_spent(chapters: [Chapter], day: Day) -> Bool {
-  chapters.any(chapter => chapter.spent == day)
-}
-
-// The days whose cheeses the fox has won and still holds, the earliest first.
-pub fn larder(chapters: [Chapter]) -> List<Day> {
-  claim every day: Day {
-    result.has(day)
-      == ((any chapter in chapters { chapter.day == day and chapter.is_cheese_won() })
-        and every chapter in chapters { chapter.spent != day })
-  }
-
-  chapters
-    .filter(chapter => chapter.is_cheese_won() and not is_spent(chapters, chapter.day))
-    .map(chapter => chapter.day)
-}
-
-pub fn is_found_out(chapters: [Chapter]) -> Bool { chapters.any(chapter => chapter.is_found_out) }
-
-// What a run of chapters adds up to.
-pub data Tally { cheeses: Int, happiness: Int, peace: Int }
-
-pub fn tally(chapters: [Chapter]) -> Tally {
-  all = chapters.flat_map(chapter => chapter.attempts)
-  heartbreak = if is_found_out(chapters) { attempts.heartbreak_over(all) } else { 0 }
-  Tally {
-    cheeses: larder(chapters).size,
-    happiness: all.sum(attempt => attempt.happiness()) + heartbreak,
-    peace: all.sum(attempt => attempt.peace()),
-  }
-}
-
 // At noon the fox sees her plans, if she has any, and chooses what to do about them.
 pub type Phase = morning | noon | afternoon | over
-
-// To let her go is just to watch. Weeks that were saved before there was a noon do that straight
-// from the morning.
-pub type Move =
-  | flatter(Compliment)
-  | own_up(Quality)
-  | end_morning
-  | let_her_go
-  | meddle(Venture)
-  | sleep
-
-pub Move is Json
 
 pub type Week {
   pub readonly crow: Crow = Crow(),

@@ -2,6 +2,7 @@ import ./endings { Ending, ending_of }
 import ./flattery { citing, fibbing, meddle_in, plain, up_to_the_opera, watch }
 import ./foxes
 import ./model { Model }
+import ./scoring { Tally, tally }
 
 const monday: List<Move> = [
   :flatter(plain(:glossy, comparison: :peacock)),

@@ -3,11 +3,11 @@ import json
 import test_tabs { BoundingBox, BrowserTab, css, open_blank_tab, open_tab }
 import ./flattery { fibbing, meddle_in, opera_mornings, plain, up_to_the_opera }
 import ./foxes
+import ./moves { Move }
 import ./playing {
   begin_the_afternoon, compose, press, save_text, say, say_all, score, skip_to,
   skip_to_the_meddling, text_of,
 }
-import ./week { Move }
 
 with test_tabs
 
