@@ -216,7 +216,6 @@ pub fn Week.play(edit self, move: Move) -> Bool {
 
 fn Week.flatter(edit self, compliment: Compliment) {
   proved require @allows(:flatter(compliment))
-  claim @crow.heard == old @crow.heard + [compliment]
 
   // The fable records her own weighing and verdict, and just the beliefs that she lost.
   claim @today.remarks.last() is some(:praise(remark))

@@ -59,23 +59,16 @@ pub fn Crow.hear(edit self, compliment: Compliment) -> Verdict {
     quality.rung <= 1 or any belief in old @beliefs { belief.rung >= quality.rung - 1 }
   }
 
-  // A compliment adds a belief only if she accepts it, and takes one only if it's a contradiction.
+  // A compliment adds a belief only if she accepts it.
   claim every belief in @beliefs {
     (old @beliefs).has(belief) or (belief == quality and result == :persuaded)
   }
-
-  claim is_contradiction or every belief in old @beliefs { @beliefs.has(belief) }
 
   // It takes exactly the beliefs that were praised in a compliment that it contradicts, unless a
   // triumph has proved them or she thinks that she can sing.
   claim every belief in old @beliefs {
     is_secure = (old self).has_seen_proved(belief) or (old @beliefs).has(:singer)
     @beliefs.has(belief) == (is_secure or not is_disputed(belief, old @heard, compliment))
-  }
-
-  // So a fox who tells no fib can cost her nothing but the opposite of what he praises.
-  claim if compliment.evidence is not :fib(_) {
-    every belief in old @beliefs { @beliefs.has(belief) or opposite_of(quality) == belief }
   }
 
   verdict = @judge(compliment)

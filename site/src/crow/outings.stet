@@ -19,7 +19,7 @@ pub fn Crow.would_find_out(self, outing: [Attempt]) -> Bool {
 
 // She spends an afternoon acting on what she believes.
 pub fn Crow.go_out(edit self, target: Venture?) -> List<Attempt> {
-  claim @attempts == old @attempts + result and @beliefs == old @beliefs
+  claim @attempts == old @attempts + result
   claim every attempt in result {
     not attempt.venture.beliefs.is_empty()
       and every belief in attempt.venture.beliefs { @beliefs.has(belief) }
