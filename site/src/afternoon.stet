@@ -3,8 +3,9 @@ import ./attempts { Attempt }
 import ./chapters { Chapter }
 import ./crow
 import ./game
+import ./meddled_tales { telling_of }
 import ./onward { Onward }
-import ./tales { tale_of, telling_of }
+import ./tales { tale_of }
 import ./told
 import ./words
 

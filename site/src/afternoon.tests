@@ -118,13 +118,13 @@ test "every venture has a meddled tale of its own, which is labeled and names he
     expect tab.texts(css(".fable .meddled")).last() == label
     expect text_of(tab, ".passage h2") == tale_of(deed.venture).title
     expect text_of(tab, ".passage .because") == reason_for(deed)
-    (for_her, for_you) = meddled_tale_of(deed.venture)
+    tale = meddled_tale_of(deed.venture)
     expect tab.texts(css(".passage .effects p")) == [
-      "Her happiness {effect_of(deed.for_her)} {for_her}",
-      "Your peace {effect_of(deed.for_him)} {for_you}",
+      "Her happiness {effect_of(deed.for_her)} {tale.for_her}",
+      "Your peace {effect_of(deed.for_him)} {tale.for_you}",
     ]
-    passages.add(for_her)
-    passages.add(for_you)
+    passages.add(tale.for_her)
+    passages.add(tale.for_you)
   }
 
   expect passages.size == 4 * 32

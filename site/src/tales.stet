@@ -1,6 +1,4 @@
 // What the fable reports of each venture: its title, what it does to her, and what it does to you.
-import ./attempts { Attempt }
-import ./meddled_tales { meddled_tale_of }
 import ./ventures { Venture }
 
 pub data Tale { title: Str, for_her: Str, for_you: Str }
@@ -9,13 +7,6 @@ pub const discovery = Tale {
   title: "The Bird in the Bush",
   for_her: "She is wondering where her lovely voice has gone, when she hears it in a bush, asking about its wages. She parts the leaves. She looks at the nightingale, and then for much longer at you.",
   for_you: "You explain that it is a very small crow. She still believes that she can sing, and means to show you daily.",
-}
-
-pub fn telling_of(attempt: Attempt) -> Tale {
-  tale = tale_of(attempt.venture)
-  if not attempt.is_meddled { return tale }
-  (for_her, for_you) = meddled_tale_of(attempt.venture)
-  Tale { ..tale, for_her, for_you }
 }
 
 pub fn tale_of(venture: Venture) -> Tale {

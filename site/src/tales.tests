@@ -1,4 +1,6 @@
+import ./attempts { Attempt }
 import ./foxes
+import ./meddled_tales { telling_of }
 import ./model { Model }
 
 // No test can understand a tale, but these are the usual ways of judging an earlier performance.
