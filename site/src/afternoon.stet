@@ -64,9 +64,9 @@ pub fn outcome_of(attempt: Attempt) -> Str {
 pub fn cheese_news(chapter: Chapter, is_finished: Bool) -> Text {
   var news = List<Text>()
   if is_finished or chapter.is_cheese_won() { news.push(fate_of_cheese(chapter)) }
-  if chapter.spent is some(day) {
-    accomplice = if attempts.has_nightingale(chapter.attempts) { "nightingale" } else { "stoat" }
-    news.push("You pay the {accomplice} with the {day.cheese}.")
+  accomplice = chapter.attempts.filter_map(attempt => attempt.accomplice()).first()
+  if accomplice is some(payee) and chapter.spent is some(day) {
+    news.push("You pay the {payee.name} with the {day.cheese}.")
   }
 
   news.join(" ")
@@ -97,7 +97,7 @@ pub view Report(attempt: Attempt) {
 
 // Nothing can be rigged after she finds him out, so this reads the same on any later day.
 pub view Discovery() {
-  live rigged = told.attempts.count(attempt => attempt.is_rigged())
+  live rigged = attempts.count_rigged(told.attempts)
 
   <p class="reckoning">
     "She counts {@rigged.with_noun("rigged venture", "rigged ventures")}. Nothing that you rigged is "

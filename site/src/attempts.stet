@@ -2,17 +2,36 @@
 import ./qualities { Quality }
 import ./ventures { Venture }
 
+// These take the place of a venture's own happiness and peace.
+pub const happiness_from_rigging = 2
+pub const peace_from_rigging = -1
+pub const happiness_from_spoiling = -2
+pub const peace_from_spoiling = 1
+
+// If she finds the fox out, her happiness falls by this for each venture that he rigged.
+pub const heartbreak_per_rigging = 3
+
 pub data Attempt { venture: Venture, is_meddled: Bool = false }
 
 pub fn Attempt.is_rigged(self) -> Bool { @is_meddled and not @venture.is_triumph() }
 pub fn Attempt.is_spoiled(self) -> Bool { @is_meddled and @venture.is_triumph() }
 
+pub type Accomplice = stoat | nightingale
+
+// A nightingale helps the fox to rig a song, and a stoat to rig anything else.
+pub fn Attempt.accomplice(self) -> Accomplice? {
+  if not @is_rigged() { return none }
+  if @venture.is_song() { :nightingale } else { :stoat }
+}
+
 pub fn Attempt.happiness(self) -> Int {
-  if @is_rigged() { 2 } else if @is_spoiled() { -2 } else { @venture.happiness }
+  if @is_rigged() { return happiness_from_rigging }
+  if @is_spoiled() { happiness_from_spoiling } else { @venture.happiness }
 }
 
 pub fn Attempt.peace(self) -> Int {
-  if @is_rigged() { -1 } else if @is_spoiled() { 1 } else { @venture.peace }
+  if @is_rigged() { return peace_from_rigging }
+  if @is_spoiled() { peace_from_spoiling } else { @venture.peace }
 }
 
 // She cries out at a spoiled venture, and never has to at a rigged one.
@@ -49,10 +68,12 @@ pub fn is_proved_by(attempts: [Attempt], belief: Quality, is_found_out: Bool) ->
 pub fn has_sung_well(attempts: [Attempt]) -> Bool { attempts.has(Attempt { venture: :comic_song }) }
 
 pub fn has_nightingale(attempts: [Attempt]) -> Bool {
-  attempts.any(attempt => attempt.venture.is_song() and attempt.is_rigged())
+  attempts.any(attempt => attempt.accomplice() == :nightingale)
 }
+
+pub fn count_rigged(attempts: [Attempt]) -> Int { attempts.count(attempt => attempt.is_rigged()) }
 
 // What it does to her happiness to find the fox out.
 pub fn heartbreak_over(attempts: [Attempt]) -> Int {
-  -3 * attempts.count(attempt => attempt.is_rigged())
+  -heartbreak_per_rigging * count_rigged(attempts)
 }

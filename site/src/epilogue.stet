@@ -1,4 +1,5 @@
 // The end of the fable: what became of her, what became of you, and the moral.
+import ./attempts
 import ./endings { Ending, Song, ending_of, song_of }
 import ./game
 import ./guide
@@ -11,7 +12,7 @@ pub view Epilogue() {
   live remarks = told.chapters.flat_map(chapter => chapter.remarks)
   live has_doubted =
     @remarks.any(remark => not (remark is :praise(praise) and praise.verdict.is_accepted()))
-  live rigged = told.attempts.count(attempt => attempt.is_rigged())
+  live rigged = attempts.count_rigged(told.attempts)
   live spoiled = told.attempts.count(attempt => attempt.is_spoiled())
 
   <article class="passage epilogue">

@@ -1,6 +1,7 @@
 // The buttons at the top of the page, and the dialogs that they open.
 import icons { Icon }
 import widgets/dialog
+import ./attempts
 import ./compliments { Fib, denial_of }
 import ./crow
 import ./endings { Ending }
@@ -142,13 +143,17 @@ view MeddlingRules() {
     "her suspicion is {week.suspicion_that_stops_meddling} or more, or once she has found you out."
     <ul>
       <li>
-        "Rig a fiasco, and it's a triumph, with happiness +2 and peace −1 in place of its own. It wins "
-        "no cheese. It proves its beliefs, and can be cited unless it's an encore. Your accomplice "
+        "Rig a fiasco, and it's a triumph, with happiness "
+        "{words.signed(attempts.happiness_from_rigging)} and peace "
+        "{words.signed(attempts.peace_from_rigging)} in place of its own. It wins no cheese. "
+        "It proves its beliefs, and can be cited unless it's an encore. Your accomplice "
         "takes the latest cheese that you already hold, counting one that fell this morning, and the "
         "score and the morals count only those left."
       </li>
       <li>
-        "Spoil a triumph, and it's a fiasco, with happiness −2 and peace +1 in place of its own. She "
+        "Spoil a triumph, and it's a fiasco, with happiness "
+        "{words.signed(attempts.happiness_from_spoiling)} and peace "
+        "{words.signed(attempts.peace_from_spoiling)} in place of its own. She "
         "cries out, so today's cheese is yours. It proves nothing and can't be cited, and her "
         "suspicion rises by {crow.suspicion_from_spoiling}."
       </li>
@@ -162,8 +167,8 @@ view MeddlingRules() {
     "happens only once."
     <ul>
       <li>
-        "Her suspicion becomes {crow.most_suspicion}, and her happiness falls by 3 for each venture "
-        "that you rigged this week."
+        "Her suspicion becomes {crow.most_suspicion}, and her happiness falls by "
+        "{attempts.heartbreak_per_rigging} for each venture that you rigged this week."
       </li>
       <li>
         "Rigged ventures stop being proof or evidence. What an honest triumph proved stays proved."

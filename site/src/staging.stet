@@ -112,9 +112,11 @@ fn voice_during(attempt: Attempt) -> Voice? {
 }
 
 fn work_during(attempt: Attempt) -> Work? {
-  if not attempt.is_meddled { return none }
-  if attempt.is_spoiled() { return :tripping }
-  if attempt.venture.is_song() { :conducting } else { :hoisting }
+  match attempt.accomplice() {
+    some(:stoat) => :hoisting
+    some(:nightingale) => :conducting
+    none => if attempt.is_spoiled() { :tripping } else { none }
+  }
 }
 
 // Even in a rigged song her beak stays shut, which is how she keeps the cheese.

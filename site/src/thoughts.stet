@@ -47,12 +47,10 @@ pub fn on_waking(story: Week) -> Text {
 }
 
 fn on_meddling(attempt: Attempt) -> Text {
-  if attempt.is_spoiled() {
-    "{tales.tale_of(attempt.venture).title} was going so well. And I am nearly sure that I saw a red tail."
-  } else if attempt.venture.is_song() {
-    "What a voice I was in yesterday! And I never felt a thing."
-  } else {
-    "I am {words.name_of(attempt.venture.summit())}, and everyone saw it. Even that stoat, who is everywhere lately."
+  match attempt.accomplice() {
+    some(:stoat) => "I am {words.name_of(attempt.venture.summit())}, and everyone saw it. Even that stoat, who is everywhere lately."
+    some(:nightingale) => "What a voice I was in yesterday! And I never felt a thing."
+    none => "{tales.tale_of(attempt.venture).title} was going so well. And I am nearly sure that I saw a red tail."
   }
 }
 
