@@ -24,23 +24,19 @@ pub view Epilogue() {
       "{of_the_cheese(told.tally.cheeses, @rigged)}, {of_you(told.tally.peace)}"
     </p>
     <p class="moral">{@ending.moral}</p>
-    <Onward class="primary" on.press={ask_to_begin_again()}>"Begin another week"</Onward>
+    <Onward class="primary" on.press={begin_another_week()}>"Begin another week"</Onward>
     <button on.click={guide.show_morals()}>
       "Morals found: {game.morals.size} of {Ending.all.size}"
     </button>
   </article>
 }
 
-action ask_to_begin_again() {
-  skip if running
-
-  is_sure = await questions.is_sure(
+fn begin_another_week() {
+  questions.ask_to_start_over(
     "Begin another week?",
     detail: "This fable will be erased. You keep your morals.",
     accept: "Begin again",
-    decline: "Stay here",
   )
-  if is_sure { game.start_over() }
 }
 
 table of_the_song(song: Song) -> Str {

@@ -21,7 +21,7 @@ pub view Guide() {
   <div class="buttons">
     <Tool label="How to flatter" icon={icons.circle_question_mark} on.press={@topic = :rules}/>
     <Tool label="Morals" icon={icons.book_open} on.press={show_morals()}/>
-    <Tool label="Start over" icon={icons.rotate_ccw} on.press={ask_to_start_over()}/>
+    <Tool label="Start over" icon={icons.rotate_ccw} on.press={go_back_to_monday()}/>
   </div>
   if @topic is some(open) {
     title = if open == :rules { "How to flatter a crow" } else { "The book of morals" }
@@ -39,16 +39,12 @@ view Tool(label: Str, icon: icons.Drawing, on.press) {
   </button>
 }
 
-action ask_to_start_over() {
-  skip if running
-
-  is_sure = await questions.is_sure(
+fn go_back_to_monday() {
+  questions.ask_to_start_over(
     "Go back to Monday?",
     detail: "She will forget this week. You keep your morals.",
     accept: "Go back",
-    decline: "Stay here",
   )
-  if is_sure { game.start_over() }
 }
 
 view Rules() {
