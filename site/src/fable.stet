@@ -1,8 +1,8 @@
 // The whole fable so far, which is also the fox's record of what he has told her.
-import ./afternoon { Discovery, Report, cheese_news, outcome_of }
 import ./chapters { Chapter, Praise }
 import ./game
 import ./qualities { Quality }
+import ./report { Discovery, Report, cheese_news, outcome_of }
 import ./tales { tale_of }
 import ./thoughts
 import ./told
