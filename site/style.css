@@ -1,4 +1,5 @@
 @import "stet/look";
+@import "./in_sight.css";
 
 @palette { color: #b4481e; gray: warm }
 
@@ -13,13 +14,6 @@
   --faded: #6f604b;
   --rust: #b4481e;
   --moss: #456b28;
-
-  /* This much of the window goes to the score, where masthead.css pins it. */
-  --score-height: 2rem;
-}
-
-@media (width > 68rem) {
-  :root { --score-height: 3.05rem }
 }
 
 body, .book { background: var(--paper); color: var(--ink) }
@@ -37,11 +31,6 @@ button:not(.primary, .ghost) { background: #eadcbb }
   .book { padding-inline: 0.7rem }
   .spread { grid-template: "scene" "desk" "ladder" / minmax(0, 1fr) }
   .spread.listening { grid-template-areas: "scene" "ladder" "desk" }
-}
-
-/* The keyboard's place is scrolled clear of her picture and her bubble, where scene.css pins them. */
-@media (max-width: 54rem) and (min-height: 36rem) {
-  .listening :is(.ladder, input, button) { scroll-margin-top: min(46vw + 7rem, 26rem) }
 }
 
 /* A passage of the fable, under the picture. */

@@ -1,5 +1,2 @@
 footer { display: flex; flex-wrap: wrap; flex-direction: row-reverse; align-items: baseline; justify-content: space-between; gap: 0 1rem }
 .cheese-news { color: var(--faded); font-style: italic }
-
-/* The keyboard's place is scrolled clear of the pinned score. */
-footer > :global(button) { scroll-margin-top: calc(var(--score-height) + 0.3rem) }

@@ -1,3 +1,4 @@
+/* in_sight.css pins the score in the afternoon, and has figures for the masthead's height. */
 header { display: flex; flex-wrap: wrap; align-items: center; gap: 0.3rem 1.6rem; margin-bottom: 0.6rem }
 h1 { margin: 0 auto 0 0; font-size: 1.75rem; font-style: italic; letter-spacing: -0.01em }
 
@@ -30,35 +31,6 @@ h1 { margin: 0 auto 0 0; font-size: 1.75rem; font-style: italic; letter-spacing:
 
 @media (max-width: 22rem) {
   .cheeseboard li { padding-inline: 0.15rem }
-}
-
-/* The score stays in sight while an afternoon is told, with all of the masthead if that's one line. */
-@media (width > 68rem) {
-  .telling { position: sticky; top: 0; z-index: 2; background: var(--paper); box-shadow: 0 0 0 0.3rem var(--paper) }
-}
-
-@media (max-width: 68rem) {
-  .telling { padding-top: var(--score-height) }
-  .telling :global(:is(li, button)) { scroll-margin-top: var(--score-height) }
-
-  .telling .tally {
-    position: fixed;
-    inset: 0 0 auto;
-    z-index: 2;
-    align-items: center;
-    justify-content: space-evenly;
-    gap: 0;
-    height: var(--score-height);
-    border-bottom: 1px solid var(--rule);
-    background: var(--paper);
-    white-space: nowrap;
-  }
-
-  .telling .tally div { display: flex; align-items: baseline; gap: 0.3rem }
-}
-
-@media (max-width: 22rem) {
-  .telling .tally dt { font-size: 0.7rem }
 }
 
 /* A high-contrast theme drops the shadow that rings today's cheese. */

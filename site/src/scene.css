@@ -27,30 +27,3 @@
 @media (max-width: 54rem) {
   .scene { background: var(--paper) }
 }
-
-/* On a narrow screen her picture stays in view, since the fox has to watch her while he chooses. */
-@media (max-width: 54rem) and (min-height: 36rem) {
-  .scene.listening { position: sticky; top: 0; z-index: 2 }
-
-  /* When it's scrolled into view, so is the score above it. */
-  .scene { scroll-margin-top: 18rem }
-}
-
-/* The picture of a venture gives up whatever height it must, for the score and any notice above it,
-   and for the title below, which may wrap in a narrow window. */
-.scene.afternoon {
-  --above: calc(var(--score-height) + var(--notice-height, 0rem) + 0.3rem);
-  --below: 7.5rem;
-  scroll-margin-top: var(--above);
-}
-
-.scene.afternoon > svg { max-width: calc((100svh - var(--above) - var(--below)) * 960 / 440); margin-inline: auto }
-
-@media (max-width: 30rem) {
-  .scene.afternoon { --below: 8.5rem }
-}
-
-/* If there's room for all of the masthead too, it comes into view with them. */
-@media (min-height: 46rem), (max-width: 36rem) and (min-height: 36rem) {
-  .scene.afternoon { scroll-margin-top: 18rem }
-}
