@@ -1,14 +1,9 @@
 # A Ladder of Compliments
 
-A fable to play in a web page. You are the fox, and the crow has a new cheese every day for a week.
-She won't believe that she can sing until she believes several smaller things, and she acts on every
-one of them in public.
-
-Each morning you can pay her three compliments. Pick a **quality** on the ladder, a **comparison**
-and a piece of **evidence**, watch her feathers, and say it. Please her enough and the cheese falls.
-Each afternoon she tries out her new talents, and the fable reports what that does to her and to
-you. You can just watch, or meddle and live with that too. There are ten morals to find. The **?**
-button gives the arithmetic, and the browser keeps your week.
+This is a fable to play in a web page. You are the fox, and the crow has a new cheese every day for
+a week. You flatter her by small believable steps, and then live in a wood where she acts on all of
+it. She won't believe that she can sing until she believes several smaller things. The week ends
+with a moral, and there are ten to find.
 
     stet run --watch       # serves it at http://127.0.0.1:8080
     stet test --scripts    # the script and some of the page tests need Chromium
@@ -16,248 +11,231 @@ button gives the arithmetic, and the browser keeps your week.
 
 It's written in Stet, whose pages are experimental. It has been tried only in Chromium.
 
-## Owning up
+## A first Monday
 
-Pick a quality that she believes, and you can **Own up**, with no comparison or evidence. You admit
-that she isn't that, and she stops believing it. The ladder, her finery and her plans follow, and her
-suspicion falls by 2, stopping at 0.
+A compliment is a **quality** from the ladder, a **comparison** and a piece of **evidence**.
 
-- It uses one of the morning's three compliments. You can do it once a morning, on any day, while
-  she's still listening. A morning in which you only owned up isn't a silent one.
+1. Pick *glossy*, *peacock* and *Sun on her wing*, and press **Say it**. She thinks, "Well, I am
+   inky. And glossy is only a matter of standing in the light."
+2. Say *careful*, *magpie* and *The dairy latch*. The stretch was 2 and your credit was 4, so she
+   believes that too. Her pleasure is now 5 of 5, and the Cheddar falls.
+3. Press **See what she does**. She plans The Promenade and The Inspection.
+4. Press **Just watch**, and **And then…**. You have 1 cheese, her happiness is +2, and your peace
+   is 0.
+
+## The rules
+
+The **?** button gives most of these while you play.
+
+### Compliments
+
+She starts out knowing four things, which count as seen proved. The **stretch** of a claim is its
+distance on the ladder from the nearest thing that she believes or has seen proved. She accepts it
+if your **credit** is at least that much and it contradicts nothing. "A singer" also needs seven
+smaller beliefs, not counting those four. Your credit is the sum of these:
+
+| Part | Credit |
+|-|-|
+| Each neighbor on the ladder that she accepts | +1 |
+| The comparison | +1 for the hen, −1 for a bird famous for that kind of quality, −3 for the phoenix, and otherwise 0 |
+| True evidence | +1 if it suits the quality, and −1 if not. A triumph of hers that suits it is +2 the first time |
+| A fib | +2 the first time, and then 0 |
+| Each point of suspicion | −1 |
+
+Her **suspicion** starts at 0, and stays between 0 and 3. A refusal adds 1. A night's sleep takes 1
+away, and so does accepted praise of what she already believes, which brings nothing nearer.
+
+Her **feathers** answer to the finished compliment. Fluffed ones mean that she'll accept, unless
+you're denying an earlier fib, and bristling ones mean that she won't. They waver when your credit
+is just enough, or one short.
+
+Grander birds give more pleasure, and enough pleasure in one morning makes the cheese fall. She
+stops listening then, or after three compliments, or as soon as she first believes that she can
+sing. The page says why, and no quality can be picked.
+
+### Contradictions
+
+She remembers every compliment, even one that she refused. Four pairs of qualities are opposites,
+even where they're neighbors, and so are three pairs of fibs. Saying one after the other is a
+contradiction, and from then on so is saying either.
+
+A contradiction adds 2 to her suspicion, and takes the beliefs that you praised in the compliments
+that it contradicts. So denying a fib shakes every belief that it was told for, even one that also
+had true evidence. It spares what she has seen proved, and everything once she thinks that she can
+sing.
+
+Praising a quality **rules out** its opposite for the week. The ladder marks that so, unless she
+believes it or has seen it proved. If you pick it, it gets no hearts or threads, her feathers
+bristle at once, and the ladder names the opposite in place of the stretch. You can still say it.
+Nothing warns you of opposite fibs.
+
+### Owning up
+
+Pick a quality that she believes or has seen proved, and **Own up** appears above the comparisons.
+It needs no comparison or evidence. She stops believing that quality, her finery and plans follow,
+and her suspicion falls by 2.
+
+- You can do it once a morning, while she's listening. It uses a compliment, so that morning isn't a
+  silent one.
+- She won't hear it of "a singer", of what she has seen proved, or of a singer's last seven smaller
+  beliefs. The page says why, and nothing is used up.
 - It isn't a contradiction, gives no pleasure, and leaves the score and her past ventures alone.
-- She won't hear it of anything that she has seen proved, of "a singer", or of any belief while she
-  thinks that she can sing and has only seven smaller ones. The page says why, and nothing is used up.
+- It unsays nothing. The opposite stays ruled out, and a fib that you told is still used and can
+  still be contradicted.
 - You may praise that quality again, and she weighs it like any new claim. It brings no second
-  venture if she has already acted on it. Its opposite stays ruled out.
+  venture if she has already acted on it.
 
-A week without owning up plays as it did before you could, and so does every week that was saved then.
+### Ventures
 
-## Meddling
+Each afternoon she tries out every belief that she hasn't yet acted on. Each **venture** names the
+beliefs behind it, and changes her happiness and your peace. Some win you the day's cheese. A
+triumph proves its beliefs, and you can cite it unless it's an encore. A fiasco doesn't cure her of
+a belief.
 
-After the morning, if she has any ventures, you see her plans in order. You choose once: just watch,
-or meddle in one. Her ventures and their order stay the same. Each choice shows its price, and warns
-if she'll find you out that afternoon. A reload neither reopens the morning nor undoes your choice.
+A **song** is any venture that names "a singer". Having sung once, she sings every day. She repeats
+nothing but the two encores, which are By Request if she has sung well, and otherwise The Encore.
+Only an unspoiled Ballad of the Fox counts as singing well.
+
+### Meddling
+
+If she has any plans, you see them at noon, and choose once: just watch, or meddle in one. Her
+ventures and their order stay the same. You can only watch while her suspicion is 2 or more, or once
+she has found you out.
 
 - **Rig a fiasco,** and it's a triumph, with happiness +2 and peace −1 in place of its own. It wins
-  no cheese. It proves its beliefs, even if it's an encore, and can be cited unless it is one. Your
-  accomplice takes the latest cheese that you already hold, counting one that fell this morning. The
-  score and the morals count only those left.
+  no cheese. Your accomplice takes the latest cheese that you hold at noon, counting one that fell
+  that morning, so you need one.
 - **Spoil a triumph,** and it's a fiasco, with happiness −2 and peace +1 in place of its own. She
-  cries out, so today's cheese is yours if it wasn't already. It proves nothing and can't be cited.
-  Her suspicion rises by 2.
-- **You can't meddle** while her suspicion is 2 or more, or once she has found you out. A choice
-  that's unavailable says why.
-- **Found out.** A song is any venture that names "a singer", encores included, and you rig one by
-  hiding a nightingale nearby. Once you have, she finds you out at the end of the first afternoon,
-  that one included, in which a song is a fiasco. It happens only once. Her suspicion becomes 3, and
-  her happiness falls by 3 for each venture rigged that week. Rigged ventures stop being proof or
-  evidence, but whatever an honest triumph proved stays proved. She keeps every belief, and still
-  sings daily.
-- **Two morals outrank the rest:** The Fox Found Out, if she found you out, and The Hired
-  Nightingale, if she sang and every song was rigged. For the other morals, and for By Request in
-  place of The Encore, only an unspoiled Ballad of the Fox counts as singing well.
+  cries out, so the day's cheese is yours, and her suspicion rises by 2.
 
-The score and the ladder change only as each thing is told. A week of only watching plays as it did
-before there was any meddling, and so does every week that was saved then.
+Once you've rigged a song, she **finds you out** at the end of the first afternoon, that one
+included, in which a song is a fiasco. It happens only once. Her suspicion becomes 3, and her
+happiness falls by 3 for each venture rigged that week. She keeps every belief, but rigged ventures
+stop being proof or evidence, so you can own up to what only they had proved.
 
-## What stays in sight
+Each choice shows its price, warns if she'll find you out, and says why if it's unavailable. The
+plans mark the first venture that would win the cheese, unless it has already fallen, and a choice
+says if it would change that. The score, the ladder and a spent cheese change only as each thing is
+told.
 
-In any window of at least **320 by 256**, at the browser's usual text size, the whole score stays at
-the top for as long as an afternoon is being told. Each venture opens with the crow and its title in
-sight, and in a short window the picture shrinks to make room. You scroll to the rest.
+### The moral
 
-In a high-contrast theme (forced colors), an empty heart or suspicion mark is an outline. A picked
-quality has a ring, and a picked comparison or piece of evidence is filled. On the ladder and in its
-key, "seen proved" has a tick, "believed" a solid fill, "one step away" a plain edge, "out of reach"
-a dashed one, and "ruled out" a cross.
+Two morals outrank the rest: The Fox Found Out, and then The Hired Nightingale, if she sang and
+every song was rigged. The others go by the song and the score alone, counting only the cheeses that
+you have left. So a liar can earn any of them, and none calls him honest. The closing summary
+doesn't say that she believes every word if you have taken one back.
 
-## A damaged save
+### Saving
 
-A moral that can be read is never lost, whatever is wrong with the week saved beside it.
+The browser keeps your week and your morals, and saves from earlier versions still open. A reload
+undoes no choice, but tells an afternoon again from its first venture. "Start over" and "Begin
+another week" ask first, and keep your morals. If another tab has moved the story on, a press or an
+answer that was meant for the older story does nothing, and the page catches up.
 
-- If any move can't be read, you begin on Monday and keep the morals.
-- If a moral can't be read, only that one is dropped, and you keep the week.
-- If the text isn't a JSON object, as when it's cut short, none of it can be read. You begin on
-  Monday with no morals.
+A damaged save never loses a moral that can be read.
 
-A notice at the top says what was lost, until your next move or until you start over. That puts the
-old text under "ladder-of-compliments.unread" in the browser's storage. A tab that was already open
-keeps its own morals as well as the save's. It catches up with the saved week if that can be read,
-and otherwise carries on with its own.
+- If any move can't be read, you begin on Monday. One that merely isn't allowed is passed over.
+- If a moral can't be read, only that one is dropped.
+- If the text isn't a JSON object, as when it's cut short, you begin on Monday with no morals.
 
-## The rules that it keeps
+A notice says what was lost, until you move or start over. That puts the old text under
+"ladder-of-compliments.unread" in the browser's storage. A tab that was already open keeps its own
+morals too, and its own week if the saved one can't be read.
 
-These are proved, for any moves in any order, from Monday morning to Sunday night. "Where the proofs
-stop", below, gives the gaps that they share.
+### On the screen
 
-### What she believes
+In any window of at least 320 by 256, at the usual text size, the score stays at the top all
+afternoon. Each venture opens with the crow and its title in sight, and the picture shrinks if it
+must. Where a window is too short to keep her in view, the finished compliment describes her
+feathers.
 
-- **She accepts a claim only when it's close enough** to something that she believes or has seen
-  proved. She accepts it exactly when your credit covers the distance from the nearest such thing,
-  it contradicts nothing, and it isn't "a singer" too soon. However it's dressed up, it has to be one
-  of those things or a neighbor of one, so she never skips a rung.
-- **Your credit is what the ? button says:** the neighbors that she accepts, plus that compliment's
-  comparison and evidence, less her suspicion. You can't cite a triumph that she hasn't had.
-- **Her suspicion starts at 0 and stops at 3.** It moves only with a verdict, a night's sleep, your
-  owning up, a spoiled venture or her finding you out, by the amounts that the ? button gives.
-- **She never believes that she can sing without believing seven smaller things,** and with seven
-  it's no longer too soon. The four that she knows from the start don't count.
-- **Each new belief brings its neighbors at least a point nearer.** After she accepts a compliment,
-  she still accepts any that she would have before, unless the two contradict each other. Neither
-  rule covers using the same fib or triumph again, since those wear out.
-- **She believes only what you've told her,** and never a thing and its opposite.
-- **Fluffed feathers mean that she'll accept, unless the compliment denies an earlier fib.**
-  Bristling ones mean that she won't. They waver only when your credit is just enough, or one short.
+A double click moves the story one step, and a third quick click on the same spot is part of it.
+Every key press counts, so her plans open with the keyboard on their heading, where one Enter too
+many chooses nothing.
 
-### Contradictions and owning up
+In a high-contrast theme, an empty heart or suspicion mark is an outline, a picked quality has a
+ring, and a picked comparison or piece of evidence is filled. On the ladder and in its key, "seen
+proved" has a tick, "believed" a solid fill, "one step away" a plain edge, "out of reach" a dashed
+one, and "ruled out" a cross.
 
-- **She notices every direct contradiction, and imagines none.** She remembers every compliment of
-  the week, even one that she refused. A direct contradiction is one of four pairs of opposite
-  qualities, or one of three pairs of opposite fibs.
-- **A quality is ruled out for the week once you've praised its opposite,** whether or not she
-  accepted that. It gets no hearts and no threads on the ladder, and her feathers bristle however you
-  put it. It's marked "ruled out" unless she believes it or has seen it proved, and no other quality
-  gets that mark.
-- **Only a contradiction or your owning up takes a belief away.** Neither takes "a singer", or a
-  belief that she has seen proved.
-- **A contradiction takes just the beliefs that you praised in the compliments that it contradicts.**
-  It takes every one of them that isn't proved, or none at all once she thinks that she can sing.
-- **Owning up takes just the belief that you name.** It uses one compliment and gives no pleasure.
-  It changes no past venture, no cheese and no compliment that she remembers.
-- **You own up at most once a morning, and only while she's listening.** Within those limits she
-  hears it of any belief, except "a singer", one that she has seen proved, or one of a singer's last
-  seven smaller beliefs. While she's listening, each refusal has a true reason.
+## What is proved
 
-### Ventures and meddling
+These hold for any moves in any order.
 
-- **Each venture has at least one belief behind it, and she has all of those beliefs when she
-  attempts it.** By the end of an afternoon she has acted on everything that she believes. She
-  repeats nothing but the two encores, The Encore and By Request.
-- **You meddle at most once an afternoon.** At noon you may meddle in any of her plans, exactly when
-  her suspicion is under 2, she hasn't found you out, and you have a cheese if it takes one. Looking
-  at her plans changes nothing.
-- **You never spend a cheese that you don't hold.** Every rigged venture costs one, and nothing else
-  does. It was won on an earlier day or fell that morning, and is never spent twice.
-- **Meddling changes how just one venture goes,** to the happiness and peace given under "Meddling".
-  She attempts what she planned, in order, and each of the others keeps its own effects. Whether you
-  end up with that day's cheese is only tested.
-- **She finds you out at the end of the first afternoon in which a song fails, once you've rigged
-  one,** that afternoon or earlier. It happens only once, and takes no belief. The forecast behind
-  the warning on each choice is always right about it.
-- **Every triumph is proof, and can be cited unless it's an encore.** Once she has found you out,
-  that holds only for the honest ones. A spoiled venture is never proof or evidence.
-
-### The week and its save
-
-- **The week can always go on to its end.** Its moral is one of the six about song exactly when she
-  believes that she can sing. It's The Fox Found Out exactly when she found you out, and otherwise
-  The Hired Nightingale exactly when she sang and every song was rigged. The Double Act takes an
+- **Compliments.** The stretch, your credit, her verdict, her feathers and every change in her
+  suspicion are as given above. She never skips a rung, and never believes that she can sing without
+  seven smaller beliefs. She believes only what you've told her, and never a thing and its opposite.
+- **Climbing.** Each new belief brings its neighbors at least a point nearer. After accepting a
+  compliment, she still accepts any that she would have before, unless the two contradict each
+  other. Neither covers using the same fib or triumph again.
+- **Contradictions.** She notices every direct one, and imagines none. It takes just the beliefs
+  given above, and just those qualities are ruled out, with no hearts or threads.
+- **Owning up.** She hears it exactly when the rules say, and while she's listening each refusal has
+  a true reason. It takes one belief and one compliment, and changes no pleasure, cheese or past
+  venture. Nothing but that and a contradiction takes a belief away.
+- **Ventures.** Each has at least one belief behind it, and she has them all. By evening she has
+  acted on every belief, and repeated only encores. Just the triumphs given above are proof and
+  evidence.
+- **Meddling.** At noon you may meddle exactly when the rules say, and looking at her plans changes
+  nothing. It changes one venture's happiness and peace, by the amounts given. Rigging always costs
+  a cheese that you hold, and nothing else costs one. She finds you out exactly when the rule says,
+  and the forecast behind the warning is always right.
+- **The week** can always go on to its end. Its moral is one of the six about song exactly when she
+  believes that she can sing. The top two are given exactly as above, and The Double Act takes an
   unspoiled Ballad of the Fox.
-- **A move goes into the save exactly when it's allowed and was meant for the week that's there.**
-  Any list of moves replays in order, without a crash.
-- **Starting over erases only the week that it was meant for, and only after you've said yes to a
-  question.** That goes for "Start over" and "Begin another week" alike. No other button erases a
-  week, but no proof says so.
-- **Neither a move nor starting over loses a moral.** Nor does putting together what was read of a
-  damaged save and what an open tab already had. Reading it, and saving the result, are only tested.
+- **The save** takes a move exactly when it's allowed and was meant for the week that's there. Any
+  list of moves replays without a crash. Starting over erases only the week that it was meant for,
+  and only after a yes. No moral is lost by a move, by starting over, or by merging what was read of
+  a damaged save with an open tab's.
 
-### Where the proofs stop
+The proofs take the ladder's layout and the table of ventures as given, and the game's word for when
+a cheese is won and when she stops listening. They end at the rules, and don't cover the browser's
+storage, or what the page draws and says. The yes before starting over is the only one about the
+buttons, and relies on Stet's experimental model of a page. No other button erases a week, but no
+proof says so. No rule is left to a check at run time.
 
-- They take the ladder's layout and the table of ventures as given. They hold for those distances,
-  neighbors, themes and triumphs, and don't say that they're the right ones.
-- They take the game's word for when a cheese is won, by flattery or by a venture, and for when she
-  stops listening. She stops after three compliments, when the cheese falls, or as soon as she first
-  believes that she can sing.
-- They say what you may do at noon, but not that noon comes whenever she has plans.
-- The numbers in the claims were copied from the ? button's text by hand, so change both together.
-- They end at the rules. No claim covers the browser's storage, or what the page draws and says, such
-  as its marks, warnings, reasons and questions. Only the rule about saying yes before starting over
-  covers the buttons, and it relies on Stet's experimental model of a page.
+## What is only tested
 
-### What's only tested
+- **The rest of the game** is compared, move by move, with a plain model in site/src/model.tests.
+  That covers the ladder's layout, pleasure, when a cheese is won, when she stops listening, that
+  noon comes, which venture she picks, which cheese is spent, the score, and the other eight morals.
+  Simulated foxes bring about all 32 ventures, watched and meddled in, all ten endings, and all 18
+  confessions.
+- **Saving** is tested with reloads, two tabs, a tab that has fallen behind, damaged saves, old
+  saves and Sunday night's moral. A save holds only the moves, so a week replays the same for as
+  long as the rules don't change.
+- **What the page says** is read back: its marks, plans, warnings, reasons and questions, the pace
+  of the telling, and each clause of the summary. A song that can follow either a triumph or a
+  fiasco is checked for a list of words that would say which. Most of the prose and the drawings
+  have only been read and looked at.
+- **Double clicks** are tried on each button that moves the story on.
+- **What stays in sight** is tried in eleven sizes of window for her feathers, her verdict, her
+  plans and the keyboard's place, and in over twenty for the afternoon. The ladder's key fits at
+  1366 by 768. Touch is only emulated, and test/forced_colors.mjs reads the pixels of a
+  high-contrast theme.
 
-- The ladder's layout, pleasure, when a cheese is won, when she stops listening, that noon comes,
-  which venture she picks, that it's the latest cheese that's spent, the score, with what finding you
-  out costs her, and which of the other eight morals you get. These are compared, move by move, with
-  a plain model of the whole game in site/src/model.tests. The simulated foxes who play both bring
-  about all 32 ventures, watched and meddled in, and all ten endings, and own up to all 18 qualities
-  that they can.
-- The totals in endings.tests, which that model works out again on every run. It shares no code with
-  the rules, but its tables were copied from theirs. So it catches a slip, and can't say that a
-  number was well chosen. To retune the game, change both.
-- Saving, reloading, two tabs at once, a tab that has fallen behind, and that Sunday night's moral
-  goes into the book.
-- That a damaged save plays on as a whole one would that had just what can be read of it, and that
-  its notice names just what was lost.
-- That a saved week replays to the same verdicts, ventures, score and ending as when it was played,
-  including one from before there was meddling or owning up. A save holds only the moves, so this
-  lasts for as long as the model's rules aren't changed.
-- What the page shows, including the ladder's marks, the line that names an opposite, the beliefs
-  that it names for each of the 32 ventures, the plans with their prices, warnings and reasons, the
-  spent cheeses, that the score and the ladder keep pace with the telling, what the bubble and the
-  fable say when you own up, that such a morning isn't silent, and that each clause of the closing
-  summary is true of the week.
-- That a song which can follow either a triumph or a fiasco, as The Encore can, has none of a list of
-  words that would say which it followed.
-- What "Start over" and "Begin another week" ask, and that declining changes nothing.
-- That a double click does just what one click does, on each button that moves the story on.
-- That her feathers, her verdict, her plans and the keyboard's place stay in sight, in eleven sizes
-  of window. At 1366 by 768, that the ladder's key fits.
-- That the score is in sight all afternoon, and the crow and the title as each venture opens, in
-  more than twenty sizes of window, down to the smallest. Touch is only emulated.
-- That in Chromium's forced colors, light and dark, the gauges, the picked choices, the five marks
-  and today's cheese can be told apart, and the key matches. test/forced_colors.mjs reads the pixels.
-
-Most of the prose and the drawings have only been read and looked at. No rule is left to a check at
-run time.
-
-## Where the brief was silent
-
-- Opposites can be neighbors, as careful and daring are, and the contradiction outranks that. A
-  ruled-out quality that she still believes, or has seen proved, keeps that mark. When you pick any
-  ruled-out quality, the line that gives its stretch names the opposite instead. You can still say
-  it. Opposite fibs are yours to remember, so nothing warns of those.
-- Her feathers bristle as soon as a ruled-out quality is picked. For any other, they wait for the
-  finished compliment.
-- A contradiction also costs her the earlier belief, unless a triumph has proved it or she already
-  thinks that she can sing. Once you've said both things, saying either is a contradiction.
-- A liar's word taints all that he used it for. Denying a fib shakes every belief that it was told
-  for, even one that also had true evidence, with the same two exceptions.
-- Praising what she already believes calms her, but brings nothing nearer on the ladder.
-- A fiasco doesn't cure her of a belief. Having sung once, she sings every day.
-- The morals go by the song and the score alone, so a liar can earn any of them. None calls him
-  honest.
-- A double click on any button that moves the story on moves it one step. The browser says what's a
-  double click, and a third quick click on the same spot is part of it. Every key press counts.
-- If another tab has moved the story on, a press or an answer that was meant for the older story
-  does nothing, and the page catches up.
-- In a window that's too short to keep her in view, the finished compliment describes her feathers.
-- A reload in the afternoon tells that afternoon again from its first venture.
-- Once she has found you out, you can own up to a belief that only a rigged venture had proved.
-- Owning up unsays no compliment, so a fib that you told for that belief is still used, and can still
-  be contradicted.
-- "Own up" appears above the comparisons for anything that she believes or has seen proved. Once she
-  stops listening no quality can be picked, and the passage that ends the morning says why.
-- The closing summary doesn't say that she believes every word if you have taken one back.
-- A day has one cheese, so the plans mark only the first venture that would win it, and none if it
-  fell that morning. If your meddling would change how that goes, the choice says so.
-- The accomplice's cheese is picked at noon, so it's never one that the same afternoon wins. It
-  shows as spent when the rigged venture is told.
-- The plans appear even when you can only watch. They open with the keyboard on their heading, so
-  that one Enter too many chooses nothing.
+The claims' numbers and the model's tables were copied by hand, and are kept apart from the code on
+purpose. They catch a slip, but can't say that a number was well chosen. To retune the game, change
+them too, along with the ? button's text and this page.
 
 ## The code
 
-The page is all in site/src.
+The page is in site/src, where each file's tests and styles share its name.
 
-- **Rules,** with no vars or views: qualities, compliments, crow, hints, ventures, attempts,
-  week, endings, notebook and remains.
-- **State:** game.
-- **Prose:** words, thoughts, tales and meddled_tales.
-- **The page:** app, masthead, guide, ladder, morning, composer, owning_up, bubble, plans,
-  afternoon, epilogue, fable, questions and onward.
-- **The picture:** scene, staging, audience, regalia, keepsakes, accomplices and the `_picture`
-  files.
+- **The rules** have no vars or views. They are qualities, compliments, ventures, attempts, days,
+  moves, chapters, scoring, endings and hints, with crow and week, whose parts are in crow/ and
+  week/.
+- **The save** is kept by saving, with its rules in notebook and remains.
+- **The state** is in game, which has the true week, told, which has as much of it as the reader has
+  heard, and draft, which has the half-made compliment. acts divides up an afternoon.
+- **The prose** is in words, thoughts, tales and meddled_tales.
+- **The views** are app, masthead, guide, ladder, morning, composer, owning_up, bubble, plans,
+  afternoon, report, epilogue, fable, questions and onward. site/in_sight.css pins what stays in
+  sight.
+- **The picture** is decided by staging, and drawn by scene, with audience, regalia, keepsakes,
+  accomplices and the `_picture` files.
+- **The tests** share playing, flattery, foxes and model. meddling.tests plays whole weeks, and
+  windows.tests tries sizes of window.
 
 It uses Stet's look, icons, dialogs and tooltips. It leaves out combobox, because the choices are
 few and have to be seen side by side; toasts, because her reactions and the notice of a damaged save
